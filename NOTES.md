@@ -1,0 +1,53 @@
+# Notes
+
+## Open questions
+
+The brief leaves these open. Each has the answer that the app gives today.
+
+1. **Does a backup who would be lost still use up their days?** Yes. The brief says "with everyone ahead using all their days", so everyone in line counts until a recruiter marks them as gone. That can call someone lost who might have been reached, but never the reverse.
+2. **Can the next turn begin on the reply date itself?** No. A finalist may answer until the end of that day, so the next turn begins the day after.
+3. **Do weekends and holidays count?** Yes, days are calendar days. The timeline shades weekends.
+4. **Can one shortlist fill several openings?** Yes. Its finalists stand in one line, and each turn begins when the next opening comes free.
+5. **May a recruiter skip someone in the ranking?** No. The next offer goes to the first finalist in line. The hiring manager can move someone down, or a recruiter can mark them as gone.
+6. **Is an offer that loses a backup refused?** No. The recruiter is shown who would be lost, and decides. The history records it.
+
+## Rules that always hold
+
+- Live and accepted offers never outnumber the openings, even when two recruiters act together, or one of them lowers the number of openings.
+- A backup is called safe only if their turn would begin by their own deadline, with everyone ahead using all their days. Nobody is called safe while their dates, or those of anyone ahead, are missing.
+- An offer or a new reply date is saved only if the line, its dates and today's date are still as the recruiter saw them.
+- A live offer holds its opening until a recruiter logs what happened, even after its reply date.
+- Only recruiters and a shortlist's own hiring manager can see it or change it.
+- Only a shortlist's hiring manager changes the order of its finalists.
+- Only recruiters record dates, offers, acceptances and refusals.
+- Every change to a shortlist goes in its history, under the name of whoever made it. The history is never rewritten, and goes only when its shortlist is deleted.
+
+## Other rules
+
+Who may do what:
+
+- One server serves one organization, and people join by invitation.
+- A **hiring manager** sees the shortlists that name them. There they add, describe, rank and remove finalists, and try out reply dates without saving them.
+- A **recruiter** sees every shortlist. They start, edit, hand over, close and reopen shortlists; add, describe and remove finalists; record dates; and log offers and answers. They also invite and disable hiring managers.
+- An **admin** is a recruiter who also gives out roles, and deletes closed shortlists.
+- Anyone with an account that isn't disabled can be named as a hiring manager, including a recruiter.
+
+Shortlists and finalists:
+
+- A shortlist has 1 to 20 openings, and up to 30 finalists, no two with the same name. Someone who is on two shortlists is treated as two people.
+- A new finalist joins the end of the line. Only one who is in line can be removed.
+- A closed shortlist can be read but not changed. It can't be closed while an offer is live.
+
+Dates:
+
+- A finalist needs 1 to 60 days, which include the day of the offer. With 3 days from Monday, they answer by Wednesday, and the next turn begins on Thursday.
+- A newly entered deadline is from today to 365 days ahead. A reply date is from today to 90 days ahead.
+- A reply date may give someone fewer days than they need, and an offer may go to someone whose deadline has passed. The recruiter is warned of each.
+- The "last safe reply date" is the last one that loses no more backups than a reply today would.
+- If a reply is overdue, the next turn is taken to begin today.
+- Today is the date in the server's time zone, and is the same for everyone.
+
+Answers:
+
+- A refusal, a withdrawn offer or a finalist who has gone elsewhere frees their opening, even if they had accepted.
+- Anyone who has answered or left can be put back in line, which also undoes an answer that was logged by mistake.
