@@ -1,5 +1,120 @@
 // The finalists for one job, and the openings that they're in line for.
+import calls
+import time { Date }
+import unicode
 
+pub const max_finalists = 30
+
+// A form shows the message that follows each `where`.
 pub type Openings = Int where 1 <= it <= 20, "Enter from 1 to 20 openings."
+pub type Days = Int where 1 <= it <= 60, "Enter from 1 to 60 days."
+pub type Note = Text where it.char_count() <= 300, "Keep the note to 300 characters."
 
-pub data Lineup { openings: Openings }
+pub type FinalistName = Text
+  where not it.is_blank() and it.char_count() <= 80, "Enter a name of up to 80 characters."
+
+pub data Profile { name: FinalistName, note: Note = "" }
+
+// A finalist has to have an offer by the end of `hear_by`. They then need `days` to decide, which
+// include the day of the offer.
+pub data Timing { hear_by: Date, days: Days }
+
+// The finalist may answer until the end of `reply_by`.
+pub data Offer { made_on: Date, reply_by: Date }
+
+// `withdrawn` is an offer that was taken back, and `gone` is someone who is no longer available.
+pub type Stage = waiting | offered(Offer) | accepted | declined | withdrawn | gone
+
+pub data Finalist {
+  key id: Text,
+  profile: Profile,
+  timing: Timing? = none,
+  stage: Stage = :waiting,
+}
+
+pub fn Finalist.holds_opening(self) -> Bool { @stage is :offered(_) | :accepted }
+
+// The finalists are in the hiring manager's order, with the first choice first.
+pub data Lineup { openings: Openings, finalists: List<Finalist> = [] }
+  where finalists.count(finalist => finalist.stage is :offered(_) | :accepted) <= openings
+
+pub fn Lineup.waiting(self) -> List<Finalist> { @finalists.filter(it => it.stage is :waiting) }
+pub fn Lineup.taken_openings(self) -> Int { @finalists.count(it => it.holds_opening()) }
+pub fn Lineup.free_openings(self) -> Int { @openings - @taken_openings() }
+pub fn Lineup.find(self, id: Str) -> Finalist? { @finalists.first_where(it => it.id == id) }
+
+pub fn Lineup.position_of(self, id: Str) -> Int {
+  @finalists.find_where(it => it.id == id)
+    else fail calls.not_found("That finalist is no longer on this shortlist.")
+}
+
+pub fn Lineup.set_openings(edit self, openings: Openings) {
+  claim succeeds == (old @taken_openings() <= openings)
+
+  taken = @taken_openings()
+  if openings < taken {
+    message = "{taken} offers are live or accepted, so there must be at least {taken} openings."
+    fail calls.invalid(message, field: "openings")
+  }
+
+  @openings = openings
+}
+
+pub fn Lineup.add(edit self, id: Str, profile: Profile) {
+  if @finalists.size >= max_finalists {
+    fail calls.invalid("A shortlist can't have more than {max_finalists} finalists.")
+  }
+
+  @check_name_is_free(id, profile.name)
+  @finalists.push(Finalist { id, profile })
+}
+
+pub fn Lineup.set_profile(edit self, id: Str, profile: Profile) {
+  at = @position_of(id)
+  @check_name_is_free(id, profile.name)
+  @finalists[at].profile = profile
+}
+
+// If two people added the same finalist, that finalist's days would be counted twice.
+fn Lineup.check_name_is_free(self, id: Str, name: Str) {
+  wanted = unicode.name_key(name)
+  if @finalists.any(it => it.id != id and unicode.name_key(it.profile.name) == wanted) {
+    fail calls.invalid("Someone with that name is already on this shortlist.", field: "name")
+  }
+}
+
+pub fn Lineup.set_timing(edit self, id: Str, timing: Timing, today: Date) {
+  at = @position_of(id)
+  if @finalists[at].timing?.hear_by != timing.hear_by { check_deadline(timing.hear_by, today) }
+  @finalists[at].timing = timing
+}
+
+// A mistyped year would make a backup look safe for good, or lost already.
+fn check_deadline(hear_by: Date, today: Date) {
+  if hear_by < today {
+    fail calls.invalid("That date has already passed.", field: "hear_by")
+  }
+
+  if hear_by.day_number() - today.day_number() > 365 {
+    fail calls.invalid("Choose a date within the next year.", field: "hear_by")
+  }
+}
+
+// Ranks a finalist just ahead of another, or else last.
+pub fn Lineup.move(edit self, id: Str, ahead_of: Text?) {
+  from = @position_of(id)
+  to = if ahead_of is some(other_id) { @position_of(other_id) } else { @finalists.size }
+  var ranked = copy @finalists
+  moved = ranked.remove(from)
+  ranked.insert(if to > from { to - 1 } else { to }, moved)
+  @finalists = ranked
+}
+
+pub fn Lineup.remove(edit self, id: Str) {
+  at = @position_of(id)
+  if @finalists[at].stage is not :waiting {
+    fail calls.invalid("Only a finalist who is still in line can be removed.")
+  }
+
+  _ = @finalists.remove(at)
+}

@@ -1,0 +1,78 @@
+// Scenes start on Monday, March 1, 2027, so the examples here do too.
+pub fn march(day: Int) -> Date {
+  Date.of(2027, 3, 1)?.plus_days(day - 1) else panic("that day is out of range")
+}
+
+pub fn timing(hear_by: Int, days: Days) -> Timing { Timing { hear_by: march(hear_by), days } }
+
+// A finalist whose id is their name.
+pub fn finalist(name: Str, hear_by: Int = 20, days: Days = 3, stage: Stage = :waiting) -> Finalist {
+  Finalist { id: name, profile: Profile { name }, timing: timing(hear_by, days), stage }
+}
+
+pub fn offered_until(day: Int) -> Stage {
+  :offered(Offer { made_on: march(1), reply_by: march(day) })
+}
+
+pub fn three_in_line(openings: Openings = 1) -> Lineup {
+  Lineup { openings, finalists: [finalist("Ada"), finalist("Ben"), finalist("Cleo")] }
+}
+
+fn order_after_move(id: Str, ahead_of: Text?) -> Text {
+  var lineup = three_in_line()
+  lineup.move(id, ahead_of)
+  lineup.finalists.map(it => it.id).join(" ")
+}
+
+expect order_after_move("Cleo", "Ada") == "Cleo Ada Ben"
+expect order_after_move("Ada", "Cleo") == "Ben Ada Cleo"
+expect order_after_move("Ada", none) == "Ben Cleo Ada"
+expect order_after_move("Ben", "Ben") == "Ada Ben Cleo"
+expect order_after_move("Ben", "Zed") fails e and e.kind is :not_found
+
+test "a new finalist goes last, unless their name is taken or the list is full" {
+  var lineup = three_in_line()
+  expect lineup.add("4", Profile { name: " ADA " }) fails e and e.message.contains("already on")
+  for number in 4..=30 { lineup.add("{number}", Profile { name: "Person {number}" }) }
+  expect lineup.finalists[3].id == "4" and lineup.finalists[29].id == "30"
+  expect lineup.add("31", Profile { name: "Zed" }) fails e and e.message.contains("more than 30")
+}
+
+test "a finalist can keep their name, but can't take another's" {
+  var lineup = three_in_line()
+  lineup.set_profile("Ben", Profile { name: "Ben", note: "Can start in May" })
+  expect lineup.find("Ben")?.profile.note == "Can start in May"
+  expect lineup.set_profile("Ben", Profile { name: "cleo" }) fails _
+}
+
+test "a new deadline is within the next year, but one that has passed may be kept" {
+  var lineup = three_in_line()
+  expect lineup.set_timing("Ada", timing(0, 3), march(1)) fails e and e.message.contains("passed")
+  expect lineup.set_timing("Ada", timing(367, 3), march(1)) fails e and e.message.contains("year")
+  lineup.set_timing("Ada", timing(366, 3), march(1))
+  lineup.set_timing("Ada", timing(1, 3), march(1))
+  lineup.set_timing("Ada", timing(1, 5), march(9))
+  expect lineup.finalists[0].timing == timing(1, 5)
+}
+
+test "the openings can't drop below the offers that are live or accepted" {
+  var lineup = Lineup {
+    openings: 3,
+    finalists: [
+      finalist("Ada", stage: :accepted),
+      finalist("Ben", stage: offered_until(4)),
+      finalist("Cleo", stage: :declined),
+    ],
+  }
+
+  lineup.set_openings(2)
+  expect lineup.set_openings(1) fails e and e.message.contains("at least 2 openings")
+}
+
+test "only someone who is in line can be removed" {
+  ada = finalist("Ada", stage: each(offered_until(4), :accepted, :declined, :withdrawn, :gone))
+  var lineup = Lineup { openings: 1, finalists: [ada, finalist("Ben")] }
+  expect lineup.remove("Ada") fails _
+  lineup.remove("Ben")
+  expect lineup.finalists == [ada]
+}
