@@ -1,5 +1,7 @@
 // The finalists for one job, and the openings that they're in line for.
+import bytes { Bytes }
 import calls
+import json { Json }
 import time { Date }
 import unicode
 
@@ -35,8 +37,13 @@ pub data Finalist {
 pub fn Finalist.holds_opening(self) -> Bool { @stage is :offered(_) | :accepted }
 
 // The finalists are in the hiring manager's order, with the first choice first.
-pub data Lineup { openings: Openings, finalists: List<Finalist> = [] }
-  where finalists.count(finalist => finalist.stage is :offered(_) | :accepted) <= openings
+pub type Lineup { pub readonly openings: Openings, pub readonly finalists: List<Finalist> = [] }
+  // Live and accepted offers never outnumber the openings.
+  claim @finalists.count(it => it.stage is :offered(_) | :accepted) <= @openings
+
+pub Lineup is Json, Bytes
+
+pub fn Lineup.new(openings: Openings) -> Lineup { Lineup { openings } }
 
 pub fn Lineup.waiting(self) -> List<Finalist> { @finalists.filter(it => it.stage is :waiting) }
 pub fn Lineup.taken_openings(self) -> Int { @finalists.count(it => it.holds_opening()) }

@@ -14,6 +14,12 @@ pub fn offered_until(day: Int) -> Stage {
   :offered(Offer { made_on: march(1), reply_by: march(day) })
 }
 
+pub fn lineup_of(finalists: List<Finalist>, openings: Openings = 1) -> Lineup {
+  require finalists.count(it => it.holds_opening()) <= openings
+
+  Lineup { openings, finalists }
+}
+
 pub fn three_in_line(openings: Openings = 1) -> Lineup {
   Lineup { openings, finalists: [finalist("Ada"), finalist("Ben"), finalist("Cleo")] }
 }

@@ -40,7 +40,7 @@ export mutation start(user: User, edit db: State, edit tx: Tx, job: Job) -> Text
   access.check_may_start(user)
   check_manager(tx, job.manager_id)
   id = tx.new_id()
-  shortlist = state.Shortlist { title: job.title, lineup: Lineup { openings: job.openings } }
+  shortlist = state.Shortlist { title: job.title, lineup: Lineup(job.openings) }
   db.shortlists.insert(id, Private(job.manager_id, shortlist))
   id
 }

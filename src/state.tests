@@ -1,9 +1,7 @@
 // These tests break each rule in `State.rules` on purpose. The mutations never do, so nothing else
 // would notice if a rule were weakened or removed.
 
-fn designer() -> Shortlist {
-  Shortlist { title: "Designer", lineup: Lineup { openings: 1 } }
-}
+fn designer() -> Shortlist { Shortlist { title: "Designer", lineup: Lineup(1) } }
 
 // Returns whether the rules let `user_id` make this edit, starting from a State in which Hana
 // manages one shortlist. Rita is the only recruiter.

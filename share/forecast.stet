@@ -1,0 +1,99 @@
+// Works out which backups would be kept, if everyone ahead used all their days and then said no.
+import time { Date }
+import ./lineup { Finalist, Lineup }
+import ./turns { Turn }
+
+// `unknown` means that their dates are missing, or those of someone ahead of them.
+pub type Verdict = safe(spare_days: Int) | lost(late_days: Int) | unknown
+
+pub data Backup { finalist: Finalist, turn: Turn, verdict: Verdict }
+
+// How many openings are held on `day` by someone who has accepted, or who may still reply.
+spec fn held_on(day: Int, finalists: [Finalist]) -> Int {
+  finalists.count(it => it.stage is :accepted)
+    + finalists.count(it => it.stage is :offered(offer) and offer.reply_by.day_number() >= day)
+}
+
+// Returns everyone who is in line, in order, or nobody if every opening has been filled.
+pub fn backups(lineup: Lineup, today: Date) -> List<Backup> {
+  claim if lineup.finalists.count(it => it.stage is :accepted) < lineup.openings {
+    result.map(it => it.finalist) == lineup.finalists.filter(it => it.stage is :waiting)
+  }
+
+  // A backup is safe just when their turn begins by their deadline, and nobody ahead lacks dates.
+  claim every i, backup in result {
+    (backup.verdict is :safe(_))
+      == (backup.finalist.timing is some(timing)
+        and backup.turn.first <= timing.hear_by.day_number()
+        and every ahead in result[..i] { ahead.finalist.timing is not none })
+  }
+
+  // Everyone gets all their days, and is called lost just when their turn begins too late.
+  claim every backup in result {
+    if backup.finalist.timing is some(timing) {
+      backup.turn.last - backup.turn.first + 1 == timing.days
+        and (backup.verdict is :lost(_)) == (backup.turn.first > timing.hear_by.day_number())
+    }
+  }
+
+  // Nobody is promised a turn in the past, or on a day when there'd be no opening to offer them.
+  claim every backup in result { backup.turn.first >= today.day_number() }
+  claim every i, backup in result {
+    held_on(backup.turn.first, lineup.finalists)
+        + result[..i].count(ahead => ahead.turn.last >= backup.turn.first)
+      < lineup.openings
+  }
+
+  free_from = days_openings_come_free(lineup, today.day_number())
+  if free_from.is_empty() { return [] }
+
+  // Someone with no dates needs at least a day, so whoever is lost even then is certainly lost.
+  line = lineup.waiting()
+  laid_out = turns.lay_out(free_from, line.map(it => Int(it.timing?.days else 1)))
+  first_undated = line.find_where(it => it.timing is none) else line.size
+  List.filled_by(line.size, i => Backup {
+    finalist: line[i],
+    turn: laid_out[i],
+    verdict: judge(line[i], laid_out[i], is_certain: i < first_undated),
+  })
+}
+
+// An opening that has been accepted never comes free, so it's left out.
+fn days_openings_come_free(lineup: Lineup, today: Int) -> List<Int> {
+  spec filled = lineup.finalists.count(it => it.stage is :accepted)
+  claim result.size == lineup.openings - filled
+  claim every day in result { day >= today }
+  claim every day: Int {
+    if day >= today {
+      result.count(it => it > day) + filled == held_on(day, lineup.finalists)
+    }
+  }
+
+  var days = List.filled(lineup.free_openings(), today)
+  for done, finalist in lineup.finalists {
+    invariant days.size
+      == lineup.free_openings()
+        + lineup.finalists[..done].count(it => it.holds_opening())
+        - lineup.finalists[..done].count(it => it.stage is :accepted)
+
+    if finalist.stage is :offered(offer) { days.push(max(offer.reply_by.day_number() + 1, today)) }
+  }
+
+  days
+}
+
+fn judge(finalist: Finalist, turn: Turn, is_certain: Bool) -> Verdict {
+  timing = finalist.timing else return :unknown
+  spare_days = timing.hear_by.day_number() - turn.first
+  if spare_days < 0 {
+    :lost(-spare_days)
+  } else if is_certain {
+    :safe(spare_days)
+  } else {
+    :unknown
+  }
+}
+
+pub fn names_lost(forecast: [Backup]) -> List<Text> {
+  forecast.filter(it => it.verdict is :lost(_)).map(it => it.finalist.profile.name)
+}

@@ -1,0 +1,98 @@
+import ./lineup { Stage, finalist, lineup_of, march, offered_until }
+
+// Gives the day in March on which each turn begins, and its verdict.
+fn outlook(finalists: List<Finalist>, openings: Int = 1, today: Int = 1) -> List<(Int, Verdict)> {
+  backups(lineup_of(finalists, openings), march(today))
+    .map(it => (it.turn.first - march(0).day_number(), it.verdict))
+}
+
+expect outlook([]) == []
+
+test "a turn that begins on the deadline is safe, and one a day later is lost" {
+  ben = finalist("Ben", hear_by: 5)
+  expect outlook([finalist("Ada", stage: offered_until(4)), ben]) == [(5, :safe(0))]
+  expect outlook([finalist("Ada", stage: offered_until(5)), ben]) == [(6, :lost(1))]
+}
+
+test "everyone ahead uses all their days, even someone who would be lost" {
+  line: List<Finalist> = [
+    finalist("Ada", days: 5),
+    finalist("Ben", hear_by: 2, days: 4),
+    finalist("Cleo", hear_by: 8),
+  ]
+  expect outlook(line) == [(1, :safe(19)), (6, :lost(4)), (10, :lost(2))]
+}
+
+test "someone who is out takes no days" {
+  ada = finalist("Ada", stage: each(:declined, :withdrawn, :gone))
+  expect outlook([ada, finalist("Ben", hear_by: 1)]) == [(1, :safe(0))]
+}
+
+test "an overdue reply pushes the next turn to today" {
+  line: List<Finalist> = [finalist("Ada", stage: offered_until(3)), finalist("Ben", hear_by: 5)]
+  expect outlook(line, today: 7) == [(7, :lost(2))]
+}
+
+test "an accepted offer keeps its opening for good" {
+  line: List<Finalist> = [finalist("Ada", stage: :accepted), finalist("Ben"), finalist("Cleo")]
+  expect outlook(line) == []
+  expect outlook(line, openings: 2) == [(1, :safe(19)), (4, :safe(16))]
+  expect outlook(line, openings: 3) == [(1, :safe(19)), (1, :safe(19))]
+}
+
+test "nobody behind a finalist with no dates is safe, though they may be lost" {
+  undated = Finalist { ..finalist("Ben"), timing: none }
+  expect outlook([finalist("Ada"), undated, finalist("Cleo", hear_by: 4), finalist("Dev")])
+    == [(1, :safe(19)), (4, :unknown), (5, :lost(1)), (8, :unknown)]
+}
+
+// ## Against a plain model
+
+pub type Small = Int where 1 <= it <= 9
+pub type Kind = waiting | also_waiting | offered | accepted | declined
+pub data Sketch { kind: Kind, hear_by: Small, days: Small, reply_by: Small }
+
+pub fn lineup_from(sketches: [Sketch], spare_openings: Int) -> Lineup {
+  var finalists = List<Finalist>()
+  for i, sketch in sketches[..min(sketches.size, 15)] {
+    stage: Stage = match sketch.kind {
+      :waiting | :also_waiting => :waiting
+      :offered => offered_until(sketch.reply_by)
+      :accepted => :accepted
+      :declined => :declined
+    }
+
+    finalists.push(
+      finalist("{i}", hear_by: sketch.hear_by + 2 * i, days: sketch.days, stage: stage)
+    )
+  }
+
+  lineup_of(finalists, max(1, finalists.count(it => it.holds_opening()) + spare_openings))
+}
+
+// Lives through the days one at a time, and makes an offer whenever there's room for one.
+fn live_through(lineup: Lineup, today: Int) -> List<(Int, Verdict)> {
+  unfilled = lineup.openings - lineup.finalists.count(it => it.stage is :accepted)
+  var reply_dates = List<Date>(), seen = List<(Int, Verdict)>(), day = today
+  for person in lineup.finalists {
+    if person.stage is :offered(offer) { reply_dates.push(offer.reply_by) }
+  }
+
+  for person in lineup.finalists.filter(it => it.stage is :waiting and unfilled > 0) {
+    while reply_dates.count(it => it >= march(day)) >= unfilled { day += 1 }
+    timing = person.timing else panic("every sketch has dates")
+    reply_dates.push(march(day + timing.days - 1))
+    late = march(day).day_number() - timing.hear_by.day_number()
+    seen.push((day, if late > 0 { :lost(late) } else { :safe(-late) }))
+  }
+
+  seen
+}
+
+test "the forecast is what happens if everyone takes all their days and declines" (
+  sketches: List<Sketch>,
+  today: Small,
+) {
+  drawn = lineup_from(sketches, each(0..3))
+  expect outlook(drawn.finalists, drawn.openings, today) == live_through(drawn, today)
+}

@@ -1,0 +1,59 @@
+// Lays decision periods end to end. A day here is a `Date.day_number`.
+
+// The days that one finalist has to decide, including both ends.
+pub data Turn { first: Int, last: Int }
+
+// How many are ahead of the next finalist on `day`. Those are the openings that haven't yet come
+// free, and the earlier turns that haven't yet ended.
+pub spec fn ahead_on(day: Int, free_from: [Int], earlier: [Turn]) -> Int {
+  free_from.count(it => it > day) + earlier.count(turn => turn.last >= day)
+}
+
+// Gives each finalist a turn of their length, in order, as soon as an opening is free. `free_from`
+// has the first day on which each opening could be offered.
+pub fn lay_out(free_from: [Int], lengths: [Int]) -> List<Turn> {
+  require not free_from.is_empty(), lengths.all(it => it >= 1)
+  claim result.size == lengths.size
+  claim every i, turn in result { turn.last - turn.first + 1 == lengths[i] }
+
+  // There's an opening for each turn on its first day, and there wasn't one the day before.
+  claim every i, turn in result {
+    ahead_on(turn.first, free_from, result[..i]) < free_from.size
+  }
+
+  claim every i, turn in result {
+    ahead_on(turn.first - 1, free_from, result[..i]) >= free_from.size
+  }
+
+  var next_free: List<Int> = copy free_from, turns = List<Turn>()
+  for length in lengths {
+    invariant next_free.size == free_from.size
+    invariant every i, turn in turns {
+      ahead_on(turn.first, free_from, turns[..i]) < free_from.size
+    }
+
+    invariant every day: Int {
+      next_free.count(it => it > day) == min(ahead_on(day, free_from, turns), free_from.size)
+    }
+
+    opening = position_of_earliest(next_free)
+    first = next_free[opening]
+    prove next_free.count(it => it > first) < next_free.size
+    turns.push(Turn { first, last: first + length - 1 })
+    next_free[opening] = first + length
+  }
+
+  turns
+}
+
+fn position_of_earliest(days: [Int]) -> Int {
+  require not days.is_empty()
+  claim 0 <= result < days.size and every day in days { days[result] <= day }
+
+  var earliest = 0
+  for at, day in days {
+    if day < days[earliest] { earliest = at }
+  }
+
+  earliest
+}
