@@ -1,4 +1,6 @@
 // The finalists for one job, and the openings that they're in line for.
+part lineup_offers
+
 import bytes { Bytes }
 import calls
 import json { Json }

@@ -82,3 +82,54 @@ test "only someone who is in line can be removed" {
   lineup.remove("Ben")
   expect lineup.finalists == [ada]
 }
+
+// ## Offers
+
+test "offers go out in the manager's order, until the openings run out" {
+  var lineup = three_in_line(openings: 2)
+  expect lineup.offer("Ben", march(4), march(1)) fails e
+    and e.message == "Ada is ranked ahead of Ben, and gets the next offer."
+
+  lineup.offer("Ada", march(4), march(1))
+  lineup.offer("Ben", march(4), march(1))
+  lineup.log("Ada", :accepted)
+  expect lineup.offer("Cleo", march(4), march(1)) fails e
+    and e.message == "Every opening already has a live or accepted offer."
+
+  lineup.log("Ben", each(:declined, :withdrawn))
+  expect lineup.offer("Ben", march(4), march(1)) fails e
+    and e.message == "Ben is no longer in line."
+  lineup.offer("Cleo", march(4), march(1))
+}
+
+test "a reply date is from today to 90 days ahead" {
+  var lineup = three_in_line()
+  expect lineup.offer("Ada", march(0), march(1)) fails e and e.message.contains("passed")
+  expect lineup.offer("Ada", march(92), march(1)) fails e and e.message.contains("90 days")
+  lineup.offer("Ada", march(each(1, 91)), march(1))
+}
+
+test "an overdue offer holds its opening, and can be extended" {
+  var lineup = three_in_line()
+  lineup.offer("Ada", march(4), march(1))
+  expect lineup.offer("Ben", march(12), march(9)) fails _
+  lineup.offer("Ada", march(12), march(9))
+  expect lineup.finalists[0].stage == :offered(Offer { made_on: march(1), reply_by: march(12) })
+}
+
+test "nobody accepts without a live offer" {
+  var lineup = lineup_of([finalist("Ada", stage: each(:waiting, :declined, :withdrawn, :gone))])
+  expect lineup.log("Ada", :accepted) fails e and e.message == "Ada doesn't have a live offer."
+}
+
+test "an acceptance that falls through frees the opening" {
+  var lineup = lineup_of([finalist("Ada", stage: :accepted), finalist("Ben")])
+  lineup.log("Ada", each(:gone, :withdrawn, :back_in_line))
+  expect lineup.free_openings() == 1
+}
+
+test "someone who is put back in line has their old place" {
+  var lineup = lineup_of([finalist("Ada", stage: :declined), finalist("Ben")])
+  lineup.log("Ada", :back_in_line)
+  expect lineup.next_in_line()?.id == "Ada"
+}

@@ -1,0 +1,64 @@
+// Making offers, and logging what comes of them.
+part of lineup
+
+// The furthest ahead that a reply date may be.
+pub const max_reply_days = 90
+
+pub fn Lineup.next_in_line(self) -> Finalist? { @finalists.first_where(it => it.stage is :waiting) }
+
+// Returns why this finalist can't be given an offer or a new reply date, or none if they can.
+pub fn Lineup.offer_refusal(self, finalist: Finalist) -> Text? {
+  name = finalist.profile.name
+  if finalist.stage is :offered(_) { return none }
+  if finalist.stage is not :waiting { return "{name} is no longer in line." }
+  if @free_openings() == 0 { return "Every opening already has a live or accepted offer." }
+  if @next_in_line() is some(next) and next.id != finalist.id {
+    return "{next.profile.name} is ranked ahead of {name}, and gets the next offer."
+  }
+
+  none
+}
+
+// Makes an offer to the first finalist in line, or moves the reply date of one that's live.
+pub fn Lineup.offer(edit self, id: Str, reply_by: Date, today: Date) {
+  claim if fails { identical(self, old self) }
+
+  at = @position_of(id)
+  if @offer_refusal(@finalists[at]) is some(reason) { fail calls.invalid(reason) }
+  if reply_date_refusal(reply_by, today) is some(reason) { fail calls.invalid(reason) }
+  made_on = if @finalists[at].stage is :offered(live_offer) { live_offer.made_on } else { today }
+  @finalists[at].stage = :offered(Offer { made_on, reply_by })
+}
+
+pub fn reply_date_refusal(reply_by: Date, today: Date) -> Text? {
+  if reply_by < today { return "That reply date has already passed." }
+  if reply_by.day_number() - today.day_number() > max_reply_days {
+    return "Choose a reply date within the next {max_reply_days} days."
+  }
+
+  none
+}
+
+pub type Outcome = accepted | declined | withdrawn | gone | back_in_line
+
+// Gives none if that can't happen to someone at this stage.
+pub table stage_after(stage: Stage, outcome: Outcome) -> Stage? {
+  :offered(_)              | :accepted                          => :accepted
+  :offered(_)              | :declined                          => :declined
+  :offered(_) or :accepted | :withdrawn                         => :withdrawn
+  :waiting or :accepted    | :gone                              => :gone
+  :accepted or :declined or :withdrawn or :gone | :back_in_line => :waiting
+  _                        | _                                  => none
+}
+
+pub fn Lineup.log(edit self, id: Str, outcome: Outcome) {
+  at = @position_of(id)
+  @finalists[at].stage = stage_after(@finalists[at].stage, outcome)
+    else fail calls.invalid("{@finalists[at].profile.name} {why_not(outcome)}")
+}
+
+table why_not(outcome: Outcome) -> Str {
+  :accepted or :declined or :withdrawn => "doesn't have a live offer."
+  :gone                                => "isn't in line."
+  :back_in_line                        => "is already in line, or has a live offer."
+}
