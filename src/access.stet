@@ -4,7 +4,53 @@ import calls
 import server/backend { User }
 import server/private_rows { Private }
 import ./roles { Role }
-import ./state { Shortlist, State }
+import ./state { Entry, Shortlist, State }
+
+// What someone may want to do with a shortlist that they can see.
+pub type Action =
+  | see
+  | edit_finalists
+  | rank
+  | record_dates
+  | log_offers
+  | edit_job
+  | close
+  | reopen
+  | delete
+
+// The first row that matches wins. `is_manager` is for this shortlist's own hiring manager.
+table role_refusal(action: Action, role: Role, is_manager: Bool) -> Str? {
+  :see or :edit_finalists | _                    | _     => none
+  :rank                   | _                    | true  => none
+  :rank                   | _                    | false => "Only this shortlist's hiring manager can rank its finalists."
+  :delete                 | :admin               | _     => none
+  :delete                 | _                    | _     => "Only an admin can delete a shortlist."
+  _                       | :recruiter or :admin | _     => none
+  :record_dates           | _                    | _     => "Only a recruiter can record a finalist's dates."
+  :log_offers             | _                    | _     => "Only a recruiter can log offers and answers."
+  _                       | _                    | _     => "Only a recruiter can edit, close or reopen a shortlist."
+}
+
+table closure_refusal(action: Action, is_closed: Bool) -> Str? {
+  :see               | _     => none
+  :reopen or :delete | true  => none
+  :reopen or :delete | false => "This shortlist is open."
+  _                  | true  => "This shortlist has been closed. A recruiter can reopen it."
+  _                  | false => none
+}
+
+// A shortlist that the caller has been allowed to have.
+pub data Opened { id: Text, manager_id: Text, shortlist: Shortlist }
+
+fn refusal(user: User, opened: Opened, action: Action) -> Str? {
+  role_refusal(action, roles.with_rank(user.role), is_manager: opened.manager_id == user.id)
+    else closure_refusal(action, opened.shortlist.is_closed)
+}
+
+// The page is sent this, so that it offers only what the server would allow.
+pub fn allowed(user: User, opened: Opened) -> List<Action> {
+  Action.all.filter(action => refusal(user, opened, action) is none)
+}
 
 fn is_recruiter(user: User) -> Bool { user.role >= Role.recruiter.rank() }
 
@@ -22,11 +68,33 @@ pub fn visible(user: User, stored: Private<Shortlist>) -> Shortlist? {
   stored.read(private_rows.read_as(stored.owner))
 }
 
-// A shortlist that the caller has been allowed to have.
-pub data Opened { id: Text, manager_id: Text, shortlist: Shortlist }
-
 pub fn all_visible(db: State, user: User) -> List<Opened> {
   db.shortlists.all().to_list().filter_map(((id, stored)) => {
     Opened { id, manager_id: stored.owner, shortlist: try visible(user, stored) }
   })
+}
+
+// A stranger gets the same answer whether or not the shortlist exists.
+const not_there = "That shortlist doesn't exist, or you aren't its hiring manager."
+
+// Returns the shortlist if `user` may do `action` to it. Otherwise the page shows why they may not.
+pub fn shortlist(db: State, user: User, id: Str, action: Action) -> Opened {
+  stored = db.shortlists.get(id) else fail calls.not_found(not_there)
+  contents = visible(user, stored) else fail calls.not_found(not_there)
+  opened = Opened { id, manager_id: stored.owner, shortlist: contents }
+  if refusal(user, opened, action) is some(reason) { fail calls.forbidden(reason) }
+  opened
+}
+
+// Returns a shortlist's entries with their ids, oldest first.
+pub fn history(db: State, user: User, id: Str) -> List<(Text, Entry)> {
+  claim if succeeds {
+    user.role >= Role.recruiter.rank() or db.shortlists.row(id)?.owner == user.id
+  }
+
+  reader = private_rows.read_as(shortlist(db, user, id, :see).id)
+  db.history.all()
+    .under(id)
+    .to_list()
+    .filter_map(((key, stored)) => { (key.1, copy try stored.read(reader)) })
 }

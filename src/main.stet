@@ -17,8 +17,8 @@ import ./people
 import ./routes
 import ./state { database }
 
-// Nothing else can look inside a saved shortlist.
-claim never uses private_rows.read_as except [access.visible]
+// Nothing else can look inside a saved shortlist or its history.
+claim never uses private_rows.read_as except [access.visible, access.history, state.State.rules]
 
 fn main() {
   system.private_file_modes()  // so that this machine's other users can't read what it saves

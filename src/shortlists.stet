@@ -1,17 +1,25 @@
-// Starting shortlists, and reading them.
-import calls
+// Reading shortlists, and starting, editing, closing and deleting them.
+import calls { Edit }
 import server/backend { Tx, User }
-import server/private_rows { Private }
 import ../share/lineup { Lineup, Openings }
-import ./access { Opened }
+import ./access { Action, Opened }
 import ./account
+import ./events { JobSummary }
+import ./history
 import ./state { JobTitle, State }
 
 // What a recruiter fills in about the job.
 pub data Job { title: JobTitle, openings: Openings = 1, manager_id: Text }
 
 // A shortlist as the page gets it.
-pub data Shortlist { key id: Text, job: Job, manager_name: Text, lineup: Lineup, is_closed: Bool }
+pub data Shortlist {
+  key id: Text,
+  job: Job,
+  manager_name: Text,
+  lineup: Lineup,
+  is_closed: Bool,
+  allowed: List<Action>,
+}
 
 fn job_of(opened: Opened) -> Job {
   Job {
@@ -21,32 +29,88 @@ fn job_of(opened: Opened) -> Job {
   }
 }
 
-fn shown(db: State, opened: Opened) -> Shortlist {
+fn shown(db: State, user: User, opened: Opened) -> Shortlist {
   Shortlist {
     id: opened.id,
     job: job_of(opened),
     manager_name: account.name_of(db, opened.manager_id),
     lineup: opened.shortlist.lineup,
     is_closed: opened.shortlist.is_closed,
+    allowed: access.allowed(user, opened),
   }
 }
 
-export query list(user: User, db: State) -> List<Shortlist> {
-  access.all_visible(db, user).map(opened => shown(db, opened))
+export query list(user: User, db: State, is_closed: Bool = false) -> List<Shortlist> {
+  access.all_visible(db, user)
+    .filter(opened => opened.shortlist.is_closed == is_closed)
+    .map(opened => shown(db, user, opened))
+}
+
+export query one(user: User, db: State, id: Text) -> Shortlist {
+  shown(db, user, access.shortlist(db, user, id, :see))
 }
 
 // Returns the new shortlist's id.
 export mutation start(user: User, edit db: State, edit tx: Tx, job: Job) -> Text {
   access.check_may_start(user)
   check_manager(tx, job.manager_id)
-  id = tx.new_id()
   shortlist = state.Shortlist { title: job.title, lineup: Lineup(job.openings) }
-  db.shortlists.insert(id, Private(job.manager_id, shortlist))
-  id
+  opened = Opened { id: tx.new_id(), manager_id: job.manager_id, shortlist }
+  history.save(edit db, edit tx, opened, :started(summary(db, job)))
+  opened.id
+}
+
+export mutation edit_job(
+  user: User,
+  edit db: State,
+  edit tx: Tx,
+  id: Text,
+  change: Edit<Job>,
+) -> Job {
+  var opened = access.shortlist(db, user, id, :edit_job)
+  job = change.over(job_of(opened))
+  if job == job_of(opened) { return job }
+  if job.manager_id != opened.manager_id { check_manager(tx, job.manager_id) }
+
+  opened.manager_id = job.manager_id
+  opened.shortlist.title = job.title
+  opened.shortlist.lineup.set_openings(job.openings)
+  history.save(edit db, edit tx, opened, :job_edited(summary(db, job)))
+  job
+}
+
+fn summary(db: State, job: Job) -> JobSummary {
+  manager_name = account.name_of(db, job.manager_id)
+  JobSummary { title: job.title, openings: job.openings, manager_name }
 }
 
 fn check_manager(tx: Tx, manager_id: Str) {
   if tx.members.get(manager_id)?.disabled != false {
     fail calls.invalid("Choose a hiring manager who can sign in.", field: "manager_id")
   }
+}
+
+export mutation close(user: User, edit db: State, edit tx: Tx, id: Text) {
+  var opened = access.shortlist(db, user, id, :close)
+  if opened.shortlist.lineup.finalists.first_where(it => it.stage is :offered(_)) is some(holder) {
+    fail calls.invalid(
+      "{holder.profile.name} has a live offer. Log their answer or withdraw it first."
+    )
+  }
+
+  opened.shortlist.is_closed = true
+  history.save(edit db, edit tx, opened, :closed)
+}
+
+export mutation reopen(user: User, edit db: State, edit tx: Tx, id: Text) {
+  var opened = access.shortlist(db, user, id, :reopen)
+  opened.shortlist.is_closed = false
+  history.save(edit db, edit tx, opened, :reopened)
+}
+
+// Only a closed shortlist can be deleted, so this is refused if someone has just reopened it.
+export mutation delete(user: User, edit db: State, id: Text) {
+  _ = access.shortlist(db, user, id, :delete)
+  db.shortlists.remove(id)
+  _ = db.history.remove_range(:under(id))
 }

@@ -5,6 +5,7 @@ import server/private_rows { Private }
 import server/saved_state
 import server/store
 import ../share/lineup { Lineup }
+import ./events { Event }
 import ./roles { Role }
 
 // A form shows the message that follows each `where`.
@@ -16,12 +17,17 @@ pub type JobTitle = Text
 
 pub data Shortlist { title: JobTitle, lineup: Lineup, is_closed: Bool = false }
 
+pub data Entry { at: Moment, author_id: Text, event: Event }
+
 pub type State {
   // By user id. Show these to others, and not email addresses.
   pub names: store.Table<Text, UserName> = store.Table(),
 
   // By id. A shortlist's owner is its hiring manager.
   pub shortlists: store.Table<Text, Private<Shortlist>> = store.Table(),
+
+  // By shortlist and id. An entry's owner is its shortlist.
+  pub history: store.Table<(Text, Text), Private<Entry>> = store.Table(),
 }
 
 pub State is store.Tables
@@ -48,7 +54,7 @@ pub State is saved_state.Stored {
   // nothing is saved.
   fn rules(before: State, after: State, edit tx: saved_state.Tx) {
     // A new table won't compile until it's listed here. Give it a rule, or write `name: _`.
-    State { names, shortlists } = after
+    State { names, shortlists, history } = after
 
     only_own_name = names.all_changes(before.names, (member_id, _, _) => member_id == tx.user_id)
     tx.guard_rule(
@@ -63,6 +69,22 @@ pub State is saved_state.Stored {
     tx.guard_rule(
       "a hiring manager changes only their own shortlists, and can't start or hand over one",
       stays_with_caller or tx.role >= Role.recruiter.rank(),
+    )
+
+    is_recorded = shortlists.all_changes(before.shortlists, (id, _, new_row) => {
+      new_row is none or history.count_under(id) > before.history.count_under(id)
+    })
+
+    tx.guard_rule("every change to a shortlist goes in its history", is_recorded)
+
+    is_honest = history.all_changes(before.history, (key, old_row, new_row) => {
+      added = new_row else return not shortlists.has(key.0)
+      old_row is none and added.read(private_rows.read_as(key.0))?.author_id == tx.user_id
+    })
+
+    tx.guard_rule(
+      "an entry names its author, and is fixed until its shortlist is deleted",
+      is_honest,
     )
   }
 }

@@ -3,11 +3,16 @@
 
 fn designer() -> Shortlist { Shortlist { title: "Designer", lineup: Lineup(1) } }
 
+fn entry_by(author_id: Str, shortlist_id: Str = "1") -> Private<Entry> {
+  Private(shortlist_id, Entry { at: Moment.epoch(), author_id, event: :reopened })
+}
+
 // Returns whether the rules let `user_id` make this edit, starting from a State in which Hana
 // manages one shortlist. Rita is the only recruiter.
 fn is_allowed(user_id: Str, make_edit: fn(edit State)) -> Bool {
   var before = State {}
   before.shortlists.insert("1", Private("hana", designer()))
+  before.history.insert(("1", "a"), entry_by("rita"))
   role: Role = if user_id == "rita" { :recruiter } else { :manager }
   var after = copy before, tx = saved_state.fake_tx(user_id, Moment.epoch(), role.rank())
   make_edit(edit after)
@@ -22,7 +27,10 @@ test "only staff can set someone else's name" {
 }
 
 fn may_save(user_id: Str, shortlist: Shortlist, id: Str = "1", manager_id: Str = "hana") -> Bool {
-  is_allowed(user_id, current => current.shortlists.put(id, Private(manager_id, copy shortlist)))
+  is_allowed(user_id, current => {
+    current.shortlists.put(id, Private(manager_id, copy shortlist))
+    current.history.insert((id, "b"), entry_by(user_id, id))
+  })
 }
 
 test "a hiring manager changes only their own shortlists, and can't start or hand over one" {
@@ -30,4 +38,18 @@ test "a hiring manager changes only their own shortlists, and can't start or han
   expect not may_save(each("hana", "omar"), designer(), manager_id: "omar")
   expect not may_save("hana", designer(), id: "2")
   expect may_save("rita", designer(), id: each("1", "2"), manager_id: "omar")
+}
+
+test "every change to a shortlist goes in its history" {
+  expect not is_allowed("rita", current => current.shortlists.put("1", Private("omar", designer())))
+}
+
+test "an entry names its author, and is fixed until its shortlist is deleted" {
+  expect not is_allowed("rita", current => current.history.put(("1", "b"), entry_by("hana")))
+  expect not is_allowed("hana", current => current.history.put(("1", "a"), entry_by("hana")))
+  expect not is_allowed("rita", current => current.history.remove(("1", "a")))
+  expect is_allowed("rita", current => {
+    current.shortlists.remove("1")
+    current.history.remove(("1", "a"))
+  })
 }

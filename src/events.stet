@@ -1,0 +1,23 @@
+// What a shortlist's history records. Names are copied in, so that an entry still makes sense after
+// a finalist has been renamed or removed.
+import time { Date }
+import ../share/lineup { Outcome, Timing }
+
+pub type Event =
+  | started(JobSummary)
+  | job_edited(JobSummary)
+  | added(name: Text)
+  | described(name: Text, old_name: Text)
+  | dated(name: Text, timing: Timing)
+  | ranked(line: List<Text>)
+  | removed(name: Text)
+  | offered(OfferSummary)
+  | reply_date_moved(OfferSummary)
+  | logged(name: Text, outcome: Outcome)
+  | closed
+  | reopened
+
+pub data JobSummary { title: Text, openings: Int, manager_name: Text }
+
+// `lost` names the backups who stood to be lost when the reply date was saved.
+pub data OfferSummary { name: Text, reply_by: Date, lost: List<Text> }

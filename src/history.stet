@@ -1,0 +1,26 @@
+// Saving a change to a shortlist, and reading back who did what.
+import server/backend { Tx, User }
+import server/private_rows { Private }
+import ./access { Opened }
+import ./account
+import ./events { Event }
+import ./state { State }
+
+// Saves the shortlist together with the entry that explains the change.
+pub fn save(edit db: State, edit tx: Tx, opened: Opened, event: Event) {
+  db.shortlists.put(opened.id, Private(opened.manager_id, opened.shortlist))
+  entry = state.Entry { at: tx.now, author_id: tx.user_id, event }
+  db.history.insert((opened.id, tx.new_id()), Private(opened.id, entry))
+}
+
+pub data Entry { key id: Text, at: Moment, author: Text, event: Event }
+
+// Gives the newest first.
+export query list(user: User, db: State, id: Text) -> List<Entry> {
+  access.history(db, user, id).reversed().map(((entry_id, entry)) => Entry {
+    id: entry_id,
+    at: entry.at,
+    author: account.name_of(db, entry.author_id),
+    event: entry.event,
+  })
+}
