@@ -52,7 +52,10 @@ pub fn Lineup.taken_openings(self) -> Int { @finalists.count(it => it.holds_open
 pub fn Lineup.free_openings(self) -> Int { @openings - @taken_openings() }
 pub fn Lineup.find(self, id: Str) -> Finalist? { @finalists.first_where(it => it.id == id) }
 
-pub fn Lineup.position_of(self, id: Str) -> Int {
+// This is `find` for a mutation, which is refused if the finalist has been removed.
+pub fn Lineup.get(self, id: Str) -> Finalist { @finalists[@position_of(id)] }
+
+fn Lineup.position_of(self, id: Str) -> Int {
   @finalists.find_where(it => it.id == id)
     else fail calls.not_found("That finalist is no longer on this shortlist.")
 }

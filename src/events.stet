@@ -6,7 +6,7 @@ import ../share/lineup { Outcome, Timing }
 pub type Event =
   | started(JobSummary)
   | job_edited(JobSummary)
-  | added(name: Text)
+  | added(name: Text, timing: Timing?)
   | described(name: Text, old_name: Text)
   | dated(name: Text, timing: Timing)
   | ranked(line: List<Text>)

@@ -1,5 +1,7 @@
 // The people and the shortlist that most scenes start from.
 import server/scenarios { TestClient }
+import ../share/lineup { Days, Finalist, Profile, timing }
+import ./finalists
 import ./people { invited }
 import ./shortlists { Job, Shortlist }
 
@@ -14,3 +16,27 @@ pub fn new_team(openings: Int = 1) -> Team {
 }
 
 pub fn Team.shortlist(self) -> Shortlist { @rita.send(Server.shortlists.one(@id)) }
+
+// Ada can have until March 6. Ben would then decide from the 7th to the 10th, and Cleo's turn would
+// begin on her deadline. Ben himself is only lost if Ada has until the 9th or later.
+pub fn team_with_finalists(openings: Int = 1) -> Team {
+  team = new_team(openings)
+  team.add("Ada", hear_by: 3, days: 5)
+  team.add("Ben", hear_by: 9, days: 4)
+  team.add("Cleo", hear_by: 11, days: 2)
+  team
+}
+
+// `hear_by` is a day in March.
+pub fn Team.add(self, name: Str, hear_by: Int, days: Days) {
+  @rita.send(Server.finalists.add(@id, Profile { name }, timing(hear_by, days)))
+}
+
+pub fn Team.finalist(self, name: Str) -> Finalist {
+  @shortlist().lineup.finalists.first_where(it => it.profile.name == name)
+    else panic("no finalist has that name")
+}
+
+pub fn Team.order(self) -> Text {
+  @shortlist().lineup.finalists.map(it => Text(it.profile.name)).join(" ")
+}

@@ -1,0 +1,93 @@
+// Adding finalists, recording their dates, and ranking them.
+import calls { Edit, Seen }
+import server/backend { ServerZone, Tx, User }
+import ../share/lineup { Finalist, Profile, Timing }
+import ./access
+import ./history
+import ./state { State }
+
+// A recruiter who already knows the finalist's dates can give them too.
+export mutation add(
+  user: User,
+  edit db: State,
+  edit tx: Tx,
+  zone: ServerZone,
+  id: Text,
+  profile: Profile,
+  timing: Timing?,
+) {
+  var opened =
+    access.shortlist(db, user, id, if timing is none { :edit_finalists } else { :record_dates })
+  finalist_id = tx.new_id()
+  opened.shortlist.lineup.add(finalist_id, profile)
+  if timing is some(dates) {
+    opened.shortlist.lineup.set_timing(finalist_id, dates, zone.to_local(tx.now).date)
+  }
+
+  history.save(edit db, edit tx, opened, :added(profile.name, timing))
+}
+
+export mutation describe(
+  user: User,
+  edit db: State,
+  edit tx: Tx,
+  id: Text,
+  finalist_id: Text,
+  change: Edit<Profile>,
+) -> Profile {
+  var opened = access.shortlist(db, user, id, :edit_finalists)
+  saved = opened.shortlist.lineup.get(finalist_id).profile
+  profile = change.over(saved)
+  if profile == saved { return profile }
+
+  opened.shortlist.lineup.set_profile(finalist_id, profile)
+  history.save(edit db, edit tx, opened, :described(profile.name, saved.name))
+  profile
+}
+
+// The edit begins from none if the finalist has no dates yet.
+export mutation record_dates(
+  user: User,
+  edit db: State,
+  edit tx: Tx,
+  zone: ServerZone,
+  id: Text,
+  finalist_id: Text,
+  change: Edit<Timing?>,
+) -> Timing? {
+  var opened = access.shortlist(db, user, id, :record_dates)
+  saved = opened.shortlist.lineup.get(finalist_id).timing
+  timing = change.over(saved) else fail calls.invalid("Enter a date and a number of days.")
+  if timing == saved { return timing }
+
+  opened.shortlist.lineup.set_timing(finalist_id, timing, zone.to_local(tx.now).date)
+  name = opened.shortlist.lineup.get(finalist_id).profile.name
+  history.save(edit db, edit tx, opened, :dated(name, timing))
+  timing
+}
+
+// Ranks a finalist just ahead of another, or else last.
+export mutation move(
+  user: User,
+  edit db: State,
+  edit tx: Tx,
+  id: Text,
+  finalist_id: Text,
+  ahead_of: Text?,
+) {
+  var opened = access.shortlist(db, user, id, :rank)
+  saved = copy opened.shortlist.lineup
+  opened.shortlist.lineup.move(finalist_id, ahead_of)
+  if opened.shortlist.lineup == saved { return }
+
+  line = opened.shortlist.lineup.waiting().map(it => Text(it.profile.name))
+  history.save(edit db, edit tx, opened, :ranked(line))
+}
+
+export mutation remove(user: User, edit db: State, edit tx: Tx, id: Text, seen: Seen<Finalist>) {
+  var opened = access.shortlist(db, user, id, :edit_finalists)
+  finalist = opened.shortlist.lineup.get(seen.value.id)
+  seen.check_unchanged(finalist)
+  opened.shortlist.lineup.remove(finalist.id)
+  history.save(edit db, edit tx, opened, :removed(finalist.profile.name))
+}
