@@ -6,6 +6,7 @@ import ./account_mail
 import ./calendar
 import ./finalists
 import ./history
+import ./offers
 import ./people
 import ./reset
 import ./shortlists
@@ -24,6 +25,7 @@ pub fn add(edit router: backend.Router) {
   calendar.add_routes(edit router)
   finalists.add_routes(edit router)
   history.add_routes(edit router)
+  offers.add_routes(edit router)
   people.add_routes(edit router)
   reset.add_routes(edit router)
   shortlists.add_routes(edit router)

@@ -1,7 +1,10 @@
 // The people and the shortlist that most scenes start from.
+import calls { ExportCall, Seen }
 import server/scenarios { TestClient }
-import ../share/lineup { Days, Finalist, Profile, timing }
+import ../share/lineup { Days, Finalist, Outcome, Profile, march, timing }
+import ./calendar
 import ./finalists
+import ./offers { Situation }
 import ./people { invited }
 import ./shortlists { Job, Shortlist }
 
@@ -39,4 +42,14 @@ pub fn Team.finalist(self, name: Str) -> Finalist {
 
 pub fn Team.order(self) -> Text {
   @shortlist().lineup.finalists.map(it => Text(it.profile.name)).join(" ")
+}
+
+// The call that a page showing the shortlist as it is now would make. `until` is a day in March.
+pub fn Team.offer(self, name: Str, until: Int) -> ExportCall<()> {
+  seen = Situation { lineup: @shortlist().lineup, today: @rita.send(Server.calendar.today()) }
+  Server.offers.save(@id, Seen.of(seen), @finalist(name).id, march(until))
+}
+
+pub fn Team.answer(self, name: Str, outcome: Outcome) -> ExportCall<()> {
+  Server.offers.log(@id, Seen.of(@finalist(name)), outcome)
 }

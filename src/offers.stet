@@ -1,0 +1,60 @@
+// Saving offers, and logging what comes of them.
+import calls { Seen }
+import time { Date }
+import server/backend { ServerZone, Tx, User }
+import ../share/forecast
+import ../share/lineup { Finalist, Lineup, Outcome }
+import ./access
+import ./events { Event, OfferSummary }
+import ./history
+import ./state { State }
+
+// All that a forecast depends on. If this is as the recruiter saw it, then so are the backups that
+// their offer would lose.
+pub data Situation { lineup: Lineup, today: Date }
+
+const out_of_date =
+  "Nothing was saved, since the shortlist or today's date has changed. Check the backups again."
+
+// Makes an offer to the first finalist in line, or moves the reply date of one that's live.
+export mutation save(
+  user: User,
+  edit db: State,
+  edit tx: Tx,
+  zone: ServerZone,
+  id: Text,
+  seen: Seen<Situation>,
+  finalist_id: Text,
+  reply_by: Date,
+) {
+  var opened = access.shortlist(db, user, id, :log_offers)
+  today = zone.to_local(tx.now).date
+  seen.check_unchanged(Situation { lineup: opened.shortlist.lineup, today }, out_of_date)
+
+  finalist = opened.shortlist.lineup.get(finalist_id)
+  opened.shortlist.lineup.offer(finalist_id, reply_by, today)
+  lost = forecast.names_lost(forecast.backups(opened.shortlist.lineup, today))
+  summary = OfferSummary { name: finalist.profile.name, reply_by, lost }
+  event: Event = if finalist.stage is :waiting {
+    :offered(summary)
+  } else {
+    :reply_date_moved(summary)
+  }
+
+  history.save(edit db, edit tx, opened, event)
+}
+
+export mutation log(
+  user: User,
+  edit db: State,
+  edit tx: Tx,
+  id: Text,
+  seen: Seen<Finalist>,
+  outcome: Outcome,
+) {
+  var opened = access.shortlist(db, user, id, :log_offers)
+  finalist = opened.shortlist.lineup.get(seen.value.id)
+  seen.check_unchanged(finalist)
+  opened.shortlist.lineup.log(finalist.id, outcome)
+  history.save(edit db, edit tx, opened, :logged(finalist.profile.name, outcome))
+}
