@@ -1,10 +1,14 @@
+import calls { Edit, Seen }
 import server/access_test { Customer }
-import server/scenarios { anonymous }
+import server/scenarios { TestClient, anonymous }
 import server/two_worlds
+import ../share/lineup { Profile, timing }
 import ./account { joined, signed_in }
+import ./finalists
 import ./main { play }
 import ./people { invited }
 import ./shortlists { Job }
+import ./team { Team, new_team }
 
 // This fails if a user can see or change what's another's, or use what's only for staff. It finds
 // each export by itself.
@@ -28,13 +32,38 @@ test "only staff can tell what a member's email address is" with scenarios {
       () => admin.post_call(Server.people.invite("Ann", "ann@example.com", :manager)),
       () => admin.post_call(Server.people.invite("Ann", "amy@example.com", :manager)),
     )
+
+    try_to_edit(bo, "none")
   })
+}
+
+test "another hiring manager can't tell who is on a shortlist" with scenarios {
+  set_time_limit(5m)
+  two_worlds.run(play, worlds => {
+    (team, (omar, _)) = (new_team(), invited("Omar"))
+    _ = worlds.secretly_either(
+      owner: team.hana,
+      outsiders: [omar, anonymous()],
+      () => team.hana.post_call(Server.finalists.add(team.id, Profile { name: "Ada" }, none)),
+      () => team.hana.post_call(Server.finalists.add(team.id, Profile { name: "Ben" }, none)),
+    )
+
+    try_to_edit(omar, team.id)
+  })
+}
+
+// two_worlds can't make up valid arguments for these by itself.
+fn try_to_edit(outsider: TestClient, id: Str) {
+  job = Job { title: "Designer", manager_id: "someone" }
+  _ = outsider.post_call(Server.shortlists.edit_job(id, Edit.of(job, job)))
+  _ = outsider.post_call(Server.finalists.add(id, Profile { name: "Ada" }, none))
+  _ = outsider.post_call(Server.finalists.record_dates(id, "1", Edit.of(none, some(timing(9, 3)))))
 }
 
 // List what a lower role may use after `except`, so that a route that's added later is refused too.
 const only_for_admins = """
-  /_calls/people/* except /_calls/people/list /_calls/people/invite /_calls/people/withdraw
-  /_calls/people/set_disabled
+  /_calls/shortlists/delete /_calls/people/* except /_calls/people/list /_calls/people/invite
+  /_calls/people/withdraw /_calls/people/set_disabled
   """
 
 // This is called for each of two users, on one server. If the test can't make an export work, it
@@ -44,12 +73,51 @@ fn set_up_users(name: Str) -> Customer {
   expect signed_out.post("/_calls/sign_out", "").status() == 204
   ((clerk, _), (leaver, leaver_id)) =
     (invited("clerk-{name}", :recruiter), invited("left-{name}", :recruiter))
-  _ = clerk.send(Server.shortlists.start(Job { title: "Job for {name}", manager_id: user_id }))
+  go_through_a_search(name, user_id, manager: user, recruiter: clerk)
   Customer {
     people: [user],
     staff: [copy admin, copy clerk],  // They may see every user's data.
-    staff_only: ["/_calls/people/*", "/_calls/shortlists/start"],
+    staff_only: [
+      "/_calls/people/*",
+      "/_calls/offers/*",
+      "/_calls/finalists/record_dates",
+      "/_calls/shortlists/start",
+      "/_calls/shortlists/edit_job",
+      "/_calls/shortlists/close",
+      "/_calls/shortlists/reopen",
+      "/_calls/shortlists/delete",
+    ],
     refused: [(signed_out, "/_calls/account/my_name"), (clerk, only_for_admins)],
     leavers: [(leaver, admin.new_call(Server.people.set_disabled(leaver_id, true)))],
   }
+}
+
+// Sends each mutation once, so that the test has a working request to try as the wrong person.
+fn go_through_a_search(name: Str, manager_id: Str, manager: TestClient, recruiter: TestClient) {
+  job = Job { title: "Job for {name}", manager_id }
+  id = recruiter.send(Server.shortlists.start(job))
+  _ = recruiter.send(Server.shortlists.edit_job(id, Edit.of(job, Job { ..job, openings: 2 })))
+  recruiter.send(Server.shortlists.close(id))
+  recruiter.send(Server.shortlists.reopen(id))
+
+  team = Team { rita: recruiter, raj: recruiter, hana: manager, id }
+  for first_name in ["Ada", "Ben"] { team.add("{first_name} {name}", hear_by: 9, days: 3) }
+  manager.send(Server.finalists.add(id, Profile { name: "Cleo {name}" }, none))
+  ben = team.finalist("Ben {name}")
+  noted = Edit.of(ben.profile, Profile { ..ben.profile, note: "Known to {name}" })
+  _ = manager.send(Server.finalists.describe(id, ben.id, noted))
+  _ = recruiter.send(
+    Server.finalists.record_dates(id, ben.id, Edit.of(ben.timing, some(timing(8, 2))))
+  )
+  manager.send(Server.finalists.move(id, ben.id, none))
+  manager.send(Server.finalists.remove(id, Seen.of(team.finalist("Cleo {name}"))))
+  recruiter.send(team.offer("Ada {name}", until: 4))
+  recruiter.send(team.answer("Ada {name}", :accepted))
+
+  // The second of these changes nothing, so it works however often the test repeats it.
+  for _ in 0..2 { recruiter.send(team.offer("Ben {name}", until: 4)) }
+
+  spare_id = recruiter.send(Server.shortlists.start(job))
+  recruiter.send(Server.shortlists.close(spare_id))
+  signed_in("admin").send(Server.shortlists.delete(spare_id))
 }

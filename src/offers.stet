@@ -33,6 +33,8 @@ export mutation save(
 
   finalist = opened.shortlist.lineup.get(finalist_id)
   opened.shortlist.lineup.offer(finalist_id, reply_by, today)
+  if opened.shortlist.lineup.get(finalist_id) == finalist { return }
+
   lost = forecast.names_lost(forecast.backups(opened.shortlist.lineup, today))
   summary = OfferSummary { name: finalist.profile.name, reply_by, lost }
   event: Event = if finalist.stage is :waiting {

@@ -5,6 +5,7 @@ import server/private_rows { Private }
 import server/saved_state
 import server/store
 import ../share/lineup { Lineup }
+import ./changes
 import ./events { Event }
 import ./roles { Role }
 
@@ -55,12 +56,10 @@ pub State is saved_state.Stored {
   fn rules(before: State, after: State, edit tx: saved_state.Tx) {
     // A new table won't compile until it's listed here. Give it a rule, or write `name: _`.
     State { names, shortlists, history } = after
+    is_recruiter = tx.role >= Role.recruiter.rank()
 
     only_own_name = names.all_changes(before.names, (member_id, _, _) => member_id == tx.user_id)
-    tx.guard_rule(
-      "only staff can set someone else's name",
-      only_own_name or tx.role >= Role.recruiter.rank(),
-    )
+    tx.guard_rule("only staff can set someone else's name", only_own_name or is_recruiter)
 
     stays_with_caller = shortlists.all_changes(before.shortlists, (_, old_row, new_row) => {
       old_row?.owner == tx.user_id and new_row?.owner == tx.user_id
@@ -68,7 +67,29 @@ pub State is saved_state.Stored {
 
     tx.guard_rule(
       "a hiring manager changes only their own shortlists, and can't start or hand over one",
-      stays_with_caller or tx.role >= Role.recruiter.rank(),
+      stays_with_caller or is_recruiter,
+    )
+
+    is_managers_ranking = shortlists.all_changes(before.shortlists, (_, old_row, new_row) => {
+      (some(was), some(now)) = (old_row, new_row) else return true
+      was.owner == tx.user_id
+        or (was.read(private_rows.read_as(was.owner)) is some(earlier)
+          and now.read(private_rows.read_as(now.owner)) is some(later)
+          and changes.keeps_ranking(earlier.lineup, later.lineup))
+    })
+
+    tx.guard_rule("only its hiring manager ranks a shortlist", is_managers_ranking)
+
+    leaves_offers_alone = shortlists.all_changes(before.shortlists, (_, old_row, new_row) => {
+      reader = private_rows.read_as(tx.user_id)
+      old_row?.read(reader) is some(earlier)
+        and new_row?.read(reader) is some(later)
+        and changes.keeps_dates_and_offers(earlier.lineup, later.lineup)
+    })
+
+    tx.guard_rule(
+      "only recruiters record dates, offers and answers",
+      leaves_offers_alone or is_recruiter,
     )
 
     is_recorded = shortlists.all_changes(before.shortlists, (id, _, new_row) => {

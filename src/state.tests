@@ -1,7 +1,8 @@
 // These tests break each rule in `State.rules` on purpose. The mutations never do, so nothing else
 // would notice if a rule were weakened or removed.
+import ../share/lineup { Profile, march, three_in_line, timing }
 
-fn designer() -> Shortlist { Shortlist { title: "Designer", lineup: Lineup(1) } }
+fn designer() -> Shortlist { Shortlist { title: "Designer", lineup: three_in_line() } }
 
 fn entry_by(author_id: Str, shortlist_id: Str = "1") -> Private<Entry> {
   Private(shortlist_id, Entry { at: Moment.epoch(), author_id, event: :reopened })
@@ -52,4 +53,28 @@ test "an entry names its author, and is fixed until its shortlist is deleted" {
     current.shortlists.remove("1")
     current.history.remove(("1", "a"))
   })
+}
+
+test "only its hiring manager ranks a shortlist" {
+  var ranked = designer()
+  ranked.lineup.move("Ada", none)
+  expect may_save("hana", ranked) and not may_save("rita", ranked)
+
+  var longer = designer()
+  longer.lineup.add("Dev", Profile { name: "Dev" })
+  longer.lineup.remove("Ben")
+  expect may_save(each("hana", "rita"), longer)
+  longer.lineup.move("Dev", "Ada")
+  expect not may_save("rita", longer)
+}
+
+test "only recruiters record dates, offers and answers" {
+  var changed = designer()
+  match each(0..3) {
+    0 => changed.lineup.set_timing("Ben", timing(9, 9), march(1))
+    1 => changed.lineup.offer("Ada", march(4), march(1))
+    else => changed.lineup.log("Ben", :gone)
+  }
+
+  expect may_save("rita", changed) and not may_save("hana", changed)
 }
