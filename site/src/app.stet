@@ -1,15 +1,14 @@
-// The page. Each screen is a view with an address. To add one, write it in a file of its own and
-// import that file here.
+// The page. Each screen is a view with an address, in one of the files that's imported here.
 import calls { CallError }
 import site
-import ./layout { Layout }
+import ./layout { Brand, Layout }
 import ./account_screen
 import ./home_screen
 import ./people_screen
 import ./reset_screens
+import ./shortlist_screen
 import ./sign_in { SignInForm }
 
-// The page's settings, which an ordinary app leaves as they are.
 const config = site.Config {}
 
 // This takes a screen's place if there's no such address, or if a query that the screen awaits is
@@ -17,9 +16,26 @@ const config = site.Config {}
 view ErrorPage(error: CallError) at else in Layout {
   // If a session has just ended, the layout is already offering a sign-in.
   if error.kind is :signed_out and not Server.session_ended {
-    <SignInForm/>
+    <Welcome/>
   } else {
-    <h1>{error.message}</h1>
-    <a href="/">"Go to your shortlists"</a>
+    <main class="flow narrow">
+      <Brand/>
+      <h1>{error.message}</h1>
+      <a href="/">"Go to your shortlists"</a>
+    </main>
   }
+}
+
+view Welcome() {
+  <main class="welcome">
+    <div class="stack">
+      <Brand/>
+      <p class="pitch">"How long can your first choice think it over?"</p>
+      <p class="muted">
+        "Rank your finalists, record when each must hear back, and see who a reply date would cost you before the offer goes out."
+      </p>
+      <p class="muted">"If you don't have an account, ask a recruiter to invite you."</p>
+    </div>
+    <SignInForm/>
+  </main>
 }

@@ -2,15 +2,17 @@
 import ../../src/account
 import ../../src/people { Person }
 import ../../src/roles { Role }
-import ./layout { Field, Layout }
+import ./layout { Field, Shell }
 
-view PeopleScreen() at "/people" in Layout {
+view PeopleScreen() at "/people" in Shell {
   live everyone = await Server.people.list()
   live is_admin = await Server.account.is_admin()
 
   <title>"People"</title>
-  <nav><a href="/account">"Back"</a></nav>
-  <h1>"People"</h1>
+  <hgroup>
+    <h1>"People"</h1>
+    <p>"Recruiters and admins see every shortlist. A hiring manager sees only their own."</p>
+  </hgroup>
   <ul class="list">
     for person in @everyone { <PersonRow person={person} is_admin={@is_admin}/> }
   </ul>
@@ -28,7 +30,7 @@ view PeopleScreen() at "/people" in Layout {
       "Their role"
       <select name="role">
         for role in Role.all.filter(it => @is_admin or it is :manager) key role {
-          <option value={role}>{role.name}</option>
+          <option value={role}>{role_title(role)}</option>
         }
       </select>
     </label>
@@ -39,12 +41,18 @@ view PeopleScreen() at "/people" in Layout {
   </form>
 }
 
+table role_title(role: Role) -> Str {
+  :manager   => "Hiring manager"
+  :recruiter => "Recruiter"
+  :admin     => "Admin"
+}
+
 view PersonRow(person: Person, is_admin: Bool) {
   <li tabindex="-1">
     <div>
       "{person.name} ({person.email})"
       <small>
-        {person.role.name}
+        {role_title(person.role)}
         if person.is_invited { ", invited" }
       </small>
     </div>

@@ -1,0 +1,62 @@
+// One shortlist: what to do next, who is in line, and what has happened so far.
+import icons { Icon }
+import router
+import widgets/dialog
+import widgets/menus { Menu, MenuItem }
+import ../../src/shortlists { Shortlist }
+import ./job_forms { JobDialog }
+import ./layout { Shell }
+
+view ShortlistScreen(id: Text) at "/shortlists/{id}" in Shell {
+  live shortlist = await Server.shortlists.one(id)
+
+  <title>{@shortlist.job.title}</title>
+  <Heading shortlist={@shortlist}/>
+}
+
+view Heading(shortlist: Shortlist) {
+  var is_editing = false
+
+  <header>
+    <hgroup>
+      <h1>{shortlist.job.title}</h1>
+      <p>
+        if shortlist.is_closed { <span class="badge">"Closed"</span> " " }
+        "{shortlist.job.openings.with_noun("opening", "openings")} · Ranked by {shortlist.manager_name}"
+      </p>
+    </hgroup>
+    if shortlist.allowed.has(:edit_job) or shortlist.allowed.has(:reopen) {
+      <ManageMenu shortlist={shortlist} on.edit_job={@is_editing = true}/>
+    }
+  </header>
+  if @is_editing {
+    <JobDialog shortlist={shortlist} on.close={@is_editing = false}/>
+  }
+}
+
+view ManageMenu(shortlist: Shortlist, on.edit_job) {
+  <Menu>
+    view label() { "Manage" <Icon name={icons.chevron_down}/> }
+    if shortlist.allowed.has(:edit_job) { <MenuItem on.click={on.edit_job()}>"Edit job"</MenuItem> }
+    if shortlist.allowed.has(:close) {
+      <MenuItem on.click={Server.shortlists.close(shortlist.id)}>"Close shortlist"</MenuItem>
+    }
+    if shortlist.allowed.has(:reopen) {
+      <MenuItem on.click={Server.shortlists.reopen(shortlist.id)}>"Reopen shortlist"</MenuItem>
+    }
+    if shortlist.allowed.has(:delete) {
+      <MenuItem on.click={delete(shortlist.id, shortlist.job.title)}>"Delete shortlist"</MenuItem>
+    }
+  </Menu>
+}
+
+// This isn't in a view, since the screen goes as soon as its shortlist does.
+action delete(id: Text, title: Text) {
+  skip if running
+
+  detail = "Its finalists and its history go too. This can't be undone."
+  if await dialog.confirm("Delete “{title}”?", detail, accept: "Delete", is_destructive: true) {
+    await Server.shortlists.delete(id)
+    router.replace("/")
+  }
+}
