@@ -1,5 +1,6 @@
 // The people and the shortlist that most scenes start from.
 import calls { ExportCall, Seen }
+import test_tabs { BrowserTab }
 import server/scenarios { TestClient }
 import ../share/lineup { Days, Finalist, Outcome, Profile, march, timing }
 import ./calendar
@@ -17,6 +18,8 @@ pub fn new_team(openings: Int = 1) -> Team {
   id = rita.send(Server.shortlists.start(Job { title: "Designer", openings, manager_id }))
   Team { rita, raj, hana, id }
 }
+
+pub fn Team.open(self, person: TestClient) -> BrowserTab { person.open_tab("/shortlists/{@id}") }
 
 pub fn Team.shortlist(self) -> Shortlist { @rita.send(Server.shortlists.one(@id)) }
 

@@ -3,15 +3,19 @@ import icons { Icon }
 import router
 import widgets/dialog
 import widgets/menus { Menu, MenuItem }
+import ../../src/calendar
 import ../../src/shortlists { Shortlist }
 import ./job_forms { JobDialog }
 import ./layout { Shell }
+import ./line { Line }
 
 view ShortlistScreen(id: Text) at "/shortlists/{id}" in Shell {
   live shortlist = await Server.shortlists.one(id)
+  live today = await Server.calendar.today()
 
   <title>{@shortlist.job.title}</title>
   <Heading shortlist={@shortlist}/>
+  <Line shortlist={@shortlist} today={@today}/>
 }
 
 view Heading(shortlist: Shortlist) {

@@ -1,0 +1,22 @@
+// How the page writes dates.
+import locale
+import time { Date }
+import ../../share/turns { Turn }
+
+// As in "Mar 6".
+pub fn short_date(date: Date) -> Text { locale.date(date, :month_and_day) }
+
+// As in "Sat, Mar 6".
+pub fn full_date(date: Date) -> Text { "{locale.date(date, :short_weekday)}, {short_date(date)}" }
+
+pub fn turn_dates(turn: Turn) -> Text {
+  (first, last) = (Date.from_day_number(turn.first), Date.from_day_number(turn.last))
+  if first == last { short_date(first) } else { "{short_date(first)} – {short_date(last)}" }
+}
+
+pub fn day_count(days: Int) -> Text { days.with_noun("day", "days") }
+
+// Counts both ends, as a turn does.
+pub fn days_from(first: Date, through: Date) -> Int {
+  through.day_number() - first.day_number() + 1
+}

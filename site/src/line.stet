@@ -1,0 +1,65 @@
+// The timeline of a shortlist, where its hiring manager drags the finalists into order.
+import time { Date }
+import extra/sortable { Sortable }
+import ../../share/lineup { Lineup }
+import ../../src/finalists
+import ../../src/shortlists { Shortlist }
+import ./timeline { Axis, Legend, TurnRow }
+import ./timeline_rows { line_rows, offer_rows, scale_for }
+
+pub view Line(shortlist: Shortlist, today: Date) {
+  live moves =
+    Server.finalists.move.pending.map(call => (call.args.finalist_id, call.args.ahead_of))
+  live offers = offer_rows(shortlist.lineup, today)
+  live line = line_rows(with_moves(shortlist.lineup, @moves), today, shortlist.is_closed)
+  live scale = scale_for(@offers + @line, today)
+  live has_turns = (@offers + @line).any(row => row.standing is not :idle)
+
+  <section>
+    <header>
+      <hgroup>
+        <h2>"Who is in line"</h2>
+        if shortlist.allowed.has(:rank) and @line.size > 1 {
+          <p>"Drag the finalists into your order, with your first choice on top."</p>
+        }
+      </hgroup>
+    </header>
+    <div class="timeline" class.has-handles={shortlist.allowed.has(:rank)}>
+      if @has_turns { <Axis scale={@scale}/> }
+      <ul aria-label="Live offers">
+        for row in @offers key row.finalist.id { <li><TurnRow row={row} scale={@scale}/></li> }
+      </ul>
+      if shortlist.allowed.has(:rank) and not @line.is_empty() {
+        <Sortable
+          items={@line}
+          id={row => row.finalist.id}
+          name={row => row.finalist.profile.name}
+          label="Finalists in line"
+          on.move={Server.finalists.move(shortlist.id, value.id, value.before)}
+        >
+          view row(row) { <TurnRow row={row} scale={@scale}/> }
+        </Sortable>
+      } else {
+        <ul aria-label="Finalists in line">
+          for row in @line key row.finalist.id { <li><TurnRow row={row} scale={@scale}/></li> }
+        </ul>
+      }
+    </div>
+    if @has_turns {
+      <Legend/>
+    } else if @line.is_empty() {
+      <p class="empty">"Nobody is in line."</p>
+    }
+  </section>
+}
+
+// Shows a drag at once, before the server has saved it. If a finalist has gone meanwhile, the
+// server's refusal says so.
+fn with_moves(saved: Lineup, moves: [(Text, Text?)]) -> Lineup {
+  var lineup = copy saved
+  for (id, ahead_of) in moves {
+    lineup.move(id, ahead_of) catch _ { continue }
+  }
+
+  lineup
+}

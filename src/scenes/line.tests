@@ -1,0 +1,78 @@
+// The timeline and the ranking, through the page.
+import test_tabs { BrowserTab, css }
+import server/scenarios { becomes_true, wait }
+import ../../share/lineup { Profile }
+import ../finalists
+import ../main { play }
+import ../team { new_team, team_with_finalists }
+
+with scenarios, test_tabs
+
+pub fn verdicts(tab: BrowserTab) -> List<Text> { tab.texts(css(".verdict strong")) }
+
+fn columns_of(tab: BrowserTab, selector: Str) -> Text {
+  style = tab.attribute(css(selector), "style") else ""
+  style.replace("grid-column:", "").replace(";", "").trim()
+}
+
+test "each turn is drawn after the one before, with a flag at its deadline" {
+  play(() => {
+    team = team_with_finalists()
+    team.rita.send(team.offer("Ada", until: 7))
+    wait(24h)
+    tab = team.open(team.rita)
+    expect verdicts(tab) == ["Deciding", "Safe by 1 day", "Lost by 1 day"]
+    expect tab.texts(css(".verdict small"))
+      == ["Mar 2 – Mar 7", "Mar 8 – Mar 11", "Mar 12 – Mar 13"]
+    expect tab.texts(css(".timing"))
+      == ["Needs 5 days", "Hear by Mar 9 · Needs 4 days", "Hear by Mar 11 · Needs 2 days"]
+
+    // The first column is Tuesday, March 2, and a bar ends where its second column begins.
+    expect tab.texts(css(".axis b")) == ["Today", "Mar 9"]
+    expect tab.texts(css(".bar")) == ["6d", "4d", "2d"]
+    expect columns_of(tab, ".is-offered .bar") == "1 / 7"
+    expect columns_of(tab, ".is-safe .bar") == "7 / 11"
+      and columns_of(tab, ".is-safe .deadline") == "8"
+    expect columns_of(tab, ".is-lost .bar") == "11 / 13"
+      and columns_of(tab, ".is-lost .deadline") == "10"
+    expect columns_of(tab, ".is-lost .weekend:first-child") == "5"
+  })
+}
+
+test "a screen that's left open overnight shows what the delay has cost" {
+  play(() => {
+    team = team_with_finalists()
+    wait(38h + 59m)
+    tab = team.open(team.hana)
+    expect verdicts(tab) == ["Safe by 1 day", "Safe by 2 days", "Safe, just in time"]
+    wait(2m)
+    expect verdicts(tab) == ["Safe, just in time", "Safe by 1 day", "Lost by 1 day"]
+  })
+}
+
+test "a manager's new order shows at once, and reaches the recruiter's screen" {
+  play(() => {
+    team = team_with_finalists()
+    (hana, rita) = (team.open(team.hana), team.open(team.rita))
+    hana.set_network(:late_request(2s))
+    hana.focus(css(".timeline li:last-child > button"))
+    for key in ["space", "arrowup", "space"] { hana.press(key) }
+    expect hana.texts(css(".who strong")) == ["Ada", "Cleo", "Ben"]
+      and team.order() == "Ada Ben Cleo"
+    expect becomes_true(
+      10s,
+      () => verdicts(rita) == ["Safe by 2 days", "Safe by 5 days", "Safe by 1 day"],
+    )
+    expect rita.count(css(".timeline li > button")) == 0
+  })
+}
+
+test "nobody is shown as safe behind a finalist who has no dates" {
+  play(() => {
+    team = new_team()
+    expect team.open(team.hana).is_visible("Nobody is in line.")
+    team.hana.send(Server.finalists.add(team.id, Profile { name: "Ada" }, none))
+    team.add("Ben", hear_by: 300, days: 2)
+    expect verdicts(team.open(team.hana)) == ["Can't tell yet", "Can't tell yet"]
+  })
+}
