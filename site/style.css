@@ -16,6 +16,7 @@
 h1, h2, h3 { overflow-wrap: anywhere }
 .brand { display: flex; align-items: center; gap: .5rem; font: 600 1.1rem var(--font-heading); text-decoration: none }
 .account-link { display: flex; align-items: center; gap: .5rem; color: inherit; text-decoration: none }
+.field-pair { display: grid; grid-template-columns: 3fr 2fr; gap: 1rem; align-items: start }
 .shell form.card { max-width: 32rem }
 
 .welcome { display: grid; grid-template-columns: repeat(auto-fit, minmax(min(20rem, 100%), 1fr)); gap: 2rem 4rem; align-content: center; align-items: center; max-width: 60rem; min-height: 90dvh; margin-inline: auto; padding: 1.5rem }

@@ -1,11 +1,14 @@
 // The timeline of a shortlist, where its hiring manager drags the finalists into order.
+import icons { Icon }
 import time { Date }
 import extra/sortable { Sortable }
 import ../../share/lineup { Lineup }
 import ../../src/finalists
 import ../../src/shortlists { Shortlist }
+import ./finalist_forms { AddFinalistDialog }
+import ./finalist_menu { Editing, FinalistDialogs, FinalistMenu }
 import ./timeline { Axis, Legend, TurnRow }
-import ./timeline_rows { line_rows, offer_rows, scale_for }
+import ./timeline_rows { Row, Scale, line_rows, offer_rows, scale_for }
 
 pub view Line(shortlist: Shortlist, today: Date) {
   live moves =
@@ -14,6 +17,8 @@ pub view Line(shortlist: Shortlist, today: Date) {
   live line = line_rows(with_moves(shortlist.lineup, @moves), today, shortlist.is_closed)
   live scale = scale_for(@offers + @line, today)
   live has_turns = (@offers + @line).any(row => row.standing is not :idle)
+  var is_adding = false
+  var editing: Editing? = none
 
   <section>
     <header>
@@ -23,11 +28,16 @@ pub view Line(shortlist: Shortlist, today: Date) {
           <p>"Drag the finalists into your order, with your first choice on top."</p>
         }
       </hgroup>
+      if shortlist.allowed.has(:edit_finalists) {
+        <button on.click={@is_adding = true}><Icon name={icons.user_plus}/>"Add finalist"</button>
+      }
     </header>
     <div class="timeline" class.has-handles={shortlist.allowed.has(:rank)}>
       if @has_turns { <Axis scale={@scale}/> }
       <ul aria-label="Live offers">
-        for row in @offers key row.finalist.id { <li><TurnRow row={row} scale={@scale}/></li> }
+        for row in @offers key row.finalist.id {
+          <li><LineRow shortlist={shortlist} row={row} scale={@scale} editing={edit @editing}/></li>
+        }
       </ul>
       if shortlist.allowed.has(:rank) and not @line.is_empty() {
         <Sortable
@@ -37,11 +47,17 @@ pub view Line(shortlist: Shortlist, today: Date) {
           label="Finalists in line"
           on.move={Server.finalists.move(shortlist.id, value.id, value.before)}
         >
-          view row(row) { <TurnRow row={row} scale={@scale}/> }
+          view row(row) {
+            <LineRow shortlist={shortlist} row={row} scale={@scale} editing={edit @editing}/>
+          }
         </Sortable>
       } else {
         <ul aria-label="Finalists in line">
-          for row in @line key row.finalist.id { <li><TurnRow row={row} scale={@scale}/></li> }
+          for row in @line key row.finalist.id {
+            <li>
+              <LineRow shortlist={shortlist} row={row} scale={@scale} editing={edit @editing}/>
+            </li>
+          }
         </ul>
       }
     </div>
@@ -51,6 +67,20 @@ pub view Line(shortlist: Shortlist, today: Date) {
       <p class="empty">"Nobody is in line."</p>
     }
   </section>
+  <FinalistDialogs shortlist={shortlist} editing={edit @editing}/>
+  if @is_adding {
+    <AddFinalistDialog
+      id={shortlist.id}
+      may_record_dates={shortlist.allowed.has(:record_dates)}
+      on.close={@is_adding = false}
+    />
+  }
+}
+
+view LineRow(shortlist: Shortlist, row: Row, scale: Scale, edit editing: Editing?) {
+  <TurnRow row={row} scale={scale}>
+    <FinalistMenu shortlist={shortlist} finalist={row.finalist} editing={edit @editing}/>
+  </TurnRow>
 }
 
 // Shows a drag at once, before the server has saved it. If a finalist has gone meanwhile, the

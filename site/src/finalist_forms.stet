@@ -1,0 +1,93 @@
+// The forms that add a finalist, describe one, and record their dates.
+import calls
+import editing { Draft }
+import time { Date }
+import widgets/dialog { Dialog }
+import ../../share/lineup { Days, Finalist, Profile, Timing }
+import ../../src/finalists
+import ./layout { Field, FormButtons }
+
+pub view AddFinalistDialog(id: Text, may_record_dates: Bool, on.close) {
+  fn add(profile: Profile, hear_by: Date?, days: Days?) {
+    await Server.finalists.add(id, profile, timing_from(hear_by, days))
+  }
+
+  <Dialog aria-label="Add a finalist" on.close={on.close()}>
+    <h2>"Add a finalist"</h2>
+    <form
+      on.submit={
+        await add(form)
+        form.reset()
+        on.close()
+      }
+    >
+      <Field label="Name" name="name" required autofocus autocomplete="off"/>
+      <Field label="Note (optional)" name="note" autocomplete="off"/>
+      if may_record_dates {
+        <div class="field-pair">
+          <Field label="Must hear back by" name="hear_by" type="date"/>
+          <Field label="Days to decide" name="days" type="number"/>
+        </div>
+        <small class="muted">"If you haven't asked them yet, leave both blank."</small>
+      }
+      <FormButtons save="Add to the line" on.cancel={on.close()}/>
+    </form>
+  </Dialog>
+}
+
+fn timing_from(hear_by: Date?, days: Days?) -> Timing? {
+  if hear_by is none and days is none { return none }
+  Timing {
+    hear_by: hear_by else fail calls.invalid("Enter the date too.", field: "hear_by"),
+    days: days else fail calls.invalid("Enter their days too.", field: "days"),
+  }
+}
+
+pub view ProfileDialog(id: Text, finalist: Finalist, on.close) {
+  var draft = Draft.of(finalist.profile)
+
+  <Dialog aria-label="Edit a finalist" on.close={on.close()}>
+    <h2>"Edit {finalist.profile.name}"</h2>
+    <form
+      edits={edit @draft}
+      key={finalist.id}
+      on.submit={
+        await Server.finalists.describe(id, finalist.id, form)
+        on.close()
+      }
+    >
+      <Field label="Name" value={edit @draft.name} required autofocus/>
+      <Field label="Note (optional)" value={edit @draft.note}/>
+      <FormButtons save="Save" on.cancel={on.close()}/>
+    </form>
+  </Dialog>
+}
+
+pub view DatesDialog(id: Text, finalist: Finalist, on.close) {
+  var draft = Draft.of(finalist.timing)
+
+  <Dialog aria-label="Record a finalist's dates" on.close={on.close()}>
+    <h2>"Dates for {finalist.profile.name}"</h2>
+    <form
+      edits={edit @draft}
+      key={finalist.id}
+      on.submit={
+        await Server.finalists.record_dates(id, finalist.id, form)
+        on.close()
+      }
+    >
+      <div class="field-pair">
+        <Field
+          label="Must hear back by"
+          type="date"
+          value={edit @draft.hear_by}
+          required
+          autofocus
+        />
+        <Field label="Days to decide" type="number" value={edit @draft.days} required/>
+      </div>
+      <small class="muted">"Count the day of the offer, and any weekend."</small>
+      <FormButtons save="Save" on.cancel={on.close()}/>
+    </form>
+  </Dialog>
+}

@@ -1,0 +1,51 @@
+// What can be done about one finalist.
+import calls
+import icons { Icon }
+import widgets/dialog
+import widgets/menus { Menu, MenuItem }
+import ../../share/lineup { Finalist }
+import ../../src/finalists
+import ../../src/shortlists { Shortlist }
+import ./finalist_forms { DatesDialog, ProfileDialog }
+
+// The form that's open, with its finalist's id.
+pub type Editing = profile(Text) | dates(Text)
+
+pub view FinalistMenu(shortlist: Shortlist, finalist: Finalist, edit editing: Editing?) {
+  live decision = calls.deciding_on(finalist)
+  live name = finalist.profile.name
+
+  action remove() {
+    skip if running
+
+    if await dialog.confirm(
+      "Remove {@name} from this shortlist?",
+      accept: "Remove",
+      is_destructive: true,
+    ) {
+      await Server.finalists.remove(shortlist.id, @decision.seen)
+    }
+  }
+
+  if not shortlist.allowed.has(:edit_finalists) { return }
+  <Menu class="ghost icon" aria-label="More for {@name}">
+    view label() { <Icon name={icons.ellipsis}/> }
+    if shortlist.allowed.has(:record_dates) {
+      <MenuItem on.click={@editing = :dates(finalist.id)}>"Record dates"</MenuItem>
+    }
+    <MenuItem on.click={@editing = :profile(finalist.id)}>"Edit name or note"</MenuItem>
+    if finalist.stage is :waiting {
+      <MenuItem on.click={remove()}>"Remove from shortlist"</MenuItem>
+    }
+  </Menu>
+}
+
+// This is drawn outside the rows, so that a form stays open if someone else moves its finalist.
+pub view FinalistDialogs(shortlist: Shortlist, edit editing: Editing?) {
+  if @editing is some(:profile(id)) and shortlist.lineup.find(id) is some(finalist) {
+    <ProfileDialog id={shortlist.id} finalist={finalist} on.close={@editing = none}/>
+  }
+  if @editing is some(:dates(id)) and shortlist.lineup.find(id) is some(finalist) {
+    <DatesDialog id={shortlist.id} finalist={finalist} on.close={@editing = none}/>
+  }
+}
