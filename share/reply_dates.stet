@@ -3,12 +3,16 @@ import time { Date }
 import ./forecast { Backup }
 import ./lineup { Lineup, max_reply_days }
 
-// Forecasts the backups as if this finalist had an offer until `reply_by`. Returns none if that
+// Returns the lineup as it would be if this finalist had an offer until `reply_by`, or none if that
 // offer would be refused.
-pub fn backups_if(lineup: Lineup, id: Str, reply_by: Date, today: Date) -> List<Backup>? {
+pub fn with_offer(lineup: Lineup, id: Str, reply_by: Date, today: Date) -> Lineup? {
   var supposed = copy lineup
   supposed.offer(id, reply_by, today) catch _ { return none }
-  forecast.backups(supposed, today)
+  supposed
+}
+
+pub fn backups_if(lineup: Lineup, id: Str, reply_by: Date, today: Date) -> List<Backup>? {
+  forecast.backups(try with_offer(lineup, id, reply_by, today), today)
 }
 
 // `first_lost` names the backups who would be lost by waiting one day longer.

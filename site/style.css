@@ -17,7 +17,10 @@ h1, h2, h3 { overflow-wrap: anywhere }
 .brand { display: flex; align-items: center; gap: .5rem; font: 600 1.1rem var(--font-heading); text-decoration: none }
 .account-link { display: flex; align-items: center; gap: .5rem; color: inherit; text-decoration: none }
 .field-pair { display: grid; grid-template-columns: 3fr 2fr; gap: 1rem; align-items: start }
-.shell form.card { max-width: 32rem }
+.shell main > form.card { max-width: 32rem }
+.back { display: flex; align-items: center; gap: .35rem; width: fit-content; text-decoration: none }
+.planner { --column-width: 20rem; align-items: start }
+.consequences { --gap: .5rem }
 
 .welcome { display: grid; grid-template-columns: repeat(auto-fit, minmax(min(20rem, 100%), 1fr)); gap: 2rem 4rem; align-content: center; align-items: center; max-width: 60rem; min-height: 90dvh; margin-inline: auto; padding: 1.5rem }
 .pitch { font: 600 clamp(1.8rem, 4vw, 2.6rem) / 1.15 var(--font-heading) }

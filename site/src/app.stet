@@ -4,6 +4,7 @@ import site
 import ./layout { Brand, Layout }
 import ./account_screen
 import ./home_screen
+import ./offer_screen
 import ./people_screen
 import ./reset_screens
 import ./shortlist_screen

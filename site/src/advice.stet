@@ -1,0 +1,74 @@
+// Puts into words how long someone can have to consider an offer.
+import locale
+import time { Date }
+import ../../share/forecast { Backup }
+import ../../share/lineup { Finalist, Lineup }
+import ../../share/reply_dates { Limit }
+import ./dates { day_count, days_from, full_date }
+
+pub data Advice { headline: Text, detail: Text }
+
+pub fn advice_for(lineup: Lineup, finalist: Finalist, today: Date) -> Advice {
+  at_best = reply_dates.backups_if(lineup, finalist.id, today, today) else []
+  limit = reply_dates.limit(lineup, finalist.id, today)
+  sentences = if limit is some(found) { about_limit(found, finalist, today) } else { List<Text>() }
+  Advice {
+    headline: headline(finalist.profile.name, limit, at_best),
+    detail: (sentences + about_backups(at_best)).join(" "),
+  }
+}
+
+fn headline(name: Str, limit: Limit?, at_best: [Backup]) -> Text {
+  is_certain = not at_best.any(it => it.verdict is :unknown)
+  if limit is some(found) {
+    "{name} can have until {full_date(found.last_safe)}{if is_certain { "" } else { " at most" }}"
+  } else if not is_certain {
+    "It's too soon to say how long {name} can have"
+  } else if at_best.is_empty() {
+    "{name} has no backup"
+  } else {
+    "{name}'s reply date won't change who is kept"
+  }
+}
+
+fn about_limit(limit: Limit, finalist: Finalist, today: Date) -> List<Text> {
+  cost: Text = "Any later, and you'd lose {locale.list(limit.first_lost)}."
+  (some(timing), :waiting) = (finalist.timing, finalist.stage) else return [cost]
+  days = days_from(today, limit.last_safe)
+  joiner = if days < timing.days { "but" } else { "and" }
+  ["That's {day_count(days)}, {joiner} they need {timing.days}.", cost]
+}
+
+fn about_backups(at_best: [Backup]) -> List<Text> {
+  var sentences = List<Text>()
+  lost = forecast.names_lost(at_best)
+  if not lost.is_empty() {
+    sentences.push("{locale.list(lost)} would be lost whatever the date.")
+  }
+
+  undated =
+    at_best.filter(it => it.finalist.timing is none).map(it => Text(it.finalist.profile.name))
+  if not undated.is_empty() {
+    sentences.push("Dates are missing for {locale.list(undated)}.")
+  }
+
+  sentences
+}
+
+// What a reply date would cost the finalist who is given it.
+pub fn cautions(finalist: Finalist, reply_by: Date, today: Date) -> List<Text> {
+  (name, timing) = (finalist.profile.name, finalist.timing else return [])
+  var sentences = List<Text>()
+  days = days_from(if finalist.stage is :offered(offer) { offer.made_on } else { today }, reply_by)
+  if days < timing.days {
+    sentences.push("This gives {name} {day_count(days)}, but they need {timing.days}.")
+  }
+
+  if finalist.stage is :waiting and timing.hear_by < today {
+    sentences.push(
+      "{name} had to hear back by {full_date(timing.hear_by)}, and may have gone elsewhere."
+    )
+  }
+
+  sentences
+}

@@ -1,0 +1,141 @@
+// Tries out reply dates for an offer, and shows which backups each would lose, before it's saved.
+import calls
+import icons { Icon }
+import locale
+import router
+import time { Date }
+import widgets/toasts
+import ../../share/forecast { Backup }
+import ../../share/lineup { Finalist, Lineup, reply_date_refusal }
+import ../../share/reply_dates
+import ../../src/calendar
+import ../../src/offers { Situation }
+import ../../src/shortlists { Shortlist }
+import ./advice { advice_for, cautions }
+import ./dates { full_date }
+import ./layout { Field, Shell }
+import ./reply_calendar { ReplyCalendar }
+import ./timeline { Axis, Legend, TurnRow }
+import ./timeline_rows { line_rows, offer_rows, scale_for }
+
+view OfferScreen(id: Text, finalist_id: Text) at "/shortlists/{id}/offer/{finalist_id}" in Shell {
+  live shortlist = await Server.shortlists.one(id)
+  live today = await Server.calendar.today()
+
+  <title>"Offer for {@shortlist.job.title}"</title>
+  <a class="back" href="/shortlists/{id}"><Icon name={icons.arrow_left}/>{@shortlist.job.title}</a>
+  if @shortlist.lineup.find(finalist_id) is some(finalist) {
+    if @shortlist.lineup.offer_refusal(finalist) is some(reason) {
+      <p class="alert warning" role="alert">{reason}</p>
+    } else if @shortlist.is_closed {
+      <p class="alert warning" role="alert">"This shortlist has been closed."</p>
+    } else {
+      <Planner key={finalist.id} shortlist={@shortlist} finalist={finalist} today={@today}/>
+    }
+  } else {
+    <p class="alert warning" role="alert">"That finalist is no longer on this shortlist."</p>
+  }
+}
+
+view Planner(shortlist: Shortlist, finalist: Finalist, today: Date) {
+  var reply_by: Date? = starting_date(finalist, today)
+  live advice = advice_for(shortlist.lineup, finalist, today)
+  live decision = calls.deciding_on(Situation { lineup: shortlist.lineup, today })
+  live supposed = if @reply_by is some(date) {
+    reply_dates.with_offer(shortlist.lineup, finalist.id, date, today)
+  } else {
+    none
+  }
+
+  fn save() {
+    date = @reply_by else return
+    await Server.offers.save(shortlist.id, @decision.seen, finalist.id, date)
+    toasts.show("{finalist.profile.name} has until {full_date(date)}.", kind: :success)
+    router.replace("/shortlists/{shortlist.id}")
+  }
+
+  <hgroup><h1>{@advice.headline}</h1><p>{@advice.detail}</p></hgroup>
+  <div class="columns planner">
+    <ReplyCalendar
+      lineup={shortlist.lineup}
+      finalist_id={finalist.id}
+      today={today}
+      chosen={@reply_by}
+      on.choose={@reply_by = value}
+    />
+    <form class="card" data-never-store="" on.submit={await save()}>
+      <Field label="Reply by" type="date" value={edit @reply_by} required/>
+      if finalist.stage is :offered(offer) {
+        <small class="muted">
+          "{finalist.profile.name} already has an offer, until {full_date(offer.reply_by)}."
+        </small>
+      }
+      if @reply_by is some(date) {
+        <Consequences finalist={finalist} supposed={@supposed} reply_by={date} today={today}/>
+      }
+      if shortlist.allowed.has(:log_offers) {
+        <button class="primary" disabled={@supposed is none}>
+          if finalist.stage is :waiting { "Save offer" } else { "Save reply date" }
+        </button>
+      } else {
+        <small class="muted">"Try any date you like. Only a recruiter can save one."</small>
+      }
+    </form>
+  </div>
+  if @supposed is some(lineup) { <Preview lineup={lineup} today={today}/> }
+}
+
+// A new offer starts from the days that its finalist needs, or else from a week.
+fn starting_date(finalist: Finalist, today: Date) -> Date? {
+  if finalist.stage is :offered(offer) {
+    return if offer.reply_by < today { today } else { offer.reply_by }
+  }
+
+  today.plus_days((finalist.timing?.days else 7) - 1)
+}
+
+view Consequences(finalist: Finalist, supposed: Lineup?, reply_by: Date, today: Date) {
+  <div class="stack consequences" role="status">
+    if supposed is some(lineup) {
+      <Cost backups={forecast.backups(lineup, today)}/>
+      for caution in cautions(finalist, reply_by, today) { <p class="alert warning">{caution}</p> }
+    } else if reply_date_refusal(reply_by, today) is some(reason) {
+      <p class="alert danger">{reason}</p>
+    }
+  </div>
+}
+
+view Cost(backups: List<Backup>) {
+  lost = forecast.names_lost(backups)
+  unknown = backups.filter(it => it.verdict is :unknown).map(it => Text(it.finalist.profile.name))
+
+  if not lost.is_empty() {
+    <p class="alert danger">"You'd lose {locale.list(lost)}."</p>
+  }
+  if not unknown.is_empty() {
+    <p class="alert warning">
+      "With dates missing, you can't count on {locale.list(unknown, :disjunction)}."
+    </p>
+  }
+  if backups.is_empty() {
+    <p class="alert">"Nobody else is in line."</p>
+  } else if lost.is_empty() and unknown.is_empty() {
+    <p class="alert success">"Every backup is safe."</p>
+  }
+}
+
+view Preview(lineup: Lineup, today: Date) {
+  live rows = offer_rows(lineup, today) + line_rows(lineup, today)
+  live scale = scale_for(@rows, today)
+
+  <section>
+    <h2>"If everyone takes all their days"</h2>
+    <div class="timeline">
+      <Axis scale={@scale}/>
+      <ul>
+        for row in @rows key row.finalist.id { <li><TurnRow row={row} scale={@scale}/></li> }
+      </ul>
+    </div>
+    <Legend/>
+  </section>
+}

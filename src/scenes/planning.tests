@@ -1,0 +1,123 @@
+// Choosing a reply date, through the page.
+import calls { Edit }
+import test_tabs { BrowserTab, css }
+import server/scenarios { TestClient, becomes_true, wait }
+import ../../share/lineup { Profile, offered_until, timing }
+import ../finalists
+import ../main { play }
+import ../team { Team, new_team, team_with_finalists }
+import ./line { verdicts }
+
+with scenarios, test_tabs
+
+fn plan_for_ada(team: Team, person: TestClient) -> BrowserTab {
+  person.open_tab("/shortlists/{team.id}/offer/{team.finalist("Ada").id}")
+}
+
+fn consequences(tab: BrowserTab) -> List<Text> { tab.texts(css(".consequences p")) }
+
+test "a recruiter sees who each reply date would lose, before anything is saved" {
+  play(() => {
+    team = team_with_finalists()
+    tab = plan_for_ada(team, team.rita)
+    expect tab.is_visible("Ada can have until Sat, Mar 6")
+    expect tab.is_visible("That's 6 days, and they need 5. Any later, and you'd lose Cleo.")
+    expect tab.value("Reply by") == "2027-03-05" and consequences(tab) == ["Every backup is safe."]
+    expect tab.count(css(".all-safe")) == 6 and tab.count(css(".all-lost")) == 20
+
+    tab.click("Tue, Mar 9: 2 lost")
+    expect consequences(tab) == ["You'd lose Ben and Cleo."]
+    tab.click("Mon, Mar 8: 1 lost")
+    expect consequences(tab) == ["You'd lose Cleo."]
+    expect verdicts(tab) == ["Deciding", "Safe, just in time", "Lost by 2 days"]
+    expect team.finalist("Ada").stage is :waiting
+
+    tab.click("Save offer")
+    expect tab.address() == "/shortlists/{team.id}"
+      and team.finalist("Ada").stage == offered_until(8)
+  })
+}
+
+test "a date that's too short is warned of, and one that has passed can't be saved" {
+  play(() => {
+    team = team_with_finalists()
+    wait(72h)
+    tab = plan_for_ada(team, team.rita)
+    expect tab.is_visible("That's 3 days, but they need 5. Any later, and you'd lose Cleo.")
+    tab.type("Reply by", "2027-03-06")
+    expect consequences(tab) == [
+      "Every backup is safe.",
+      "This gives Ada 3 days, but they need 5.",
+      "Ada had to hear back by Wed, Mar 3, and may have gone elsewhere.",
+    ]
+
+    tab.type("Reply by", "2027-03-03")
+    expect consequences(tab) == ["That reply date has already passed."]
+    expect tab.is_disabled("Save offer") and tab.is_disabled("Wed, Mar 3")
+  })
+}
+
+test "the advice owns up to missing backups, missing dates, and backups who can't be kept" {
+  play(() => {
+    team = new_team()
+    team.add("Ada", hear_by: 3, days: 2)
+    expect plan_for_ada(team, team.rita).is_visible("Ada has no backup")
+
+    team.add("Ben", hear_by: 1, days: 2)
+    team.hana.send(Server.finalists.add(team.id, Profile { name: "Cleo" }, none))
+    tab = plan_for_ada(team, team.rita)
+    expect tab.is_visible("It's too soon to say how long Ada can have")
+    expect tab.is_visible("Ben would be lost whatever the date. Dates are missing for Cleo.")
+    expect consequences(tab) == ["You'd lose Ben.", "With dates missing, you can't count on Cleo."]
+
+    team.add("Dev", hear_by: 12, days: 2)
+    expect becomes_true(5s, () => tab.is_visible("Ada can have until Mon, Mar 8 at most"))
+  })
+}
+
+test "a hiring manager can try dates, but not save one" {
+  play(() => {
+    team = team_with_finalists()
+    tab = plan_for_ada(team, team.hana)
+    tab.click("Sun, Mar 7: 1 lost")
+    expect consequences(tab) == ["You'd lose Cleo."] and not tab.is_visible("Save offer")
+  })
+}
+
+test "Save is stopped once if a backup's deadline changes under the recruiter's eyes" {
+  play(() => {
+    team = team_with_finalists()
+    (tab, ben) = (plan_for_ada(team, team.rita), team.finalist("Ben"))
+    sooner = Edit.of(ben.timing, some(timing(2, 4)))
+    _ = team.raj.send(Server.finalists.record_dates(team.id, ben.id, sooner))
+    wait(3s)
+    tab.click("Save offer")
+    expect team.finalist("Ada").stage is :waiting and consequences(tab) == ["You'd lose Ben."]
+    tab.click("Save offer")
+    expect team.finalist("Ada").stage == offered_until(5)
+  })
+}
+
+test "of two recruiters who press Save together, the second is told, and changes nothing" {
+  play(() => {
+    team = team_with_finalists()
+    (rita, raj) = (plan_for_ada(team, team.rita), plan_for_ada(team, team.raj))
+    raj.type("Reply by", "2027-03-08")
+    raj.set_network(:late_request(2s), only: "offers/save")
+    raj.click("Save offer")
+    rita.click("Save offer")
+    expect becomes_true(10s, () => raj.has_text(css("body"), "Nothing was saved"))
+    expect raj.is_visible("Ada already has an offer, until Fri, Mar 5.")
+  })
+}
+
+test "an offer is saved, and the recruiter told so, even if a message is lost" {
+  play(() => {
+    team = team_with_finalists()
+    tab = plan_for_ada(team, team.rita)
+    tab.set_network(each(:lost_request(1), :lost_reply(1)), only: "offers/save")
+    tab.click("Save offer")
+    expect becomes_true(45s, () => tab.is_visible("Ada has until Fri, Mar 5."))
+    expect team.finalist("Ada").stage == offered_until(5)
+  })
+}
