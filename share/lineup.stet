@@ -48,6 +48,7 @@ pub Lineup is Json, Bytes
 pub fn Lineup.new(openings: Openings) -> Lineup { Lineup { openings } }
 
 pub fn Lineup.waiting(self) -> List<Finalist> { @finalists.filter(it => it.stage is :waiting) }
+pub fn Lineup.accepted(self) -> List<Finalist> { @finalists.filter(it => it.stage is :accepted) }
 pub fn Lineup.taken_openings(self) -> Int { @finalists.count(it => it.holds_opening()) }
 pub fn Lineup.free_openings(self) -> Int { @openings - @taken_openings() }
 pub fn Lineup.find(self, id: Str) -> Finalist? { @finalists.first_where(it => it.id == id) }

@@ -2,7 +2,7 @@
 import locale
 import time { Date }
 import ../../share/forecast { Backup }
-import ../../share/lineup { Finalist, Lineup }
+import ../../share/lineup { Finalist, Lineup, Offer }
 import ../../share/reply_dates { Limit }
 import ./dates { day_count, days_from, full_date }
 
@@ -53,6 +53,28 @@ fn about_backups(at_best: [Backup]) -> List<Text> {
   }
 
   sentences
+}
+
+// Compares a live offer's reply date with its limit.
+pub fn leeway(lineup: Lineup, id: Str, offer: Offer, today: Date) -> Text {
+  at_best = reply_dates.backups_if(lineup, id, today, today) else []
+  comparison: List<Text> = match reply_dates.limit(lineup, id, today) {
+    some(limit) => [compare_with_limit(offer.reply_by, limit)]
+    none => if at_best.is_empty() { ["Nobody else is in line."] } else { [] }
+  }
+
+  (comparison + about_backups(at_best)).join(" ")
+}
+
+fn compare_with_limit(reply_by: Date, limit: Limit) -> Text {
+  (last_safe, names) = (full_date(limit.last_safe), locale.list(limit.first_lost))
+  if reply_by < limit.last_safe {
+    "It could run until {last_safe} before you'd lose {names}."
+  } else if reply_by == limit.last_safe {
+    "Any later, and you'd lose {names}."
+  } else {
+    "To keep {names}, you'd need a reply by {last_safe}."
+  }
 }
 
 // What a reply date would cost the finalist who is given it.

@@ -3,10 +3,12 @@ import calls
 import icons { Icon }
 import widgets/dialog
 import widgets/menus { Menu, MenuItem }
-import ../../share/lineup { Finalist }
+import ../../share/lineup { Finalist, Outcome, stage_after }
 import ../../src/finalists
+import ../../src/offers
 import ../../src/shortlists { Shortlist }
 import ./finalist_forms { DatesDialog, ProfileDialog }
+import ./outcomes { confirm_outcome, outcome_label }
 
 // The form that's open, with its finalist's id.
 pub type Editing = profile(Text) | dates(Text)
@@ -14,6 +16,14 @@ pub type Editing = profile(Text) | dates(Text)
 pub view FinalistMenu(shortlist: Shortlist, finalist: Finalist, edit editing: Editing?) {
   live decision = calls.deciding_on(finalist)
   live name = finalist.profile.name
+
+  action log(outcome: Outcome) {
+    skip if running
+
+    if await confirm_outcome(@name, outcome) {
+      await Server.offers.log(shortlist.id, @decision.seen, outcome)
+    }
+  }
 
   action remove() {
     skip if running
@@ -34,6 +44,11 @@ pub view FinalistMenu(shortlist: Shortlist, finalist: Finalist, edit editing: Ed
       <MenuItem on.click={@editing = :dates(finalist.id)}>"Record dates"</MenuItem>
     }
     <MenuItem on.click={@editing = :profile(finalist.id)}>"Edit name or note"</MenuItem>
+    if shortlist.allowed.has(:log_offers) {
+      for outcome in Outcome.all if stage_after(finalist.stage, outcome) is not none {
+        <MenuItem on.click={log(outcome)}>{outcome_label(outcome)}</MenuItem>
+      }
+    }
     if finalist.stage is :waiting {
       <MenuItem on.click={remove()}>"Remove from shortlist"</MenuItem>
     }

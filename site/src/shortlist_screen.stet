@@ -8,6 +8,8 @@ import ../../src/shortlists { Shortlist }
 import ./job_forms { JobDialog }
 import ./layout { Shell }
 import ./line { Line }
+import ./next_steps { NextSteps }
+import ./settled { Settled }
 
 view ShortlistScreen(id: Text) at "/shortlists/{id}" in Shell {
   live shortlist = await Server.shortlists.one(id)
@@ -15,7 +17,9 @@ view ShortlistScreen(id: Text) at "/shortlists/{id}" in Shell {
 
   <title>{@shortlist.job.title}</title>
   <Heading shortlist={@shortlist}/>
+  if not @shortlist.is_closed { <NextSteps shortlist={@shortlist} today={@today}/> }
   <Line shortlist={@shortlist} today={@today}/>
+  <Settled shortlist={@shortlist}/>
 }
 
 view Heading(shortlist: Shortlist) {
