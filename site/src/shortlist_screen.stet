@@ -4,7 +4,9 @@ import router
 import widgets/dialog
 import widgets/menus { Menu, MenuItem }
 import ../../src/calendar
+import ../../src/history
 import ../../src/shortlists { Shortlist }
+import ./history_list { History }
 import ./job_forms { JobDialog }
 import ./layout { Shell }
 import ./line { Line }
@@ -14,12 +16,16 @@ import ./settled { Settled }
 view ShortlistScreen(id: Text) at "/shortlists/{id}" in Shell {
   live shortlist = await Server.shortlists.one(id)
   live today = await Server.calendar.today()
+  live entries = await Server.history.list(id)
 
   <title>{@shortlist.job.title}</title>
   <Heading shortlist={@shortlist}/>
   if not @shortlist.is_closed { <NextSteps shortlist={@shortlist} today={@today}/> }
   <Line shortlist={@shortlist} today={@today}/>
-  <Settled shortlist={@shortlist}/>
+  <div class="columns">
+    <Settled shortlist={@shortlist}/>
+    <History entries={@entries}/>
+  </div>
 }
 
 view Heading(shortlist: Shortlist) {

@@ -1,0 +1,75 @@
+// Who did what to a shortlist, newest first.
+import locale
+import widgets/relative_time { RelativeTime }
+import ../../share/lineup { Outcome, Timing }
+import ../../src/events { Event, JobSummary, OfferSummary }
+import ../../src/history { Entry }
+import ./dates { day_count, short_date }
+
+const shown_at_first = 6
+
+pub view History(entries: List<Entry>) {
+  var shows_all = false
+  live count = if @shows_all { entries.size } else { min(entries.size, shown_at_first) }
+
+  <section class="wide">
+    <h2>"History"</h2>
+    <ul class="list history">
+      for entry in entries[..@count] {
+        <li>
+          <div>
+            <p>"{entry.author} {describe(entry.event)}."</p>
+            <small><RelativeTime at={entry.at} is_past={true}/></small>
+          </div>
+        </li>
+      }
+    </ul>
+    if @count < entries.size {
+      <div>
+        <button class="link" on.click={@shows_all = true}>"Show all {entries.size}"</button>
+      </div>
+    }
+  </section>
+}
+
+fn describe(event: Event) -> Text {
+  match event {
+    :started(job) => "started the shortlist for {describe_job(job)}"
+    :job_edited(job) => "changed the job to {describe_job(job)}"
+    :added(name, none) => "added {name}"
+    :added(name, some(timing)) => "added {name}, who {describe_timing(timing)}"
+    :described(name, old_name) if name != old_name => "renamed {old_name} to {name}"
+    :described(name, _) => "edited the note on {name}"
+    :dated(name, timing) => "recorded that {name} {describe_timing(timing)}"
+    :ranked(line) => "ranked the line: {line.join(", then ")}"
+    :removed(name) => "removed {name}"
+    :offered(offer) => "made an offer to {offer.name}, with a reply by {describe_offer(offer)}"
+    :reply_date_moved(offer) => "moved {offer.name}'s reply date to {describe_offer(offer)}"
+    :logged(name, outcome) => describe_outcome(name, outcome)
+    :closed => "closed the shortlist"
+    :reopened => "reopened the shortlist"
+  }
+}
+
+fn describe_job(job: JobSummary) -> Text {
+  "{job.title}, with {job.openings.with_noun("opening", "openings")}, ranked by {job.manager_name}"
+}
+
+fn describe_timing(timing: Timing) -> Text {
+  "must hear by {short_date(timing.hear_by)} and needs {day_count(timing.days)}"
+}
+
+fn describe_offer(offer: OfferSummary) -> Text {
+  date = short_date(offer.reply_by)
+  if offer.lost.is_empty() { date } else { "{date}, which stood to lose {locale.list(offer.lost)}" }
+}
+
+fn describe_outcome(name: Str, outcome: Outcome) -> Text {
+  match outcome {
+    :accepted => "logged that {name} accepted"
+    :declined => "logged that {name} declined"
+    :withdrawn => "withdrew the offer to {name}"
+    :gone => "logged that {name} has gone elsewhere"
+    :back_in_line => "put {name} back in line"
+  }
+}
