@@ -1,28 +1,104 @@
-// Every shortlist that the user may see.
+// Every shortlist that the user may see, with the most urgent first.
 import icons { Icon }
+import time { Date }
+import extra/data_table { DataTable }
+import widgets/tabs
 import ../../src/account
+import ../../src/calendar
 import ../../src/shortlists
+import ./dates { full_date }
 import ./job_forms { NewShortlistDialog }
 import ./layout { Shell }
+import ./overview { Summary, summarize }
 
-view HomeScreen() at "/" in Shell {
-  live all = await Server.shortlists.list()
+view HomeScreen(edit closed: Bool = false) at "/" in Shell {
+  live listed = await Server.shortlists.list(@closed)
+  live today = await Server.calendar.today()
   live is_staff = await Server.account.is_staff()
+  live summaries = @listed.map(shortlist => summarize(shortlist, @today))
   var is_starting = false
 
   <title>"Shortlists"</title>
   <header>
-    <h1>"Shortlists"</h1>
+    <hgroup><h1>"Shortlists"</h1><p>"Today is {full_date(@today)}"</p></hgroup>
     if @is_staff {
       <button class="primary" on.click={@is_starting = true}>
         <Icon name={icons.plus}/>"New shortlist"
       </button>
     }
   </header>
-  <ul class="list">
-    for shortlist in @all {
-      <li><a href="/shortlists/{shortlist.id}">{shortlist.job.title}</a></li>
+  <tabs.Tabs
+    id="status"
+    aria-label="Status"
+    items={[false, true]}
+    selected={@closed}
+    on.select={@closed = value}
+  >
+    view label(is_closed) {
+      if is_closed { "Closed" } else { "Open" }
     }
-  </ul>
+  </tabs.Tabs>
+  <tabs.Panel id="status" class="stack">
+    if @summaries.is_empty() {
+      <p class="empty">{empty_text(@closed, @is_staff)}</p>
+    } else {
+      if not @closed { <Totals summaries={@summaries}/> }
+      <ShortlistTable summaries={@summaries} today={@today}/>
+    }
+  </tabs.Panel>
   if @is_starting { <NewShortlistDialog on.close={@is_starting = false}/> }
+}
+
+table empty_text(is_closed: Bool, is_staff: Bool) -> Str {
+  true  | _     => "No shortlist has been closed."
+  false | true  => "No shortlist is open. Invite a hiring manager under People, and then start one for their job."
+  false | false => "You have no open shortlists. Ask a recruiter to start one for your job."
+}
+
+view Totals(summaries: List<Summary>) {
+  live overdue = summaries.sum(it => it.overdue)
+  live lost = summaries.sum(it => it.lost)
+
+  <dl class="stats">
+    <div><dt>"Openings to fill"</dt><dd>"{summaries.sum(it => it.openings - it.filled)}"</dd></div>
+    <div><dt>"Live offers"</dt><dd>"{summaries.sum(it => it.live_offers)}"</dd></div>
+    <div><dt>"Replies overdue"</dt><dd class.danger={@overdue > 0}>"{@overdue}"</dd></div>
+    <div><dt>"Finalists you'd lose"</dt><dd class.danger={@lost > 0}>"{@lost}"</dd></div>
+  </dl>
+}
+
+view ShortlistTable(summaries: List<Summary>, today: Date) {
+  live columns = [
+    data_table.column("title", "Job", cell_class: "wrap"),
+    data_table.column("manager", "Hiring manager", filter: true),
+    data_table.column("next_step", "Next step", cell_class: "wrap"),
+    data_table.column("due", "Due"),
+    data_table.column("line", "In line", has_data: false),
+    data_table.column("filled", "Filled"),
+  ]
+  live table = data_table.table(summaries, it => it.id, @columns, default_sort: "due")
+
+  <DataTable table={@table} label="Shortlists">
+    view cell(summary, field) {
+      match field {
+        "title" => <a class="row-link" href="/shortlists/{summary.id}">{summary.title}</a>
+        "due" => if summary.due is some(due) { <Due due={due} today={today}/> }
+        "line" => <LineBadges summary={summary}/>
+        "filled" => "{summary.filled} of {summary.openings}"
+        else => "{@table.cell_text(summary, field)}"
+      }
+    }
+  </DataTable>
+}
+
+view Due(due: Date, today: Date) {
+  <span class.danger={due < today} class.warning={due == today}>
+    if due == today { "Today" } else { {full_date(due)} }
+  </span>
+}
+
+view LineBadges(summary: Summary) {
+  if summary.safe > 0 { <span class="badge success">"{summary.safe} safe"</span> " " }
+  if summary.lost > 0 { <span class="badge danger">"{summary.lost} lost"</span> " " }
+  if summary.unknown > 0 { <span class="badge">"{summary.unknown} unknown"</span> }
 }

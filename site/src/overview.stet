@@ -1,0 +1,77 @@
+// Sums up a shortlist in one row of the first screen.
+import fields
+import time { Date }
+import ../../share/forecast { Backup }
+import ../../share/lineup { Lineup }
+import ../../src/shortlists { Shortlist }
+
+pub data Summary {
+  id: Text,
+  title: Text,
+  manager: Text,
+  openings: Int,
+  filled: Int,
+  live_offers: Int,
+  overdue: Int,
+  safe: Int,
+  lost: Int,
+  unknown: Int,
+  next_step: Text,
+  due: Date?,
+}
+
+pub Summary is fields.Fields
+
+pub fn summarize(shortlist: Shortlist, today: Date) -> Summary {
+  lineup = shortlist.lineup
+  backups = if shortlist.is_closed { List<Backup>() } else { forecast.backups(lineup, today) }
+  step = if shortlist.is_closed {
+    Step { text: "Closed" }
+  } else {
+    most_urgent(lineup, backups, today)
+  }
+
+  Summary {
+    id: shortlist.id,
+    title: shortlist.job.title,
+    manager: shortlist.manager_name,
+    openings: lineup.openings,
+    filled: lineup.accepted().size,
+    live_offers: lineup.finalists.count(it => it.stage is :offered(_)),
+    overdue: lineup.finalists.count(it => it.stage is :offered(offer) and offer.reply_by < today),
+    safe: backups.count(it => it.verdict is :safe(_)),
+    lost: backups.count(it => it.verdict is :lost(_)),
+    unknown: backups.count(it => it.verdict is :unknown),
+    next_step: step.text,
+    due: step.due,
+  }
+}
+
+data Step { text: Text, due: Date? = none }
+
+fn most_urgent(lineup: Lineup, backups: [Backup], today: Date) -> Step {
+  var steps = lineup.finalists.filter_map(finalist => {
+    :offered(offer) = finalist.stage else return none
+    verb = if offer.reply_by < today { "Chase" } else { "Wait for" }
+    Step { text: "{verb} {finalist.profile.name}'s reply", due: offer.reply_by }
+  })
+
+  if lineup.free_openings() > 0 { steps.push(fill_free_opening(backups, today)) }
+  steps.min_by(step => (step.due is none, step.due else today))
+    else Step { text: "Filled, and ready to close" }
+}
+
+fn fill_free_opening(backups: [Backup], today: Date) -> Step {
+  next = backups.first()?.finalist else return Step { text: "Add finalists" }
+  timing = next.timing else return Step { text: "Record dates for {next.profile.name}" }
+
+  // Putting off the offer delays every turn, so it's due once anyone has run out of spare days.
+  spare_days = backups.filter_map(it => if it.verdict is :safe(days) { days } else { none })
+  due = if timing.hear_by < today {
+    some(timing.hear_by)
+  } else {
+    today.plus_days(spare_days.min() else 0)
+  }
+
+  Step { text: "Make an offer to {next.profile.name}", due }
+}

@@ -1,0 +1,73 @@
+// The first screen, which sums up every shortlist.
+import test_tabs { BrowserTab, css }
+import server/scenarios { wait }
+import ../../share/lineup { Profile }
+import ../account { joined }
+import ../finalists
+import ../main { play }
+import ../shortlists { Job }
+import ../team { Team, team_with_finalists }
+
+with scenarios, test_tabs
+
+fn another(team: Team, title: Str, openings: Int = 1) -> Team {
+  job = Job { ..team.shortlist().job, title, openings }
+  Team { ..team, id: team.rita.send(Server.shortlists.start(job)) }
+}
+
+fn rows(tab: BrowserTab) -> List<Text> {
+  tab.texts(css("tbody tr:has(a) > *")).chunks(6).list().map(cells => cells.join(" | "))
+}
+
+test "the most urgent shortlist comes first, and the totals cover them all" {
+  play(() => {
+    team = team_with_finalists()
+    (writer, nurse) = (another(team, "Writer"), another(team, "Nurse", openings: 3))
+    _ = another(team, "Analyst")
+    team.hana.send(Server.finalists.add(writer.id, Profile { name: "Wim" }, none))
+    for name in ["Nia", "Noor", "Ned", "Nils"] { nurse.add(name, hear_by: 1, days: 2) }
+    for (name, until) in [("Nia", 4), ("Noor", 2), ("Ned", 1)] {
+      team.rita.send(nurse.offer(name, until))
+    }
+
+    team.rita.send(nurse.answer("Nia", :accepted))
+    wait(24h)
+
+    // Ada could wait until tomorrow, but Cleo would be lost if she did.
+    tab = team.rita.open_tab("/")
+    expect rows(tab) == [
+      "Nurse | Hana | Chase Ned's reply | Mon, Mar 1 | 1 lost | 1 of 3",
+      "Designer | Hana | Make an offer to Ada | Today | 3 safe | 0 of 1",
+      "Writer | Hana | Record dates for Wim |  | 1 unknown | 0 of 1",
+      "Analyst | Hana | Add finalists |  |  | 0 of 1",
+    ]
+
+    expect tab.texts(css(".stats dd")) == ["5", "2", "1", "1"]
+  })
+}
+
+test "a row follows its shortlist until it's filled and closed" {
+  play(() => {
+    team = team_with_finalists()
+    team.rita.send(team.offer("Ada", until: 7))
+    tab = team.hana.open_tab("/")
+    expect rows(tab)
+      == ["Designer | Hana | Wait for Ada's reply | Sun, Mar 7 | 1 safe 1 lost | 0 of 1"]
+
+    team.rita.send(team.answer("Ada", :accepted))
+    wait(3s)
+    expect rows(tab) == ["Designer | Hana | Filled, and ready to close |  |  | 1 of 1"]
+
+    team.rita.send(Server.shortlists.close(team.id))
+    wait(3s)
+    expect rows(tab).is_empty()
+    tab.click("Closed")
+    expect rows(tab) == ["Designer | Hana | Closed |  |  | 1 of 1"]
+  })
+}
+
+test "a manager with no shortlist is told how to get one" {
+  play(() => {
+    expect joined("omar").open_tab("/").has_text(css(".empty"), "Ask a recruiter to start one")
+  })
+}
