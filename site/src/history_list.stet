@@ -12,7 +12,7 @@ pub view History(entries: List<Entry>) {
   var shows_all = false
   live count = if @shows_all { entries.size } else { min(entries.size, shown_at_first) }
 
-  <section class="wide">
+  <section>
     <h2>"History"</h2>
     <ul class="list history">
       for entry in entries[..@count] {

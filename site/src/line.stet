@@ -79,6 +79,18 @@ pub view Line(shortlist: Shortlist, today: Date) {
 
 view LineRow(shortlist: Shortlist, row: Row, scale: Scale, edit editing: Editing?) {
   <TurnRow row={row} scale={scale}>
+    view if_undated() {
+      if shortlist.allowed.has(:record_dates) {
+        " · "
+        <button
+          class="link"
+          aria-label="Record dates for {row.finalist.profile.name}"
+          on.click={@editing = :dates(row.finalist.id)}
+        >
+          "Record dates"
+        </button>
+      }
+    }
     <FinalistMenu shortlist={shortlist} finalist={row.finalist} editing={edit @editing}/>
   </TurnRow>
 }

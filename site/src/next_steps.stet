@@ -23,11 +23,11 @@ pub view NextSteps(shortlist: Shortlist, today: Date) {
       }
     }
     if @hired.size == @lineup.openings {
-      <article class="card step filled">
+      <div class="card step filled">
         <small>"Filled"</small>
         <h2>"{locale.list(@hired)} said yes"</h2>
         <p>"Once everyone else has been told, a recruiter can close this shortlist."</p>
-      </article>
+      </div>
     }
   </div>
 }
@@ -35,7 +35,7 @@ pub view NextSteps(shortlist: Shortlist, today: Date) {
 view NextOffer(shortlist: Shortlist, finalist: Finalist, today: Date) {
   live advice = advice_for(shortlist.lineup, finalist, today)
 
-  <article class="card step">
+  <div class="card step">
     <small>"Next offer"</small>
     <h2>{@advice.headline}</h2>
     <p>{@advice.detail}</p>
@@ -44,7 +44,7 @@ view NextOffer(shortlist: Shortlist, finalist: Finalist, today: Date) {
         if shortlist.allowed.has(:log_offers) { "Plan the offer" } else { "Try reply dates" }
       </a>
     </div>
-  </article>
+  </div>
 }
 
 view LiveOffer(shortlist: Shortlist, finalist: Finalist, offer: Offer, today: Date) {
@@ -57,11 +57,13 @@ view LiveOffer(shortlist: Shortlist, finalist: Finalist, offer: Offer, today: Da
     }
   }
 
-  <article class="card step" class.overdue={offer.reply_by < today}>
+  <div class="card step" class.overdue={offer.reply_by < today}>
     <small>"Offered {short_date(offer.made_on)}"</small>
     if offer.reply_by < today {
       <h2>"{@name}'s reply was due {full_date(offer.reply_by)}"</h2>
-      <p>"The offer holds its opening until it's answered or withdrawn."</p>
+      <p>
+        "The offer holds its opening until it's answered or withdrawn. The timeline assumes that happens today."
+      </p>
     } else {
       <h2>"{@name} has until {full_date(offer.reply_by)}"</h2>
       <p>{leeway(shortlist.lineup, finalist.id, offer, today)}</p>
@@ -75,5 +77,5 @@ view LiveOffer(shortlist: Shortlist, finalist: Finalist, offer: Offer, today: Da
         if shortlist.allowed.has(:log_offers) { "Change date" } else { "Try other dates" }
       </a>
     </div>
-  </article>
+  </div>
 }

@@ -14,7 +14,7 @@ small { color: var(--muted-foreground) }
 .track { grid-area: track; display: grid; align-self: stretch; min-height: 3.25rem; border-inline-start: 2px solid var(--primary) }
 .track > * { grid-row: 1 }
 .weekend { background: color-mix(in oklab, var(--foreground) 4%, transparent) }
-.bar { align-self: center; overflow: hidden; border: 1px solid var(--tone); border-radius: .35rem; background: var(--tint); color: var(--tone); font-size: .72rem; font-weight: 600; line-height: 1.35rem; text-align: center; white-space: nowrap }
+.bar { align-self: center; overflow: hidden; border: 1px solid var(--tone); border-radius: .35rem; background: var(--tint); color: var(--tone); font-size: .72rem; font-weight: 600; line-height: 1.35rem; text-indent: .2rem; white-space: nowrap }
 .bar.runs-on { border-inline-end: 0; border-start-end-radius: 0; border-end-end-radius: 0 }
 .is-offered .bar { border-color: var(--primary); background: var(--primary); color: var(--primary-foreground) }
 .is-unknown .bar { border-style: dashed }
@@ -29,10 +29,10 @@ small { color: var(--muted-foreground) }
 .axis .track { min-height: 0; padding-block-end: .25rem; color: var(--muted-foreground); font-size: .7rem }
 .axis b { padding-inline-start: .3rem; color: var(--foreground); font-size: .75rem; white-space: nowrap }
 .axis .day { grid-row: 2; text-align: center }
-.legend { font-size: .8rem }
+.legend { max-width: none; font-size: .8rem }
 
 @media (width < 56rem) {
-  .turn-row { grid-template: "place who verdict actions" "track track track track" / 1.75rem minmax(0, 1fr) auto auto; column-gap: .5rem }
-  .verdict { text-align: end }
+  .turn-row { grid-template: "place who actions" "track track track" "verdict verdict verdict" / 1.75rem minmax(0, 1fr) auto; column-gap: .5rem }
+  .verdict { display: flex; justify-content: space-between; padding-block: .25rem .6rem }
   .who { padding-block-end: .25rem }
 }

@@ -24,8 +24,8 @@ pub view Axis(scale: Scale) {
   </div>
 }
 
-// `children` is drawn at the end of the row.
-pub view TurnRow(row: Row, scale: Scale, children: view()) {
+// `children` is drawn at the end of the row, and `if_undated` after the words "No dates yet".
+pub view TurnRow(row: Row, scale: Scale, if_undated: view(), children: view()) {
   <div class="turn-row {tone(row.standing)}">
     <span class="place" aria-hidden="true">
       if row.place is some(place) { "{place}" } else { <Icon name={icons.hourglass}/> }
@@ -38,6 +38,7 @@ pub view TurnRow(row: Row, scale: Scale, children: view()) {
           "Needs {day_count(timing.days)}"
         } else {
           "No dates yet"
+          if_undated()
         }
       </small>
       if not row.finalist.profile.note.is_blank() {

@@ -44,12 +44,17 @@ test "a manager adds a finalist once though the reply is lost, and a recruiter d
     expect not hana.is_visible("Record dates")
 
     rita = team.open(team.rita)
-    rita.click("More for Ada")
-    rita.click("Record dates")
+    rita.click("Record dates for Ada")
     rita.type("Must hear back by", "2027-03-05")
     rita.type("Days to decide", "1")
     rita.click("Save")
     expect rita.texts(css(".timing")) == ["Hear by Mar 5 · Needs 1 day"]
+
+    rita.click("More for Ada")
+    rita.click("Record dates")
+    rita.type("Days to decide", "2")
+    rita.click("Save")
+    expect rita.texts(css(".timing")) == ["Hear by Mar 5 · Needs 2 days"]
   })
 }
 
