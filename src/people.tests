@@ -5,6 +5,7 @@ import ./main { play }
 import ./people
 import ./reset
 import ./roles { Role }
+import ./shortlists { Job }
 
 // Returns someone whom the admin has invited, and their account's id.
 pub fn invited(name: Str, role: Role = :manager) -> (TestClient, Text) {
@@ -56,5 +57,17 @@ test "an admin can disable another, even the first, but not themselves" with sce
     ann.send(Server.people.set_disabled(id_of(ann, "admin"), true))
     expect first.send(Server.people.list()) fails e and e.kind is :signed_out
     expect ann.send(Server.people.set_disabled(ann_id, true)) fails e and e.kind is :forbidden
+  })
+}
+
+test "an invitation isn't withdrawn if that would leave a shortlist with no manager"
+    with scenarios {
+  play(() => {
+    admin = signed_in("admin")
+    admin.send(Server.people.invite("Hana", "hana@example.com", :manager))
+    manager_id = id_of(admin, "hana")
+    _ = admin.send(Server.shortlists.start(Job { title: "Designer", manager_id }))
+    expect admin.send(Server.people.withdraw(manager_id)) fails e
+      and e.message.contains("Hand that over first")
   })
 }
