@@ -44,6 +44,14 @@ pub fn backups(lineup: Lineup, today: Date) -> List<Backup> {
       < lineup.openings
   }
 
+  // Nor is anyone kept waiting when there would have been an opening for them a day earlier.
+  claim every i, backup in result {
+    backup.turn.first == today.day_number()
+      or held_on(backup.turn.first - 1, lineup.finalists)
+          + result[..i].count(ahead => ahead.turn.last >= backup.turn.first - 1)
+        >= lineup.openings
+  }
+
   free_from = days_openings_come_free(lineup, today.day_number())
   if free_from.is_empty() { return [] }
 

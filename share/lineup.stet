@@ -115,6 +115,8 @@ fn check_deadline(hear_by: Date, today: Date) {
 
 // Ranks a finalist just ahead of another, or else last.
 pub fn Lineup.move(edit self, id: Str, ahead_of: Text?) {
+  claim is_permutation(@finalists, old @finalists)
+
   from = @position_of(id)
   to = if ahead_of is some(other_id) { @position_of(other_id) } else { @finalists.size }
   var ranked = copy @finalists

@@ -23,6 +23,19 @@ pub fn Lineup.offer_refusal(self, finalist: Finalist) -> Text? {
 pub fn Lineup.offer(edit self, id: Str, reply_by: Date, today: Date) {
   claim if fails { identical(self, old self) }
 
+  // Nobody jumps the line.
+  claim if succeeds and (old self).find(id)?.stage == :waiting {
+    (old self).next_in_line()?.id == id
+  }
+
+  // The limit on offers would hold if all were refused, so this says when one has to be accepted.
+  claim if (old self).next_in_line() is some(next)
+      and (old self).find(id) == next
+      and old @free_openings() > 0
+      and reply_date_refusal(reply_by, today) is none {
+    succeeds and @free_openings() == old @free_openings() - 1
+  }
+
   at = @position_of(id)
   if @offer_refusal(@finalists[at]) is some(reason) { fail calls.invalid(reason) }
   if reply_date_refusal(reply_by, today) is some(reason) { fail calls.invalid(reason) }

@@ -65,10 +65,11 @@ pub State is saved_state.Stored {
       old_row?.owner == tx.user_id and new_row?.owner == tx.user_id
     })
 
-    tx.guard_rule(
+    kept_own_shortlists = tx.keeps_rule(
       "a hiring manager changes only their own shortlists, and can't start or hand over one",
       stays_with_caller or is_recruiter,
     )
+    proved require kept_own_shortlists
 
     is_managers_ranking = shortlists.all_changes(before.shortlists, (_, old_row, new_row) => {
       (some(was), some(now)) = (old_row, new_row) else return true
@@ -96,7 +97,8 @@ pub State is saved_state.Stored {
       new_row is none or history.count_under(id) > before.history.count_under(id)
     })
 
-    tx.guard_rule("every change to a shortlist goes in its history", is_recorded)
+    kept_history = tx.keeps_rule("every change to a shortlist goes in its history", is_recorded)
+    proved require kept_history
 
     is_honest = history.all_changes(before.history, (key, old_row, new_row) => {
       added = new_row else return not shortlists.has(key.0)
