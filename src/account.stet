@@ -12,6 +12,9 @@ pub fn name_of(db: State, user_id: Str) -> Text { db.names.get(user_id) else "" 
 
 export query my_name(user: User, db: State) -> Text { name_of(db, user.id) }
 
+// Lets the sign-in screen explain why nobody can sign in to a server that has no admin yet.
+export query is_set_up(db: State) -> Bool by anyone { db.names.size() > 0 }
+
 export query is_staff(user: User) -> Bool { user.role >= Role.recruiter.rank() }
 export query is_admin(user: User) -> Bool { user.role >= Role.admin.rank() }
 

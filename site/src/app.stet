@@ -1,6 +1,7 @@
 // The page. Each screen is a view with an address, in one of the files that's imported here.
 import calls { CallError }
 import site
+import ../../src/account
 import ./layout { Brand, Layout }
 import ./account_screen
 import ./home_screen
@@ -28,6 +29,8 @@ view ErrorPage(error: CallError) at else in Layout {
 }
 
 view Welcome() {
+  live is_set_up = Server.account.is_set_up()
+
   <main class="welcome">
     <div class="stack">
       <Brand/>
@@ -35,7 +38,13 @@ view Welcome() {
       <p class="muted">
         "Rank your finalists, record when each must hear back, and see who a reply date would cost you before the offer goes out."
       </p>
-      <p class="muted">"If you don't have an account, ask a recruiter to invite you."</p>
+      if @is_set_up == false {
+        <p class="alert warning">
+          "Nobody has an account yet. Restart the server with ADMIN_EMAIL and ADMIN_PASSWORD set, and sign in with those."
+        </p>
+      } else {
+        <p class="muted">"If you don't have an account, ask a recruiter to invite you."</p>
+      }
     </div>
     <SignInForm/>
   </main>
