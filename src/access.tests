@@ -8,7 +8,7 @@ import ./finalists
 import ./main { play }
 import ./people { invited }
 import ./shortlists { Job }
-import ./team { Team, new_team }
+import ./team { Team, new_team, team_with_finalists }
 
 // This fails if a user can see or change what's another's, or use what's only for staff. It finds
 // each export by itself.
@@ -120,4 +120,21 @@ fn go_through_a_search(name: Str, manager_id: Str, manager: TestClient, recruite
   spare_id = recruiter.send(Server.shortlists.start(job))
   recruiter.send(Server.shortlists.close(spare_id))
   signed_in("admin").send(Server.shortlists.delete(spare_id))
+}
+
+// The first test can't try every one of these as a stranger, since some work only once.
+test "a manager is refused each of a recruiter's calls, and a stranger finds nothing"
+    with scenarios {
+  play(() => {
+    (team, omar) = (team_with_finalists(), joined("omar"))
+    (job, ada) = (team.shortlist().job, team.finalist("Ada"))
+    editing = Server.shortlists.edit_job(team.id, Edit.of(job, Job { ..job, openings: 2 }))
+    dating = Server.finalists.record_dates(team.id, ada.id, Edit.of(ada.timing, some(timing(9, 9))))
+    for (person, status) in [(copy team.hana, 403), (omar, 404), (anonymous(), 401)] {
+      expect person.post_call(editing).status() == status
+      expect person.post_call(dating).status() == status
+      expect person.post_call(team.offer("Ada", until: 5)).status() == status
+      expect person.post_call(team.answer("Ada", :gone)).status() == status
+    }
+  })
 }

@@ -4,6 +4,7 @@ import server/scenarios { becomes_true, wait }
 import ../../share/lineup { Profile }
 import ../finalists
 import ../main { play }
+import ../shortlists
 import ../team { new_team, team_with_finalists }
 
 with scenarios, test_tabs
@@ -74,5 +75,16 @@ test "nobody is shown as safe behind a finalist who has no dates" {
     team.hana.send(Server.finalists.add(team.id, Profile { name: "Ada" }, none))
     team.add("Ben", hear_by: 300, days: 2)
     expect verdicts(team.open(team.hana)) == ["Can't tell yet", "Can't tell yet"]
+  })
+}
+
+test "a closed shortlist has no forecast, and nothing to press" {
+  play(() => {
+    team = team_with_finalists()
+    team.rita.send(Server.shortlists.close(team.id))
+    tab = team.open(team.hana)
+    expect verdicts(tab) == ["Not needed", "Not needed", "Not needed"]
+    expect tab.count(css("main :is(button, a, .bar)")) == 0
+    expect team.rita.send(team.offer("Ada", until: 5)) fails e and e.message.contains("closed")
   })
 }

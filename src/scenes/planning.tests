@@ -121,3 +121,18 @@ test "an offer is saved, and the recruiter told so, even if a message is lost" {
     expect team.finalist("Ada").stage == offered_until(5)
   })
 }
+
+test "the longest line there can be is still planned and drawn" {
+  set_time_limit(2m)
+  play(() => {
+    team = new_team()
+    team.add("Ada", hear_by: 1, days: 60)
+    for number in 2..=30 { team.add("Person {number}", hear_by: 366, days: 60) }
+    tab = plan_for_ada(team, team.rita)
+
+    // If Ada replies by day 5, the seventh backup's turn begins on day 6 + 6 × 60.
+    expect tab.texts(css("h1")) == ["Ada can have until Fri, Mar 5"]
+    expect tab.count(css(".is-safe")) == 6 and tab.count(css(".is-lost")) == 23
+    expect tab.count(css(".bar")) == 3 and tab.count(css(".runs-on")) == 1
+  })
+}
