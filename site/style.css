@@ -33,7 +33,7 @@ h1, h2, h3 { overflow-wrap: anywhere }
 .sign-in-again::backdrop { background: var(--background) }
 fieldset[name=code] { display: contents }
 
-/* These are here and not in line.css, since they have to reach the rows that extra/sortable draws. */
+/* These aren't in timeline.css, since they have to reach the rows that extra/sortable draws. */
 .timeline ul { display: block; margin: 0; padding: 0; list-style: none }
 .timeline li { position: relative; margin: 0; padding: 0; border: 0; border-block-start: 1px solid var(--border); border-radius: 0; background: var(--background) }
 .timeline.has-handles :is(li, .axis) { padding-inline-start: 2.25rem }

@@ -63,6 +63,10 @@ pub view Line(shortlist: Shortlist, today: Date) {
     </div>
     if @has_turns {
       <Legend/>
+    } else if shortlist.lineup.finalists.is_empty() and not shortlist.is_closed {
+      <p class="empty">
+        "Add the finalists, with the first choice first, to see how long each can have."
+      </p>
     } else if @line.is_empty() {
       <p class="empty">"Nobody is in line."</p>
     }

@@ -6,6 +6,6 @@
 .filled { background: var(--safe-tint); --tone: var(--safe) }
 
 small { color: var(--tone); font-weight: 600 }
-h2 { font: 600 1.5rem / 1.2 var(--font-heading) }
-p { color: var(--muted-foreground) }
+h2 { margin: 0; font: 600 1.5rem / 1.2 var(--font-heading) }
+p { margin: 0; color: var(--muted-foreground) }
 .row { margin-block-start: auto; padding-block-start: .6rem }

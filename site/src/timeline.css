@@ -34,5 +34,6 @@ small { color: var(--muted-foreground) }
 @media (width < 56rem) {
   .turn-row { grid-template: "place who actions" "track track track" "verdict verdict verdict" / 1.75rem minmax(0, 1fr) auto; column-gap: .5rem }
   .verdict { display: flex; justify-content: space-between; padding-block: .25rem .6rem }
+  .bar { color: transparent }  /* A day is too narrow here to keep a label clear of the flag. */
   .who { padding-block-end: .25rem }
 }

@@ -71,7 +71,7 @@ test "a manager's new order shows at once, and reaches the recruiter's screen" {
 test "nobody is shown as safe behind a finalist who has no dates" {
   play(() => {
     team = new_team()
-    expect team.open(team.hana).is_visible("Nobody is in line.")
+    expect team.open(team.hana).has_text(css(".empty"), "Add the finalists")
     team.hana.send(Server.finalists.add(team.id, Profile { name: "Ada" }, none))
     team.add("Ben", hear_by: 300, days: 2)
     expect verdicts(team.open(team.hana)) == ["Can't tell yet", "Can't tell yet"]
