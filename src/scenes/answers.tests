@@ -38,7 +38,9 @@ test "a live offer says how far it can be extended" {
     team.rita.send(team.offer("Ada", until: 5))
     tab = team.open(team.rita)
     expect tab.is_visible("It could run until Sat, Mar 6 before you'd lose Cleo.")
-    click_each(tab, ["Change date", "Sat, Mar 6: all safe", "Save reply date"])
+    click_each(tab, ["Change date", "Thu, Mar 4: all safe"])
+    expect tab.is_visible("This gives Ada 4 days, but they need 5.")
+    click_each(tab, ["Sat, Mar 6: all safe", "Save reply date"])
     expect tab.is_visible("Any later, and you'd lose Cleo.")
     click_each(tab, ["Change date", "Sun, Mar 7: 1 lost", "Save reply date"])
     expect tab.is_visible("To keep Cleo, you'd need a reply by Sat, Mar 6.")

@@ -37,6 +37,24 @@ test "each turn is drawn after the one before, with a flag at its deadline" {
     expect columns_of(tab, ".is-lost .bar") == "11 / 13"
       and columns_of(tab, ".is-lost .deadline") == "10"
     expect columns_of(tab, ".is-lost .weekend:first-child") == "5"
+    expect tab.count(css(".is-lost .weekend")) == 4
+    expect tab.texts(css(".axis .day")).join(" ") == "2 3 4 5 6 7 8 9 10 11 12 13 14 15"
+    expect tab.texts(css(".place")) == ["", "1", "2"]
+  })
+}
+
+test "a reply or a deadline that falls today hasn't passed" {
+  play(() => {
+    team = new_team()
+    for (name, hear_by) in [("Ada", 1), ("Ben", 2), ("Cleo", 1)] {
+      team.add(name, hear_by, days: 2)
+    }
+
+    team.rita.send(team.offer("Ada", until: 2))
+    wait(24h)
+    tab = team.open(team.rita)
+    expect verdicts(tab) == ["Deciding", "Lost by 1 day", "Lost by 4 days"]
+    expect tab.count(css(".deadline")) == 2 and tab.count(css(".deadline.passed")) == 1
   })
 }
 
