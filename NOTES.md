@@ -30,7 +30,7 @@ Who may do what:
 - A **hiring manager** sees the shortlists that name them. There they add, describe, rank and remove finalists, and try out reply dates without saving them.
 - A **recruiter** sees every shortlist. They start, edit, hand over, close and reopen shortlists; add, describe and remove finalists; record dates; and log offers and answers. They also invite and disable hiring managers.
 - An **admin** is a recruiter who also gives out roles, and deletes closed shortlists.
-- Anyone with an account that isn't disabled can be named as a hiring manager, including a recruiter.
+- Anyone with an account that isn't disabled can be named as a hiring manager, including a recruiter. An invitation can't be withdrawn while its invitee manages a shortlist.
 
 Shortlists and finalists:
 
@@ -44,6 +44,9 @@ Dates:
 - A newly entered deadline is from today to 365 days ahead. A reply date is from today to 90 days ahead.
 - A reply date may give someone fewer days than they need, and an offer may go to someone whose deadline has passed. The recruiter is warned of each.
 - The "last safe reply date" is the last one that loses no more backups than a reply today would.
+- Once someone has an offer, their turn runs to its reply date, however many days they asked for.
+- A finalist with no dates is drawn as needing one day. Anyone behind them who is late even then is shown as lost, by at least that much.
+- The first screen says that an offer is due on the last day that it can wait without using up a safe finalist's spare days.
 - If a reply is overdue, the next turn is taken to begin today.
 - Today is the date in the server's time zone, and is the same for everyone.
 
