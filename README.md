@@ -20,7 +20,7 @@ Proved, taking Stet's store on trust:
 - Making an offer never skips someone who is ahead in line.
 - The forecast calls a backup safe exactly when their turn begins by their deadline and nobody ahead lacks dates. It gives everyone in line all their days, and begins each turn on the first day, from today, on which an opening would be free for it. Finding today's date and showing the forecast are only tested.
 - A hiring manager can't change someone else's shortlist, or start, hand over or delete one.
-- The functions that open a saved shortlist or its history do so only for recruiters, admins and its own hiring manager. The compiler checks that nothing else can open one, apart from the store's rules.
+- The functions that open a saved shortlist or its history do so only for recruiters, admins and its own hiring manager. The compiler checks that nothing else can open one, apart from the store's rules. That a history has only its own shortlist's entries is only tested.
 - Each change to a shortlist adds an entry to its history, unless it deletes both. What the entry says is only tested.
 
 Checked on every change as the server runs, and tested: only a shortlist's hiring manager ranks it, only recruiters and admins record dates, offers and answers, and the history isn't rewritten.

@@ -24,8 +24,11 @@ pub fn Lineup.offer(edit self, id: Str, reply_by: Date, today: Date) {
   claim if fails { identical(self, old self) }
 
   // Nobody jumps the line.
-  claim if succeeds and (old self).find(id)?.stage == :waiting {
-    (old self).next_in_line()?.id == id
+  claim @finalists.size == (old @finalists).size
+  claim every i, was in old @finalists {
+    if was.stage is :waiting and @finalists[i] != was {
+      every ahead in (old @finalists)[..i] { ahead.stage is not :waiting }
+    }
   }
 
   // The limit on offers would hold if all were refused, so this says when one has to be accepted.
