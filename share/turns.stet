@@ -15,6 +15,9 @@ pub fn lay_out(free_from: [Int], lengths: [Int]) -> List<Turn> {
   require not free_from.is_empty(), lengths.all(it => it >= 1)
   claim result.size == lengths.size
   claim every i, turn in result { turn.last - turn.first + 1 == lengths[i] }
+  claim every turn in result {
+    any day in free_from { day <= turn.first }
+  }
 
   // There's an opening for each turn on its first day, and there wasn't one the day before.
   claim every i, turn in result {
