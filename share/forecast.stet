@@ -18,6 +18,8 @@ spec fn held_on(day: Int, finalists: [Finalist]) -> Int {
 pub fn backups(lineup: Lineup, today: Date) -> List<Backup> {
   claim if lineup.finalists.count(it => it.stage is :accepted) < lineup.openings {
     result.map(it => it.finalist) == lineup.finalists.filter(it => it.stage is :waiting)
+  } else {
+    result.is_empty()
   }
 
   // A backup is safe just when their turn begins by their deadline, and nobody ahead lacks dates.
@@ -34,6 +36,22 @@ pub fn backups(lineup: Lineup, today: Date) -> List<Backup> {
       backup.turn.last - backup.turn.first + 1 == timing.days
         and (backup.verdict is :lost(_)) == (backup.turn.first > timing.hear_by.day_number())
     }
+  }
+
+  // The days to spare, or the days late, are those between their turn's first day and their
+  // deadline.
+  claim every backup in result {
+    deadline = backup.finalist.timing?.hear_by.day_number()
+    match backup.verdict {
+      :safe(spare_days) => spare_days >= 0 and deadline == backup.turn.first + spare_days
+      :lost(late_days) => late_days >= 1 and deadline == backup.turn.first - late_days
+      :unknown => true
+    }
+  }
+
+  // Someone with no dates is given one day, which is the least that they could need.
+  claim every backup in result {
+    if backup.finalist.timing is none { backup.turn.last == backup.turn.first }
   }
 
   // Nobody is promised a turn in the past, or on a day when there'd be no opening to offer them.

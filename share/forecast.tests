@@ -49,22 +49,21 @@ test "nobody behind a finalist with no dates is safe, though they may be lost" {
 // ## Against a plain model
 
 pub type Small = Int where 1 <= it <= 9
-pub type Kind = waiting | also_waiting | offered | accepted | declined
+pub type Kind = waiting | also_waiting | undated | offered | accepted | declined
 pub data Sketch { kind: Kind, hear_by: Small, days: Small, reply_by: Small }
 
 pub fn lineup_from(sketches: [Sketch], spare_openings: Int) -> Lineup {
   var finalists = List<Finalist>()
   for i, sketch in sketches[..min(sketches.size, 15)] {
     stage: Stage = match sketch.kind {
-      :waiting | :also_waiting => :waiting
+      :waiting | :also_waiting | :undated => :waiting
       :offered => offered_until(sketch.reply_by)
       :accepted => :accepted
       :declined => :declined
     }
 
-    finalists.push(
-      finalist("{i}", hear_by: sketch.hear_by + 2 * i, days: sketch.days, stage: stage)
-    )
+    dated = finalist("{i}", hear_by: sketch.hear_by + 2 * i, days: sketch.days, stage: stage)
+    finalists.push(if sketch.kind is :undated { Finalist { ..dated, timing: none } } else { dated })
   }
 
   lineup_of(finalists, max(1, finalists.count(it => it.holds_opening()) + spare_openings))
@@ -74,16 +73,25 @@ pub fn lineup_from(sketches: [Sketch], spare_openings: Int) -> Lineup {
 fn live_through(lineup: Lineup, today: Int) -> List<(Int, Verdict)> {
   unfilled = lineup.openings - lineup.finalists.count(it => it.stage is :accepted)
   var reply_dates = List<Date>(), seen = List<(Int, Verdict)>(), day = today
+  var is_certain = true
   for person in lineup.finalists {
     if person.stage is :offered(offer) { reply_dates.push(offer.reply_by) }
   }
 
   for person in lineup.finalists.filter(it => it.stage is :waiting and unfilled > 0) {
     while reply_dates.count(it => it >= march(day)) >= unfilled { day += 1 }
-    timing = person.timing else panic("every sketch has dates")
+    timing = person.timing else {
+      reply_dates.push(march(day))
+      seen.push((day, :unknown))
+      is_certain = false
+      continue
+    }
+
     reply_dates.push(march(day + timing.days - 1))
     late = march(day).day_number() - timing.hear_by.day_number()
-    seen.push((day, if late > 0 { :lost(late) } else { :safe(-late) }))
+    seen.push(
+      (day, if late > 0 { :lost(late) } else if is_certain { :safe(-late) } else { :unknown })
+    )
   }
 
   seen
