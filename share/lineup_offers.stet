@@ -19,9 +19,39 @@ pub fn Lineup.offer_refusal(self, finalist: Finalist) -> Text? {
   none
 }
 
+// Whether this finalist is now at `stage`, and nothing else has changed about them or anyone else.
+pub spec fn is_only_change(before: Lineup, after: Lineup, id: Str, stage: Stage) -> Bool {
+  at = before.finalists.find_where(it => it.id == id) else return false
+  after.openings == before.openings
+    and after.finalists.size == before.finalists.size
+    and every i, was in before.finalists {
+      after.finalists[i] == if i == at { Finalist { ..was, stage } } else { was }
+    }
+}
+
+// Whether this finalist now has an offer until `reply_by`. One that was live keeps its first day.
+pub spec fn is_offer_made(
+  before: Lineup,
+  after: Lineup,
+  id: Str,
+  reply_by: Date,
+  today: Date,
+) -> Bool {
+  was = before.find(id) else return false
+  made_on = if was.stage is :offered(earlier) { earlier.made_on } else { today }
+  is_only_change(before, after, id, :offered(Offer { made_on, reply_by }))
+}
+
 // Makes an offer to the first finalist in line, or moves the reply date of one that's live.
 pub fn Lineup.offer(edit self, id: Str, reply_by: Date, today: Date) {
   claim if fails { identical(self, old self) }
+  claim if succeeds { is_offer_made(old self, self, id, reply_by, today) }
+
+  // Nobody gets an offer once they've answered or left, or one that's overdue or far too long.
+  spec days_ahead = reply_by.day_number() - today.day_number()
+  claim if succeeds {
+    (old self).find(id)?.stage is some(:waiting | :offered(_)) and 0 <= days_ahead <= 90
+  }
 
   // Nobody jumps the line.
   claim @finalists.size == (old @finalists).size
@@ -39,6 +69,8 @@ pub fn Lineup.offer(edit self, id: Str, reply_by: Date, today: Date) {
     succeeds and @free_openings() == old @free_openings() - 1
   }
 
+  claim if (old self).find(id)?.stage is some(:offered(_)) and 0 <= days_ahead <= 90 { succeeds }
+
   at = @position_of(id)
   if @offer_refusal(@finalists[at]) is some(reason) { fail calls.invalid(reason) }
   if reply_date_refusal(reply_by, today) is some(reason) { fail calls.invalid(reason) }
@@ -47,6 +79,8 @@ pub fn Lineup.offer(edit self, id: Str, reply_by: Date, today: Date) {
 }
 
 pub fn reply_date_refusal(reply_by: Date, today: Date) -> Text? {
+  claim (result is none) == (0 <= reply_by.day_number() - today.day_number() <= 90)
+
   if reply_by < today { return "That reply date has already passed." }
   if reply_by.day_number() - today.day_number() > max_reply_days {
     return "Choose a reply date within the next {max_reply_days} days."
@@ -67,7 +101,26 @@ pub table stage_after(stage: Stage, outcome: Outcome) -> Stage? {
   _                        | _                                  => none
 }
 
+// What each outcome means, whichever stage it follows.
+pub spec fn stage_for(outcome: Outcome) -> Stage {
+  match outcome {
+    :accepted => :accepted
+    :declined => :declined
+    :withdrawn => :withdrawn
+    :gone => :gone
+    :back_in_line => :waiting
+  }
+}
+
 pub fn Lineup.log(edit self, id: Str, outcome: Outcome) {
+  spec found = (old self).find(id)
+  claim succeeds == (found is some(was) and stage_after(was.stage, outcome) is not none)
+  claim if fails { identical(self, old self) }
+  claim if succeeds { is_only_change(old self, self, id, stage_for(outcome)) }
+
+  // A yes or a no is logged just when there's a live offer to answer.
+  claim if outcome is :accepted | :declined { succeeds == (found?.stage is some(:offered(_))) }
+
   at = @position_of(id)
   @finalists[at].stage = stage_after(@finalists[at].stage, outcome)
     else fail calls.invalid("{@finalists[at].profile.name} {why_not(outcome)}")
