@@ -42,6 +42,14 @@ pub fn Finalist.holds_opening(self) -> Bool { @stage is :offered(_) | :accepted 
 pub type Lineup { pub readonly openings: Openings, pub readonly finalists: List<Finalist> = [] }
   // Live and accepted offers never outnumber the openings.
   claim @finalists.count(it => it.stage is :offered(_) | :accepted) <= @openings
+  // An offer holds its opening until what became of it is logged, even after its reply date.
+  claim every method except [log] {
+    every was in old @finalists {
+      if was.stage is :offered(_) {
+        any now in @finalists { now.id == was.id and now.stage is :offered(_) }
+      }
+    }
+  }
 
 pub Lineup is Json, Bytes
 
@@ -63,6 +71,7 @@ fn Lineup.position_of(self, id: Str) -> Int {
 
 pub fn Lineup.set_openings(edit self, openings: Openings) {
   claim succeeds == (old @taken_openings() <= openings)
+  claim @finalists == old @finalists and if succeeds { @openings == openings }
 
   taken = @taken_openings()
   if openings < taken {
@@ -74,6 +83,8 @@ pub fn Lineup.set_openings(edit self, openings: Openings) {
 }
 
 pub fn Lineup.add(edit self, id: Str, profile: Profile) {
+  claim if succeeds { @finalists == old @finalists + [Finalist { id, profile }] }
+
   if @finalists.size >= max_finalists {
     fail calls.invalid("A shortlist can't have more than {max_finalists} finalists.")
   }
@@ -97,6 +108,13 @@ fn Lineup.check_name_is_free(self, id: Str, name: Str) {
 }
 
 pub fn Lineup.set_timing(edit self, id: Str, timing: Timing, today: Date) {
+  // The dates go to this finalist alone, as they were entered.
+  spec chosen = (old @finalists).find_where(it => it.id == id)
+  claim @finalists.size == (old @finalists).size and if succeeds { chosen is not none }
+  claim every i, was in old @finalists {
+    @finalists[i] == if succeeds and i == chosen { Finalist { ..was, timing } } else { was }
+  }
+
   at = @position_of(id)
   if @finalists[at].timing?.hear_by != timing.hear_by { check_deadline(timing.hear_by, today) }
   @finalists[at].timing = timing
@@ -113,9 +131,29 @@ fn check_deadline(hear_by: Date, today: Date) {
   }
 }
 
+// Whether this finalist is now just ahead of the other, or else last, and the rest kept their
+// order.
+pub spec fn is_moved(before: Lineup, after: Lineup, id: Str, ahead_of: Text?) -> Bool {
+  if ahead_of == id { return after == before }
+  from = before.finalists.find_where(it => it.id == id) else return false
+  after.openings == before.openings and any to, moved in after.finalists {
+    moved == before.finalists[from]
+      and after.finalists.get(to + 1)?.id == ahead_of
+      and all_but(after.finalists, to) == all_but(before.finalists, from)
+  }
+}
+
+spec fn all_but(finalists: [Finalist], at: Int) -> [Finalist] {
+  finalists[..at] + finalists[at + 1..]
+}
+
 // Ranks a finalist just ahead of another, or else last.
 pub fn Lineup.move(edit self, id: Str, ahead_of: Text?) {
   claim is_permutation(@finalists, old @finalists)
+  claim if fails { identical(self, old self) } else { is_moved(old self, self, id, ahead_of) }
+  claim succeeds
+    == ((old self).find(id) is not none
+      and if ahead_of is some(other_id) { (old self).find(other_id) is not none })
 
   from = @position_of(id)
   to = if ahead_of is some(other_id) { @position_of(other_id) } else { @finalists.size }
