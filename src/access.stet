@@ -79,6 +79,12 @@ const not_there = "That shortlist doesn't exist, or you aren't its hiring manage
 
 // Returns the shortlist if `user` may do `action` to it. Otherwise the page shows why they may not.
 pub fn shortlist(db: State, user: User, id: Str, action: Action) -> Opened {
+  claim if succeeds {
+    result.id == id
+      and db.saved(id) == result.shortlist
+      and db.shortlists.row(id)?.owner == result.manager_id
+  }
+
   stored = db.shortlists.get(id) else fail calls.not_found(not_there)
   contents = visible(user, stored) else fail calls.not_found(not_there)
   opened = Opened { id, manager_id: stored.owner, shortlist: contents }

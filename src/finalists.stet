@@ -1,7 +1,7 @@
 // Adding finalists, recording their dates, and ranking them.
 import calls { Edit, Seen }
 import server/backend { ServerZone, Tx, User }
-import ../share/lineup { Finalist, Profile, Timing }
+import ../share/lineup { Finalist, Profile, Timing, is_moved }
 import ./access
 import ./history
 import ./state { State }
@@ -75,6 +75,13 @@ export mutation move(
   finalist_id: Text,
   ahead_of: Text?,
 ) {
+  claim if succeeds {
+    db.differs_only_in_lineup(old db, id)
+      and (old db).saved(id) is some(was)
+      and db.saved(id) is some(now)
+      and is_moved(was.lineup, now.lineup, finalist_id, ahead_of)
+  }
+
   var opened = access.shortlist(db, user, id, :rank)
   saved = copy opened.shortlist.lineup
   opened.shortlist.lineup.move(finalist_id, ahead_of)

@@ -8,6 +8,10 @@ import ./state { State }
 
 // Saves the shortlist together with the entry that explains the change.
 pub fn save(edit db: State, edit tx: Tx, opened: Opened, event: Event) {
+  claim db.saved(opened.id) == opened.shortlist
+  claim db.shortlists.row(opened.id)?.owner == opened.manager_id
+  claim db.shortlists.differs_only_at((old db).shortlists, opened.id)
+
   db.shortlists.put(opened.id, Private(opened.manager_id, opened.shortlist))
   entry = state.Entry { at: tx.now, author_id: tx.user_id, event }
   db.history.insert((opened.id, tx.new_id()), Private(opened.id, entry))

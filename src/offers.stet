@@ -3,7 +3,7 @@ import calls { Seen }
 import time { Date }
 import server/backend { ServerZone, Tx, User }
 import ../share/forecast
-import ../share/lineup { Finalist, Lineup, Outcome }
+import ../share/lineup { Finalist, Lineup, Outcome, is_offer_made, is_only_change, stage_for }
 import ./access
 import ./events { Event, OfferSummary }
 import ./history
@@ -27,6 +27,20 @@ export mutation save(
   finalist_id: Text,
   reply_by: Date,
 ) {
+  spec before = (old db).saved(id)?.lineup
+  spec date_now = zone.to_local(old tx.now).date
+
+  // Nothing is saved unless the line, its dates and today's date are as the recruiter saw them.
+  claim if succeeds { before == seen.value.lineup and date_now == seen.value.today }
+
+  // What's saved is the offer that was asked for, and nothing else.
+  claim if succeeds {
+    db.differs_only_in_lineup(old db, id)
+      and before is some(was)
+      and db.saved(id) is some(now)
+      and is_offer_made(was, now.lineup, finalist_id, reply_by, date_now)
+  }
+
   var opened = access.shortlist(db, user, id, :log_offers)
   today = zone.to_local(tx.now).date
   seen.check_unchanged(Situation { lineup: opened.shortlist.lineup, today }, out_of_date)
@@ -54,6 +68,15 @@ export mutation log(
   seen: Seen<Finalist>,
   outcome: Outcome,
 ) {
+  // The answer goes to the finalist who was shown, if they're still as shown, and to nobody else.
+  claim if succeeds {
+    db.differs_only_in_lineup(old db, id)
+      and (old db).saved(id) is some(was)
+      and was.lineup.find(seen.value.id) == seen.value
+      and db.saved(id) is some(now)
+      and is_only_change(was.lineup, now.lineup, seen.value.id, stage_for(outcome))
+  }
+
   var opened = access.shortlist(db, user, id, :log_offers)
   finalist = opened.shortlist.lineup.get(seen.value.id)
   seen.check_unchanged(finalist)

@@ -1,7 +1,7 @@
 import calls { Edit }
 import tasks
 import server/scenarios { kill, start, wait }
-import ../share/lineup { march, offered_until }
+import ../share/lineup { march, offered_until, timing }
 import ./finalists
 import ./main { play }
 import ./shortlists { Job }
@@ -75,17 +75,22 @@ test "if one recruiter offers the second opening as another removes it, just one
   })
 }
 
-test "an offer isn't saved if the ranking or the day has changed since its preview" {
+test "an offer isn't saved if the line, its dates or the day has changed since its preview" {
   play(() => {
     team = team_with_finalists()
-    previewed = team.offer("Ada", until: 6)
-    if each(true, false) {
-      team.hana.send(Server.finalists.move(team.id, team.finalist("Ben").id, none))
-    } else {
-      wait(15h)
+    (previewed, ben) = (team.offer("Ada", until: 6), team.finalist("Ben"))
+    sooner = Edit.of(ben.timing, some(timing(2, 4)))
+    match each(0..5) {
+      0 => team.hana.send(Server.finalists.move(team.id, ben.id, none))
+      1 => _ = team.raj.send(Server.finalists.record_dates(team.id, ben.id, sooner))
+      2 => team.raj.send(team.answer("Ben", :gone))
+      3 => team.add("Dev", hear_by: 4, days: 1)
+      else => wait(15h)
     }
 
     expect team.rita.send(previewed) fails e and e.message == out_of_date
+    expect team.finalist("Ada").stage is :waiting
+    team.rita.send(team.offer("Ada", until: 6))
   })
 }
 

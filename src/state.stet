@@ -33,6 +33,21 @@ pub type State {
 
 pub State is store.Tables
 
+// What's saved under this id, for claims to speak of. No code that runs can call this.
+pub spec fn State.saved(self, id: Str) -> Shortlist? {
+  stored = try @shortlists.row(id)
+  stored.read(private_rows.read_as(stored.owner))
+}
+
+// Whether the shortlists are as they were, apart from the lineup of this one.
+pub spec fn State.differs_only_in_lineup(self, before: State, id: Str) -> Bool {
+  @shortlists.differs_only_at(before.shortlists, id)
+    and @shortlists.row(id)?.owner == before.shortlists.row(id)?.owner
+    and before.saved(id) is some(was)
+    and @saved(id) is some(now)
+    and now == Shortlist { ..was, lineup: now.lineup }
+}
+
 pub const database = saved_state.Database<State>.new()
 
 // Users sign in with an email address that they've shown is theirs. Their session is in a cookie.
