@@ -123,3 +123,31 @@ fn judge(finalist: Finalist, turn: Turn, is_certain: Bool) -> Verdict {
 pub fn names_lost(forecast: [Backup]) -> List<Text> {
   forecast.filter(it => it.verdict is :lost(_)).map(it => it.finalist.profile.name)
 }
+
+// Whether `later` loses the backup at this place in the line, and `sooner` doesn't.
+pub spec fn is_newly_lost(place: Int, sooner: [Backup], later: [Backup]) -> Bool {
+  later.get(place)?.verdict is some(:lost(_)) and sooner.get(place)?.verdict is not some(:lost(_))
+}
+
+pub spec fn loses_more(sooner: [Backup], later: [Backup]) -> Bool {
+  any place in 0..later.size { is_newly_lost(place, sooner, later) }
+}
+
+// Compares two forecasts for the same line.
+pub fn names_newly_lost(sooner: [Backup], later: [Backup]) -> List<Text> {
+  claim result.is_empty() == not loses_more(sooner, later)
+  claim every name: Text {
+    result.has(name) == any place, backup in later {
+      backup.finalist.profile.name == name and is_newly_lost(place, sooner, later)
+    }
+  }
+
+  var names = List<Text>()
+  for place, backup in later {
+    if backup.verdict is :lost(_) and sooner[place].verdict is not :lost(_) {
+      names.push(backup.finalist.profile.name)
+    }
+  }
+
+  names
+}

@@ -70,7 +70,7 @@ pub fn lineup_from(sketches: [Sketch], spare_openings: Int) -> Lineup {
 }
 
 // Lives through the days one at a time, and makes an offer whenever there's room for one.
-fn live_through(lineup: Lineup, today: Int) -> List<(Int, Verdict)> {
+pub fn live_through(lineup: Lineup, today: Int) -> List<(Int, Verdict)> {
   unfilled = lineup.openings - lineup.finalists.count(it => it.stage is :accepted)
   var reply_dates = List<Date>(), seen = List<(Int, Verdict)>(), day = today
   var is_certain = true

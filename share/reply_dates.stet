@@ -1,17 +1,28 @@
 // Works out how long someone can have to consider an offer.
 import time { Date }
-import ./forecast { Backup }
-import ./lineup { Lineup, max_reply_days }
+import ./forecast { Backup, loses_more, names_newly_lost }
+import ./lineup { Lineup, is_offer_made, max_reply_days }
 
 // Returns the lineup as it would be if this finalist had an offer until `reply_by`, or none if that
 // offer would be refused.
 pub fn with_offer(lineup: Lineup, id: Str, reply_by: Date, today: Date) -> Lineup? {
+  claim if result is some(after) { is_offer_made(lineup, after, id, reply_by, today) }
+  claim (result is not none)
+    == (lineup.find(id) is some(finalist)
+      and lineup.offer_refusal(finalist) is none
+      and 0 <= reply_by.day_number() - today.day_number() <= 90)
+
   var supposed = copy lineup
   supposed.offer(id, reply_by, today) catch _ { return none }
   supposed
 }
 
 pub fn backups_if(lineup: Lineup, id: Str, reply_by: Date, today: Date) -> List<Backup>? {
+  claim match with_offer(lineup, id, reply_by, today) {
+    some(after) => result == forecast.backups(after, today)
+    none => result is none
+  }
+
   forecast.backups(try with_offer(lineup, id, reply_by, today), today)
 }
 
@@ -21,12 +32,38 @@ pub data Limit { last_safe: Date, first_lost: List<Text> }
 // Finds the last reply date that loses no more backups than a reply today would. Returns none if no
 // reply date does any more harm than that.
 pub fn limit(lineup: Lineup, id: Str, today: Date) -> Limit? {
-  lost_anyway = forecast.names_lost(try backups_if(lineup, id, today, today))
+  // No reply date up to the limit loses anyone more, and if there's no limit, no date at all does.
+  claim every reply_by: Date {
+    if backups_if(lineup, id, today, today) returns some(at_best)
+        and backups_if(lineup, id, reply_by, today) returns some(backups)
+        and (if result is some(found) { reply_by <= found.last_safe }) {
+      not loses_more(at_best, backups)
+    }
+  }
+
+  // The limit is a date that can be chosen. So is the next, which loses just those who are named.
+  claim if result is some(found) {
+    backups_if(lineup, id, found.last_safe, today) is not none
+      and backups_if(lineup, id, today, today) is some(at_best)
+      and found.last_safe.plus_days(1) is some(next_day)
+      and backups_if(lineup, id, next_day, today) is some(backups)
+      and loses_more(at_best, backups)
+      and found.first_lost == names_newly_lost(at_best, backups)
+  }
+
+  at_best = try backups_if(lineup, id, today, today)
   var last_safe = today
-  for _ in 0..max_reply_days {
+  for days_ahead in 0..max_reply_days {
+    invariant last_safe.day_number() == today.day_number() + days_ahead
+    invariant backups_if(lineup, id, last_safe, today) is not none
+    invariant every reply_by: Date {
+      if reply_by <= last_safe and backups_if(lineup, id, reply_by, today) returns some(backups) {
+        not loses_more(at_best, backups)
+      }
+    }
+
     next_day = try last_safe.plus_days(1)
-    lost = forecast.names_lost(try backups_if(lineup, id, next_day, today))
-    first_lost = lost.filter(name => not lost_anyway.has(name))
+    first_lost = names_newly_lost(at_best, try backups_if(lineup, id, next_day, today))
     if not first_lost.is_empty() { return Limit { last_safe, first_lost } }
     last_safe = next_day
   }

@@ -1,4 +1,4 @@
-import ./forecast { Sketch, Small, lineup_from }
+import ./forecast { Sketch, Small, lineup_from, live_through }
 import ./lineup { Finalist, finalist, lineup_of, march, offered_until }
 
 fn adas_limit(behind: List<Finalist>, openings: Int = 1) -> Limit? {
@@ -46,4 +46,57 @@ test "every date up to the limit loses nobody more, and every later one does" (
   later = backups_if(drawn, id, reply_by, march(today)) else panic("there's an opening")
   is_within = reply_by <= (limit(drawn, id, march(today))?.last_safe else reply_by)
   expect is_within == (forecast.names_lost(later) == forecast.names_lost(soonest))
+}
+
+test "each live offer has its own limit, which depends on the other's reply date" {
+  ada = finalist("Ada", stage: offered_until(3))
+  ben = finalist("Ben", stage: offered_until(9))
+  both = lineup_of([ada, ben, finalist("Cleo", hear_by: 6)], openings: 2)
+  expect limit(both, "Ada", march(2)) == until(5, ["Cleo"])
+  expect limit(both, "Ben", march(2)) is none
+}
+
+test "someone who can't be given an offer has no limit" {
+  line = lineup_of([finalist("Ada", stage: :declined), finalist("Ben"), finalist("Cleo")])
+  expect limit(line, each("Ada", "Cleo", "Zed"), march(1)) is none
+}
+
+// ## Against a plain model
+
+fn lost_if(lineup: Lineup, id: Str, reply_by: Int, today: Int) -> List<Text> {
+  finalists = lineup.finalists.map(it => {
+    if it.id == id { Finalist { ..it, stage: offered_until(reply_by) } } else { it }
+  })
+
+  supposed = lineup_of(finalists, lineup.openings)
+  line = supposed.waiting()
+  var names = List<Text>()
+  for place, (_, verdict) in live_through(supposed, today) {
+    if verdict is :lost(_) { names.push(line[place].profile.name) }
+  }
+
+  names
+}
+
+test "the limit of each live offer, and of the next, is what living through the days shows" (
+  sketches: List<Sketch>,
+  today: Small,
+) {
+  drawn = lineup_from(sketches, each(0..3))
+  for person in drawn.finalists {
+    is_next = drawn.free_openings() > 0 and drawn.next_in_line() == person
+    if person.stage is not :offered(_) and not is_next { continue }
+
+    lost_anyway = lost_if(drawn, person.id, today, today)
+    found = limit(drawn, person.id, march(today)) else {
+      expect lost_if(drawn, person.id, today + 90, today) == lost_anyway
+      continue
+    }
+
+    last_safe = found.last_safe.day_number() - march(0).day_number()
+    expect lost_if(drawn, person.id, last_safe, today) == lost_anyway
+    lost_next =
+      lost_if(drawn, person.id, last_safe + 1, today).filter(it => not lost_anyway.has(it))
+    expect found.first_lost == lost_next and not lost_next.is_empty()
+  }
 }
