@@ -1,4 +1,6 @@
 // Works out which backups would be kept, if everyone ahead used all their days and then said no.
+part proofs/delays
+
 import time { Date }
 import ./lineup { Finalist, Lineup }
 import ./turns { Turn }
@@ -9,7 +11,7 @@ pub type Verdict = safe(spare_days: Int) | lost(late_days: Int) | unknown
 pub data Backup { finalist: Finalist, turn: Turn, verdict: Verdict }
 
 // How many openings are held on `day` by someone who has accepted, or who may still reply.
-spec fn held_on(day: Int, finalists: [Finalist]) -> Int {
+pub spec fn held_on(day: Int, finalists: [Finalist]) -> Int {
   finalists.count(it => it.stage is :accepted)
     + finalists.count(it => it.stage is :offered(offer) and offer.reply_by.day_number() >= day)
 }

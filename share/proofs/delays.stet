@@ -1,0 +1,91 @@
+// Compares two forecasts for one line: a delay never brings a turn forward, and never grows on its
+// way down the line.
+part of forecast
+
+// If every opening comes free at most `slip` days later in `a` than in `b`, every turn begins at
+// most that much later too.
+pub proof fn turns_slip_at_most(slip: Int, a: Lineup, today_a: Date, b: Lineup, today_b: Date) {
+  require slip >= 0, today_a.day_number() <= today_b.day_number() + slip
+  require is_same_line(a, b), comes_free_within(slip, a, b)
+
+  claim if backups(a, today_a) returns in_a and backups(b, today_b) returns in_b {
+    in_a.size == in_b.size and every place, backup in in_a {
+      backup.finalist == in_b[place].finalist and backup.turn.first <= in_b[place].turn.first + slip
+    }
+  }
+
+  if backups(a, today_a) returns in_a and backups(b, today_b) returns in_b {
+    prove in_a.map(it => it.finalist) == in_b.map(it => it.finalist)
+    first_turns_slip_at_most(in_a.size, slip, a, in_a, b, in_b)
+  }
+}
+
+pub spec fn is_same_line(a: Lineup, b: Lineup) -> Bool {
+  a.openings == b.openings
+    and a.finalists.count(it => it.stage is :accepted)
+      == b.finalists.count(it => it.stage is :accepted)
+    and a.finalists.filter(it => it.stage is :waiting)
+      == b.finalists.filter(it => it.stage is :waiting)
+}
+
+pub spec fn comes_free_within(slip: Int, a: Lineup, b: Lineup) -> Bool {
+  every day_a: Int {
+    every day_b: Int {
+      if day_a >= day_b + slip { held_on(day_a, a.finalists) <= held_on(day_b, b.finalists) }
+    }
+  }
+}
+
+// The induction, along the line. If a turn slipped further, every opening would still have been
+// held the day before. But nobody ahead has slipped that far, and `b` had one free by then.
+proof fn first_turns_slip_at_most(
+  count: Int,
+  slip: Int,
+  a: Lineup,
+  in_a: [Backup],
+  b: Lineup,
+  in_b: [Backup],
+) {
+  require slip >= 0, 0 <= count <= in_a.size, in_a.size == in_b.size
+  require a.openings == b.openings, comes_free_within(slip, a, b)
+  require every i, backup in in_a {
+    backup.turn.last - backup.turn.first == in_b[i].turn.last - in_b[i].turn.first
+  }
+
+  require every i, backup in in_a {
+    backup.turn.first <= in_b[i].turn.first + slip
+      or held_on(backup.turn.first - 1, a.finalists)
+          + in_a[..i].count(ahead => ahead.turn.last >= backup.turn.first - 1)
+        >= a.openings
+  }
+
+  require every i, backup in in_b {
+    held_on(backup.turn.first, b.finalists)
+        + in_b[..i].count(ahead => ahead.turn.last >= backup.turn.first)
+      < b.openings
+  }
+
+  claim every i in 0..count { in_a[i].turn.first <= in_b[i].turn.first + slip }
+
+  if count > 0 {
+    place = count - 1
+    first_turns_slip_at_most(place, slip, a, in_a, b, in_b)
+    if in_a[place].turn.first > in_b[place].turn.first + slip {
+      prove held_on(in_a[place].turn.first - 1, a.finalists)
+        <= held_on(in_b[place].turn.first, b.finalists)
+      fewer_still_deciding(
+        in_a[..place],
+        in_a[place].turn.first - 1,
+        in_b[..place],
+        in_b[place].turn.first,
+      )
+    }
+  }
+}
+
+proof fn fewer_still_deciding(in_a: [Backup], day_a: Int, in_b: [Backup], day_b: Int) {
+  require in_a.size == in_b.size
+  require every i, backup in in_a { backup.turn.last - day_a <= in_b[i].turn.last - day_b }
+  claim in_a.count(ahead => ahead.turn.last >= day_a)
+    <= in_b.count(ahead => ahead.turn.last >= day_b)
+}
