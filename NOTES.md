@@ -10,6 +10,7 @@ The brief leaves these open. Each has the answer that the app gives today.
 4. **Can one shortlist fill several openings?** Yes. Its finalists stand in one line, and each turn begins when the next opening comes free.
 5. **May a recruiter skip someone in the ranking?** No. The next offer goes to the first finalist in line. The hiring manager can move someone down, or a recruiter can mark them as gone.
 6. **Is an offer that loses a backup refused?** No. The recruiter is shown who would be lost, and decides. The history records it.
+7. **Does someone behind a finalist with no dates count toward an offer's due date?** Yes, as they do toward the last safe reply date. They aren't called safe, but the offer is due before they'd certainly be lost.
 
 ## Rules that always hold
 
@@ -46,7 +47,7 @@ Dates:
 - The "last safe reply date" is the last one that loses no more backups than a reply today would.
 - Once someone has an offer, their turn runs to its reply date, however many days they asked for.
 - A finalist with no dates is drawn as needing one day. Anyone behind them who is late even then is shown as lost, by at least that much.
-- The first screen says that an offer is due on the last day that it can wait without using up a safe finalist's spare days.
+- The first screen says that an offer is due on the last day that it can wait without losing anyone who isn't lost already. If the next finalist's own deadline has passed, it was due then.
 - If a reply is overdue, the next turn is taken to begin today.
 - Today is the date in the server's time zone, and is the same for everyone.
 

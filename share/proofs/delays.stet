@@ -2,6 +2,28 @@
 // way down the line.
 part of forecast
 
+// If nothing is done for some days, no turn begins sooner, and none begins more than that many days
+// later. So a backup can wait for as many days as they're said to have to spare.
+pub proof fn waiting_delays_by_at_most_its_length(lineup: Lineup) {
+  claim every today: Date {
+    every later: Date {
+      if today <= later
+          and backups(lineup, today) returns at_once
+          and backups(lineup, later) returns delayed {
+        at_once.size == delayed.size and every place, backup in at_once {
+          delayed[place].finalist == backup.finalist
+            and 0
+              <= delayed[place].turn.first - backup.turn.first
+              <= later.day_number() - today.day_number()
+        }
+      }
+    }
+  } by {
+    turns_slip_at_most(0, lineup, today, lineup, later)
+    turns_slip_at_most(later.day_number() - today.day_number(), lineup, later, lineup, today)
+  }
+}
+
 // If every opening comes free at most `slip` days later in `a` than in `b`, every turn begins at
 // most that much later too.
 pub proof fn turns_slip_at_most(slip: Int, a: Lineup, today_a: Date, b: Lineup, today_b: Date) {

@@ -1,6 +1,7 @@
 // Sums up a shortlist in one row of the first screen.
 import fields
 import time { Date }
+import ../../share/due_dates { last_day_to_offer }
 import ../../share/forecast { Backup }
 import ../../share/lineup { Lineup }
 import ../../src/shortlists { Shortlist }
@@ -25,11 +26,7 @@ pub Summary is fields.Fields
 pub fn summarize(shortlist: Shortlist, today: Date) -> Summary {
   lineup = shortlist.lineup
   backups = if shortlist.is_closed { List<Backup>() } else { forecast.backups(lineup, today) }
-  step = if shortlist.is_closed {
-    Step { text: "Closed" }
-  } else {
-    most_urgent(lineup, backups, today)
-  }
+  step = if shortlist.is_closed { Step { text: "Closed" } } else { most_urgent(lineup, today) }
 
   Summary {
     id: shortlist.id,
@@ -49,29 +46,23 @@ pub fn summarize(shortlist: Shortlist, today: Date) -> Summary {
 
 data Step { text: Text, due: Date? = none }
 
-fn most_urgent(lineup: Lineup, backups: [Backup], today: Date) -> Step {
+fn most_urgent(lineup: Lineup, today: Date) -> Step {
   var steps = lineup.finalists.filter_map(finalist => {
     :offered(offer) = finalist.stage else return none
     verb = if offer.reply_by < today { "Chase" } else { "Wait for" }
     Step { text: "{verb} {finalist.profile.name}'s reply", due: offer.reply_by }
   })
 
-  if lineup.free_openings() > 0 { steps.push(fill_free_opening(backups, today)) }
+  if lineup.free_openings() > 0 { steps.push(fill_free_opening(lineup, today)) }
   steps.min_by(step => (step.due is none, step.due else today))
     else Step { text: "Filled, and ready to close" }
 }
 
-fn fill_free_opening(backups: [Backup], today: Date) -> Step {
-  next = backups.first()?.finalist else return Step { text: "Add finalists" }
+fn fill_free_opening(lineup: Lineup, today: Date) -> Step {
+  next = lineup.next_in_line() else return Step { text: "Add finalists" }
   timing = next.timing else return Step { text: "Record dates for {next.profile.name}" }
 
-  // Putting off the offer delays every turn, so it's due once anyone has run out of spare days.
-  spare_days = backups.filter_map(it => if it.verdict is :safe(days) { days } else { none })
-  due = if timing.hear_by < today {
-    some(timing.hear_by)
-  } else {
-    today.plus_days(spare_days.min() else 0)
-  }
+  due = if timing.hear_by < today { some(timing.hear_by) } else { last_day_to_offer(lineup, today) }
 
   Step { text: "Make an offer to {next.profile.name}", due }
 }

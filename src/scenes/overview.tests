@@ -46,6 +46,41 @@ test "the most urgent shortlist comes first, and the totals cover them all" {
   })
 }
 
+test "an offer is due on the last day that it can wait without losing anyone more" {
+  play(() => {
+    team = team_with_finalists()
+
+    // Cleo has no days to spare, but her turn follows Ada's, and doesn't wait for Ben's offer.
+    nurse = another(team, "Nurse", openings: 2)
+    for (name, hear_by) in [("Ada", 1), ("Ben", 9), ("Cleo", 5)] {
+      nurse.add(name, hear_by, days: 10)
+    }
+
+    team.rita.send(nurse.offer("Ada", until: 4))
+
+    // Cleo isn't safe while Ben has no dates, but after Wednesday she's certain to be lost.
+    writer = another(team, "Writer")
+    writer.add("Ada", hear_by: 20, days: 2)
+    team.hana.send(Server.finalists.add(writer.id, Profile { name: "Ben" }, none))
+    writer.add("Cleo", hear_by: 6, days: 2)
+
+    expect rows(team.rita.open_tab("/")) == [
+      "Designer | Hana | Make an offer to Ada | Tue, Mar 2 | 3 safe | 0 of 1",
+      "Writer | Hana | Make an offer to Ada | Wed, Mar 3 | 1 safe 2 unknown | 0 of 1",
+      "Nurse | Hana | Wait for Ada's reply | Thu, Mar 4 | 2 safe | 0 of 2",
+    ]
+  })
+}
+
+test "an offer to someone whose deadline has passed was due on that day" {
+  play(() => {
+    team = team_with_finalists()
+    wait(72h)
+    expect rows(team.rita.open_tab("/"))
+      == ["Designer | Hana | Make an offer to Ada | Wed, Mar 3 | 1 safe 2 lost | 0 of 1"]
+  })
+}
+
 test "a row follows its shortlist until it's filled and closed" {
   play(() => {
     team = team_with_finalists()

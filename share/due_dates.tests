@@ -1,0 +1,42 @@
+import ./forecast { Sketch, Small, lineup_from, live_through }
+import ./lineup { Finalist, finalist, lineup_of, march, offered_until }
+
+fn due(finalists: List<Finalist>, openings: Int = 1) -> Date? {
+  last_day_to_offer(lineup_of(finalists, openings), march(1))
+}
+
+expect due([]) is none
+expect due([finalist("Ada", hear_by: 1)]) == march(1)
+expect due([finalist("Ada", hear_by: 366)]) == march(366)
+
+test "the tightest deadline sets the day, unless it's missed already" {
+  expect due([finalist("Ada"), finalist("Ben", hear_by: 6)]) == march(3)
+  expect due([finalist("Ada"), finalist("Ben", hear_by: 3)]) == march(20)
+}
+
+test "a turn that follows a live offer isn't delayed until that offer has run out" {
+  line: List<Finalist> = [
+    finalist("Ada", stage: offered_until(91)),
+    finalist("Ben", hear_by: 366, days: 60),
+    finalist("Cleo", hear_by: 366, days: 60),
+    finalist("Dev", hear_by: 92),
+  ]
+
+  // If Ben's turn began any later, Cleo would be the one to follow Ada.
+  expect due(line, openings: 2) == march(32)
+}
+
+fn lost_on(lineup: Lineup, day: Int) -> List<Bool> {
+  live_through(lineup, day).map(((_, verdict)) => verdict is :lost(_))
+}
+
+test "the due date is what living through the days shows" (sketches: List<Sketch>, today: Small) {
+  drawn = lineup_from(sketches, each(1, 2))
+  lost_anyway = lost_on(drawn, today)
+  if last_day_to_offer(drawn, march(today)) is some(found) {
+    last = found.day_number() - march(0).day_number()
+    expect lost_on(drawn, last) == lost_anyway and lost_on(drawn, last + 1) != lost_anyway
+  } else {
+    expect lost_on(drawn, 400) == lost_anyway
+  }
+}
