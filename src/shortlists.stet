@@ -56,6 +56,7 @@ export mutation start(user: User, edit db: State, edit tx: Tx, job: Job) -> Text
   check_manager(tx, job.manager_id)
   shortlist = state.Shortlist { title: job.title, lineup: Lineup(job.openings) }
   opened = Opened { id: tx.new_id(), manager_id: job.manager_id, shortlist }
+  if db.shortlists.has(opened.id) { panic("a new id is never in use") }
   history.save(edit db, edit tx, opened, :started(summary(db, job)))
   opened.id
 }

@@ -108,6 +108,39 @@ pub State is saved_state.Stored {
       leaves_offers_alone or is_recruiter,
     )
 
+    leaves_job_alone = shortlists.all_changes(before.shortlists, (_, old_row, new_row) => {
+      reader = private_rows.read_as(tx.user_id)
+      old_row?.read(reader) is some(earlier)
+        and new_row?.read(reader) is some(later)
+        and later.title == earlier.title
+        and later.lineup.openings == earlier.lineup.openings
+        and later.is_closed == earlier.is_closed
+    })
+
+    kept_job = tx.keeps_rule(
+      "only recruiters edit, close or reopen a shortlist",
+      leaves_job_alone or is_recruiter,
+    )
+    proved require kept_job
+
+    respects_closing = shortlists.all_changes(before.shortlists, (_, old_row, new_row) => {
+      was = old_row else return true
+      earlier = was.read(private_rows.read_as(was.owner)) else return false
+      now = new_row else return earlier.is_closed and tx.role >= Role.admin.rank()
+      later = now.read(private_rows.read_as(now.owner)) else return false
+      if earlier.is_closed {
+        now.owner == was.owner and later.title == earlier.title and later.lineup == earlier.lineup
+      } else {
+        not later.is_closed or later.lineup.finalists.all(it => it.stage is not :offered(_))
+      }
+    })
+
+    kept_closing = tx.keeps_rule(
+      "a shortlist closes with no live offer, and can then only be reopened, or deleted by an admin",
+      respects_closing,
+    )
+    proved require kept_closing
+
     is_recorded = shortlists.all_changes(before.shortlists, (id, _, new_row) => {
       new_row is none or history.count_under(id) > before.history.count_under(id)
     })
@@ -120,9 +153,10 @@ pub State is saved_state.Stored {
       old_row is none and added.read(private_rows.read_as(key.0))?.author_id == tx.user_id
     })
 
-    tx.guard_rule(
+    kept_entries = tx.keeps_rule(
       "an entry names its author, and is fixed until its shortlist is deleted",
       is_honest,
     )
+    proved require kept_entries
   }
 }

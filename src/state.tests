@@ -9,12 +9,19 @@ fn entry_by(author_id: Str, shortlist_id: Str = "1") -> Private<Entry> {
 }
 
 // Returns whether the rules let `user_id` make this edit, starting from a State in which Hana
-// manages one shortlist. Rita is the only recruiter.
-fn is_allowed(user_id: Str, make_edit: fn(edit State)) -> Bool {
+// manages one shortlist. Rita is a recruiter, and Amy an admin.
+fn is_allowed(user_id: Str, make_edit: fn(edit State), was_closed: Bool = false) -> Bool {
   var before = State {}
-  before.shortlists.insert("1", Private("hana", designer()))
+  before.shortlists.insert("1", Private("hana", Shortlist { ..designer(), is_closed: was_closed }))
   before.history.insert(("1", "a"), entry_by("rita"))
-  role: Role = if user_id == "rita" { :recruiter } else { :manager }
+  role: Role = if user_id == "amy" {
+    :admin
+  } else if user_id == "rita" {
+    :recruiter
+  } else {
+    :manager
+  }
+
   var after = copy before, tx = saved_state.fake_tx(user_id, Moment.epoch(), role.rank())
   make_edit(edit after)
   saved_state.run_rules(before, after, edit tx)
@@ -27,11 +34,17 @@ test "only staff can set someone else's name" {
   expect is_allowed("rita", current => current.names.put("ann", "Ann"))
 }
 
-fn may_save(user_id: Str, shortlist: Shortlist, id: Str = "1", manager_id: Str = "hana") -> Bool {
+fn may_save(
+  user_id: Str,
+  shortlist: Shortlist,
+  id: Str = "1",
+  manager_id: Str = "hana",
+  was_closed: Bool = false,
+) -> Bool {
   is_allowed(user_id, current => {
     current.shortlists.put(id, Private(manager_id, copy shortlist))
     current.history.insert((id, "b"), entry_by(user_id, id))
-  })
+  }, was_closed: was_closed)
 }
 
 test "a hiring manager changes only their own shortlists, and can't start or hand over one" {
@@ -45,14 +58,21 @@ test "every change to a shortlist goes in its history" {
   expect not is_allowed("rita", current => current.shortlists.put("1", Private("omar", designer())))
 }
 
+fn delete_shortlist(edit current: State) {
+  current.shortlists.remove("1")
+  current.history.remove(("1", "a"))
+}
+
 test "an entry names its author, and is fixed until its shortlist is deleted" {
   expect not is_allowed("rita", current => current.history.put(("1", "b"), entry_by("hana")))
   expect not is_allowed("hana", current => current.history.put(("1", "a"), entry_by("hana")))
   expect not is_allowed("rita", current => current.history.remove(("1", "a")))
-  expect is_allowed("rita", current => {
-    current.shortlists.remove("1")
-    current.history.remove(("1", "a"))
-  })
+  expect is_allowed("amy", delete_shortlist, was_closed: true)
+}
+
+test "only an admin deletes a shortlist, and only a closed one" {
+  expect not is_allowed(each("hana", "rita"), delete_shortlist, was_closed: true)
+  expect not is_allowed("amy", delete_shortlist)
 }
 
 test "only its hiring manager ranks a shortlist" {
@@ -77,4 +97,30 @@ test "only recruiters record dates, offers and answers" {
   }
 
   expect may_save("rita", changed) and not may_save("hana", changed)
+}
+
+test "only recruiters edit, close or reopen a shortlist" {
+  changed = each(
+    Shortlist { ..designer(), title: "Writer" },
+    Shortlist { ..designer(), lineup: three_in_line(openings: 2) },
+    Shortlist { ..designer(), is_closed: true },
+  )
+
+  expect may_save("rita", changed) and not may_save("hana", changed)
+}
+
+test "a shortlist doesn't close with a live offer" {
+  var offering = Shortlist { ..designer(), is_closed: true }
+  offering.lineup.offer("Ada", march(4), march(1))
+  expect not may_save("rita", offering)
+}
+
+test "a closed shortlist can be reopened, but not changed or handed over" {
+  expect may_save("rita", designer(), was_closed: true)
+
+  var changed = Shortlist { ..designer(), is_closed: each(true, false) }
+  expect not may_save("rita", changed, manager_id: "omar", was_closed: true)
+  expect not may_save("rita", Shortlist { ..changed, title: "Writer" }, was_closed: true)
+  changed.lineup.remove("Ben")
+  expect not may_save("rita", changed, was_closed: true)
 }
