@@ -42,6 +42,12 @@ pub fn Finalist.holds_opening(self) -> Bool { @stage is :offered(_) | :accepted 
 pub type Lineup { pub readonly openings: Openings, pub readonly finalists: List<Finalist> = [] }
   // Live and accepted offers never outnumber the openings.
   claim @finalists.count(it => it.stage is :offered(_) | :accepted) <= @openings
+  claim @finalists.size <= max_finalists
+  // An id picks out one finalist.
+  // allow(slow-guard): a long list has been refused by the claim above.
+  claim every i, one in @finalists {
+    every j, other in @finalists { i == j or one.id != other.id }
+  }
   // An offer holds its opening until what became of it is logged, even after its reply date.
   claim every method except [log] {
     every was in old @finalists {
@@ -83,6 +89,7 @@ pub fn Lineup.set_openings(edit self, openings: Openings) {
 }
 
 pub fn Lineup.add(edit self, id: Str, profile: Profile) {
+  require @finalists.all(it => it.id != id)
   claim if succeeds { @finalists == old @finalists + [Finalist { id, profile }] }
 
   if @finalists.size >= max_finalists {
@@ -143,7 +150,7 @@ pub spec fn is_moved(before: Lineup, after: Lineup, id: Str, ahead_of: Text?) ->
   }
 }
 
-spec fn all_but(finalists: [Finalist], at: Int) -> [Finalist] {
+pub spec fn all_but(finalists: [Finalist], at: Int) -> [Finalist] {
   finalists[..at] + finalists[at + 1..]
 }
 
@@ -164,6 +171,12 @@ pub fn Lineup.move(edit self, id: Str, ahead_of: Text?) {
 }
 
 pub fn Lineup.remove(edit self, id: Str) {
+  claim if succeeds {
+    any at, was in old @finalists {
+      was.id == id and was.stage is :waiting and @finalists == all_but(old @finalists, at)
+    }
+  }
+
   at = @position_of(id)
   if @finalists[at].stage is not :waiting {
     fail calls.invalid("Only a finalist who is still in line can be removed.")

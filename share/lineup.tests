@@ -83,6 +83,18 @@ test "only someone who is in line can be removed" {
   expect lineup.finalists == [ada]
 }
 
+// A browser sends a whole lineup with each offer, and could send anything.
+fn is_readable(ids: [Int], stage: Str = "waiting") -> Bool {
+  people = ids.map(id => "\{\"id\":\"{id}\",\"profile\":\{\"name\":\"Ada\"},\"stage\":\"{stage}\"}")
+  json.try_decode<Lineup>("\{\"openings\":1,\"finalists\":[{people.join(",")}]}") is not none
+}
+
+test "a lineup isn't read if it repeats an id, or has too many finalists or acceptances" {
+  expect is_readable([1, 2]) and not is_readable([1, 2, 1])
+  expect is_readable(List.filled_by(30, i => i)) and not is_readable(List.filled_by(31, i => i))
+  expect is_readable([1], "accepted") and not is_readable([1, 2], "accepted")
+}
+
 // ## Offers
 
 test "offers go out in the manager's order, until the openings run out" {

@@ -1,15 +1,51 @@
 // Compares a lineup before and after a change, for the rules in state.stet.
-import ../share/lineup { Lineup }
+import ../share/lineup { Lineup, all_but }
 
 // Whether the finalists who were there already are in the same order, and ahead of any new ones.
 pub fn keeps_ranking(before: Lineup, after: Lineup) -> Bool {
+  // Editing finalists, adding some at the end and removing one all pass.
+  claim if before.finalists.size <= after.finalists.size
+      and every i, was in before.finalists { after.finalists[i].id == was.id } {
+    result
+  }
+
+  claim every at in 0..before.finalists.size {
+    if after.finalists == all_but(before.finalists, at) { result }
+  }
+
   kept = before.finalists.map(it => it.id).filter(id => after.find(id) is not none)
   ids = after.finalists.map(it => it.id)
+  spec old_ids = before.finalists.map(it => it.id)
+  prove every at in 0..before.finalists.size {
+    if after.finalists == all_but(before.finalists, at) { kept == ids }
+  } by {
+    prove ids == old_ids[..at] + old_ids[at + 1..]
+    prove every i, id in old_ids { (after.find(id) is not none) == (i != at) }
+    prove old_ids[..at].filter(id => after.find(id) is not none) == old_ids[..at]
+    prove old_ids[at + 1..].filter(id => after.find(id) is not none) == old_ids[at + 1..]
+    prove old_ids == old_ids[..at] + [old_ids[at]] + old_ids[at + 1..]
+  }
+
   kept.size <= ids.size and ids[..kept.size] == kept
 }
 
 // Whether no date, offer or answer was recorded or changed. Someone in line may have been removed.
 pub fn keeps_dates_and_offers(before: Lineup, after: Lineup) -> Bool {
+  // Ranking, removing someone in line, describing and adding someone with no dates all pass.
+  claim if is_permutation(after.finalists, before.finalists) { result }
+  claim every at, was in before.finalists {
+    if was.stage is :waiting and after.finalists == all_but(before.finalists, at) { result }
+  }
+
+  claim if before.finalists.size <= after.finalists.size and every i, now in after.finalists {
+    now.timing == before.finalists.get(i)?.timing and match before.finalists.get(i) {
+      some(was) => now.id == was.id and now.stage == was.stage
+      none => now.stage is :waiting
+    }
+  } {
+    result
+  }
+
   are_unchanged = after.finalists.all(finalist => {
     earlier = before.find(finalist.id)
     finalist.timing == earlier?.timing and finalist.stage == (earlier?.stage else :waiting)

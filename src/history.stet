@@ -12,6 +12,16 @@ pub fn save(edit db: State, edit tx: Tx, opened: Opened, event: Event) {
   claim db.shortlists.row(opened.id)?.owner == opened.manager_id
   claim db.shortlists.differs_only_at((old db).shortlists, opened.id)
 
+  // All that changes in the history is a new entry for this shortlist, in the caller's name.
+  claim every key: (Text, Text) {
+    db.history.row(key) == (old db).history.row(key)
+      or (key.0 == opened.id
+        and (old db).history.row(key) is none
+        and db.history.row(key)?.read(private_rows.read_as(key.0)) is some(added)
+        and added.author_id == tx.user_id
+        and added.event == event)
+  }
+
   db.shortlists.put(opened.id, Private(opened.manager_id, opened.shortlist))
   entry = state.Entry { at: tx.now, author_id: tx.user_id, event }
   db.history.insert((opened.id, tx.new_id()), Private(opened.id, entry))

@@ -94,7 +94,8 @@ pub State is saved_state.Stored {
           and changes.keeps_ranking(earlier.lineup, later.lineup))
     })
 
-    tx.guard_rule("only its hiring manager ranks a shortlist", is_managers_ranking)
+    kept_ranking = tx.keeps_rule("only its hiring manager ranks a shortlist", is_managers_ranking)
+    proved require kept_ranking
 
     leaves_offers_alone = shortlists.all_changes(before.shortlists, (_, old_row, new_row) => {
       reader = private_rows.read_as(tx.user_id)
@@ -103,10 +104,11 @@ pub State is saved_state.Stored {
         and changes.keeps_dates_and_offers(earlier.lineup, later.lineup)
     })
 
-    tx.guard_rule(
+    kept_offers = tx.keeps_rule(
       "only recruiters record dates, offers and answers",
       leaves_offers_alone or is_recruiter,
     )
+    proved require kept_offers
 
     leaves_job_alone = shortlists.all_changes(before.shortlists, (_, old_row, new_row) => {
       reader = private_rows.read_as(tx.user_id)

@@ -1,0 +1,19 @@
+// The claims in changes.stet say what passes. These tests say what doesn't.
+import ../share/lineup { finalist, lineup_of, offered_until }
+
+fn line(ids: Str) -> Lineup { lineup_of(ids.split(' ').list().map(id => finalist(id))) }
+
+test "any other order is a new ranking, even along with an addition or a removal" {
+  reordered = each("A C B", "B A C", "B C A", "C A B", "C B A", "C A", "A B D C", "B A C D")
+  expect not keeps_ranking(line("A B C"), line(reordered))
+}
+
+test "adding someone with dates, or removing someone who has had an offer, changes the record" {
+  expect not keeps_dates_and_offers(line("A"), line("A B"))
+
+  stage = each(offered_until(4), :accepted, :declined, :withdrawn, :gone)
+  expect not keeps_dates_and_offers(
+    lineup_of([finalist("A", stage: stage), finalist("B")]),
+    line("B"),
+  )
+}
