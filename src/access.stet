@@ -98,6 +98,12 @@ pub fn history(db: State, user: User, id: Str) -> List<(Text, Entry)> {
     user.role >= Role.recruiter.rank() or db.shortlists.row(id)?.owner == user.id
   }
 
+  claim if succeeds {
+    every (entry_id, entry) in result {
+      db.history.row((id, entry_id))?.read(private_rows.read_as(id)) == entry
+    }
+  }
+
   reader = private_rows.read_as(shortlist(db, user, id, :see).id)
   db.history.all()
     .under(id)

@@ -52,6 +52,20 @@ test "another hiring manager can't tell who is on a shortlist" with scenarios {
   })
 }
 
+test "another hiring manager can't tell whether a shortlist has been closed" with scenarios {
+  set_time_limit(5m)
+  two_worlds.run(play, worlds => {
+    (team, (omar, _)) = (new_team(), invited("Omar"))
+    _ = worlds.secretly(
+      owner: team.rita,
+      outsiders: [omar, anonymous()],
+      () => team.rita.post_call(Server.shortlists.close(team.id)),
+    )
+
+    try_to_edit(omar, team.id)
+  })
+}
+
 // two_worlds can't make up valid arguments for these by itself.
 fn try_to_edit(outsider: TestClient, id: Str) {
   job = Job { title: "Designer", manager_id: "someone" }

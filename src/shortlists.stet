@@ -6,6 +6,7 @@ import ./access { Action, Opened }
 import ./account
 import ./events { JobSummary }
 import ./history
+import ./roles { Role }
 import ./state { JobTitle, State }
 
 // What a recruiter fills in about the job.
@@ -41,6 +42,14 @@ fn shown(db: State, user: User, opened: Opened) -> Shortlist {
 }
 
 export query list(user: User, db: State, is_closed: Bool = false) -> List<Shortlist> {
+  // A hiring manager is sent only their own.
+  claim if succeeds {
+    every listed in result {
+      db.saved(listed.id)?.lineup == listed.lineup
+        and (user.role >= Role.recruiter.rank() or db.shortlists.row(listed.id)?.owner == user.id)
+    }
+  }
+
   access.all_visible(db, user)
     .filter(opened => opened.shortlist.is_closed == is_closed)
     .map(opened => shown(db, user, opened))

@@ -1,0 +1,50 @@
+// Proves that a hiring manager who asks for someone else's shortlist learns nothing about it, not
+// even whether it exists. Nothing calls this code.
+import calls { CallError }
+import error
+import server/backend { User }
+import ./history
+import ./roles { Role }
+import ./shortlists
+import ./state { Shortlist, State }
+
+type Reply =
+  | shortlist(shortlists.Shortlist)
+  | entries(List<history.Entry>)
+  | refused(CallError)
+  | failed(error.Error)
+
+// Every query that takes a shortlist's id. Add a case for each new one.
+pub type Query = shortlist | history
+
+fn reply_to(query: Query, user: User, db: State, id: Str) -> Reply {
+  match query {
+    :shortlist => Reply.shortlist(shortlists.one(user, db, id))
+    :history => Reply.entries(history.list(user, db, id))
+  } catch refusal {
+    match refusal {
+      CallError(reason) => :refused(reason)
+      error.Error(reason) => :failed(reason)
+    }
+  }
+}
+
+// The two States may differ in any way, so long as the user doesn't manage this shortlist in
+// either.
+pub fn stranger_learns_nothing(
+  query: Query,
+  user: User,
+  one: State,
+  other: State,
+  id: Str,
+) -> ProofOnly<Bool> fails nothing {
+  claim result
+
+  if user.role >= Role.recruiter.rank() { return proof_only(true) }
+  if one.shortlists.get(id)?.owner == user.id or other.shortlists.get(id)?.owner == user.id {
+    return proof_only(true)
+  }
+
+  (first, second) = (reply_to(query, user, one, id), reply_to(query, user, other, id))
+  proof_only(identical(first, second))
+}
