@@ -123,6 +123,12 @@ fn judge(finalist: Finalist, turn: Turn, is_certain: Bool) -> Verdict {
 }
 
 pub fn names_lost(forecast: [Backup]) -> List<Text> {
+  claim every name: Text {
+    result.has(name) == any backup in forecast {
+      backup.finalist.profile.name == name and backup.verdict is :lost(_)
+    }
+  }
+
   forecast.filter(it => it.verdict is :lost(_)).map(it => it.finalist.profile.name)
 }
 
