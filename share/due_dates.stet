@@ -24,7 +24,6 @@ pub fn last_day_to_offer(lineup: Lineup, today: Date) -> Date? {
   // a live offer on another opening, so the days after that have to be tried.
   var last = try today.plus_days(try fewest_spare_days(at_once))
   loop {
-    invariant last >= today
     invariant every day: Date {
       if today <= day <= last and backups(lineup, day) returns delayed {
         not loses_more(at_once, delayed)

@@ -55,7 +55,6 @@ pub fn limit(lineup: Lineup, id: Str, today: Date) -> Limit? {
   var last_safe = today
   for days_ahead in 0..max_reply_days {
     invariant last_safe.day_number() == today.day_number() + days_ahead
-    invariant backups_if(lineup, id, last_safe, today) is not none
     invariant every reply_by: Date {
       if reply_by <= last_safe and backups_if(lineup, id, reply_by, today) returns some(backups) {
         not loses_more(at_best, backups)

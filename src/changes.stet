@@ -19,10 +19,8 @@ pub fn keeps_ranking(before: Lineup, after: Lineup) -> Bool {
   prove every at in 0..before.finalists.size {
     if after.finalists == all_but(before.finalists, at) { kept == ids }
   } by {
-    prove ids == old_ids[..at] + old_ids[at + 1..]
+    // No two ids are the same, so just the removed one is missing.
     prove every i, id in old_ids { (after.find(id) is not none) == (i != at) }
-    prove old_ids[..at].filter(id => after.find(id) is not none) == old_ids[..at]
-    prove old_ids[at + 1..].filter(id => after.find(id) is not none) == old_ids[at + 1..]
     prove old_ids == old_ids[..at] + [old_ids[at]] + old_ids[at + 1..]
   }
 

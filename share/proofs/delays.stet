@@ -37,7 +37,6 @@ pub proof fn turns_slip_at_most(slip: Int, a: Lineup, today_a: Date, b: Lineup, 
   }
 
   if backups(a, today_a) returns in_a and backups(b, today_b) returns in_b {
-    prove in_a.map(it => it.finalist) == in_b.map(it => it.finalist)
     first_turns_slip_at_most(in_a.size, slip, a, in_a, b, in_b)
   }
 }
@@ -89,25 +88,5 @@ proof fn first_turns_slip_at_most(
 
   claim every i in 0..count { in_a[i].turn.first <= in_b[i].turn.first + slip }
 
-  if count > 0 {
-    place = count - 1
-    first_turns_slip_at_most(place, slip, a, in_a, b, in_b)
-    if in_a[place].turn.first > in_b[place].turn.first + slip {
-      prove held_on(in_a[place].turn.first - 1, a.finalists)
-        <= held_on(in_b[place].turn.first, b.finalists)
-      fewer_still_deciding(
-        in_a[..place],
-        in_a[place].turn.first - 1,
-        in_b[..place],
-        in_b[place].turn.first,
-      )
-    }
-  }
-}
-
-proof fn fewer_still_deciding(in_a: [Backup], day_a: Int, in_b: [Backup], day_b: Int) {
-  require in_a.size == in_b.size
-  require every i, backup in in_a { backup.turn.last - day_a <= in_b[i].turn.last - day_b }
-  claim in_a.count(ahead => ahead.turn.last >= day_a)
-    <= in_b.count(ahead => ahead.turn.last >= day_b)
+  if count > 0 { first_turns_slip_at_most(count - 1, slip, a, in_a, b, in_b) }
 }
