@@ -17,6 +17,7 @@ The brief leaves these open. Each has the answer that the app gives today.
 - Live and accepted offers never outnumber the openings, even when two recruiters act together, or one of them lowers the number of openings.
 - A backup is called safe only if their turn would begin by their own deadline, with everyone ahead using all their days. Nobody is called safe while their dates, or those of anyone ahead, are missing.
 - An offer or a new reply date is saved only if the line, its dates and today's date are still as the recruiter saw them.
+- An offer is saved with the reply date that was chosen. It changes no other finalist, and nor does an answer.
 - A live offer holds its opening until a recruiter logs what happened, even after its reply date.
 - Only recruiters and a shortlist's own hiring manager can see it or change it.
 - Only a shortlist's hiring manager changes the order of its finalists.

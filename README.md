@@ -14,23 +14,45 @@ It needs Node 22.15 or later, and some tests need Chromium. To check a change, r
 
 ## What's proved, and what's only tested
 
-Proved, taking Stet's store on trust:
+The proofs take Stet's store and sign-in on trust, and say nothing of a call that panics or never ends. They stop short of the page, so all that it shows and sends is only tested. So is finding today's date.
 
-- Live and accepted offers never outnumber a shortlist's openings.
+Proved of the forecast:
+
+- A backup is safe exactly when their turn begins by their deadline and nobody ahead lacks dates, and lost exactly when it begins after. Everyone in line gets all their days, and each turn begins on the first day, from today, on which an opening would be free for it.
+- "Safe by" and "lost by" are the days between a turn's first day and its deadline. A day's wait uses up at most one of anyone's spare days.
+- No reply date up to the last safe one loses anyone whom a reply today would keep, and every later one does. Those it names are the ones whom one more day would lose. If there's no limit, no date that can be chosen loses anyone more. That holds for a new offer and for a live one.
+- Putting off the next offer until its due date loses nobody more, and any longer does. Choosing the step that the first screen shows is only tested, and so is the date for an offer that's already late.
+
+Proved of offers, answers and the ranking:
+
+- Live and accepted offers never outnumber a shortlist's openings. It has at most 30 finalists.
 - Making an offer never skips someone who is ahead in line.
-- The forecast calls a backup safe exactly when their turn begins by their deadline and nobody ahead lacks dates. It gives everyone in line all their days, and begins each turn on the first day, from today, on which an opening would be free for it. Finding today's date and showing the forecast are only tested.
-- A hiring manager can't change someone else's shortlist, or start, hand over or delete one.
-- The functions that open a saved shortlist or its history do so only for recruiters, admins and its own hiring manager. The compiler checks that nothing else can open one, apart from the store's rules. That a history has only its own shortlist's entries is only tested.
-- Each change to a shortlist adds an entry to its history, unless it deletes both. What the entry says is only tested.
+- An offer or a new reply date is saved only if the finalists, the openings and today's date are the ones that the recruiter's page sent with it.
+- A saved offer has the reply date that was chosen. An answer is saved as it was given, and only if its finalist is still as shown. Neither changes another finalist or another shortlist.
+- A moved finalist is saved just ahead of the one chosen, or else last, and the rest keep their order.
+- A lineup takes an offer to the first in line if an opening is free, a new date for a live offer, and a yes or no to one. A reply date has to be from today to 90 days ahead. That the server then accepts a recruiter's call is only tested.
+- Of the ways to edit a lineup, only logging an answer ends a live offer. Adding, removing or dating a finalist changes nobody else. That the server's calls for those three save what was asked is only tested.
 
-Checked on every change as the server runs, and tested: only a shortlist's hiring manager ranks it, only recruiters and admins record dates, offers and answers, and the history isn't rewritten.
+Proved of every change that the server can make, and also checked on each one as it runs:
 
-Only tested: the last safe reply date; refusing an offer whose preview is out of date; what two recruiters are told when they act at once; lost replies, crashes and restarts; closing and deleting; accounts; and everything on the page.
+- A hiring manager can't change someone else's shortlist, or start, edit, hand over, close, reopen or delete one.
+- Only a shortlist's hiring manager ranks it, and only recruiters and admins record dates, offers and answers. These rest on two comparisons in src/changes.stet, and it's only tested that those notice a new order, date, offer or answer.
+- A shortlist doesn't close with a live offer. Once closed, it can only be reopened, or deleted by an admin. An open one can't be deleted.
+- Each change to a shortlist adds an entry to its history, under its author's name, unless it deletes the shortlist. No entry is changed, or removed while its shortlist remains. What an entry says is only tested.
+
+Proved of who sees what:
+
+- The functions that open a saved shortlist or its history do so only for recruiters, admins and its own hiring manager, and a history has only its own shortlist's entries. The compiler checks that nothing else can open one, apart from the store's rules.
+- A hiring manager's list has only their own shortlists. If they ask for another, or for its history, the reply is the same whatever it holds, and whether or not it exists. That nothing leaks through any other call, such as a refused change, is only tested. How long a reply takes isn't checked.
+
+Checked on every change as the server runs, and tested: only recruiters and admins set someone else's name.
+
+Also only tested: what two recruiters are told when they act at once; lost replies, crashes and restarts; refusing a repeated name, a deadline that's out of range or an edit from a stale screen; and accounts.
 
 ## Where things are
 
-- share/ has the rules that the server and the page both use. Start with lineup.stet, and then read forecast.stet and reply_dates.stet.
-- src/ is the server. state.stet has the saved data and its rules, and access.stet says who may do what. src/scenes/ tests the page against the server.
+- share/ has the rules that the server and the page both use. Start with lineup.stet, and then read forecast.stet, reply_dates.stet and due_dates.stet. proofs/delays.stet proves what a delay does to a forecast.
+- src/ is the server. state.stet has the saved data and its rules, access.stet says who may do what, and privacy.stet proves that a refused query gives nothing away. src/scenes/ tests the page against the server.
 - site/ is the page, which starts in site/src/app.stet.
 
 The page uses Stet's look, data table, sortable list, dialogs, menus, tabs, toasts and icons. The timeline is a sortable list and not a data table, since its order is the ranking and a table's rows can't be dragged. People is the starter's list. A hiring manager is chosen from a plain select and not a combobox, since one organization's list is short. There are no tooltips, since each row spells out its dates.
