@@ -120,6 +120,11 @@ export mutation reopen(user: User, edit db: State, edit tx: Tx, id: Text) {
 
 // Only a closed shortlist can be deleted, so this is refused if someone has just reopened it.
 export mutation delete(user: User, edit db: State, id: Text) {
+  // No query could show an entry that was left behind, but the finalists' names would stay saved.
+  claim if succeeds {
+    db.shortlists.row(id) is none and db.history.count_in(:under(id)) == 0
+  }
+
   _ = access.shortlist(db, user, id, :delete)
   db.shortlists.remove(id)
   _ = db.history.remove_range(:under(id))
