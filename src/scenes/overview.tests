@@ -72,6 +72,22 @@ test "an offer is due on the last day that it can wait without losing anyone mor
   })
 }
 
+test "a step is due before a backup is lost, even if the next in line has no dates" {
+  play(() => {
+    team = team_with_finalists()
+
+    // However few days Wim needs, Xia is lost unless he gets his offer today.
+    writer = another(team, "Writer")
+    team.hana.send(Server.finalists.add(writer.id, Profile { name: "Wim" }, none))
+    writer.add("Xia", hear_by: 2, days: 2)
+
+    expect rows(team.rita.open_tab("/")) == [
+      "Writer | Hana | Record dates for Wim | Today | 2 unknown | 0 of 1",
+      "Designer | Hana | Make an offer to Ada | Tue, Mar 2 | 3 safe | 0 of 1",
+    ]
+  })
+}
+
 test "an offer to someone whose deadline has passed was due on that day" {
   play(() => {
     team = team_with_finalists()
