@@ -2,7 +2,7 @@
 import fields
 import time { Date }
 import ../../share/due_dates { last_day_to_offer }
-import ../../share/forecast { Backup }
+import ../../share/forecast { Backup, loses_more }
 import ../../share/lineup { Lineup }
 import ../../src/shortlists { Shortlist }
 
@@ -47,6 +47,22 @@ pub fn summarize(shortlist: Shortlist, today: Date) -> Summary {
 data Step { text: Text, due: Date? = none }
 
 fn most_urgent(lineup: Lineup, today: Date) -> Step {
+  // While an opening is free, something is due before any day by which waiting would lose a backup.
+  claim every day: Date {
+    if lineup.free_openings() > 0
+        and day >= today
+        and forecast.backups(lineup, today) returns at_once
+        and forecast.backups(lineup, day) returns delayed
+        and loses_more(at_once, delayed) {
+      result.due is some(due) and due < day
+    }
+  }
+
+  // Nor does the step that's shown hide a reply that's due sooner.
+  claim every finalist in lineup.finalists {
+    if finalist.stage is :offered(offer) { result.due is some(due) and due <= offer.reply_by }
+  }
+
   var steps = lineup.finalists.filter_map(finalist => {
     :offered(offer) = finalist.stage else return none
     verb = if offer.reply_by < today { "Chase" } else { "Wait for" }
