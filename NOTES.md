@@ -48,7 +48,7 @@ Dates:
 - The "last safe reply date" is the last one that loses no more backups than a reply today would.
 - Once someone has an offer, their turn runs to its reply date, however many days they asked for.
 - A finalist with no dates is drawn as needing one day. Anyone behind them who is late even then is shown as lost, by at least that much.
-- The first screen says that an offer is due on the last day that it can wait without losing anyone who isn't lost already. If the next finalist's own deadline has passed, it was due then.
+- The first screen says that an offer is due on the last day that it can wait without losing anyone who isn't lost already. If the next finalist's own deadline has passed, it was due then. If they have no dates, recording those is due when their offer would be.
 - If a reply is overdue, the next turn is taken to begin today.
 - Today is the date in the server's time zone, and is the same for everyone.
 

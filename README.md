@@ -14,14 +14,14 @@ It needs Node 22.15 or later, and some tests need Chromium. To check a change, r
 
 ## What's proved, and what's only tested
 
-The proofs take Stet's store and sign-in on trust, and say nothing of a call that panics or never ends. They stop short of the page, so all that it shows and sends is only tested. So is finding today's date.
+The proofs take Stet's store and sign-in on trust, and say nothing of a call that panics or never ends. What the page draws and sends is only tested. So is finding today's date.
 
 Proved of the forecast:
 
 - A backup is safe exactly when their turn begins by their deadline and nobody ahead lacks dates, and lost exactly when it begins after. Everyone in line gets all their days, and each turn begins on the first day, from today, on which an opening would be free for it.
 - "Safe by" and "lost by" are the days between a turn's first day and its deadline. A day's wait uses up at most one of anyone's spare days.
 - No reply date up to the last safe one loses anyone whom a reply today would keep, and every later one does. Those it names are the ones whom one more day would lose. If there's no limit, no date that can be chosen loses anyone more. That holds for a new offer and for a live one.
-- Putting off the next offer until its due date loses nobody more, and any longer does. Choosing the step that the first screen shows is only tested, and so is the date for an offer that's already late.
+- Putting off the next offer until its due date loses nobody more, and any longer does. While an opening is free, the step that's chosen for the first screen is due no later than that. It's never due after a live offer's reply date. That it isn't due too soon is only tested, and so is its wording.
 
 Proved of offers, answers and the ranking:
 

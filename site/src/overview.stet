@@ -76,9 +76,12 @@ fn most_urgent(lineup: Lineup, today: Date) -> Step {
 
 fn fill_free_opening(lineup: Lineup, today: Date) -> Step {
   next = lineup.next_in_line() else return Step { text: "Add finalists" }
-  timing = next.timing else return Step { text: "Record dates for {next.profile.name}" }
+  verb = if next.timing is none { "Record dates for" } else { "Make an offer to" }
+  due = if next.timing is some(timing) and timing.hear_by < today {
+    some(timing.hear_by)
+  } else {
+    last_day_to_offer(lineup, today)
+  }
 
-  due = if timing.hear_by < today { some(timing.hear_by) } else { last_day_to_offer(lineup, today) }
-
-  Step { text: "Make an offer to {next.profile.name}", due }
+  Step { text: "{verb} {next.profile.name}", due }
 }
