@@ -1,8 +1,10 @@
 // Following an offer through to its answer, through the page.
 import test_tabs { BrowserTab, css }
 import server/scenarios { wait }
+import ../../share/lineup { Profile }
+import ../finalists
 import ../main { play }
-import ../team { team_with_finalists }
+import ../team { new_team, team_with_finalists }
 import ./line { verdicts }
 
 with scenarios, test_tabs
@@ -44,6 +46,21 @@ test "a live offer says how far it can be extended" {
     expect tab.is_visible("Any later, and you'd lose Cleo.")
     click_each(tab, ["Change date", "Sun, Mar 7: 1 lost", "Save reply date"])
     expect tab.is_visible("To keep Cleo, you'd need a reply by Sat, Mar 6.")
+  })
+}
+
+test "a live offer isn't promised an extension that rests on missing dates" {
+  play(() => {
+    team = new_team()
+    team.add("Ada", hear_by: 2, days: 2)
+    team.hana.send(Server.finalists.add(team.id, Profile { name: "Ben" }, none))
+    team.add("Cleo", hear_by: 12, days: 2)
+    team.rita.send(team.offer("Ada", until: 3))
+
+    // March 10 keeps Cleo only if Ben turns out to need a single day.
+    expect team.open(team.rita).texts(css(".step p")) == [
+      "It could run until Wed, Mar 10 at most before you'd lose Cleo. Dates are missing for Ben.",
+    ]
   })
 }
 
