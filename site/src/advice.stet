@@ -19,16 +19,22 @@ pub fn advice_for(lineup: Lineup, finalist: Finalist, today: Date) -> Advice {
 }
 
 fn headline(name: Str, limit: Limit?, at_best: [Backup]) -> Text {
-  is_certain = not at_best.any(it => it.verdict is :unknown)
   if limit is some(found) {
-    "{name} can have until {full_date(found.last_safe)}{if is_certain { "" } else { " at most" }}"
-  } else if not is_certain {
+    "{name} can have until {last_safe_text(found, at_best)}"
+  } else if is_in_doubt(at_best) {
     "It's too soon to say how long {name} can have"
   } else if at_best.is_empty() {
     "{name} has no backup"
   } else {
     "{name}'s reply date won't change who is kept"
   }
+}
+
+fn is_in_doubt(backups: [Backup]) -> Bool { backups.any(it => it.verdict is :unknown) }
+
+// Someone with no dates is taken to need one day, so the real limit may be sooner.
+fn last_safe_text(limit: Limit, at_best: [Backup]) -> Text {
+  "{full_date(limit.last_safe)}{if is_in_doubt(at_best) { " at most" } else { "" }}"
 }
 
 fn about_limit(limit: Limit, finalist: Finalist, today: Date) -> List<Text> {
@@ -59,15 +65,15 @@ fn about_backups(at_best: [Backup]) -> List<Text> {
 pub fn leeway(lineup: Lineup, id: Str, offer: Offer, today: Date) -> Text {
   at_best = reply_dates.backups_if(lineup, id, today, today) else []
   comparison: List<Text> = match reply_dates.limit(lineup, id, today) {
-    some(limit) => [compare_with_limit(offer.reply_by, limit)]
+    some(limit) => [compare_with_limit(offer.reply_by, limit, at_best)]
     none => if at_best.is_empty() { ["Nobody else is in line."] } else { [] }
   }
 
   (comparison + about_backups(at_best)).join(" ")
 }
 
-fn compare_with_limit(reply_by: Date, limit: Limit) -> Text {
-  (last_safe, names) = (full_date(limit.last_safe), locale.list(limit.first_lost))
+fn compare_with_limit(reply_by: Date, limit: Limit, at_best: [Backup]) -> Text {
+  (last_safe, names) = (last_safe_text(limit, at_best), locale.list(limit.first_lost))
   if reply_by < limit.last_safe {
     "It could run until {last_safe} before you'd lose {names}."
   } else if reply_by == limit.last_safe {
