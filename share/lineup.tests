@@ -51,6 +51,11 @@ test "a finalist can keep their name, but can't take another's" {
   expect lineup.set_profile("Ben", Profile { name: "cleo" }) fails _
 }
 
+test "a name that's pasted with an extra space is still taken" {
+  var lineup = lineup_of([finalist("Ada Lee")])
+  expect lineup.add("2", Profile { name: "Ada  Lee" }) fails e and e.message.contains("already on")
+}
+
 test "a new deadline is within the next year, but one that has passed may be kept" {
   var lineup = three_in_line()
   expect lineup.set_timing("Ada", timing(0, 3), march(1)) fails e and e.message.contains("passed")
