@@ -56,6 +56,42 @@ test "a name that's pasted with an extra space is still taken" {
   expect lineup.add("2", Profile { name: "Ada  Lee" }) fails e and e.message.contains("already on")
 }
 
+// What a keyboard, a mail or a contact card may put between two words.
+table Gap        | text: Str {
+  space          | " "
+  tab            | "\t"
+  no_break       | "\u{a0}"
+  wide           | "\u{3000}"
+  zero_width     | " \u{200b}"
+  direction_mark | "\u{200e} "
+  soft_hyphen    | "\u{ad} "
+}
+
+data Spelling { edge: Gap?, gap: Gap, extra_gap: Gap?, is_capitals: Bool, is_curly: Bool }
+
+fn Spelling.write(self, first: Str, last: Str) -> Profile {
+  edge = @edge?.text else ""
+  var name: Text = "{edge}{first}{@gap.text}{@extra_gap?.text else ""}{last}{edge}"
+  if @is_capitals { name = unicode.upper(name) }
+  if @is_curly { name = name.replace("'", "’") }
+  Profile { name }
+}
+
+test "however a name is typed, it's taken just when it reads as another's" (
+  one: Spelling,
+  other: Spelling,
+) {
+  var lineup = Lineup(1)
+  lineup.add("1", one.write("Zoë", "O'Neil"))
+  lineup.add("2", other.write("Zoe", "O'Neil"))
+  lineup.add("3", other.write("Zo", "ëO'Neil"))
+
+  same = other.write("Zoë", "O'Neil")
+  expect lineup.add("4", same) fails e and e.message.contains("already on")
+  expect lineup.set_profile("2", same) fails e and e.message.contains("already on")
+  lineup.set_profile("1", same)
+}
+
 test "a new deadline is within the next year, but one that has passed may be kept" {
   var lineup = three_in_line()
   expect lineup.set_timing("Ada", timing(0, 3), march(1)) fails e and e.message.contains("passed")
