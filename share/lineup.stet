@@ -102,16 +102,22 @@ pub fn Lineup.add(edit self, id: Str, profile: Profile) {
 
 pub fn Lineup.set_profile(edit self, id: Str, profile: Profile) {
   at = @position_of(id)
-  @check_name_is_free(id, profile.name)
+  if profile.name != @finalists[at].profile.name { @check_name_is_free(id, profile.name) }
   @finalists[at].profile = profile
 }
 
 // If two people added the same finalist, that finalist's days would be counted twice.
 fn Lineup.check_name_is_free(self, id: Str, name: Str) {
-  wanted = unicode.name_key(name)
-  if @finalists.any(it => it.id != id and unicode.name_key(it.profile.name) == wanted) {
+  wanted = as_read(name)
+  if @finalists.any(it => it.id != id and as_read(it.profile.name) == wanted) {
     fail calls.invalid("Someone with that name is already on this shortlist.", field: "name")
   }
+}
+
+// A pasted name may have odd spaces or invisible marks, and a phone curls its apostrophes.
+fn as_read(name: Str) -> Text {
+  visible = unicode.split_where(name, unicode.is_default_ignorable).join("")
+  unicode.name_key(unicode.words(visible).join(" ").replace("’", "'"))
 }
 
 pub fn Lineup.set_timing(edit self, id: Str, timing: Timing, today: Date) {

@@ -56,6 +56,12 @@ test "a name that's pasted with an extra space is still taken" {
   expect lineup.add("2", Profile { name: "Ada  Lee" }) fails e and e.message.contains("already on")
 }
 
+test "finalists who were already saved with like names can still be given notes" {
+  var lineup = lineup_of([finalist("Ada Lee"), finalist("Ada  Lee")])
+  lineup.set_profile("Ada Lee", Profile { name: "Ada Lee", note: "Listed twice" })
+  expect lineup.finalists[0].profile.note == "Listed twice"
+}
+
 // What a keyboard, a mail or a contact card may put between two words.
 table Gap        | text: Str {
   space          | " "
