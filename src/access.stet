@@ -104,6 +104,9 @@ pub fn history(db: State, user: User, id: Str) -> List<(Text, Entry)> {
     }
   }
 
+  // However long a history grows, a call reads no more than a page of it.
+  claim if succeeds { result.size <= 100 }
+
   reader = private_rows.read_as(shortlist(db, user, id, :see).id)
   db.history.all()
     .under(id)
