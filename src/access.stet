@@ -92,8 +92,11 @@ pub fn shortlist(db: State, user: User, id: Str, action: Action) -> Opened {
   opened
 }
 
-// Returns a shortlist's entries with their ids, oldest first.
-pub fn history(db: State, user: User, id: Str) -> List<(Text, Entry)> {
+const entries_per_page = 100
+
+// Returns a page of a shortlist's entries with their ids, newest first. `older_than` is the last id
+// on the page before.
+pub fn history(db: State, user: User, id: Str, older_than: Text?) -> List<(Text, Entry)> {
   claim if succeeds {
     user.role >= Role.recruiter.rank() or db.shortlists.row(id)?.owner == user.id
   }
@@ -110,6 +113,11 @@ pub fn history(db: State, user: User, id: Str) -> List<(Text, Entry)> {
   reader = private_rows.read_as(shortlist(db, user, id, :see).id)
   db.history.all()
     .under(id)
+    .before(older_than.map(entry_id => (Text(id), entry_id)))
+    .reversed()
+    .limit(entries_per_page)
     .to_list()
-    .filter_map(((key, stored)) => { (key.1, copy try stored.read(reader)) })
+    .map(((key, stored)) => {
+      (key.1, copy (stored.read(reader) else panic("an entry's owner is its shortlist")))
+    })
 }

@@ -29,9 +29,9 @@ pub fn save(edit db: State, edit tx: Tx, opened: Opened, event: Event) {
 
 pub data Entry { key id: Text, at: Moment, author: Text, event: Event }
 
-// Gives the newest first.
-export query list(user: User, db: State, id: Text) -> List<Entry> {
-  access.history(db, user, id).reversed().map(((entry_id, entry)) => Entry {
+// Gives a page, newest first. For the next, pass the id of its last entry.
+export query list(user: User, db: State, id: Text, older_than: Text? = none) -> List<Entry> {
+  access.history(db, user, id, older_than).map(((entry_id, entry)) => Entry {
     id: entry_id,
     at: entry.at,
     author: account.name_of(db, entry.author_id),

@@ -15,12 +15,12 @@ type Reply =
   | failed(error.Error)
 
 // Every query that takes a shortlist's id. Add a case for each new one.
-pub type Query = shortlist | history
+pub type Query = shortlist | history(older_than: Text?)
 
 fn reply_to(query: Query, user: User, db: State, id: Str) -> Reply {
   match query {
     :shortlist => Reply.shortlist(shortlists.one(user, db, id))
-    :history => Reply.entries(history.list(user, db, id))
+    :history(older_than) => Reply.entries(history.list(user, db, id, older_than))
   } catch refusal {
     match refusal {
       CallError(reason) => :refused(reason)

@@ -8,14 +8,20 @@ import ./dates { day_count, short_date }
 
 const shown_at_first = 6
 
-pub view History(entries: List<Entry>) {
-  var shows_all = false
-  live count = if @shows_all { entries.size } else { min(entries.size, shown_at_first) }
+// `newest` is the first page. Entries never change, so an older page is fetched just once.
+pub view History(id: Text, newest: List<Entry>) {
+  var older: List<Entry>? = none
+  var shows_whole_page = false
+  live entries = @older else newest
+  live count = if @shows_whole_page { @entries.size } else { min(@entries.size, shown_at_first) }
+
+  // A history begins with the entry that started its shortlist.
+  live has_older = @entries.last()?.event is not some(:started(_))
 
   <section>
     <h2>"History"</h2>
     <ul class="list history">
-      for entry in entries[..@count] {
+      for entry in @entries[..@count] {
         <li>
           <div>
             <p>"{entry.author} {describe(entry.event)}."</p>
@@ -24,11 +30,20 @@ pub view History(entries: List<Entry>) {
         </li>
       }
     </ul>
-    if @count < entries.size {
-      <div>
-        <button class="link" on.click={@shows_all = true}>"Show all {entries.size}"</button>
-      </div>
-    }
+    <div class="row" tabindex="-1">
+      if @count < @entries.size {
+        <button class="link" on.click={@shows_whole_page = true}>
+          if @has_older { "Show more" } else { "Show all {@entries.size}" }
+        </button>
+      } else if @has_older {
+        <button class="link" on.click={@older = await Server.history.list(id, @entries.last()?.id)}>
+          "Show older"
+        </button>
+      }
+      if @older is not none {
+        <button class="link" on.click={@older = none}>"Back to the newest"</button>
+      }
+    </div>
   </section>
 }
 

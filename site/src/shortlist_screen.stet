@@ -24,7 +24,7 @@ view ShortlistScreen(id: Text) at "/shortlists/{id}" in Shell {
   <Line shortlist={@shortlist} today={@today}/>
   <div class="columns">
     <Settled shortlist={@shortlist}/>
-    <History entries={@entries}/>
+    <History id={id} newest={@entries}/>
   </div>
 }
 

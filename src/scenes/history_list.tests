@@ -1,6 +1,7 @@
 import test_tabs { css }
 import server/scenarios
 import ../finalists
+import ../history { shuffle }
 import ../main { play }
 import ../team { team_with_finalists }
 
@@ -26,5 +27,26 @@ test "the history tells the manager who did what, newest first" with scenarios, 
       "Rita added Ada, who must hear by Mar 3 and needs 5 days.",
       "Rita started the shortlist for Designer, with 1 opening, ranked by Hana.",
     ]
+  })
+}
+
+test "a long history is read a page at a time, with nothing skipped or repeated"
+    with scenarios, test_tabs {
+  set_time_limit(2m)
+  play(() => {
+    team = team_with_finalists()
+    shuffle(team, moves: 99)
+    tab = team.open(team.rita)
+    tab.click("Show more")
+    newest = tab.texts(css(".history p"))
+    expect newest.size == 100 and newest[99].starts_with("Rita added Cleo")
+
+    tab.click("Show older")
+    expect tab.texts(css(".history p")).map(it => Text(it.cut(',').0))
+      == ["Rita added Ben", "Rita added Ada", "Rita started the shortlist for Designer"]
+    expect not tab.is_visible("Show older")
+
+    tab.click("Back to the newest")
+    expect tab.texts(css(".history p")) == newest
   })
 }
