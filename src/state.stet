@@ -20,6 +20,9 @@ pub data Shortlist { title: JobTitle, lineup: Lineup, is_closed: Bool = false }
 
 pub data Entry { at: Moment, author_id: Text, event: Event }
 
+// A history never shrinks, so past this size only recruiters can add to it.
+pub const long_history = 2_000
+
 pub type State {
   // By user id. Show these to others, and not email addresses.
   pub names: store.Table<Text, UserName> = store.Table(),
@@ -160,5 +163,12 @@ pub State is saved_state.Stored {
       is_honest,
     )
     proved require kept_entries
+
+    has_room = history.all_changes(before.history, (key, _, _) => {
+      before.history.count_under(key.0) < long_history
+    })
+
+    kept_room = tx.keeps_rule("only recruiters add to a long history", has_room or is_recruiter)
+    proved require kept_room
   }
 }

@@ -10,10 +10,16 @@ fn entry_by(author_id: Str, shortlist_id: Str = "1") -> Private<Entry> {
 
 // Returns whether the rules let `user_id` make this edit, starting from a State in which Hana
 // manages one shortlist. Rita is a recruiter, and Amy an admin.
-fn is_allowed(user_id: Str, make_edit: fn(edit State), was_closed: Bool = false) -> Bool {
+fn is_allowed(
+  user_id: Str,
+  make_edit: fn(edit State),
+  was_closed: Bool = false,
+  entries: Int = 1,
+) -> Bool {
   var before = State {}
   before.shortlists.insert("1", Private("hana", Shortlist { ..designer(), is_closed: was_closed }))
   before.history.insert(("1", "a"), entry_by("rita"))
+  for number in 1..entries { before.history.insert(("1", "a{number}"), entry_by("rita")) }
   role: Role = if user_id == "amy" {
     :admin
   } else if user_id == "rita" {
@@ -68,6 +74,16 @@ test "an entry names its author, and is fixed until its shortlist is deleted" {
   expect not is_allowed("hana", current => current.history.put(("1", "a"), entry_by("hana")))
   expect not is_allowed("rita", current => current.history.remove(("1", "a")))
   expect is_allowed("amy", delete_shortlist, was_closed: true)
+}
+
+test "only recruiters add to a long history" {
+  (user_id, entries) = (each("hana", "rita"), each(1999, 2000))
+  may_add = is_allowed(
+    user_id,
+    current => current.history.insert(("1", "b"), entry_by(user_id)),
+    entries: entries,
+  )
+  expect may_add == (user_id == "rita" or entries == 1999)
 }
 
 test "only an admin deletes a shortlist, and only a closed one" {
