@@ -38,6 +38,7 @@ Shortlists and finalists:
 
 - A shortlist has 1 to 20 openings, and up to 30 finalists, no two with the same name. Case, extra spaces, invisible marks and a curled apostrophe don't make a name different, but accents do. Someone who is on two shortlists is treated as two people.
 - A new finalist joins the end of the line. Only one who is in line can be removed.
+- Once a shortlist's history has 2,000 entries, only recruiters can change it.
 - A closed shortlist can be read but not changed. It can't be closed while an offer is live.
 
 Dates:

@@ -39,6 +39,7 @@ Proved of every change that the server can make, and also checked on each one as
 - Only a shortlist's hiring manager ranks it, and only recruiters and admins record dates, offers and answers. These rest on two comparisons in src/changes.stet, and it's only tested that those notice a new order, date, offer or answer.
 - A shortlist doesn't close with a live offer. Once closed, it can only be reopened, or deleted by an admin. An open one can't be deleted.
 - Each change to a shortlist adds an entry to its history, under its author's name, unless it deletes the shortlist. No entry is changed, or removed while its shortlist remains. What an entry says is only tested.
+- A hiring manager can't add to a history that has 2,000 entries.
 
 Proved of who sees what:
 

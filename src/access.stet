@@ -4,7 +4,7 @@ import calls
 import server/backend { User }
 import server/private_rows { Private }
 import ./roles { Role }
-import ./state { Entry, Shortlist, State }
+import ./state { Entry, Shortlist, State, long_history }
 
 // What someone may want to do with a shortlist that they can see.
 pub type Action =
@@ -89,7 +89,17 @@ pub fn shortlist(db: State, user: User, id: Str, action: Action) -> Opened {
   contents = visible(user, stored) else fail calls.not_found(not_there)
   opened = Opened { id, manager_id: stored.owner, shortlist: contents }
   if refusal(user, opened, action) is some(reason) { fail calls.forbidden(reason) }
+  if action is not :see { check_room(db, user, id) }
   opened
+}
+
+// This keeps one account from filling the server. `allowed` leaves it out, so that a manager is told
+// why, and doesn't just find their buttons gone.
+fn check_room(db: State, user: User, id: Str) {
+  if is_recruiter(user) or db.history.count_under(id) < long_history { return }
+  fail calls.forbidden(
+    "After {long_history.with_commas()} changes, only a recruiter can change a shortlist. Ask for a new one."
+  )
 }
 
 const entries_per_page = 100
