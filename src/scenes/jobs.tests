@@ -1,9 +1,10 @@
 // Starting, editing, closing and deleting a shortlist, through the page.
 import test_tabs { css }
-import server/scenarios
+import server/scenarios { wait }
 import ../account { signed_in }
 import ../main { play }
 import ../people { invited }
+import ../shortlists
 import ../team { new_team, team_with_finalists }
 
 with scenarios, test_tabs
@@ -62,5 +63,22 @@ test "an admin closes a shortlist, reopens it, and at last deletes it" {
 
     tab.click("Delete")
     expect tab.address() == "/" and not tab.has_text(css("main"), "Designer")
+  })
+}
+
+test "a shortlist isn't deleted unseen if it was reopened and filled while the admin was asked" {
+  play(() => {
+    team = team_with_finalists()
+    team.rita.send(Server.shortlists.close(team.id))
+    tab = team.open(signed_in("admin"))
+    for label in ["Manage", "Delete shortlist"] { tab.click(label) }
+
+    team.rita.send(Server.shortlists.reopen(team.id))
+    team.rita.send(team.offer("Ada", until: 3))
+    team.rita.send(team.answer("Ada", :accepted))
+    team.rita.send(Server.shortlists.close(team.id))
+    wait(3s)
+    tab.click("Delete")
+    expect team.rita.send(Server.shortlists.list(is_closed: true)).size == 1
   })
 }
