@@ -1,0 +1,69 @@
+// A decision is saved only if what it's about is still as the person saw it.
+import calls { Edit }
+import test_tabs { css }
+import server/scenarios { wait }
+import ../../share/lineup { timing }
+import ../account { signed_in }
+import ../finalists
+import ../history
+import ../main { play }
+import ../shortlists
+import ../team { Team, team_with_finalists }
+
+// Add a row for each new button that decides or deletes something.
+table Decision | clicks: Str {
+  offer        | "Save offer"
+  answer       | "Ada declined, Yes"
+  withdraw     | "More for Ada, Withdraw offer, Yes"
+  remove       | "More for Ada, Remove from shortlist, Remove"
+  close        | "Manage, Close shortlist"
+  delete       | "Manage, Delete shortlist, Delete"
+}
+
+fn change_adas_dates(team: Team) {
+  (was_closed, ada) = (team.shortlist().is_closed, team.finalist("Ada"))
+  if was_closed { team.raj.send(Server.shortlists.reopen(team.id)) }
+  change = Edit.of(ada.timing, some(timing(2, 4)))
+  _ = team.raj.send(Server.finalists.record_dates(team.id, ada.id, change))
+  if was_closed { team.raj.send(Server.shortlists.close(team.id)) }
+}
+
+// Gives none once the shortlist has been deleted.
+fn last_change(team: Team) -> history.Entry? {
+  entries = team.raj.send(Server.history.list(team.id)) catch e {
+    expect e.kind is :not_found
+    return none
+  }
+
+  entries[0]
+}
+
+test "each decision is stopped once by someone else's change" with scenarios, test_tabs {
+  set_time_limit(2m)
+  play(() => {
+    (team, decision) = (team_with_finalists(), each(Decision.all))
+    if decision is :answer | :withdraw { team.rita.send(team.offer("Ada", until: 5)) }
+    if decision is :delete { team.rita.send(Server.shortlists.close(team.id)) }
+    tab = team.open(signed_in("admin"))
+    if decision is :offer { tab.click("Plan the offer") }
+
+    // The change comes either just before the press, or while its request is on the way.
+    is_on_the_way = each(false, true)
+    if is_on_the_way {
+      tab.set_network(:late_request(1s))
+      for label in decision.clicks.split_text(", ") { tab.click(label) }
+    }
+
+    change_adas_dates(team)
+    theirs = last_change(team)
+    wait(5s)
+    if not is_on_the_way {
+      for label in decision.clicks.split_text(", ") { tab.click(label) }
+    }
+
+    expect last_change(team) == theirs and tab.has_text(css("body"), "has changed")
+    tab.set_network(:ok)
+    for label in decision.clicks.split_text(", ") { tab.click(label) }
+    expect last_change(team) != theirs
+  })
+}
