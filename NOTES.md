@@ -18,6 +18,7 @@ The brief leaves these open. Each has the answer that the app gives today.
 - A backup is called safe only if their turn would begin by their own deadline, with everyone ahead using all their days. Nobody is called safe while their dates, or those of anyone ahead, are missing.
 - An offer or a new reply date is saved only if the line, its dates and today's date are still as the recruiter saw them.
 - An offer is saved with the reply date that was chosen. It changes no other finalist, and nor does an answer.
+- A shortlist is closed or deleted only if its job and its finalists are still as that person saw them.
 - A live offer holds its opening until a recruiter logs what happened, even after its reply date.
 - Only recruiters and a shortlist's own hiring manager can see it or change it.
 - Only a shortlist's hiring manager changes the order of its finalists.

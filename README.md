@@ -29,6 +29,7 @@ Proved of offers, answers and the ranking:
 - Making an offer never skips someone who is ahead in line.
 - An offer or a new reply date is saved only if the finalists, the openings and today's date are the ones that the recruiter's page sent with it.
 - A saved offer has the reply date that was chosen. An answer is saved as it was given, and only if its finalist is still as shown. Neither changes another finalist or another shortlist.
+- A shortlist is closed or deleted only if its finalists and openings are the ones that the page sent.
 - A moved finalist is saved just ahead of the one chosen, or else last, and the rest keep their order.
 - A lineup takes an offer to the first in line if an opening is free, a new date for a live offer, and a yes or no to one. A reply date has to be from today to 90 days ahead. That the server then accepts a recruiter's call is only tested.
 - Of the ways to edit a lineup, only logging an answer ends a live offer. Adding, removing or dating a finalist changes nobody else. That the server's calls for those three save what was asked is only tested.

@@ -93,8 +93,8 @@ pub fn shortlist(db: State, user: User, id: Str, action: Action) -> Opened {
   opened
 }
 
-// This keeps one account from filling the server. `allowed` leaves it out, so that a manager is told
-// why, and doesn't just find their buttons gone.
+// This keeps one account from filling the server. `allowed` leaves it out, so that a manager is
+// told why, and doesn't just find their buttons gone.
 fn check_room(db: State, user: User, id: Str) {
   if is_recruiter(user) or db.history.count_under(id) < long_history { return }
   fail calls.forbidden(

@@ -59,7 +59,7 @@ test "another hiring manager can't tell whether a shortlist has been closed" wit
     _ = worlds.secretly(
       owner: team.rita,
       outsiders: [omar, anonymous()],
-      () => team.rita.post_call(Server.shortlists.close(team.id)),
+      () => team.rita.post_call(team.closing()),
     )
 
     try_to_edit(omar, team.id)
@@ -106,34 +106,36 @@ fn set_up_users(name: Str) -> Customer {
   }
 }
 
-// Sends each mutation once, so that the test has a working request to try as the wrong person.
+// Sends each mutation once, so that the test has a working request to try as the wrong person. It
+// skips closing and deleting unless they come last.
 fn go_through_a_search(name: Str, manager_id: Str, manager: TestClient, recruiter: TestClient) {
-  job = Job { title: "Job for {name}", manager_id }
+  (job, admin) = (Job { title: "Job for {name}", manager_id }, signed_in("admin"))
   id = recruiter.send(Server.shortlists.start(job))
-  _ = recruiter.send(Server.shortlists.edit_job(id, Edit.of(job, Job { ..job, openings: 2 })))
-  recruiter.send(Server.shortlists.close(id))
-  recruiter.send(Server.shortlists.reopen(id))
-
   team = Team { rita: recruiter, raj: recruiter, hana: manager, id }
+  spare = Team { ..team, id: recruiter.send(Server.shortlists.start(job)) }
+  _ = recruiter.send(Server.shortlists.edit_job(id, Edit.of(job, Job { ..job, openings: 2 })))
+
   for first_name in ["Ada", "Ben"] { team.add("{first_name} {name}", hear_by: 9, days: 3) }
   manager.send(Server.finalists.add(id, Profile { name: "Cleo {name}" }, none))
   ben = team.finalist("Ben {name}")
   noted = Edit.of(ben.profile, Profile { ..ben.profile, note: "Known to {name}" })
   _ = manager.send(Server.finalists.describe(id, ben.id, noted))
+  manager.send(Server.finalists.move(id, ben.id, none))
+  manager.send(Server.finalists.remove(id, Seen.of(team.finalist("Cleo {name}"))))
+
   _ = recruiter.send(
     Server.finalists.record_dates(id, ben.id, Edit.of(ben.timing, some(timing(8, 2))))
   )
-  manager.send(Server.finalists.move(id, ben.id, none))
-  manager.send(Server.finalists.remove(id, Seen.of(team.finalist("Cleo {name}"))))
   recruiter.send(team.offer("Ada {name}", until: 4))
   recruiter.send(team.answer("Ada {name}", :accepted))
 
   // The second of these changes nothing, so it works however often the test repeats it.
   for _ in 0..2 { recruiter.send(team.offer("Ben {name}", until: 4)) }
 
-  spare_id = recruiter.send(Server.shortlists.start(job))
-  recruiter.send(Server.shortlists.close(spare_id))
-  signed_in("admin").send(Server.shortlists.delete(spare_id))
+  recruiter.send(spare.closing())
+  recruiter.send(Server.shortlists.reopen(spare.id))
+  recruiter.send(spare.closing())
+  admin.send(spare.deleting())
 }
 
 // The first test can't try every one of these as a stranger, since some work only once.
@@ -149,6 +151,8 @@ test "a manager is refused each of a recruiter's calls, and a stranger finds not
       expect person.post_call(dating).status() == status
       expect person.post_call(team.offer("Ada", until: 5)).status() == status
       expect person.post_call(team.answer("Ada", :gone)).status() == status
+      expect person.post_call(team.closing()).status() == status
+      expect person.post_call(team.deleting()).status() == status
     }
   })
 }

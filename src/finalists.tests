@@ -74,7 +74,7 @@ test "a finalist who has been edited isn't removed unseen" {
 test "a closed shortlist takes no finalists until it's reopened" {
   play(() => {
     team = new_team()
-    team.rita.send(Server.shortlists.close(team.id))
+    team.rita.send(team.closing())
     expect team.add("Ada", hear_by: 9, days: 3) fails e and e.message.contains("has been closed")
     team.rita.send(Server.shortlists.reopen(team.id))
     team.add("Ada", hear_by: 9, days: 3)

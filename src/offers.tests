@@ -108,7 +108,7 @@ test "a shortlist can't be closed while an offer is live" {
   play(() => {
     team = team_with_finalists()
     team.rita.send(team.offer("Ada", until: 6))
-    expect team.raj.send(Server.shortlists.close(team.id)) fails e
+    expect team.raj.send(team.closing()) fails e
       and e.message == "Ada has a live offer. Log their answer or withdraw it first."
   })
 }

@@ -1,5 +1,5 @@
 // Reading shortlists, and starting, editing, closing and deleting them.
-import calls { Edit }
+import calls { Edit, Seen }
 import server/backend { Tx, User }
 import ../share/lineup { Lineup, Openings }
 import ./access { Action, Opened }
@@ -100,8 +100,18 @@ fn check_manager(tx: Tx, manager_id: Str) {
   }
 }
 
-export mutation close(user: User, edit db: State, edit tx: Tx, id: Text) {
+// What someone goes by when they close or delete a shortlist.
+pub data Contents { job: Job, lineup: Lineup }
+
+fn contents_of(opened: Opened) -> Contents {
+  Contents { job: job_of(opened), lineup: opened.shortlist.lineup }
+}
+
+export mutation close(user: User, edit db: State, edit tx: Tx, id: Text, seen: Seen<Contents>) {
+  claim if succeeds { (old db).saved(id)?.lineup == seen.value.lineup }
+
   var opened = access.shortlist(db, user, id, :close)
+  seen.check_unchanged(contents_of(opened))
   if opened.shortlist.lineup.finalists.first_where(it => it.stage is :offered(_)) is some(holder) {
     fail calls.invalid(
       "{holder.profile.name} has a live offer. Log their answer or withdraw it first."
@@ -118,14 +128,15 @@ export mutation reopen(user: User, edit db: State, edit tx: Tx, id: Text) {
   history.save(edit db, edit tx, opened, :reopened)
 }
 
-// Only a closed shortlist can be deleted, so this is refused if someone has just reopened it.
-export mutation delete(user: User, edit db: State, id: Text) {
+export mutation delete(user: User, edit db: State, id: Text, seen: Seen<Contents>) {
+  claim if succeeds { (old db).saved(id)?.lineup == seen.value.lineup }
+
   // No query could show an entry that was left behind, but the finalists' names would stay saved.
   claim if succeeds {
     db.shortlists.row(id) is none and db.history.count_in(:under(id)) == 0
   }
 
-  _ = access.shortlist(db, user, id, :delete)
+  seen.check_unchanged(contents_of(access.shortlist(db, user, id, :delete)))
   db.shortlists.remove(id)
   _ = db.history.remove_range(:under(id))
 }

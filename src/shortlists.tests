@@ -67,11 +67,11 @@ test "an edit from a screen that's behind doesn't undo someone else's" {
 test "a closed shortlist is listed apart, and only an admin can then delete it" {
   play(() => {
     (team, admin) = (new_team(), signed_in("admin"))
-    deleting = Server.shortlists.delete(team.id)
+    deleting = team.deleting()
     expect admin.send(deleting) fails e and e.message == "This shortlist is open."
-    expect team.hana.send(Server.shortlists.close(team.id)) fails e and e.kind is :forbidden
+    expect team.hana.send(team.closing()) fails e and e.kind is :forbidden
 
-    team.rita.send(Server.shortlists.close(team.id))
+    team.rita.send(team.closing())
     expect team.hana.send(Server.shortlists.list()).is_empty()
     expect team.hana.send(Server.shortlists.list(is_closed: true)).size == 1
     expect team.hana.send(Server.shortlists.reopen(team.id)) fails e and e.kind is :forbidden

@@ -7,7 +7,7 @@ import ./calendar
 import ./finalists
 import ./offers { Situation }
 import ./people { invited }
-import ./shortlists { Job, Shortlist }
+import ./shortlists { Contents, Job, Shortlist }
 
 // Rita and Raj are recruiters. Hana is the hiring manager of the shortlist that has this id.
 pub data Team { rita: TestClient, raj: TestClient, hana: TestClient, id: Text }
@@ -56,3 +56,11 @@ pub fn Team.offer(self, name: Str, until: Int) -> ExportCall<()> {
 pub fn Team.answer(self, name: Str, outcome: Outcome) -> ExportCall<()> {
   Server.offers.log(@id, Seen.of(@finalist(name)), outcome)
 }
+
+fn Team.contents(self) -> Seen<Contents> {
+  shown = @shortlist()
+  Seen.of(Contents { job: shown.job, lineup: shown.lineup })
+}
+
+pub fn Team.closing(self) -> ExportCall<()> { Server.shortlists.close(@id, @contents()) }
+pub fn Team.deleting(self) -> ExportCall<()> { Server.shortlists.delete(@id, @contents()) }

@@ -1,11 +1,12 @@
 // One shortlist: what to do next, who is in line, and what has happened so far.
+import calls { Seen }
 import icons { Icon }
 import router
 import widgets/dialog
 import widgets/menus { Menu, MenuItem }
 import ../../src/calendar
 import ../../src/history
-import ../../src/shortlists { Shortlist }
+import ../../src/shortlists { Contents, Shortlist }
 import ./history_list { History }
 import ./job_forms { JobDialog }
 import ./layout { Shell }
@@ -49,28 +50,39 @@ view Heading(shortlist: Shortlist) {
 }
 
 view ManageMenu(shortlist: Shortlist, on.edit_job) {
+  live decision = calls.deciding_on(Contents { job: shortlist.job, lineup: shortlist.lineup })
+
+  action ask_to_delete() {
+    skip if running
+
+    question: Text = "Delete “{shortlist.job.title}”?"
+    detail = "Its finalists and its history go too. This can't be undone."
+    if await dialog.confirm(question, detail, accept: "Delete", is_destructive: true) {
+      delete(shortlist.id, @decision.seen)
+    }
+  }
+
   <Menu>
     view label() { "Manage" <Icon name={icons.chevron_down}/> }
     if shortlist.allowed.has(:edit_job) { <MenuItem on.click={on.edit_job()}>"Edit job"</MenuItem> }
     if shortlist.allowed.has(:close) {
-      <MenuItem on.click={Server.shortlists.close(shortlist.id)}>"Close shortlist"</MenuItem>
+      <MenuItem on.click={Server.shortlists.close(shortlist.id, @decision.seen)}>
+        "Close shortlist"
+      </MenuItem>
     }
     if shortlist.allowed.has(:reopen) {
       <MenuItem on.click={Server.shortlists.reopen(shortlist.id)}>"Reopen shortlist"</MenuItem>
     }
     if shortlist.allowed.has(:delete) {
-      <MenuItem on.click={delete(shortlist.id, shortlist.job.title)}>"Delete shortlist"</MenuItem>
+      <MenuItem on.click={ask_to_delete()}>"Delete shortlist"</MenuItem>
     }
   </Menu>
 }
 
 // This isn't in a view, since the screen goes as soon as its shortlist does.
-action delete(id: Text, title: Text) {
+action delete(id: Text, seen: Seen<Contents>) {
   skip if running
 
-  detail = "Its finalists and its history go too. This can't be undone."
-  if await dialog.confirm("Delete “{title}”?", detail, accept: "Delete", is_destructive: true) {
-    await Server.shortlists.delete(id)
-    router.replace("/")
-  }
+  await Server.shortlists.delete(id, seen)
+  router.replace("/")
 }

@@ -25,7 +25,7 @@ fn change_adas_dates(team: Team) {
   if was_closed { team.raj.send(Server.shortlists.reopen(team.id)) }
   change = Edit.of(ada.timing, some(timing(2, 4)))
   _ = team.raj.send(Server.finalists.record_dates(team.id, ada.id, change))
-  if was_closed { team.raj.send(Server.shortlists.close(team.id)) }
+  if was_closed { team.raj.send(team.closing()) }
 }
 
 // Gives none once the shortlist has been deleted.
@@ -43,7 +43,7 @@ test "each decision is stopped once by someone else's change" with scenarios, te
   play(() => {
     (team, decision) = (team_with_finalists(), each(Decision.all))
     if decision is :answer | :withdraw { team.rita.send(team.offer("Ada", until: 5)) }
-    if decision is :delete { team.rita.send(Server.shortlists.close(team.id)) }
+    if decision is :delete { team.rita.send(team.closing()) }
     tab = team.open(signed_in("admin"))
     if decision is :offer { tab.click("Plan the offer") }
 

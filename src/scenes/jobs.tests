@@ -69,14 +69,14 @@ test "an admin closes a shortlist, reopens it, and at last deletes it" {
 test "a shortlist isn't deleted unseen if it was reopened and filled while the admin was asked" {
   play(() => {
     team = team_with_finalists()
-    team.rita.send(Server.shortlists.close(team.id))
+    team.rita.send(team.closing())
     tab = team.open(signed_in("admin"))
     for label in ["Manage", "Delete shortlist"] { tab.click(label) }
 
     team.rita.send(Server.shortlists.reopen(team.id))
     team.rita.send(team.offer("Ada", until: 3))
     team.rita.send(team.answer("Ada", :accepted))
-    team.rita.send(Server.shortlists.close(team.id))
+    team.rita.send(team.closing())
     wait(3s)
     tab.click("Delete")
     expect team.rita.send(Server.shortlists.list(is_closed: true)).size == 1

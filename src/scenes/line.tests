@@ -4,7 +4,6 @@ import server/scenarios { becomes_true, wait }
 import ../../share/lineup { Profile }
 import ../finalists
 import ../main { play }
-import ../shortlists
 import ../team { new_team, team_with_finalists }
 
 with scenarios, test_tabs
@@ -99,7 +98,7 @@ test "nobody is shown as safe behind a finalist who has no dates" {
 test "a closed shortlist has no forecast, and nothing to press" {
   play(() => {
     team = team_with_finalists()
-    team.rita.send(Server.shortlists.close(team.id))
+    team.rita.send(team.closing())
     tab = team.open(team.hana)
     expect verdicts(tab) == ["Not needed", "Not needed", "Not needed"]
     expect tab.count(css("main :is(button, a, .bar)")) == 0

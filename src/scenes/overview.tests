@@ -109,7 +109,7 @@ test "a row follows its shortlist until it's filled and closed" {
     wait(3s)
     expect rows(tab) == ["Designer | Hana | Filled, and ready to close |  |  | 1 of 1"]
 
-    team.rita.send(Server.shortlists.close(team.id))
+    team.rita.send(team.closing())
     wait(3s)
     expect rows(tab).is_empty()
     tab.click("Closed")
