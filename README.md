@@ -32,12 +32,13 @@ Proved of offers, answers and the ranking:
 - A shortlist is closed or deleted only if its finalists and openings are the ones that the page sent.
 - A moved finalist is saved just ahead of the one chosen, or else last, and the rest keep their order.
 - A lineup takes an offer to the first in line if an opening is free, a new date for a live offer, and a yes or no to one. A reply date has to be from today to 90 days ahead. That the server then accepts a recruiter's call is only tested.
-- Of the ways to edit a lineup, only logging an answer ends a live offer. Adding, removing or dating a finalist changes nobody else. That the server's calls for those three save what was asked is only tested.
+- Of the ways to edit a lineup, only logging an answer ends a live offer. Editing the job, closing and reopening change no finalist.
+- Adding, describing, dating or removing a finalist saves what was asked, and changes nobody else.
 
 Proved of every change that the server can make, and also checked on each one as it runs:
 
 - A hiring manager can't change someone else's shortlist, or start, edit, hand over, close, reopen or delete one.
-- Only a shortlist's hiring manager ranks it, and only recruiters and admins record dates, offers and answers. These rest on two comparisons in src/changes.stet, and it's only tested that those notice a new order, date, offer or answer.
+- Only a shortlist's hiring manager can move a finalist ahead of another, and only recruiters and admins record dates, offers and answers. That's about one change at a time, and knows a finalist by their row and not their name. Renaming, removing and adding again, or taking over a shortlist gets around it (NOTES.md, questions 8 and 9).
 - A shortlist doesn't close with a live offer. Once closed, it can only be reopened, or deleted by an admin. An open one can't be deleted.
 - Each change to a shortlist adds an entry to its history, under its author's name, unless it deletes the shortlist. No entry is changed, or removed while its shortlist remains. What an entry says is only tested.
 - A hiring manager can't add to a history that has 2,000 entries.

@@ -100,6 +100,16 @@ pub fn Lineup.add(edit self, id: Str, profile: Profile) {
   @finalists.push(Finalist { id, profile })
 }
 
+// Whether the finalist who has this one's id is now just like them, and nothing else has changed.
+pub spec fn is_replaced(before: Lineup, after: Lineup, finalist: Finalist) -> Bool {
+  at = before.finalists.find_where(it => it.id == finalist.id) else return false
+  after.openings == before.openings
+    and after.finalists.size == before.finalists.size
+    and every i, was in before.finalists {
+      after.finalists[i] == if i == at { finalist } else { was }
+    }
+}
+
 pub fn Lineup.set_profile(edit self, id: Str, profile: Profile) {
   at = @position_of(id)
   if profile.name != @finalists[at].profile.name { @check_name_is_free(id, profile.name) }

@@ -13,6 +13,19 @@ pub fn keeps_ranking(before: Lineup, after: Lineup) -> Bool {
     if after.finalists == all_but(before.finalists, at) { result }
   }
 
+  // If it passes, nobody has got ahead of anyone who was there already, even by being added.
+  claim if result {
+    every place, was in before.finalists {
+      every new_place, now in after.finalists {
+        if now.id == was.id {
+          every ahead in after.finalists[..new_place] {
+            any earlier in before.finalists[..place] { earlier.id == ahead.id }
+          }
+        }
+      }
+    }
+  }
+
   kept = before.finalists.map(it => it.id).filter(id => after.find(id) is not none)
   ids = after.finalists.map(it => it.id)
   spec old_ids = before.finalists.map(it => it.id)
@@ -42,6 +55,19 @@ pub fn keeps_dates_and_offers(before: Lineup, after: Lineup) -> Bool {
     }
   } {
     result
+  }
+
+  // If it passes, everyone has the dates and the stage that they had, or else is new and has none.
+  claim if result {
+    every now in after.finalists {
+      (every was in before.finalists {
+        if was.id == now.id { now.timing == was.timing and now.stage == was.stage }
+      }) and (before.find(now.id) is not none or (now.timing is none and now.stage is :waiting))
+    }
+  }
+
+  claim if result {
+    every was in before.finalists { was.stage is :waiting or after.find(was.id) is not none }
   }
 
   are_unchanged = after.finalists.all(finalist => {

@@ -1,4 +1,4 @@
-// The claims in changes.stet say what passes. These tests say what doesn't.
+// Examples of the changes that the comparisons have to notice.
 import ../share/lineup { finalist, lineup_of, offered_until }
 
 fn line(ids: Str) -> Lineup { lineup_of(ids.split(' ').list().map(id => finalist(id))) }

@@ -1,7 +1,7 @@
 // Adding finalists, recording their dates, and ranking them.
 import calls { Edit, Seen }
 import server/backend { ServerZone, Tx, User }
-import ../share/lineup { Finalist, Profile, Timing, is_moved }
+import ../share/lineup { Finalist, Profile, Timing, all_but, is_moved, is_replaced }
 import ./access
 import ./history
 import ./state { State }
@@ -16,6 +16,17 @@ export mutation add(
   profile: Profile,
   timing: Timing?,
 ) {
+  // They join the end of the line, as they were entered.
+  claim if succeeds {
+    db.differs_only_in_lineup(old db, id)
+      and (old db).saved(id) is some(was)
+      and db.saved(id) is some(now)
+      and now.lineup.openings == was.lineup.openings
+      and now.lineup.finalists.last() is some(added)
+      and now.lineup.finalists
+        == was.lineup.finalists + [Finalist { id: added.id, profile, timing }]
+  }
+
   var opened =
     access.shortlist(db, user, id, if timing is none { :edit_finalists } else { :record_dates })
   finalist_id = tx.new_id()
@@ -35,6 +46,16 @@ export mutation describe(
   finalist_id: Text,
   change: Edit<Profile>,
 ) -> Profile {
+  // A new name or note leaves their dates, their offer and everyone else alone.
+  claim if succeeds {
+    db.differs_only_in_lineup(old db, id)
+      and (old db).saved(id) is some(was)
+      and db.saved(id) is some(now)
+      and was.lineup.find(finalist_id) is some(finalist)
+      and result == change.over(finalist.profile)
+      and is_replaced(was.lineup, now.lineup, Finalist { ..finalist, profile: result })
+  }
+
   var opened = access.shortlist(db, user, id, :edit_finalists)
   saved = opened.shortlist.lineup.get(finalist_id).profile
   profile = change.over(saved)
@@ -55,6 +76,16 @@ export mutation record_dates(
   finalist_id: Text,
   change: Edit<Timing?>,
 ) -> Timing? {
+  // The dates go to this finalist alone, as they were entered.
+  claim if succeeds {
+    db.differs_only_in_lineup(old db, id)
+      and (old db).saved(id) is some(was)
+      and db.saved(id) is some(now)
+      and was.lineup.find(finalist_id) is some(finalist)
+      and result == change.over(finalist.timing)
+      and is_replaced(was.lineup, now.lineup, Finalist { ..finalist, timing: result })
+  }
+
   var opened = access.shortlist(db, user, id, :record_dates)
   saved = opened.shortlist.lineup.get(finalist_id).timing
   timing = change.over(saved) else fail calls.invalid("Enter a date and a number of days.")
@@ -92,6 +123,17 @@ export mutation move(
 }
 
 export mutation remove(user: User, edit db: State, edit tx: Tx, id: Text, seen: Seen<Finalist>) {
+  // Just the finalist who was shown goes, and only if they're still as shown.
+  claim if succeeds {
+    db.differs_only_in_lineup(old db, id)
+      and (old db).saved(id) is some(was)
+      and db.saved(id) is some(now)
+      and now.lineup.openings == was.lineup.openings
+      and any at, finalist in was.lineup.finalists {
+        finalist == seen.value and now.lineup.finalists == all_but(was.lineup.finalists, at)
+      }
+  }
+
   var opened = access.shortlist(db, user, id, :edit_finalists)
   finalist = opened.shortlist.lineup.get(seen.value.id)
   seen.check_unchanged(finalist)

@@ -77,6 +77,11 @@ export mutation edit_job(
   id: Text,
   change: Edit<Job>,
 ) -> Job {
+  // A lineup's own claims wouldn't stop it from being replaced by an empty one.
+  claim if succeeds {
+    db.saved(id)?.lineup.finalists == (old db).saved(id)?.lineup.finalists
+  }
+
   var opened = access.shortlist(db, user, id, :edit_job)
   job = change.over(job_of(opened))
   if job == job_of(opened) { return job }
@@ -109,6 +114,7 @@ fn contents_of(opened: Opened) -> Contents {
 
 export mutation close(user: User, edit db: State, edit tx: Tx, id: Text, seen: Seen<Contents>) {
   claim if succeeds { (old db).saved(id)?.lineup == seen.value.lineup }
+  claim if succeeds { db.saved(id)?.lineup == (old db).saved(id)?.lineup }
 
   var opened = access.shortlist(db, user, id, :close)
   seen.check_unchanged(contents_of(opened))
@@ -123,6 +129,8 @@ export mutation close(user: User, edit db: State, edit tx: Tx, id: Text, seen: S
 }
 
 export mutation reopen(user: User, edit db: State, edit tx: Tx, id: Text) {
+  claim if succeeds { db.saved(id)?.lineup == (old db).saved(id)?.lineup }
+
   var opened = access.shortlist(db, user, id, :reopen)
   opened.shortlist.is_closed = false
   history.save(edit db, edit tx, opened, :reopened)
