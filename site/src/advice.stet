@@ -9,13 +9,18 @@ import ./dates { day_count, days_from, full_date }
 pub data Advice { headline: Text, detail: Text }
 
 pub fn advice_for(lineup: Lineup, finalist: Finalist, today: Date) -> Advice {
-  at_best = reply_dates.backups_if(lineup, finalist.id, today, today) else []
+  at_best = backups_at_best(lineup, finalist.id, today)
   limit = reply_dates.limit(lineup, finalist.id, today)
   sentences = if limit is some(found) { about_limit(found, finalist, today) } else { List<Text>() }
   Advice {
     headline: headline(finalist.profile.name, limit, at_best),
     detail: (sentences + about_backups(at_best)).join(" "),
   }
+}
+
+fn backups_at_best(lineup: Lineup, id: Str, today: Date) -> List<Backup> {
+  reply_dates.backups_if(lineup, id, today, today)
+    else panic("advice is only asked for someone who has an offer, or can be given one")
 }
 
 fn headline(name: Str, limit: Limit?, at_best: [Backup]) -> Text {
@@ -63,7 +68,7 @@ fn about_backups(at_best: [Backup]) -> List<Text> {
 
 // Compares a live offer's reply date with its limit.
 pub fn leeway(lineup: Lineup, id: Str, offer: Offer, today: Date) -> Text {
-  at_best = reply_dates.backups_if(lineup, id, today, today) else []
+  at_best = backups_at_best(lineup, id, today)
   comparison: List<Text> = match reply_dates.limit(lineup, id, today) {
     some(limit) => [compare_with_limit(offer.reply_by, limit, at_best)]
     none => if at_best.is_empty() { ["Nobody else is in line."] } else { [] }

@@ -98,6 +98,17 @@ test "Save is stopped once if a backup's deadline changes under the recruiter's 
   })
 }
 
+test "the planner gives way if its finalist is outranked meanwhile" {
+  play(() => {
+    team = team_with_finalists()
+    tab = plan_for_ada(team, team.rita)
+    team.hana.send(Server.finalists.move(team.id, team.finalist("Ada").id, none))
+    wait(3s)
+    expect tab.is_visible("Ben is ranked ahead of Ada, and gets the next offer.")
+    expect tab.count(css("h1")) == 0 and not tab.is_visible("Save offer")
+  })
+}
+
 test "of two recruiters who press Save together, the second is told, and changes nothing" {
   play(() => {
     team = team_with_finalists()
