@@ -2,15 +2,21 @@
 
 ## Open questions
 
-The brief leaves these open. Each has the answer that the app gives today.
+The brief leaves these open. Each has the answer that the app gives today. Those to 1, 8, 9 and 10 can do harm, so please decide them before a release.
 
-1. **Does a backup who would be lost still use up their days?** Yes. The brief says "with everyone ahead using all their days", so everyone in line counts until a recruiter marks them as gone. That can call someone lost who might have been reached, but never the reverse.
+1. **Does a backup who would be lost still use up their days?** Yes. The brief says "with everyone ahead using all their days", so everyone in line counts until a recruiter marks them as gone. That can call someone lost who might have been reached, and the advice then stops protecting them. If Ben can't be reached in time and needs 10 days, Cleo with a week to wait is "lost whatever the date", and nothing warns against a long offer. The alternative is to skip the days of anyone who is lost.
 2. **Can the next turn begin on the reply date itself?** No. A finalist may answer until the end of that day, so the next turn begins the day after.
 3. **Do weekends and holidays count?** Yes, days are calendar days. The timeline shades weekends.
 4. **Can one shortlist fill several openings?** Yes. Its finalists stand in one line, and each turn begins when the next opening comes free.
 5. **May a recruiter skip someone in the ranking?** No. The next offer goes to the first finalist in line. The hiring manager can move someone down, or a recruiter can mark them as gone.
 6. **Is an offer that loses a backup refused?** No. The recruiter is shown who would be lost, and decides. The history records it.
 7. **Does someone behind a finalist with no dates count toward an offer's due date?** Yes, as they do toward the last safe reply date. They aren't called safe, but the offer is due before they'd certainly be lost.
+8. **May a recruiter change the order by other means?** Yes. They can remove someone and add them again, swap two names, or make themselves the hiring manager. Only the history shows it. The alternative is to leave removing and renaming to the hiring manager, and handing over to admins.
+9. **May a hiring manager rename someone who has dates, an offer or an answer?** Yes, so that they can mend a spelling. But those stay with the row: rename Ada, who accepted, and the page says "Zed said yes". Swapping two names swaps their deadlines. The alternative is that only recruiters rename them.
+10. **Should undoing a mistaken answer bring the offer back?** It doesn't. The finalist goes back in line and the opening counts as free, so it can go to someone else while they still hold a real offer. The alternative is an undo that restores the offer, if its opening is still free.
+11. **Is there a limit on what one person can save?** For a hiring manager, 2,000 changes to a shortlist. Recruiters have none, so one could fill the server, and an admin would have to delete their shortlists.
+12. **Must deleting a shortlist erase its names from the disk at once?** It doesn't. Nobody can see them in the app, but they stay in the store's log until that's next rewritten, and in any backup.
+13. **Should a date show its year?** None does, so a deadline that's nearly a year ahead can read like one that has just passed. Its row says "Safe by 354 days".
 
 ## Rules that always hold
 
@@ -21,8 +27,8 @@ The brief leaves these open. Each has the answer that the app gives today.
 - A shortlist is closed or deleted only if its job and its finalists are still as that person saw them.
 - A live offer holds its opening until a recruiter logs what happened, even after its reply date.
 - Only recruiters and a shortlist's own hiring manager can see it or change it.
-- Only a shortlist's hiring manager changes the order of its finalists.
-- Only recruiters record dates, offers, acceptances and refusals.
+- Only a shortlist's hiring manager moves a finalist ahead of another (but see question 8).
+- Only recruiters record dates, offers, acceptances and refusals (but see question 9).
 - Every change to a shortlist goes in its history, under the name of whoever made it. The history is never rewritten, and goes only when its shortlist is deleted.
 
 ## Other rules
@@ -57,4 +63,4 @@ Dates:
 Answers:
 
 - A refusal, a withdrawn offer or a finalist who has gone elsewhere frees their opening, even if they had accepted.
-- Anyone who has answered or left can be put back in line, which also undoes an answer that was logged by mistake.
+- Anyone who has answered or left can be put back in line, at their old rank. If their answer was logged by mistake, their offer then has to be saved again.
