@@ -45,7 +45,8 @@ Proved of every change that the server can make, and also checked on each one as
 
 Proved of who sees what:
 
-- The functions that open a saved shortlist or its history do so only for recruiters, admins and its own hiring manager, and a history has only its own shortlist's entries, at most 100 to a call. That the pages reach every entry is only tested. The compiler checks that nothing else can open one, apart from the store's rules.
+- The functions that open a saved shortlist or its history do so only for recruiters, admins and its own hiring manager, and a history has only its own shortlist's entries. The compiler checks that nothing else can open one, apart from the store's rules.
+- A history is read at most 100 entries at a time. That its pages reach every entry is only tested.
 - A hiring manager's list has only their own shortlists. If they ask for another, or for its history, the reply is the same whatever it holds, and whether or not it exists. That nothing leaks through any other call, such as a refused change, is only tested. How long a reply takes isn't checked.
 - Deleting a shortlist removes its history too, though not at once from the disk (NOTES.md, question 12).
 
