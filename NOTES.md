@@ -2,28 +2,18 @@
 
 ## Open questions
 
-The brief leaves these open. Each has the answer that the app gives today. Those to 1, 8, 9 and 10 can do harm, so please decide them before a release.
+The brief leaves these open. Each has the answer that the app gives today.
 
-1. **Does a backup who would be lost still use up their days?** Yes. The brief says "with everyone ahead using all their days", so everyone in line counts until a recruiter marks them as gone. That can call someone lost who might have been reached, and the advice then stops protecting them. If Ben can't be reached in time and needs 10 days, Cleo with a week to wait is "lost whatever the date", and nothing warns against a long offer. The alternative is to skip the days of anyone who is lost.
-2. **Can the next turn begin on the reply date itself?** No. A finalist may answer until the end of that day, so the next turn begins the day after.
-3. **Do weekends and holidays count?** Yes, days are calendar days. The timeline shades weekends.
-4. **Can one shortlist fill several openings?** Yes. Its finalists stand in one line, and each turn begins when the next opening comes free.
-5. **May a recruiter skip someone in the ranking?** No. The next offer goes to the first finalist in line. The hiring manager can move someone down, or a recruiter can mark them as gone.
-6. **Is an offer that loses a backup refused?** No. The recruiter is shown who would be lost, and decides. The history records it.
-7. **Does someone behind a finalist with no dates count toward an offer's due date?** Yes, as they do toward the last safe reply date. They aren't called safe, but the offer is due before they'd certainly be lost.
-8. **May a recruiter change the order by other means?** Yes. They can remove someone and add them again, swap two names, or make themselves the hiring manager. Only the history shows it. The alternative is to leave removing and renaming to the hiring manager, and handing over to admins.
-9. **May a hiring manager rename someone who has dates, an offer or an answer?** Yes, so that they can mend a spelling. But those stay with the row: rename Ada, who accepted, and the page says "Zed said yes". Swapping two names swaps their deadlines. The alternative is that only recruiters rename them.
-10. **Should undoing a mistaken answer bring the offer back?** It doesn't. The finalist goes back in line and the opening counts as free, so it can go to someone else while they still hold a real offer. The alternative is an undo that restores the offer, if its opening is still free.
-11. **Is there a limit on what one person can save?** For a hiring manager, 2,000 changes to a shortlist. Recruiters have none, so one could fill the server, and an admin would have to delete their shortlists.
-12. **Must deleting a shortlist erase its names from the disk at once?** It doesn't. Nobody can see them in the app, but they stay in the store's log until that's next rewritten, and in any backup.
-13. **Should a date show its year?** None does, so a deadline that's nearly a year ahead can read like one that has just passed. Its row says "Safe by 354 days".
+- Question 1: **Does a backup who would be lost still use up their days?** Yes. The brief says "with everyone ahead using all their days", so everyone in line counts until a recruiter marks them as gone. That can call someone lost who might have been reached, and the advice then stops protecting them. If Ben can't be reached in time and needs 10 days, Cleo with a week to wait is "lost whatever the date", and nothing warns against a long offer. The alternative is to skip the days of anyone who is lost.
+- Question 9: **May a hiring manager rename someone who has dates, an offer or an answer?** Yes, so that they can mend a spelling. But those stay with the row: rename Ada, who accepted, and the page says "Zed said yes". Swapping two names swaps their deadlines. The alternative is that only recruiters rename them.
 
 ## Rules that always hold
 
-- Live and accepted offers never outnumber the openings, even when two recruiters act together, or one of them lowers the number of openings.
+- Live and accepted offers never outnumber the openings, even when two recruiters act together, or one of them undoes an answer or lowers the number of openings.
 - A backup is called safe only if their turn would begin by their own deadline, with everyone ahead using all their days. Nobody is called safe while their dates, or those of anyone ahead, are missing.
 - An offer or a new reply date is saved only if the line, its dates and today's date are still as the recruiter saw them.
 - An offer is saved with the reply date that was chosen. It changes no other finalist, and nor does an answer.
+- An undo restores exactly what the answer replaced, and changes nobody else.
 - A shortlist is closed or deleted only if its job and its finalists are still as that person saw them.
 - A live offer holds its opening until a recruiter logs what happened, even after its reply date.
 - Only recruiters and a shortlist's own hiring manager can see it or change it.
@@ -33,11 +23,25 @@ The brief leaves these open. Each has the answer that the app gives today. Those
 
 ## Other rules
 
+Decided by the owner, under the numbers that the questions had:
+
+- Question 2: A finalist may answer until the end of their reply date, so the next turn begins the day after.
+- Question 3: Days are calendar days, so weekends and holidays count. The timeline shades weekends.
+- Question 4: One shortlist can fill several openings. Its finalists stand in one line, and each turn begins when the next opening comes free.
+- Question 5: The next offer goes to the first finalist in line, and a recruiter can't skip them. The hiring manager can move someone down, or a recruiter can mark them as gone.
+- Question 6: An offer that loses a backup isn't refused. The recruiter is shown who would be lost, and decides. The history records it.
+- Question 7: Someone behind a finalist with no dates counts toward an offer's due date, as they do toward the last safe reply date. They aren't called safe, but the offer is due before they'd certainly be lost.
+- Question 8: A recruiter can change the order by removing someone and adding them again, swapping two names, or making themselves the hiring manager. Recruiters are trusted, and the history is enough.
+- Question 10: A recruiter can undo a mistaken answer, which brings the offer back (see Answers).
+- Question 11: Once a shortlist has had 2,000 changes, only recruiters can change it. They have no limit, so one could fill the server, and an admin would have to delete their shortlists.
+- Question 12: Deleting a shortlist doesn't erase its names from the disk at once. Nobody can see them in the app, but they stay in the store's log until that's next rewritten, and in any backup.
+- Question 13: No date shows its year. If a deadline is nearly a year ahead, its row says "Safe by 354 days".
+
 Who may do what:
 
 - One server serves one organization, and people join by invitation.
 - A **hiring manager** sees the shortlists that name them. There they add, describe, rank and remove finalists, and try out reply dates without saving them.
-- A **recruiter** sees every shortlist. They start, edit, hand over, close and reopen shortlists; add, describe and remove finalists; record dates; and log offers and answers. They also invite and disable hiring managers.
+- A **recruiter** sees every shortlist. They start, edit, hand over, close and reopen shortlists; add, describe and remove finalists; record dates; log offers and answers; and undo answers. They also invite and disable hiring managers.
 - An **admin** is a recruiter who also gives out roles, and deletes closed shortlists.
 - Anyone with an account that isn't disabled can be named as a hiring manager, including a recruiter. An invitation can't be withdrawn while its invitee manages a shortlist.
 
@@ -45,7 +49,6 @@ Shortlists and finalists:
 
 - A shortlist has 1 to 20 openings, and up to 30 finalists, no two with the same name. Case, extra spaces, invisible marks and a curled apostrophe don't make a name different, but accents do. Someone who is on two shortlists is treated as two people.
 - A new finalist joins the end of the line. Only one who is in line can be removed.
-- Once a shortlist's history has 2,000 entries, only recruiters can change it.
 - A closed shortlist can be read but not changed. It can't be closed while an offer is live.
 
 Dates:
@@ -63,4 +66,8 @@ Dates:
 Answers:
 
 - A refusal, a withdrawn offer or a finalist who has gone elsewhere frees their opening, even if they had accepted.
-- Anyone who has answered or left can be put back in line, at their old rank. If their answer was logged by mistake, their offer then has to be saved again.
+- Anyone who has answered or left can be put back in line, at their old rank. They then have no offer, as its question says, and nothing is left to undo.
+- An acceptance, a refusal, a withdrawal or a move elsewhere can be undone. That brings back what it replaced: a live offer with both of its dates, even if it's now overdue; an acceptance, which can be undone in turn; or a place in line.
+- Undo asks first, saying what will come back, and its entry in the history says the same.
+- An undo isn't a new offer, so the ranking doesn't stop it. It's refused if it needs an opening and none is free, if the shortlist is closed, or if the finalist is no longer as shown.
+- An answer that was logged before the app had Undo can't be undone.
