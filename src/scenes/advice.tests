@@ -1,0 +1,65 @@
+// What the page says of backups who are only lost to the days of someone who can't be kept.
+import test_tabs { BrowserTab, css }
+import server/scenarios
+import ../main { play }
+import ../team { Team, new_team }
+import ./line { verdicts }
+
+with scenarios, test_tabs
+
+// Ben's ten days push Cleo past her deadline, however soon Ada replies.
+fn team_with_slow_ben(hear_by: Int) -> Team {
+  team = new_team()
+  team.add("Ada", hear_by: 3, days: 5)
+  team.add("Ben", hear_by: hear_by, days: 10)
+  team.add("Cleo", hear_by: 8, days: 2)
+  team
+}
+
+fn card(tab: BrowserTab) -> List<Text> { tab.texts(css(".step h2, .step p")) }
+
+test "the advice doesn't give up on someone behind a backup who can't be reached" {
+  play(() => {
+    team = team_with_slow_ben(hear_by: 1)
+    tab = team.open(team.rita)
+    expect card(tab) == [
+      "Ada's reply date could still cost you Cleo",
+      "Ben would be lost whatever the date. Without Ben, Cleo would have a chance if Ada replies by Sun, Mar 7.",
+    ]
+    expect verdicts(tab)[2] == "Lost by 8 days"
+
+    for label in ["More for Ben", "Mark as gone elsewhere", "Yes"] { tab.click(label) }
+    expect card(tab) == [
+      "Ada can have until Sun, Mar 7",
+      "That's 7 days, and they need 5. Any later, and you'd lose Cleo.",
+    ]
+  })
+}
+
+test "everyone with a chance is named, and the date keeps them all" {
+  play(() => {
+    team = team_with_slow_ben(hear_by: 1)
+    team.add("Dan", hear_by: 3, days: 4)
+    team.add("Eve", hear_by: 9, days: 3)
+    advice: List<Text> = [
+      "Ada's reply date could still cost you Cleo and Eve",
+      "Ben and Dan would be lost whatever the date. Without Ben and Dan, Cleo and Eve would have a chance if Ada replies by Sat, Mar 6.",
+    ]
+
+    tab = team.open(team.rita)
+    expect card(tab) == advice
+    tab.click("Plan the offer")
+    expect tab.texts(css("hgroup h1, hgroup p")) == advice
+  })
+}
+
+test "a live offer's card passes over a backup whom its reply date loses" {
+  play(() => {
+    team = team_with_slow_ben(hear_by: 4)
+    team.rita.send(team.offer("Ada", until: 5))
+    expect card(team.open(team.hana)) == [
+      "Ada has until Fri, Mar 5",
+      "To keep Ben, you'd need a reply by Wed, Mar 3. Without Ben, Cleo would have a chance if Ada replies by Sun, Mar 7.",
+    ]
+  })
+}
