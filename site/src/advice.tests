@@ -29,3 +29,119 @@ test "the last safe date is given as \"at most\" just when someone's fate is unk
     }
   }
 }
+
+// ## Against what would really happen
+
+// Lives through the days as if `holder` had until `reply_by`, and names those in line who would get
+// an offer in time. The others have left by their turn, so they take no days.
+fn reached_if(lineup: Lineup, holder: Finalist, reply_by: Date, today: Int) -> List<Text> {
+  unfilled = lineup.openings - lineup.finalists.count(it => it.stage is :accepted)
+  others = lineup.finalists.filter(it => it != holder)
+  var held_until: List<Date> = [reply_by], reached = List<Text>(), day = today
+  for person in others {
+    if person.stage is :offered(offer) { held_until.push(offer.reply_by) }
+  }
+
+  for person in others.filter(it => it.stage is :waiting) {
+    while held_until.count(it => it >= march(day)) >= unfilled { day += 1 }
+    if person.timing is some(timing) and timing.hear_by < march(day) { continue }
+    held_until.push(march(day + (person.timing?.days else 1) - 1))
+    reached.push(person.profile.name)
+  }
+
+  reached
+}
+
+fn called_lost_if(lineup: Lineup, holder: Finalist, reply_by: Date, today: Int) -> List<Text> {
+  backups = reply_dates.backups_if(lineup, holder.id, reply_by, march(today))
+  forecast.names_lost(backups else panic("that offer can be made"))
+}
+
+// Each finalist who is advised on, with the reply date that their advice starts from.
+fn advised(lineup: Lineup, today: Date) -> List<(Finalist, Date)> {
+  lineup.finalists.filter(it => lineup.offer_refusal(it) is none).map(it => {
+    if it.stage is :offered(offer) and offer.reply_by >= today { return (it, offer.reply_by) }
+    (it, today)
+  })
+}
+
+// The offer screen's paragraph, and that of the card if there's a live offer that isn't overdue.
+fn paragraphs(lineup: Lineup, holder: Finalist, today: Date) -> List<Text> {
+  var said: List<Text> = [advice_for(lineup, holder, today).detail]
+  if holder.stage is :offered(offer) and offer.reply_by >= today {
+    said.push(leeway(lineup, holder.id, offer, today))
+  }
+
+  said
+}
+
+test "the advice never gives up on someone who would be reached in time" (
+  sketches: List<Sketch>,
+  day: Small,
+) {
+  (drawn, today) = (lineup_from(sketches, each(0, 1)), march(day))
+  for (holder, start) in advised(drawn, today) {
+    reached = reached_if(drawn, holder, start, day)
+    if advice_for(drawn, holder, today).headline.ends_with("won't change who is kept") {
+      reached_at_worst = reached_if(drawn, holder, march(day + 90), day)
+      expect reached.all(it => reached_at_worst.has(it))
+    }
+
+    given_up = called_lost_if(drawn, holder, today, day).filter(it => not reached.has(it))
+    expected: List<Text> = if given_up.is_empty() { [] } else { [locale.list(given_up)] }
+    for text in paragraphs(drawn, holder, today) {
+      listed = text.split('.').list().filter_map(sentence => {
+        Text(try sentence.trim().strip_suffix(" would be lost whatever the date"))
+      })
+
+      expect listed == expected
+    }
+  }
+}
+
+// Works out the sentence about those who have a chance by trying every reply date.
+fn expected_ending(
+  lineup: Lineup,
+  holder: Finalist,
+  reached: [Text],
+  hopefuls: [Text],
+  today: Int,
+) -> Text {
+  line = lineup.waiting().filter(it => it != holder)
+  last = line.find_last_where(it => hopefuls.has(it.profile.name)) else panic("they're in line")
+  passed_over = line[..last].filter(it => not reached.has(it.profile.name))
+  var thinned = copy lineup
+  for person in passed_over { thinned.log(person.id, :gone) }
+
+  date = List.filled_by(91, i => march(today + i)).last_where(reply_by => {
+    called_lost_if(thinned, holder, reply_by, today).all(it => not hopefuls.has(it))
+  }) else panic("some date keeps them")
+
+  without = locale.list(passed_over.map(it => Text(it.profile.name)))
+  doubt = if line[..last].any(it => it.timing is none) { " at most" } else { "" }
+  condition: Text = "if {holder.profile.name} replies by {full_date(date)}{doubt}"
+  "Without {without}, {locale.list(hopefuls)} would have a chance {condition}."
+}
+
+test "whoever is called lost but would be reached has a chance, until the last date that keeps them" (
+  sketches: List<Sketch>,
+  day: Small,
+) {
+  (drawn, today) = (lineup_from(sketches, each(0, 1)), march(day))
+  for (holder, start) in advised(drawn, today) {
+    reached = reached_if(drawn, holder, start, day)
+    hopefuls = called_lost_if(drawn, holder, start, day).filter(it => reached.has(it))
+    headline = advice_for(drawn, holder, today).headline
+    if headline.cut_text("could still cost you ").1 is some(names) {
+      expect not hopefuls.is_empty() and names == locale.list(hopefuls)
+    }
+
+    for text in paragraphs(drawn, holder, today) {
+      if hopefuls.is_empty() {
+        expect not text.contains("chance")
+      } else {
+        expect text.ends_with(expected_ending(drawn, holder, reached, hopefuls, day))
+      }
+    }
+  }
+}
