@@ -4,7 +4,6 @@
 
 The brief leaves these open. Each has the answer that the app gives today.
 
-- Question 1: **Does a backup who would be lost still use up their days?** Yes. The brief says "with everyone ahead using all their days", so everyone in line counts until a recruiter marks them as gone. That can call someone lost who might have been reached, and the advice then stops protecting them. If Ben can't be reached in time and needs 10 days, Cleo with a week to wait is "lost whatever the date", and nothing warns against a long offer. The alternative is to skip the days of anyone who is lost.
 - Question 9: **May a hiring manager rename someone who has dates, an offer or an answer?** Yes, so that they can mend a spelling. But those stay with the row: rename Ada, who accepted, and the page says "Zed said yes". Swapping two names swaps their deadlines. The alternative is that only recruiters rename them.
 
 ## Rules that always hold
@@ -25,6 +24,7 @@ The brief leaves these open. Each has the answer that the app gives today.
 
 Decided by the owner, under the numbers that the questions had:
 
+- Question 1: A backup who would be lost still uses their days, in verdicts, the timeline, last safe dates and due dates. Only the advice looks past them (see Advice).
 - Question 2: A finalist may answer until the end of their reply date, so the next turn begins the day after.
 - Question 3: Days are calendar days, so weekends and holidays count. The timeline shades weekends.
 - Question 4: One shortlist can fill several openings. Its finalists stand in one line, and each turn begins when the next opening comes free.
@@ -62,6 +62,13 @@ Dates:
 - The first screen says that an offer is due on the last day that it can wait without losing anyone who isn't lost already. If the next finalist's own deadline has passed, it was due then. If they have no dates, recording those is due when their offer would be.
 - If a reply is overdue, the next turn is taken to begin today.
 - Today is the date in the server's time zone, and is the same for everyone.
+
+Advice, on the next offer's card, the offer screen and the card of a live offer that isn't overdue:
+
+- It starts from the live offer's reply date, or from today for a new or overdue offer, and goes down the line, passing over each backup whose turn would begin after their deadline. Anyone who is lost under that reply date, but isn't passed over, "has a chance".
+- It then ends by naming those passed over ahead of anyone with a chance, all who have one, and the last reply date that could be chosen without losing any of those, were the former marked as gone.
+- That date is given as "at most" if a backup ahead of someone with a chance lacks dates. Whoever the offer is for doesn't count, since their turn runs to its reply date.
+- Nobody with a chance is listed as "lost whatever the date". A headline that would say that the reply date "won't change who is kept" says that it "could still cost you" them.
 
 Answers:
 

@@ -21,6 +21,7 @@ Proved of the forecast:
 - A backup is safe exactly when their turn begins by their deadline and nobody ahead lacks dates, and lost exactly when it begins after. Everyone in line gets all their days, and each turn begins on the first day, from today, on which an opening would be free for it.
 - "Safe by" and "lost by" are the days between a turn's first day and its deadline. A day's wait uses up at most one of anyone's spare days.
 - No reply date up to the last safe one loses anyone whom a reply today would keep, and every later one does. Those it names are the ones whom one more day would lose. If there's no limit, no date that can be chosen loses anyone more. That holds for a new offer and for a live one.
+- The advice also names backups who would have a chance without others who can't be reached. The search for their date gives one that can be chosen, up to which no delay loses any of them, and after which the next day does, if it can be chosen. Finding who has a chance, who is passed over and the line without them is only tested, against a model on drawn lines, and so is the wording.
 - Putting off the next offer until its due date loses nobody more, and any longer does. While an opening is free, the step that's chosen for the first screen is due no later than that. It's never due after a live offer's reply date. That it isn't due too soon is only tested, and so is its wording.
 
 Proved of offers, answers and the ranking:
@@ -56,7 +57,7 @@ Also only tested: what two recruiters are told when they act at once; lost repli
 
 ## Where things are
 
-- share/ has the rules that the server and the page both use. Start with lineup.stet, and then read forecast.stet, reply_dates.stet and due_dates.stet. proofs/delays.stet proves what a delay does to a forecast.
+- share/ has the rules that the server and the page both use. Start with lineup.stet, and then read forecast.stet, reply_dates.stet, chances.stet and due_dates.stet. proofs/delays.stet proves what a delay does to a forecast.
 - src/ is the server. state.stet has the saved data and its rules, access.stet says who may do what, and privacy.stet proves that a refused query gives nothing away. src/scenes/ tests the page against the server.
 - site/ is the page, which starts in site/src/app.stet.
 

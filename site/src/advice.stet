@@ -1,6 +1,7 @@
 // Puts into words how long someone can have to consider an offer.
 import locale
 import time { Date }
+import ../../share/chances { Chance }
 import ../../share/forecast { Backup }
 import ../../share/lineup { Finalist, Lineup, Offer }
 import ../../share/reply_dates { Limit }
@@ -11,10 +12,11 @@ pub data Advice { headline: Text, detail: Text }
 pub fn advice_for(lineup: Lineup, finalist: Finalist, today: Date) -> Advice {
   at_best = backups_at_best(lineup, finalist.id, today)
   limit = reply_dates.limit(lineup, finalist.id, today)
+  chance = chances.find(lineup, finalist, today)
   sentences = if limit is some(found) { about_limit(found, finalist, today) } else { List<Text>() }
   Advice {
-    headline: headline(finalist.profile.name, limit, at_best),
-    detail: (sentences + about_backups(at_best)).join(" "),
+    headline: headline(finalist.profile.name, limit, at_best, chance),
+    detail: (sentences + about_backups(finalist.profile.name, at_best, chance)).join(" "),
   }
 }
 
@@ -23,23 +25,33 @@ fn backups_at_best(lineup: Lineup, id: Str, today: Date) -> List<Backup> {
     else panic("advice is only asked for someone who has an offer, or can be given one")
 }
 
-fn headline(name: Str, limit: Limit?, at_best: [Backup]) -> Text {
+fn headline(name: Str, limit: Limit?, at_best: [Backup], chance: Chance?) -> Text {
   if limit is some(found) {
     "{name} can have until {last_safe_text(found, at_best)}"
   } else if is_in_doubt(at_best) {
     "It's too soon to say how long {name} can have"
   } else if at_best.is_empty() {
     "{name} has no backup"
+  } else if chance is some(found) {
+    "{name}'s reply date could still cost you {list_names(found.hopefuls)}"
   } else {
     "{name}'s reply date won't change who is kept"
   }
 }
 
+fn list_names(finalists: [Finalist]) -> Text {
+  locale.list(finalists.map(it => Text(it.profile.name)))
+}
+
 fn is_in_doubt(backups: [Backup]) -> Bool { backups.any(it => it.verdict is :unknown) }
 
-// Someone with no dates is taken to need one day, so the real limit may be sooner.
 fn last_safe_text(limit: Limit, at_best: [Backup]) -> Text {
-  "{full_date(limit.last_safe)}{if is_in_doubt(at_best) { " at most" } else { "" }}"
+  last_date_text(limit.last_safe, is_in_doubt(at_best))
+}
+
+// Someone with no dates is taken to need one day, so the real date may be sooner.
+fn last_date_text(date: Date, may_be_sooner: Bool) -> Text {
+  "{full_date(date)}{if may_be_sooner { " at most" } else { "" }}"
 }
 
 fn about_limit(limit: Limit, finalist: Finalist, today: Date) -> List<Text> {
@@ -50,9 +62,10 @@ fn about_limit(limit: Limit, finalist: Finalist, today: Date) -> List<Text> {
   ["That's {day_count(days)}, {joiner} they need {timing.days}.", cost]
 }
 
-fn about_backups(at_best: [Backup]) -> List<Text> {
+fn about_backups(name: Str, at_best: [Backup], chance: Chance?) -> List<Text> {
   var sentences = List<Text>()
-  lost = forecast.names_lost(at_best)
+  hopefuls = chance?.hopefuls else []
+  lost = forecast.names_lost(at_best.filter(it => not hopefuls.has(it.finalist)))
   if not lost.is_empty() {
     sentences.push("{locale.list(lost)} would be lost whatever the date.")
   }
@@ -63,18 +76,26 @@ fn about_backups(at_best: [Backup]) -> List<Text> {
     sentences.push("Dates are missing for {locale.list(undated)}.")
   }
 
+  if chance is some(found) { sentences.push(about_chance(name, found)) }
   sentences
 }
 
+fn about_chance(name: Str, chance: Chance) -> Text {
+  (passed_over, hopefuls) = (list_names(chance.passed_over), list_names(chance.hopefuls))
+  date = last_date_text(chance.reply_by, chance.is_in_doubt)
+  "Without {passed_over}, {hopefuls} would have a chance if {name} replies by {date}."
+}
+
 // Compares a live offer's reply date with its limit.
-pub fn leeway(lineup: Lineup, id: Str, offer: Offer, today: Date) -> Text {
-  at_best = backups_at_best(lineup, id, today)
-  comparison: List<Text> = match reply_dates.limit(lineup, id, today) {
+pub fn leeway(lineup: Lineup, finalist: Finalist, offer: Offer, today: Date) -> Text {
+  at_best = backups_at_best(lineup, finalist.id, today)
+  comparison: List<Text> = match reply_dates.limit(lineup, finalist.id, today) {
     some(limit) => [compare_with_limit(offer.reply_by, limit, at_best)]
     none => if at_best.is_empty() { ["Nobody else is in line."] } else { [] }
   }
 
-  (comparison + about_backups(at_best)).join(" ")
+  chance = chances.find(lineup, finalist, today)
+  (comparison + about_backups(finalist.profile.name, at_best, chance)).join(" ")
 }
 
 fn compare_with_limit(reply_by: Date, limit: Limit, at_best: [Backup]) -> Text {

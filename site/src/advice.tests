@@ -4,12 +4,13 @@ import ../../share/lineup { march }
 
 with Intl = messages.English {}
 
-// All that the page says about how long this finalist can have.
+// All that the page says about how long this finalist can have. That leaves out the sentence about
+// a chance, whose date has its own rule for "at most", and is tested below.
 fn everything_said(lineup: Lineup, finalist: Finalist, today: Date) -> List<Text> {
   advice = advice_for(lineup, finalist, today)
   var said: List<Text> = [advice.headline, advice.detail]
-  if finalist.stage is :offered(offer) { said.push(leeway(lineup, finalist.id, offer, today)) }
-  said
+  if finalist.stage is :offered(offer) { said.push(leeway(lineup, finalist, offer, today)) }
+  said.map(it => Text(it.cut_text("Without ").0))
 }
 
 test "the last safe date is given as \"at most\" just when someone's fate is unknown" (
@@ -69,7 +70,7 @@ fn advised(lineup: Lineup, today: Date) -> List<(Finalist, Date)> {
 fn paragraphs(lineup: Lineup, holder: Finalist, today: Date) -> List<Text> {
   var said: List<Text> = [advice_for(lineup, holder, today).detail]
   if holder.stage is :offered(offer) and offer.reply_by >= today {
-    said.push(leeway(lineup, holder.id, offer, today))
+    said.push(leeway(lineup, holder, offer, today))
   }
 
   said
@@ -140,6 +141,7 @@ test "whoever is called lost but would be reached has a chance, until the last d
       if hopefuls.is_empty() {
         expect not text.contains("chance")
       } else {
+        expect not headline.contains("won't change")
         expect text.ends_with(expected_ending(drawn, holder, reached, hopefuls, day))
       }
     }

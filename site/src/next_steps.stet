@@ -66,7 +66,7 @@ view LiveOffer(shortlist: Shortlist, finalist: Finalist, offer: Offer, today: Da
       </p>
     } else {
       <h2>"{@name} has until {full_date(offer.reply_by)}"</h2>
-      <p>{leeway(shortlist.lineup, finalist.id, offer, today)}</p>
+      <p>{leeway(shortlist.lineup, finalist, offer, today)}</p>
     }
     <div class="row">
       if shortlist.allowed.has(:log_offers) {

@@ -1,6 +1,8 @@
 // What the page says of backups who are only lost to the days of someone who can't be kept.
 import test_tabs { BrowserTab, css }
-import server/scenarios
+import server/scenarios { wait }
+import ../../share/lineup { Profile }
+import ../finalists
 import ../main { play }
 import ../team { Team, new_team }
 import ./line { verdicts }
@@ -61,5 +63,36 @@ test "a live offer's card passes over a backup whom its reply date loses" {
       "Ada has until Fri, Mar 5",
       "To keep Ben, you'd need a reply by Wed, Mar 3. Without Ben, Cleo would have a chance if Ada replies by Sun, Mar 7.",
     ]
+  })
+}
+
+test "an overdue offer's advice starts from today, and is only on the offer screen" {
+  play(() => {
+    team = team_with_slow_ben(hear_by: 3)
+    team.rita.send(team.offer("Ada", until: 2))
+    wait(48h)
+    tab = team.open(team.rita)
+    expect not tab.has_text(css(".step"), "chance")
+    tab.click("Change date")
+    expect tab.texts(css("hgroup h1, hgroup p")) == [
+      "Ada's reply date could still cost you Cleo",
+      "Ben would be lost whatever the date. Without Ben, Cleo would have a chance if Ada replies by Sun, Mar 7.",
+    ]
+  })
+}
+
+test "a chance's date is \"at most\" only if dates are missing ahead of it" {
+  play(() => {
+    team = team_with_slow_ben(hear_by: 1)
+    team.hana.send(Server.finalists.add(team.id, Profile { name: "Dan" }, none))
+    expect card(team.open(team.rita)) == [
+      "It's too soon to say how long Ada can have",
+      "Ben would be lost whatever the date. Dates are missing for Dan. Without Ben, Cleo would have a chance if Ada replies by Sun, Mar 7.",
+    ]
+
+    team.hana.send(
+      Server.finalists.move(team.id, team.finalist("Dan").id, team.finalist("Cleo").id)
+    )
+    expect card(team.open(team.rita))[1].ends_with("if Ada replies by Sat, Mar 6 at most.")
   })
 }
