@@ -80,3 +80,20 @@ test "a closed shortlist takes no finalists until it's reopened" {
     team.add("Ada", hear_by: 9, days: 3)
   })
 }
+
+test "a manager can edit the note on someone who has accepted, but only a recruiter renames them" {
+  play(() => {
+    team = team_with_finalists()
+    team.rita.send(team.offer("Ada", until: 5))
+    team.rita.send(team.answer("Ada", :accepted))
+    before = team.shortlist()
+    expect team.hana.send(team.describing("Ada", Profile { name: "Zed", note: "Hired" })) fails e
+      and e.kind is :forbidden
+    expect team.shortlist() == before
+
+    _ = team.hana.send(team.describing("Ada", Profile { name: "Ada", note: "Hired" }))
+    expect team.finalist("Ada").profile.note == "Hired"
+    _ = team.rita.send(team.describing("Ada", Profile { name: "Zed" }))
+    expect team.finalist("Zed").stage is :accepted
+  })
+}

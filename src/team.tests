@@ -1,5 +1,5 @@
 // The people and the shortlist that most scenes start from.
-import calls { ExportCall, Seen }
+import calls { Edit, ExportCall, Seen }
 import test_tabs { BrowserTab }
 import server/scenarios { TestClient }
 import ../share/lineup { Days, Finalist, Outcome, Profile, march, timing }
@@ -55,6 +55,11 @@ pub fn Team.offer(self, name: Str, until: Int) -> ExportCall<()> {
 
 pub fn Team.answer(self, name: Str, outcome: Outcome) -> ExportCall<()> {
   Server.offers.log(@id, Seen.of(@finalist(name)), outcome)
+}
+
+pub fn Team.describing(self, name: Str, profile: Profile) -> ExportCall<Profile> {
+  finalist = @finalist(name)
+  Server.finalists.describe(@id, finalist.id, Edit.of(finalist.profile, profile))
 }
 
 fn Team.contents(self) -> Seen<Contents> {
