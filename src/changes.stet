@@ -78,3 +78,11 @@ pub fn keeps_dates_and_offers(before: Lineup, after: Lineup) -> Bool {
   are_unchanged
     and before.finalists.all(it => it.stage is :waiting or after.find(it.id) is not none)
 }
+
+// Whether everyone who had dates, an offer or an answer still has the name that they had.
+pub fn keeps_recorded_names(before: Lineup, after: Lineup) -> Bool {
+  before.finalists.all(was => {
+    (was.timing is none and was.stage is :waiting)
+      or after.finalists.all(now => now.id != was.id or now.profile.name == was.profile.name)
+  })
+}

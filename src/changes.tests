@@ -1,5 +1,5 @@
 // Examples of the changes that the comparisons have to notice.
-import ../share/lineup { finalist, lineup_of, offered_until }
+import ../share/lineup { Finalist, Profile, finalist, lineup_of, offered_until }
 
 fn line(ids: Str) -> Lineup { lineup_of(ids.split(' ').list().map(id => finalist(id))) }
 
@@ -16,4 +16,13 @@ test "adding someone with dates, or removing someone who has had an offer, chang
     lineup_of([finalist("A", stage: stage), finalist("B")]),
     line("B"),
   )
+}
+
+test "any new name changes the record, unless it's for someone in line with no dates" {
+  stage = each(:waiting, offered_until(4), :accepted, :declined, :withdrawn, :gone)
+  dated = finalist("Ada", stage: stage)
+  ada = each(dated, Finalist { ..dated, timing: none })
+  renamed = Finalist { ..ada, profile: Profile { name: each("Zed", "ada") } }
+  expect keeps_recorded_names(lineup_of([ada]), lineup_of([renamed]))
+    == (ada.timing is none and stage is :waiting)
 }

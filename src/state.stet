@@ -113,6 +113,19 @@ pub State is saved_state.Stored {
     )
     proved require kept_offers
 
+    leaves_names_alone = shortlists.all_changes(before.shortlists, (_, old_row, new_row) => {
+      reader = private_rows.read_as(tx.user_id)
+      old_row?.read(reader) is some(earlier)
+        and new_row?.read(reader) is some(later)
+        and changes.keeps_recorded_names(earlier.lineup, later.lineup)
+    })
+
+    kept_names = tx.keeps_rule(
+      "only recruiters put another name on dates, an offer or an answer",
+      leaves_names_alone or is_recruiter,
+    )
+    proved require kept_names
+
     leaves_job_alone = shortlists.all_changes(before.shortlists, (_, old_row, new_row) => {
       reader = private_rows.read_as(tx.user_id)
       old_row?.read(reader) is some(earlier)

@@ -115,6 +115,14 @@ test "only recruiters record dates, offers and answers" {
   expect may_save("rita", changed) and not may_save("hana", changed)
 }
 
+test "only recruiters put another name on dates, an offer or an answer" {
+  var changed = designer()
+  changed.lineup.set_profile("Ada", Profile { name: "Ada", note: "Can start in May" })
+  expect may_save("hana", changed)
+  changed.lineup.set_profile("Ada", Profile { name: "Zed" })
+  expect may_save(each("rita", "amy"), changed) and not may_save("hana", changed)
+}
+
 test "only recruiters edit, close or reopen a shortlist" {
   changed = each(
     Shortlist { ..designer(), title: "Writer" },
