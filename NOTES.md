@@ -2,9 +2,7 @@
 
 ## Open questions
 
-The brief leaves these open. Each has the answer that the app gives today.
-
-- Question 9: **May a hiring manager rename someone who has dates, an offer or an answer?** Yes, so that they can mend a spelling. But those stay with the row: rename Ada, who accepted, and the page says "Zed said yes". Swapping two names swaps their deadlines. The alternative is that only recruiters rename them.
+None.
 
 ## Rules that always hold
 
@@ -17,7 +15,8 @@ The brief leaves these open. Each has the answer that the app gives today.
 - A live offer holds its opening until a recruiter logs what happened, even after its reply date.
 - Only recruiters and a shortlist's own hiring manager can see it or change it.
 - Only a shortlist's hiring manager moves a finalist ahead of another (but see question 8).
-- Only recruiters record dates, offers, acceptances and refusals (but see question 9).
+- Only recruiters record dates, offers, acceptances and refusals.
+- A hiring manager who isn't a recruiter never puts another name on recorded dates, an offer or an answer.
 - Every change to a shortlist goes in its history, under the name of whoever made it. The history is never rewritten, and goes only when its shortlist is deleted.
 
 ## Other rules
@@ -32,6 +31,7 @@ Decided by the owner, under the numbers that the questions had:
 - Question 6: An offer that loses a backup isn't refused. The recruiter is shown who would be lost, and decides. The history records it.
 - Question 7: Someone behind a finalist with no dates counts toward an offer's due date, as they do toward the last safe reply date. They aren't called safe, but the offer is due before they'd certainly be lost.
 - Question 8: A recruiter can change the order by removing someone and adding them again, swapping two names, or making themselves the hiring manager. Recruiters are trusted, and the history is enough.
+- Question 9: Only recruiters and admins rename a finalist who has dates, or who isn't in line, even to mend a capital. The hiring manager can still edit anyone's note, and their form says why the name is fixed. A refused rename saves nothing, even the note.
 - Question 10: A recruiter can undo a mistaken answer, which brings the offer back (see Answers).
 - Question 11: Once a shortlist has had 2,000 changes, only recruiters can change it. They have no limit, so one could fill the server, and an admin would have to delete their shortlists.
 - Question 12: Deleting a shortlist doesn't erase its names from the disk at once. Nobody can see them in the app, but they stay in the store's log until that's next rewritten, and in any backup.

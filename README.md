@@ -39,7 +39,8 @@ Proved of offers, answers and the ranking:
 Proved of every change that the server can make, and also checked on each one as it runs:
 
 - A hiring manager can't change someone else's shortlist, or start, edit, hand over, close, reopen or delete one.
-- Only a shortlist's hiring manager can move a finalist ahead of another, and only recruiters and admins record dates, offers and answers. That's about one change at a time, and knows a finalist by their row and not their name. Renaming, removing and adding again, or taking over a shortlist gets around it (NOTES.md, questions 8 and 9).
+- Only a shortlist's hiring manager can move a finalist ahead of another, and only recruiters and admins record dates, offers and answers. That's about one change at a time, and knows a finalist by their row and not their name. A recruiter can still change the order by renaming, removing and adding again, or taking over a shortlist (NOTES.md, question 8).
+- Only recruiters and admins can rename a finalist who has dates, or who isn't in line. That a hiring manager can still rename the others, and edit any note, is only tested.
 - A shortlist doesn't close with a live offer. Once closed, it can only be reopened, or deleted by an admin. An open one can't be deleted.
 - Each change to a shortlist adds an entry to its history, under its author's name, unless it deletes the shortlist. No entry is changed, or removed while its shortlist remains. What an entry says is only tested.
 - A hiring manager can't add to a history that has 2,000 entries.

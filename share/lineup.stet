@@ -38,6 +38,9 @@ pub data Finalist {
 
 pub fn Finalist.holds_opening(self) -> Bool { @stage is :offered(_) | :accepted }
 
+// Whether a recruiter has recorded dates, an offer or an answer under this finalist's name.
+pub fn Finalist.has_record(self) -> Bool { @timing is not none or @stage is not :waiting }
+
 // The finalists are in the hiring manager's order, with the first choice first.
 pub type Lineup { pub readonly openings: Openings, pub readonly finalists: List<Finalist> = [] }
   // Live and accepted offers never outnumber the openings.

@@ -10,6 +10,7 @@ import ./state { Entry, Shortlist, State, long_history }
 pub type Action =
   | see
   | edit_finalists
+  | rename_anyone
   | rank
   | record_dates
   | log_offers
@@ -26,6 +27,7 @@ table role_refusal(action: Action, role: Role, is_manager: Bool) -> Str? {
   :delete                 | :admin               | _     => none
   :delete                 | _                    | _     => "Only an admin can delete a shortlist."
   _                       | :recruiter or :admin | _     => none
+  :rename_anyone | _ | _ => "Only a recruiter can rename a finalist who has dates, or who isn't in line."
   :record_dates           | _                    | _     => "Only a recruiter can record a finalist's dates."
   :log_offers             | _                    | _     => "Only a recruiter can log offers and answers."
   _                       | _                    | _     => "Only a recruiter can edit, close or reopen a shortlist."
@@ -45,6 +47,10 @@ pub data Opened { id: Text, manager_id: Text, shortlist: Shortlist }
 fn refusal(user: User, opened: Opened, action: Action) -> Str? {
   role_refusal(action, roles.with_rank(user.role), is_manager: opened.manager_id == user.id)
     else closure_refusal(action, opened.shortlist.is_closed)
+}
+
+pub fn check(user: User, opened: Opened, action: Action) {
+  if refusal(user, opened, action) is some(reason) { fail calls.forbidden(reason) }
 }
 
 // The page is sent this, so that it offers only what the server would allow.
@@ -88,7 +94,7 @@ pub fn shortlist(db: State, user: User, id: Str, action: Action) -> Opened {
   stored = db.shortlists.get(id) else fail calls.not_found(not_there)
   contents = visible(user, stored) else fail calls.not_found(not_there)
   opened = Opened { id, manager_id: stored.owner, shortlist: contents }
-  if refusal(user, opened, action) is some(reason) { fail calls.forbidden(reason) }
+  check(user, opened, action)
   if action is not :see { check_room(db, user, id) }
   opened
 }

@@ -57,12 +57,15 @@ export mutation describe(
   }
 
   var opened = access.shortlist(db, user, id, :edit_finalists)
-  saved = opened.shortlist.lineup.get(finalist_id).profile
-  profile = change.over(saved)
-  if profile == saved { return profile }
+  saved = opened.shortlist.lineup.get(finalist_id)
+  profile = change.over(saved.profile)
+  if profile == saved.profile { return profile }
+  if profile.name != saved.profile.name and saved.has_record() {
+    access.check(user, opened, :rename_anyone)
+  }
 
   opened.shortlist.lineup.set_profile(finalist_id, profile)
-  history.save(edit db, edit tx, opened, :described(profile.name, saved.name))
+  history.save(edit db, edit tx, opened, :described(profile.name, saved.profile.name))
   profile
 }
 

@@ -43,8 +43,12 @@ fn timing_from(hear_by: Date?, days: Days?) -> Timing? {
   }
 }
 
-pub view ProfileDialog(id: Text, finalist: Finalist, on.close) {
+pub view ProfileDialog(id: Text, finalist: Finalist, may_rename_anyone: Bool, on.close) {
   var draft = Draft.of(finalist.profile)
+  live is_name_fixed = finalist.has_record() and not may_rename_anyone
+
+  // A name that was typed before it became fixed will be refused, so it can still be typed back.
+  live is_locked = @is_name_fixed and @draft.name.text() == finalist.profile.name
 
   <Dialog aria-label="Edit a finalist" on.close={on.close()}>
     <h2>"Edit {finalist.profile.name}"</h2>
@@ -56,11 +60,23 @@ pub view ProfileDialog(id: Text, finalist: Finalist, on.close) {
         on.close()
       }
     >
-      <Field label="Name" value={edit @draft.name} required autofocus/>
-      <Field label="Note (optional)" value={edit @draft.note}/>
+      <Field label="Name" value={edit @draft.name} required readonly={@is_locked} autofocus={not @is_name_fixed}/>
+      if @is_name_fixed {
+        <small class="muted">"Only a recruiter can change this name, since {why_fixed(finalist)}."</small>
+      }
+      <Field label="Note (optional)" value={edit @draft.note} autofocus={@is_name_fixed}/>
       <FormButtons save="Save" on.cancel={on.close()}/>
     </form>
   </Dialog>
+}
+
+fn why_fixed(finalist: Finalist) -> Text {
+  name = finalist.profile.name
+  match finalist.stage {
+    :waiting => "{name}'s dates have been recorded"
+    :offered(_) => "{name} has an offer"
+    else => "{name} is no longer in line"
+  }
 }
 
 pub view DatesDialog(id: Text, finalist: Finalist, on.close) {

@@ -1,6 +1,9 @@
 // Adding, editing and removing finalists, through the page.
-import test_tabs { css }
+import calls { Edit }
+import test_tabs { BrowserTab, css }
 import server/scenarios { wait }
+import ../../share/lineup { Profile, timing }
+import ../finalists
 import ../main { play }
 import ../team { new_team, team_with_finalists }
 import ./line { verdicts }
@@ -72,5 +75,58 @@ test "a manager writes a note on one finalist, and removes another" {
     tab.click("Remove from shortlist")
     tab.click("Remove")
     expect verdicts(tab) == ["Safe by 2 days", "Safe by 5 days"]
+  })
+}
+
+fn start_editing(tab: BrowserTab, name: Str) {
+  tab.click("More for {name}")
+  tab.click("Edit name or note")
+}
+
+test "a manager's form says why a name is fixed, and a recruiter's lets them change it" {
+  play(() => {
+    team = team_with_finalists()
+    team.rita.send(team.offer("Ada", until: 5))
+    team.rita.send(team.answer("Ada", :accepted))
+    hana = team.open(team.hana)
+    start_editing(hana, "Ada")
+    expect hana.is_visible("Only a recruiter can change this name, since Ada is no longer in line.")
+    expect hana.attribute("Name", "readonly") is not none and hana.is_focused("Note (optional)")
+    hana.type("Note (optional)", "Starts in May")
+    hana.click("Save")
+    expect team.finalist("Ada").profile.note == "Starts in May"
+
+    rita = team.open(team.rita)
+    start_editing(rita, "Ada")
+    rita.type("Name", "Zed")
+    rita.click("Save")
+    expect rita.is_visible("Zed said yes")
+  })
+}
+
+test "a manager renames someone with no dates, unless those are recorded while the form is open" {
+  play(() => {
+    team = new_team()
+    team.hana.send(Server.finalists.add(team.id, Profile { name: "Don" }, none))
+    tab = team.open(team.hana)
+    start_editing(tab, "Don")
+    tab.type("Name", "Dan")
+    tab.click("Save")
+
+    start_editing(tab, "Dan")
+    tab.type("Name", "Zed")
+    tab.type("Note (optional)", "Keen")
+    dates = Edit.of(none, some(timing(9, 3)))
+    _ = team.rita.send(Server.finalists.record_dates(team.id, team.finalist("Dan").id, dates))
+    wait(each(0s, 5s))  // The page may or may not have heard.
+    tab.click("Save")
+    expect tab.has_text(css("dialog"), "Only a recruiter can rename a finalist who has dates")
+    expect team.finalist("Dan").profile.note == ""
+
+    wait(5s)
+    expect tab.has_text(css("dialog"), "since Dan's dates have been recorded")
+    tab.type("Name", "Dan")
+    tab.click("Save")
+    expect team.finalist("Dan").profile.note == "Keen"
   })
 }
