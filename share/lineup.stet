@@ -34,6 +34,9 @@ pub data Finalist {
   profile: Profile,
   timing: Timing? = none,
   stage: Stage = :waiting,
+
+  // The stages that their answers replaced, oldest first. An undo brings back the last.
+  replaced: List<Stage> = [],
 }
 
 pub fn Finalist.holds_opening(self) -> Bool { @stage is :offered(_) | :accepted }
@@ -50,6 +53,24 @@ pub type Lineup { pub readonly openings: Openings, pub readonly finalists: List<
   // allow(slow-guard): a long list has been refused by the claim above.
   claim every i, one in @finalists {
     every j, other in @finalists { i == j or one.id != other.id }
+  }
+  // Only an answer can be undone.
+  claim every finalist in @finalists {
+    if finalist.stage is :waiting | :offered(_) { finalist.replaced.is_empty() }
+  }
+  // An acceptance is the only answer that another can replace.
+  claim every finalist in @finalists {
+    every i, stage in finalist.replaced { i == 0 or stage is :accepted }
+  }
+  // Whatever else happens between an answer and its undo, the same thing will come back.
+  claim every method except [log, undo] {
+    every was in old @finalists {
+      if was.stage is :accepted | :declined | :withdrawn | :gone {
+        any now in @finalists {
+          now.id == was.id and now.stage == was.stage and now.replaced == was.replaced
+        }
+      }
+    }
   }
   // An offer holds its opening until what became of it is logged, even after its reply date.
   claim every method except [log] {

@@ -1,3 +1,5 @@
+import codec
+
 // Scenes start on Monday, March 1, 2027, so the examples here do too.
 pub fn march(day: Int) -> Date {
   Date.of(2027, 3, 1)?.plus_days(day - 1) else panic("that day is out of range")
@@ -191,4 +193,54 @@ test "someone who is put back in line has their old place" {
   var lineup = lineup_of([finalist("Ada", stage: :declined), finalist("Ben")])
   lineup.log("Ada", :back_in_line)
   expect lineup.next_in_line()?.id == "Ada"
+}
+
+// ## Undoing an answer
+
+test "an undo that needs an opening waits for one, and the ranking doesn't stop it" {
+  var lineup = three_in_line()
+  lineup.offer("Ada", march(5), march(1))
+  if each(false, true) { lineup.log("Ada", :accepted) }
+  ada = copy lineup.finalists[0]
+  lineup.log("Ada", :withdrawn)
+  lineup.move("Ada", none)
+  lineup.offer("Ben", march(6), march(2))
+  expect lineup.undo("Ada") fails e and e.message.contains("would need an opening")
+  lineup.log("Ben", :declined)
+  lineup.undo("Ada")
+  expect lineup.finalists[2] == ada
+}
+
+test "a place in line comes back without an opening" {
+  var lineup = three_in_line()
+  lineup.offer("Ada", march(5), march(1))
+  (before, id) = (copy lineup, each("Ben", "Cleo"))
+  lineup.log(id, :gone)
+  lineup.undo(id)
+  expect lineup == before
+}
+
+test "nothing is left to undo once someone is put back in line" {
+  var lineup = three_in_line()
+  lineup.offer("Ada", march(5), march(1))
+  for outcome in [Outcome.accepted, :gone, :back_in_line] { lineup.log("Ada", outcome) }
+  expect lineup.undo("Ada") fails e and e.message == "Ada has no answer that can be undone."
+}
+
+// Ada has declined, Ben has accepted and Cleo has an offer. The last release without Undo wrote it.
+const saved_before_undo = [
+  "82d53452d1a3047712d85d9a8c18b4c0ef7b4341646182df30a79d4341646140821b2449500319a151c0",
+  "802a4342656e82df30a79d4342656e40821b2449500319a151c1c1f682e25c71c2198e5119925144436c",
+  "656f82df30a79d44436c656f40821b2449500319a15102",
+]
+
+test "an older lineup still opens, and only the answers that are logged since can be undone" {
+  saved = codec.from_hex(saved_before_undo.join("")) else panic("that's hex")
+  var lineup = bytes.try_decode<Lineup>(saved) else panic("it should still open")
+  expect lineup.finalists.map(it => it.stage) == [:declined, :accepted, offered_until(5)]
+  expect lineup.undo("Ada") fails e and e.message.contains("no answer")
+  lineup.log("Ben", :gone)
+  lineup.undo("Ben")
+  expect lineup.finalists[1].stage is :accepted
+  expect lineup.undo("Ben") fails e and e.message.contains("no answer")
 }

@@ -1,4 +1,4 @@
-// Making offers, and logging what comes of them.
+// Making offers, logging what comes of them, and undoing that.
 part of lineup
 
 // The furthest ahead that a reply date may be.
@@ -112,22 +112,90 @@ pub spec fn stage_for(outcome: Outcome) -> Stage {
   }
 }
 
+// Whether this finalist now has this outcome, and nothing else has changed but what an undo would
+// bring back.
+pub spec fn is_logged(before: Lineup, after: Lineup, id: Str, outcome: Outcome) -> Bool {
+  (some(was), some(now)) = (before.find(id), after.find(id)) else return false
+  is_replaced(before, after, Finalist { ..was, stage: stage_for(outcome), replaced: now.replaced })
+    and if outcome is :back_in_line {
+      now.replaced.is_empty()
+    } else {
+      now.replaced == was.replaced + [was.stage]
+    }
+}
+
 pub fn Lineup.log(edit self, id: Str, outcome: Outcome) {
   spec found = (old self).find(id)
   claim succeeds == (found is some(was) and stage_after(was.stage, outcome) is not none)
   claim if fails { identical(self, old self) }
-  claim if succeeds { is_only_change(old self, self, id, stage_for(outcome)) }
+  claim if succeeds { is_logged(old self, self, id, outcome) }
 
   // A yes or a no is logged just when there's a live offer to answer.
   claim if outcome is :accepted | :declined { succeeds == (found?.stage is some(:offered(_))) }
 
   at = @position_of(id)
-  @finalists[at].stage = stage_after(@finalists[at].stage, outcome)
-    else fail calls.invalid("{@finalists[at].profile.name} {why_not(outcome)}")
+  edit finalist = @finalists[at]
+  stage = stage_after(finalist.stage, outcome)
+    else fail calls.invalid("{finalist.profile.name} {why_not(outcome)}")
+  if outcome is :back_in_line {
+    finalist.replaced.clear()
+  } else {
+    finalist.replaced.push(finalist.stage)
+  }
+
+  finalist.stage = stage
 }
 
 table why_not(outcome: Outcome) -> Str {
   :accepted or :declined or :withdrawn => "doesn't have a live offer."
   :gone                                => "isn't in line."
   :back_in_line                        => "is already in line, or has a live offer."
+}
+
+// Whether this finalist is back at the stage that their last answer replaced, and nothing else has
+// changed.
+pub spec fn is_undone(before: Lineup, after: Lineup, id: Str) -> Bool {
+  (some(was), some(now)) = (before.find(id), after.find(id)) else return false
+  was.replaced == now.replaced + [now.stage]
+    and is_replaced(before, after, Finalist { ..was, stage: now.stage, replaced: now.replaced })
+}
+
+// Brings back what this finalist's last answer replaced. That isn't a new offer, so neither the
+// ranking nor today's date matters.
+pub fn Lineup.undo(edit self, id: Str) {
+  claim if fails { identical(self, old self) } else { is_undone(old self, self, id) }
+
+  // It's refused only if there's nothing to undo, or if it needs an opening and none is free.
+  claim succeeds
+    == ((old self).find(id) is some(was)
+      and was.replaced.last() is some(earlier)
+      and (earlier is not :offered(_) | :accepted
+        or was.stage is :accepted
+        or old @free_openings() > 0))
+
+  at = @position_of(id)
+  var restored = copy @finalists[at]
+  name = restored.profile.name
+  restored.stage =
+    restored.replaced.pop() else fail calls.invalid("{name} has no answer that can be undone.")
+  if restored.holds_opening() and not @finalists[at].holds_opening() and @free_openings() == 0 {
+    fail calls.invalid(
+      "{name} would need an opening, and every opening already has a live or accepted offer."
+    )
+  }
+
+  @finalists[at] = restored
+}
+
+// Undoing an answer gives back the very lineup that it was logged in.
+pub proof fn an_undo_reverses_an_answer(
+  before: Lineup,
+  answered: Lineup,
+  after: Lineup,
+  id: Str,
+  outcome: Outcome,
+) {
+  require outcome is not :back_in_line
+  require is_logged(before, answered, id, outcome), is_undone(answered, after, id)
+  claim after == before
 }

@@ -3,7 +3,7 @@ import calls { Seen }
 import time { Date }
 import server/backend { ServerZone, Tx, User }
 import ../share/forecast
-import ../share/lineup { Finalist, Lineup, Outcome, is_offer_made, is_only_change, stage_for }
+import ../share/lineup { Finalist, Lineup, Outcome, is_logged, is_offer_made }
 import ./access
 import ./events { Event, OfferSummary }
 import ./history
@@ -74,7 +74,7 @@ export mutation log(
       and (old db).saved(id) is some(was)
       and was.lineup.find(seen.value.id) == seen.value
       and db.saved(id) is some(now)
-      and is_only_change(was.lineup, now.lineup, seen.value.id, stage_for(outcome))
+      and is_logged(was.lineup, now.lineup, seen.value.id, outcome)
   }
 
   var opened = access.shortlist(db, user, id, :log_offers)
