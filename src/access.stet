@@ -27,7 +27,7 @@ table role_refusal(action: Action, role: Role, is_manager: Bool) -> Str? {
   :delete                 | :admin               | _     => none
   :delete                 | _                    | _     => "Only an admin can delete a shortlist."
   _                       | :recruiter or :admin | _     => none
-  :rename_anyone | _ | _ => "Only a recruiter can rename a finalist who has dates, or who isn't in line."
+  :rename_anyone          | _                    | _     => "Only a recruiter can rename a finalist who has dates, or who isn't in line."
   :record_dates           | _                    | _     => "Only a recruiter can record a finalist's dates."
   :log_offers             | _                    | _     => "Only a recruiter can log offers and answers."
   _                       | _                    | _     => "Only a recruiter can edit, close or reopen a shortlist."

@@ -60,9 +60,17 @@ pub view ProfileDialog(id: Text, finalist: Finalist, may_rename_anyone: Bool, on
         on.close()
       }
     >
-      <Field label="Name" value={edit @draft.name} required readonly={@is_locked} autofocus={not @is_name_fixed}/>
+      <Field
+        label="Name"
+        value={edit @draft.name}
+        required
+        readonly={@is_locked}
+        autofocus={not @is_name_fixed}
+      />
       if @is_name_fixed {
-        <small class="muted">"Only a recruiter can change this name, since {why_fixed(finalist)}."</small>
+        <small class="muted">
+          "Only a recruiter can change this name, since {why_fixed(finalist)}."
+        </small>
       }
       <Field label="Note (optional)" value={edit @draft.note} autofocus={@is_name_fixed}/>
       <FormButtons save="Save" on.cancel={on.close()}/>

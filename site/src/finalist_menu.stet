@@ -58,7 +58,12 @@ pub view FinalistMenu(shortlist: Shortlist, finalist: Finalist, edit editing: Ed
 // This is drawn outside the rows, so that a form stays open if someone else moves its finalist.
 pub view FinalistDialogs(shortlist: Shortlist, edit editing: Editing?) {
   if @editing is some(:profile(id)) and shortlist.lineup.find(id) is some(finalist) {
-    <ProfileDialog id={shortlist.id} finalist={finalist} may_rename_anyone={shortlist.allowed.has(:rename_anyone)} on.close={@editing = none}/>
+    <ProfileDialog
+      id={shortlist.id}
+      finalist={finalist}
+      may_rename_anyone={shortlist.allowed.has(:rename_anyone)}
+      on.close={@editing = none}
+    />
   }
   if @editing is some(:dates(id)) and shortlist.lineup.find(id) is some(finalist) {
     <DatesDialog id={shortlist.id} finalist={finalist} on.close={@editing = none}/>
