@@ -127,6 +127,8 @@ fn go_through_a_search(name: Str, manager_id: Str, manager: TestClient, recruite
     Server.finalists.record_dates(id, ben.id, Edit.of(ben.timing, some(timing(8, 2))))
   )
   recruiter.send(team.offer("Ada {name}", until: 4))
+  recruiter.send(team.answer("Ada {name}", :declined))
+  recruiter.send(team.undoing("Ada {name}"))
   recruiter.send(team.answer("Ada {name}", :accepted))
 
   // The second of these changes nothing, so it works however often the test repeats it.
@@ -151,7 +153,9 @@ test "a manager is refused each of a recruiter's calls, and a stranger finds not
       expect person.post_call(dating).status() == status
       expect person.post_call(team.offer("Ada", until: 5)).status() == status
       expect person.post_call(team.answer("Ada", :gone)).status() == status
+      expect person.post_call(team.undoing("Ada")).status() == status
       expect person.post_call(team.closing()).status() == status
+      expect person.post_call(Server.shortlists.reopen(team.id)).status() == status
       expect person.post_call(team.deleting()).status() == status
     }
   })

@@ -50,18 +50,21 @@ pub fn keeps_dates_and_offers(before: Lineup, after: Lineup) -> Bool {
 
   claim if before.finalists.size <= after.finalists.size and every i, now in after.finalists {
     now.timing == before.finalists.get(i)?.timing and match before.finalists.get(i) {
-      some(was) => now.id == was.id and now.stage == was.stage
+      some(was) => now.id == was.id and now.stage == was.stage and now.replaced == was.replaced
       none => now.stage is :waiting
     }
   } {
     result
   }
 
-  // If it passes, everyone has the dates and the stage that they had, or else is new and has none.
+  // If it passes, everyone has the dates, the stage and the undos that they had, or else is new and
+  // has none.
   claim if result {
     every now in after.finalists {
       (every was in before.finalists {
-        if was.id == now.id { now.timing == was.timing and now.stage == was.stage }
+        if was.id == now.id {
+          now.timing == was.timing and now.stage == was.stage and now.replaced == was.replaced
+        }
       }) and (before.find(now.id) is not none or (now.timing is none and now.stage is :waiting))
     }
   }
@@ -72,7 +75,9 @@ pub fn keeps_dates_and_offers(before: Lineup, after: Lineup) -> Bool {
 
   are_unchanged = after.finalists.all(finalist => {
     earlier = before.find(finalist.id)
-    finalist.timing == earlier?.timing and finalist.stage == (earlier?.stage else :waiting)
+    finalist.timing == earlier?.timing
+      and finalist.stage == (earlier?.stage else :waiting)
+      and finalist.replaced == (earlier?.replaced else [])
   })
 
   are_unchanged

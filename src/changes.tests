@@ -18,6 +18,12 @@ test "adding someone with dates, or removing someone who has had an offer, chang
   )
 }
 
+test "changing what an undo would bring back changes the record" {
+  ada = Finalist { ..finalist("Ada", stage: :gone), replaced: [:waiting] }
+  forged = Finalist { ..ada, replaced: [:accepted] }
+  expect not keeps_dates_and_offers(lineup_of([ada]), lineup_of([forged]))
+}
+
 test "any new name changes the record, unless it's for someone in line with no dates" {
   stage = each(:waiting, offered_until(4), :accepted, :declined, :withdrawn, :gone)
   dated = finalist("Ada", stage: stage)

@@ -1,7 +1,7 @@
 // What a shortlist's history records. Names are copied in, so that an entry still makes sense after
 // a finalist has been renamed or removed.
 import time { Date }
-import ../share/lineup { Outcome, Timing }
+import ../share/lineup { Outcome, Stage, Timing }
 
 pub type Event =
   | started(JobSummary)
@@ -14,6 +14,7 @@ pub type Event =
   | offered(OfferSummary)
   | reply_date_moved(OfferSummary)
   | logged(name: Text, outcome: Outcome)
+  | undone(name: Text, answer: Stage, restored: Stage)
   | closed
   | reopened
 

@@ -1,9 +1,9 @@
-// Saving offers, and logging what comes of them.
+// Saving offers, logging what comes of them, and undoing that.
 import calls { Seen }
 import time { Date }
 import server/backend { ServerZone, Tx, User }
 import ../share/forecast
-import ../share/lineup { Finalist, Lineup, Outcome, is_logged, is_offer_made }
+import ../share/lineup { Finalist, Lineup, Outcome, is_logged, is_offer_made, is_undone }
 import ./access
 import ./events { Event, OfferSummary }
 import ./history
@@ -82,4 +82,22 @@ export mutation log(
   seen.check_unchanged(finalist)
   opened.shortlist.lineup.log(finalist.id, outcome)
   history.save(edit db, edit tx, opened, :logged(finalist.profile.name, outcome))
+}
+
+export mutation undo(user: User, edit db: State, edit tx: Tx, id: Text, seen: Seen<Finalist>) {
+  // What comes back is what the recruiter was shown, and nobody else changes.
+  claim if succeeds {
+    db.differs_only_in_lineup(old db, id)
+      and (old db).saved(id) is some(was)
+      and was.lineup.find(seen.value.id) == seen.value
+      and db.saved(id) is some(now)
+      and is_undone(was.lineup, now.lineup, seen.value.id)
+  }
+
+  var opened = access.shortlist(db, user, id, :log_offers)
+  finalist = opened.shortlist.lineup.get(seen.value.id)
+  seen.check_unchanged(finalist)
+  opened.shortlist.lineup.undo(finalist.id)
+  restored = opened.shortlist.lineup.get(finalist.id).stage
+  history.save(edit db, edit tx, opened, :undone(finalist.profile.name, finalist.stage, restored))
 }

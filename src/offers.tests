@@ -5,7 +5,7 @@ import ../share/lineup { march, offered_until, timing }
 import ./finalists
 import ./main { play }
 import ./shortlists { Job }
-import ./team { team_with_finalists }
+import ./team { Team, team_with_finalists }
 
 with scenarios
 
@@ -124,5 +124,80 @@ test "an offer is saved once, even if the server crashes or its disk fails" {
     expect team.rita.send(Server.history.list(team.id))
         .count(it => it.event is :offered(_) | :reply_date_moved(_))
       == 1
+  })
+}
+
+// ## Undoing an answer
+
+fn team_after_adas_refusal() -> Team {
+  team = team_with_finalists()
+  team.rita.send(team.offer("Ada", until: 5))
+  team.rita.send(team.answer("Ada", :declined))
+  team
+}
+
+test "a refusal can't be undone while someone else has its opening" {
+  play(() => {
+    team = team_after_adas_refusal()
+    team.raj.send(team.offer("Ben", until: 6))
+    (before, entries) = (team.shortlist(), team.rita.send(Server.history.list(team.id)))
+    expect team.rita.send(team.undoing("Ada")) fails e
+      and e.message.contains("would need an opening")
+    expect team.shortlist() == before and team.rita.send(Server.history.list(team.id)) == entries
+
+    team.raj.send(team.answer("Ben", :withdrawn))
+    team.rita.send(team.undoing("Ada"))
+    expect team.finalist("Ada").stage == offered_until(5)
+    expect team.rita.send(Server.history.list(team.id))[0].event
+      == :undone("Ada", :declined, offered_until(5))
+  })
+}
+
+test "if one recruiter undoes a refusal as another offers its opening, just one succeeds" {
+  play(() => {
+    team = team_after_adas_refusal()
+    recruiters = [copy team.rita, copy team.raj]
+    sent = [team.undoing("Ada"), team.offer("Ben", until: 6)]
+    simulate(only: [], () => {
+      saved = tasks.map_index(2, i => recruiters[i].post_call(sent[i]).status() == 200)
+      expect saved[0] != saved[1]
+      expect team.finalist("Ada").stage == if saved[0] { offered_until(5) } else { :declined }
+      expect team.finalist("Ben").stage == if saved[1] { offered_until(6) } else { :waiting }
+    })
+  })
+}
+
+test "of two recruiters who undo the same answer at once, the second doesn't undo the one before" {
+  play(() => {
+    team = team_with_finalists()
+    team.rita.send(team.offer("Ada", until: 5))
+    for outcome in [Outcome.accepted, :gone] { team.rita.send(team.answer("Ada", outcome)) }
+    (recruiters, undoing) = ([copy team.rita, copy team.raj], team.undoing("Ada"))
+    simulate(only: [], () => {
+      saved = tasks.map_index(2, i => recruiters[i].post_call(undoing).status() == 200)
+      expect saved[0] != saved[1] and team.finalist("Ada").stage is :accepted
+    })
+  })
+}
+
+test "an undo is refused if it would bring back a different offer than the one shown" {
+  play(() => {
+    team = team_after_adas_refusal()
+    late = team.undoing("Ada")
+    team.raj.send(team.answer("Ada", :back_in_line))
+    team.raj.send(team.offer("Ada", until: 9))
+    team.raj.send(team.answer("Ada", :declined))
+    expect team.rita.send(late) fails e and e.code == "changed_elsewhere"
+  })
+}
+
+test "an undo is refused to a hiring manager, and on a closed shortlist" {
+  play(() => {
+    team = team_after_adas_refusal()
+    expect team.hana.send(team.undoing("Ada")) fails e and e.kind is :forbidden
+    team.raj.send(team.closing())
+    expect team.rita.send(team.undoing("Ada")) fails e and e.message.contains("has been closed")
+    team.raj.send(Server.shortlists.reopen(team.id))
+    team.rita.send(team.undoing("Ada"))
   })
 }

@@ -57,6 +57,10 @@ pub fn Team.answer(self, name: Str, outcome: Outcome) -> ExportCall<()> {
   Server.offers.log(@id, Seen.of(@finalist(name)), outcome)
 }
 
+pub fn Team.undoing(self, name: Str) -> ExportCall<()> {
+  Server.offers.undo(@id, Seen.of(@finalist(name)))
+}
+
 pub fn Team.describing(self, name: Str, profile: Profile) -> ExportCall<Profile> {
   finalist = @finalist(name)
   Server.finalists.describe(@id, finalist.id, Edit.of(finalist.profile, profile))

@@ -5,6 +5,7 @@ import ../../share/lineup { Outcome, Timing }
 import ../../src/events { Event, JobSummary, OfferSummary }
 import ../../src/history { Entry }
 import ./dates { day_count, short_date }
+import ./outcomes { describe_answer, describe_restored }
 
 const shown_at_first = 6
 
@@ -61,6 +62,8 @@ fn describe(event: Event) -> Text {
     :offered(offer) => "made an offer to {offer.name}, with a reply by {describe_offer(offer)}"
     :reply_date_moved(offer) => "moved {offer.name}'s reply date to {describe_offer(offer)}"
     :logged(name, outcome) => describe_outcome(name, outcome)
+    :undone(name, answer, restored) =>
+      "undid {describe_answer(name, answer)}, which brought back {describe_restored(restored)}"
     :closed => "closed the shortlist"
     :reopened => "reopened the shortlist"
   }

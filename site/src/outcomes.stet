@@ -1,6 +1,7 @@
-// Logging what became of a finalist or their offer.
+// Logging what became of a finalist or their offer, and undoing that.
 import widgets/dialog
-import ../../share/lineup { Outcome }
+import ../../share/lineup { Outcome, Stage }
+import ./dates { short_date }
 
 pub table outcome_label(outcome: Outcome) -> Str {
   :accepted     => "Log acceptance"
@@ -20,4 +21,25 @@ pub fn confirm_outcome(name: Str, outcome: Outcome) -> Bool {
   }
 
   await dialog.confirm(question, accept: "Yes")
+}
+
+// An undo's question and its entry in the history both use these words.
+pub fn describe_answer(name: Str, answer: Stage) -> Text {
+  match answer {
+    :accepted => "{name}'s acceptance"
+    :declined => "{name}'s refusal"
+    :withdrawn => "the withdrawal of {name}'s offer"
+    :gone => "marking {name} as gone"
+    :waiting | :offered(_) => panic("only an answer can be undone")
+  }
+}
+
+pub fn describe_restored(restored: Stage) -> Text {
+  match restored {
+    :waiting => "their place in line"
+    :offered(offer) =>
+      "their offer of {short_date(offer.made_on)}, with a reply by {short_date(offer.reply_by)}"
+    :accepted => "their acceptance"
+    :declined | :withdrawn | :gone => panic("no answer replaces these")
+  }
 }

@@ -1,5 +1,6 @@
 import test_tabs { css }
 import server/scenarios
+import ../../share/lineup { Outcome }
 import ../finalists
 import ../history { shuffle }
 import ../main { play }
@@ -26,6 +27,22 @@ test "the history tells the manager who did what, newest first" with scenarios, 
       "Rita added Ben, who must hear by Mar 9 and needs 4 days.",
       "Rita added Ada, who must hear by Mar 3 and needs 5 days.",
       "Rita started the shortlist for Designer, with 1 opening, ranked by Hana.",
+    ]
+  })
+}
+
+test "the history says what each undo brought back" with scenarios, test_tabs {
+  play(() => {
+    team = team_with_finalists()
+    team.rita.send(team.answer("Cleo", :gone))
+    team.rita.send(team.offer("Ada", until: 5))
+    for outcome in [Outcome.accepted, :withdrawn] { team.rita.send(team.answer("Ada", outcome)) }
+    for name in ["Ada", "Ada", "Cleo"] { team.raj.send(team.undoing(name)) }
+    expect team.open(team.hana).texts(css(".history p"))[..4] == [
+      "Raj undid marking Cleo as gone, which brought back their place in line.",
+      "Raj undid Ada's acceptance, which brought back their offer of Mar 1, with a reply by Mar 5.",
+      "Raj undid the withdrawal of Ada's offer, which brought back their acceptance.",
+      "Rita withdrew the offer to Ada.",
     ]
   })
 }
