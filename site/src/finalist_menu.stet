@@ -3,12 +3,12 @@ import calls
 import icons { Icon }
 import widgets/dialog
 import widgets/menus { Menu, MenuItem }
-import ../../share/lineup { Finalist, Outcome, stage_after }
+import ../../share/lineup { Finalist, Outcome, Stage, stage_after }
 import ../../src/finalists
 import ../../src/offers
 import ../../src/shortlists { Shortlist }
 import ./finalist_forms { DatesDialog, ProfileDialog }
-import ./outcomes { confirm_outcome, outcome_label }
+import ./outcomes { confirm_outcome, confirm_undo, outcome_label }
 
 // The form that's open, with its finalist's id.
 pub type Editing = profile(Text) | dates(Text)
@@ -22,6 +22,14 @@ pub view FinalistMenu(shortlist: Shortlist, finalist: Finalist, edit editing: Ed
 
     if await confirm_outcome(@name, outcome) {
       await Server.offers.log(shortlist.id, @decision.seen, outcome)
+    }
+  }
+
+  action undo(restored: Stage) {
+    skip if running
+
+    if await confirm_undo(finalist, restored) {
+      await Server.offers.undo(shortlist.id, @decision.seen)
     }
   }
 
@@ -45,6 +53,9 @@ pub view FinalistMenu(shortlist: Shortlist, finalist: Finalist, edit editing: Ed
     }
     <MenuItem on.click={@editing = :profile(finalist.id)}>"Edit name or note"</MenuItem>
     if shortlist.allowed.has(:log_offers) {
+      if finalist.replaced.last() is some(restored) {
+        <MenuItem on.click={undo(restored)}>"Undo"</MenuItem>
+      }
       for outcome in Outcome.all if stage_after(finalist.stage, outcome) is not none {
         <MenuItem on.click={log(outcome)}>{outcome_label(outcome)}</MenuItem>
       }

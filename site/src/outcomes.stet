@@ -1,6 +1,6 @@
 // Logging what became of a finalist or their offer, and undoing that.
 import widgets/dialog
-import ../../share/lineup { Outcome, Stage }
+import ../../share/lineup { Finalist, Outcome, Stage }
 import ./dates { short_date }
 
 pub table outcome_label(outcome: Outcome) -> Str {
@@ -20,7 +20,18 @@ pub fn confirm_outcome(name: Str, outcome: Outcome) -> Bool {
     :back_in_line => "Put {name} back in line?"
   }
 
-  await dialog.confirm(question, accept: "Yes")
+  detail = if outcome is :back_in_line {
+    "They will have no offer, and nothing will be left to undo."
+  } else {
+    ""
+  }
+
+  await dialog.confirm(question, detail, accept: "Yes")
+}
+
+pub fn confirm_undo(finalist: Finalist, restored: Stage) -> Bool {
+  question: Text = "Undo {describe_answer(finalist.profile.name, finalist.stage)}?"
+  await dialog.confirm(question, "This brings back {describe_restored(restored)}.", accept: "Yes")
 }
 
 // An undo's question and its entry in the history both use these words.

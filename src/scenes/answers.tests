@@ -9,9 +9,9 @@ import ./line { verdicts }
 
 with scenarios, test_tabs
 
-fn headlines(tab: BrowserTab) -> List<Text> { tab.texts(css(".step h2")) }
+pub fn headlines(tab: BrowserTab) -> List<Text> { tab.texts(css(".step h2")) }
 
-fn click_each(tab: BrowserTab, labels: [Str]) {
+pub fn click_each(tab: BrowserTab, labels: [Str]) {
   for label in labels { tab.click(label) }
 }
 

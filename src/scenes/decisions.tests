@@ -15,6 +15,7 @@ table Decision | clicks: Str {
   offer        | "Save offer"
   answer       | "Ada declined, Yes"
   withdraw     | "More for Ada, Withdraw offer, Yes"
+  undo         | "More for Ada, Undo, Yes"
   remove       | "More for Ada, Remove from shortlist, Remove"
   close        | "Manage, Close shortlist"
   delete       | "Manage, Delete shortlist, Delete"
@@ -43,6 +44,7 @@ test "each decision is stopped once by someone else's change" with scenarios, te
   play(() => {
     (team, decision) = (team_with_finalists(), each(Decision.all))
     if decision is :answer | :withdraw { team.rita.send(team.offer("Ada", until: 5)) }
+    if decision is :undo { team.rita.send(team.answer("Ada", :gone)) }
     if decision is :delete { team.rita.send(team.closing()) }
     tab = team.open(signed_in("admin"))
     if decision is :offer { tab.click("Plan the offer") }
