@@ -86,6 +86,16 @@ pub fn keeps_dates_and_offers(before: Lineup, after: Lineup) -> Bool {
 
 // Whether everyone who had dates, an offer or an answer still has the name that they had.
 pub fn keeps_recorded_names(before: Lineup, after: Lineup) -> Bool {
+  // Ranking passes, and so does any change that renames only those in line with no dates.
+  claim if is_permutation(after.finalists, before.finalists) { result }
+  claim result == every was in before.finalists {
+    every now in after.finalists {
+      if now.id == was.id and now.profile.name != was.profile.name {
+        was.timing is none and was.stage is :waiting
+      }
+    }
+  }
+
   before.finalists.all(was => {
     (was.timing is none and was.stage is :waiting)
       or after.finalists.all(now => now.id != was.id or now.profile.name == was.profile.name)
