@@ -2,7 +2,11 @@
 
 ## Open questions
 
-None.
+Each has the answer that the app gives today. Questions 1 to 13 are decided, under Other rules.
+
+- Question 14: **Should a live offer's advice name someone whom a shorter date would give a chance?** It doesn't, since it starts from the offer's reply date. Say that Ben can't be reached and needs 10 days, and Cleo can wait until March 8. Once Ada has until March 9, both are "lost whatever the date", though a reply by March 7 would give Cleo a chance. The alternative is to look from today as well.
+- Question 15: **Should the headline say "could still cost you" of someone whose chance outlasts every reply date?** It does, and their date is then the last that can be chosen, 90 days ahead.
+- Question 16: **Should saving dates be stopped if the finalist was renamed while that form was open?** It isn't. They had no dates yet, so the hiring manager could rename them. The form's heading follows the new name, and the dates are saved under it.
 
 ## Rules that always hold
 

@@ -2,7 +2,7 @@
 
 A hiring shortlist that works out how long your first choice can consider an offer before the backups are lost to other employers.
 
-A hiring manager drags the finalists into order. A recruiter records when each must hear back and how many days each needs, and logs offers and answers. Before an offer is saved, a calendar shows what each reply date would cost, above a timeline of everyone's turns. NOTES.md has the rules, and the questions that the brief left open.
+A hiring manager drags the finalists into order. A recruiter records when each must hear back and how many days each needs, and logs offers and answers, or undoes a mistaken answer. Before an offer is saved, a calendar shows what each reply date would cost, above a timeline of everyone's turns. NOTES.md has the rules, and the questions that are still open.
 
 ## Starting it
 
@@ -30,6 +30,8 @@ Proved of offers, answers and the ranking:
 - Making an offer never skips someone who is ahead in line.
 - An offer or a new reply date is saved only if the finalists, the openings and today's date are the ones that the recruiter's page sent with it.
 - A saved offer has the reply date that was chosen. An answer is saved as it was given, and only if its finalist is still as shown. Neither changes another finalist or another shortlist.
+- An undo brings back exactly what the finalist's last answer replaced, whatever else has been edited since, and changes no other finalist or shortlist. It's saved only if they're still as shown. Putting someone back in line leaves nothing to undo.
+- A lineup refuses an undo only if there's nothing to undo, or it needs an opening and none is free. That the server then accepts a recruiter's call is only tested.
 - A shortlist is closed or deleted only if its finalists and openings are the ones that the page sent.
 - A moved finalist is saved just ahead of the one chosen, or else last, and the rest keep their order.
 - A lineup takes an offer to the first in line if an opening is free, a new date for a live offer, and a yes or no to one. A reply date has to be from today to 90 days ahead. That the server then accepts a recruiter's call is only tested.
@@ -39,7 +41,7 @@ Proved of offers, answers and the ranking:
 Proved of every change that the server can make, and also checked on each one as it runs:
 
 - A hiring manager can't change someone else's shortlist, or start, edit, hand over, close, reopen or delete one.
-- Only a shortlist's hiring manager can move a finalist ahead of another, and only recruiters and admins record dates, offers and answers. That's about one change at a time, and knows a finalist by their row and not their name. A recruiter can still change the order by renaming, removing and adding again, or taking over a shortlist (NOTES.md, question 8).
+- Only a shortlist's hiring manager can move a finalist ahead of another, and only recruiters and admins record dates, offers and answers, or undo an answer. That's about one change at a time, and knows a finalist by their row and not their name. A recruiter can still change the order by renaming, removing and adding again, or taking over a shortlist (NOTES.md, question 8).
 - Only recruiters and admins can rename a finalist who has dates, or who isn't in line. That a hiring manager can still rename the others, and edit any note, is only tested.
 - A shortlist doesn't close with a live offer. Once closed, it can only be reopened, or deleted by an admin. An open one can't be deleted.
 - Each change to a shortlist adds an entry to its history, under its author's name, unless it deletes the shortlist. No entry is changed, or removed while its shortlist remains. What an entry says is only tested.
@@ -54,7 +56,7 @@ Proved of who sees what:
 
 Checked on every change as the server runs, and tested: only recruiters and admins set someone else's name.
 
-Also only tested: what two recruiters are told when they act at once; lost replies, crashes and restarts; refusing a repeated name, a deadline that's out of range or an edit from a stale screen; and accounts.
+Also only tested: what two recruiters are told when they act at once; lost replies, crashes and restarts; opening a lineup that was saved before there was Undo; refusing a repeated name, a deadline that's out of range or an edit from a stale screen; and accounts.
 
 ## Where things are
 
