@@ -2,22 +2,21 @@
 
 ## Open questions
 
-Each has the answer that the app gives today. Questions 1 to 13 are decided, under Other rules.
-
-- Question 14: **Should a live offer's advice name someone whom a shorter date would give a chance?** It doesn't, since it starts from the offer's reply date. Say that Ben can't be reached and needs 10 days, and Cleo can wait until March 8. Once Ada has until March 9, both are "lost whatever the date", though a reply by March 7 would give Cleo a chance. The alternative is to look from today as well.
-- Question 15: **Should the headline say "could still cost you" of someone whose chance outlasts every reply date?** It does, and their date is then the last that can be chosen, 90 days ahead.
-- Question 16: **Should saving dates be stopped if the finalist was renamed while that form was open?** It isn't. They had no dates yet, so the hiring manager could rename them. The form's heading follows the new name, and the dates are saved under it.
+None. Questions 1 to 16 are decided, under Other rules.
 
 ## Rules that always hold
 
 - Live and accepted offers never outnumber the openings, even when two recruiters act together, or one of them undoes an answer or lowers the number of openings.
-- A backup is called safe only if their turn would begin by their own deadline, with everyone ahead using all their days. Nobody is called safe while their dates, or those of anyone ahead, are missing.
-- An offer or a new reply date is saved only if the line, its dates and today's date are still as the recruiter saw them.
+- A backup is called safe only if their turn would begin on a working day, by their own deadline, with everyone ahead using all their days, of either kind. Nobody is called safe while their dates, or those of anyone ahead, are missing.
+- An offer or a new reply date is saved only if the line, its dates, the calendar and today's date are still as the recruiter saw them.
 - An offer is saved with the reply date that was chosen. It changes no other finalist, and nor does an answer.
 - An undo restores exactly what the answer replaced, and changes nobody else.
 - A shortlist is closed or deleted only if its job and its finalists are still as that person saw them.
 - A live offer holds its opening until a recruiter logs what happened, even after its reply date.
 - Only recruiters and a shortlist's own hiring manager can see it or change it.
+- A hiring manager learns nothing of anyone else's shortlists through the calendar.
+- Only recruiters change the calendar, and only if it, and the list of whom the change would lose or no longer lose, are still as they saw them.
+- Changing the calendar never moves a deadline or a saved reply date.
 - Only a shortlist's hiring manager moves a finalist ahead of another (but see question 8).
 - Only recruiters record dates, offers, acceptances and refusals.
 - A hiring manager who isn't a recruiter never puts another name on recorded dates, an offer or an answer.
@@ -28,8 +27,8 @@ Each has the answer that the app gives today. Questions 1 to 13 are decided, und
 Decided by the owner, under the numbers that the questions had:
 
 - Question 1: A backup who would be lost still uses their days, in verdicts, the timeline, last safe dates and due dates. Only the advice looks past them (see Advice).
-- Question 2: A finalist may answer until the end of their reply date, so the next turn begins the day after.
-- Question 3: Days are calendar days, so weekends and holidays count. The timeline shades weekends.
+- Question 2: A finalist may answer until the end of their reply date, so the next turn begins on the first working day after.
+- Question 3: Turns are planned around the organization's working days (see The calendar, and Dates).
 - Question 4: One shortlist can fill several openings. Its finalists stand in one line, and each turn begins when the next opening comes free.
 - Question 5: The next offer goes to the first finalist in line, and a recruiter can't skip them. The hiring manager can move someone down, or a recruiter can mark them as gone.
 - Question 6: An offer that loses a backup isn't refused. The recruiter is shown who would be lost, and decides. The history records it.
@@ -39,13 +38,16 @@ Decided by the owner, under the numbers that the questions had:
 - Question 10: A recruiter can undo a mistaken answer, which brings the offer back (see Answers).
 - Question 11: Once a shortlist has had 2,000 changes, only recruiters can change it. They have no limit, so one could fill the server, and an admin would have to delete their shortlists.
 - Question 12: Deleting a shortlist doesn't erase its names from the disk at once. Nobody can see them in the app, but they stay in the store's log until that's next rewritten, and in any backup.
-- Question 13: No date shows its year. If a deadline is nearly a year ahead, its row says "Safe by 354 days".
+- Question 13: No date shows its year. If a deadline is nearly a year ahead, its row says "Safe by 354 days". The list of holidays is the exception.
+- Question 14: If nobody has a chance from a live offer's reply date, its advice looks again from today (see Advice).
+- Question 15: The headline says "could still cost you" even of someone whose chance outlasts every reply date. Their date is then the last that can be chosen, 90 days ahead.
+- Question 16: Dates are refused if the finalist was renamed while that form was open. The form says so, and keeps the old name in its heading. It has to be opened again to save dates under the new one.
 
 Who may do what:
 
 - One server serves one organization, and people join by invitation.
-- A **hiring manager** sees the shortlists that name them. There they add, describe, rank and remove finalists, and try out reply dates without saving them.
-- A **recruiter** sees every shortlist. They start, edit, hand over, close and reopen shortlists; add, describe and remove finalists; record dates; log offers and answers; and undo answers. They also invite and disable hiring managers.
+- A **hiring manager** sees the shortlists that name them. There they add, describe, rank and remove finalists, and try out reply dates without saving them. They can read the calendar, but can't ask whom a change to it would lose.
+- A **recruiter** sees every shortlist. They start, edit, hand over, close and reopen shortlists; add, describe and remove finalists; record dates; log offers and answers; and undo answers. They also change the calendar, and invite and disable hiring managers.
 - An **admin** is a recruiter who also gives out roles, and deletes closed shortlists.
 - Anyone with an account that isn't disabled can be named as a hiring manager, including a recruiter. An invitation can't be withdrawn while its invitee manages a shortlist.
 
@@ -55,21 +57,36 @@ Shortlists and finalists:
 - A new finalist joins the end of the line. Only one who is in line can be removed.
 - A closed shortlist can be read but not changed. It can't be closed while an offer is live.
 
+The calendar, on the screen called "Working days":
+
+- The organization has one. It has the weekdays that are worked, at least one, and up to 200 holidays, each with a date and a name. A working day is one of those weekdays that isn't a holiday, and any other is a day off.
+- A new holiday is from today to 730 days ahead, on a date that isn't listed yet. One that has passed stays, and counts toward the 200, until it's removed. Holidays are listed by date.
+- Until it's first saved, every day is a working day, and the first screen prompts recruiters to set it. Saving it with all seven days ends the prompt too.
+- Before saving, the recruiter sees who would be newly lost on each open shortlist, and who would no longer be, or that there's nobody.
+- Each shortlist with someone on that list gets an entry in its history, which names only its own backups.
+- Open pages follow a change without a reload.
+- The timeline shades the days off, and the reply calendar marks them. Each names the holidays among its days, in a line below it.
+
 Dates:
 
 - A finalist needs 1 to 60 days, which include the day of the offer. With 3 days from Monday, they answer by Wednesday, and the next turn begins on Thursday.
+- Those are calendar days, unless they're recorded as working days, which skip days off. Rows, advice, warnings and history then say "working days", and count that way.
+- A backup's turn begins on the first working day, from today, on which an opening would be free.
+- "Safe by" counts the working days after a turn's first day, up to and including the deadline, and says "working" if that skipped any day. With none, it's "just in time". "Lost by" counts calendar days.
+- A deadline or a reply date may be a day off. An offer can be saved on one too, and runs from that day, though that isn't one of a finalist's working days.
+- The offer screen starts on the day that the finalist's days would run out if the offer were saved today, or 90 days ahead if that's sooner.
 - A newly entered deadline is from today to 365 days ahead. A reply date is from today to 90 days ahead.
 - A reply date may give someone fewer days than they need, and an offer may go to someone whose deadline has passed. The recruiter is warned of each.
 - The "last safe reply date" is the last one that loses no more backups than a reply today would.
 - Once someone has an offer, their turn runs to its reply date, however many days they asked for.
 - A finalist with no dates is drawn as needing one day. Anyone behind them who is late even then is shown as lost, by at least that much.
-- The first screen says that an offer is due on the last day that it can wait without losing anyone who isn't lost already. If the next finalist's own deadline has passed, it was due then. If they have no dates, recording those is due when their offer would be.
-- If a reply is overdue, the next turn is taken to begin today.
+- The first screen says that an offer is due on the last day that it can wait without losing anyone who isn't lost already. If the next finalist's own deadline comes before their turn could begin, it's due on that deadline. If they have no dates, recording those is due when their offer would be.
+- If a reply is overdue, its opening is taken to be free today.
 - Today is the date in the server's time zone, and is the same for everyone.
 
 Advice, on the next offer's card, the offer screen and the card of a live offer that isn't overdue:
 
-- It starts from the live offer's reply date, or from today for a new or overdue offer, and goes down the line, passing over each backup whose turn would begin after their deadline. Anyone who is lost under that reply date, but isn't passed over, "has a chance".
+- It starts from the live offer's reply date, or from today for a new or overdue offer, and goes down the line, passing over each backup whose turn would begin after their deadline. Anyone who is lost under that reply date, but isn't passed over, "has a chance". If nobody has one from a live offer's reply date, it starts again from today.
 - It then ends by naming those passed over ahead of anyone with a chance, all who have one, and the last reply date that could be chosen without losing any of those, were the former marked as gone.
 - That date is given as "at most" if a backup ahead of someone with a chance lacks dates. Whoever the offer is for doesn't count, since their turn runs to its reply date.
 - Nobody with a chance is listed as "lost whatever the date". A headline that would say that the reply date "won't change who is kept" says that it "could still cost you" them.
