@@ -15,12 +15,17 @@ pub data Chance {
 
 // `holder` has an offer, or is next in line for one. Returns none if nobody has a chance.
 pub fn find(lineup: Lineup, holder: Finalist, today: Date) -> Chance? {
-  supposed = if holder.stage is :offered(offer) and offer.reply_by >= today {
-    lineup
-  } else {
-    try with_offer(lineup, holder.id, today, today)
+  if holder.stage is :offered(offer)
+      and offer.reply_by >= today
+      and find_in(lineup, holder.id, today) is some(chance) {
+    return chance
   }
 
+  find_in(try with_offer(lineup, holder.id, today, today), holder.id, today)
+}
+
+// Starts from the reply date that the holder has in `supposed`.
+fn find_in(supposed: Lineup, holder_id: Str, today: Date) -> Chance? {
   (line, thinned) = (backups(supposed, today), pass_over_lost(supposed, today))
   reached = thinned.waiting()
   last_hopeful = try line.find_last_where(it => is_lost(it) and reached.has(it.finalist))
@@ -31,7 +36,7 @@ pub fn find(lineup: Lineup, holder: Finalist, today: Date) -> Chance? {
   Chance {
     passed_over: front.map(it => it.finalist).filter(it => not reached.has(it)),
     hopefuls,
-    reply_by: last_date_keeping(hopefuls, thinned, holder.id, today),
+    reply_by: last_date_keeping(hopefuls, thinned, holder_id, today),
     is_in_doubt: front.any(it => it.finalist.timing is none),
   }
 }

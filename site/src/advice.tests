@@ -58,11 +58,21 @@ fn called_lost_if(lineup: Lineup, holder: Finalist, reply_by: Date, today: Int) 
   forecast.names_lost(backups else panic("that offer can be made"))
 }
 
+fn hopefuls_if(lineup: Lineup, holder: Finalist, reply_by: Date, today: Int) -> List<Text> {
+  reached = reached_if(lineup, holder, reply_by, today)
+  called_lost_if(lineup, holder, reply_by, today).filter(it => reached.has(it))
+}
+
 // Each finalist who is advised on, with the reply date that their advice starts from.
-fn advised(lineup: Lineup, today: Date) -> List<(Finalist, Date)> {
+fn advised(lineup: Lineup, today: Int) -> List<(Finalist, Date)> {
   lineup.finalists.filter(it => lineup.offer_refusal(it) is none).map(it => {
-    if it.stage is :offered(offer) and offer.reply_by >= today { return (it, offer.reply_by) }
-    (it, today)
+    if it.stage is :offered(offer)
+        and offer.reply_by >= march(today)
+        and not hopefuls_if(lineup, it, offer.reply_by, today).is_empty() {
+      return (it, offer.reply_by)
+    }
+
+    (it, march(today))
   })
 }
 
@@ -81,7 +91,7 @@ test "the advice never gives up on someone who would be reached in time" (
   day: Small,
 ) {
   (drawn, today) = (lineup_from(sketches, each(0, 1)), march(day))
-  for (holder, start) in advised(drawn, today) {
+  for (holder, start) in advised(drawn, day) {
     reached = reached_if(drawn, holder, start, day)
     if advice_for(drawn, holder, today).headline.ends_with("won't change who is kept") {
       reached_at_worst = reached_if(drawn, holder, march(day + 90), day)
@@ -129,9 +139,9 @@ test "whoever is called lost but would be reached has a chance, until the last d
   day: Small,
 ) {
   (drawn, today) = (lineup_from(sketches, each(0, 1)), march(day))
-  for (holder, start) in advised(drawn, today) {
+  for (holder, start) in advised(drawn, day) {
     reached = reached_if(drawn, holder, start, day)
-    hopefuls = called_lost_if(drawn, holder, start, day).filter(it => reached.has(it))
+    hopefuls = hopefuls_if(drawn, holder, start, day)
     headline = advice_for(drawn, holder, today).headline
     if headline.cut_text("could still cost you ").1 is some(names) {
       expect not hopefuls.is_empty() and names == locale.list(hopefuls)

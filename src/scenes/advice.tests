@@ -66,6 +66,17 @@ test "a live offer's card passes over a backup whom its reply date loses" {
   })
 }
 
+test "a live offer's card looks again from today if its reply date gives nobody a chance" {
+  play(() => {
+    team = team_with_slow_ben(hear_by: 1)
+    team.rita.send(team.offer("Ada", until: 9))
+    expect card(team.open(team.rita)) == [
+      "Ada has until Tue, Mar 9",
+      "Ben would be lost whatever the date. Without Ben, Cleo would have a chance if Ada replies by Sun, Mar 7.",
+    ]
+  })
+}
+
 test "an overdue offer's advice starts from today, and is only on the offer screen" {
   play(() => {
     team = team_with_slow_ben(hear_by: 3)
