@@ -71,7 +71,8 @@ fn try_to_edit(outsider: TestClient, id: Str) {
   job = Job { title: "Designer", manager_id: "someone" }
   _ = outsider.post_call(Server.shortlists.edit_job(id, Edit.of(job, job)))
   _ = outsider.post_call(Server.finalists.add(id, Profile { name: "Ada" }, none))
-  _ = outsider.post_call(Server.finalists.record_dates(id, "1", Edit.of(none, some(timing(9, 3)))))
+  dates = Edit.of(none, some(timing(9, 3)))
+  _ = outsider.post_call(Server.finalists.record_dates(id, "1", Seen.of(Text("Ada")), dates))
 }
 
 // List what a lower role may use after `except`, so that a route that's added later is refused too.
@@ -123,9 +124,7 @@ fn go_through_a_search(name: Str, manager_id: Str, manager: TestClient, recruite
   manager.send(Server.finalists.move(id, ben.id, none))
   manager.send(Server.finalists.remove(id, Seen.of(team.finalist("Cleo {name}"))))
 
-  _ = recruiter.send(
-    Server.finalists.record_dates(id, ben.id, Edit.of(ben.timing, some(timing(8, 2))))
-  )
+  _ = recruiter.send(team.dating("Ben {name}", timing(8, 2)))
   recruiter.send(team.offer("Ada {name}", until: 4))
   recruiter.send(team.answer("Ada {name}", :declined))
   recruiter.send(team.undoing("Ada {name}"))
@@ -145,9 +144,9 @@ test "a manager is refused each of a recruiter's calls, and a stranger finds not
     with scenarios {
   play(() => {
     (team, omar) = (team_with_finalists(), joined("omar"))
-    (job, ada) = (team.shortlist().job, team.finalist("Ada"))
+    job = team.shortlist().job
     editing = Server.shortlists.edit_job(team.id, Edit.of(job, Job { ..job, openings: 2 }))
-    dating = Server.finalists.record_dates(team.id, ada.id, Edit.of(ada.timing, some(timing(9, 9))))
+    dating = team.dating("Ada", timing(9, 9))
     for (person, status) in [(copy team.hana, 403), (omar, 404), (anonymous(), 401)] {
       expect person.post_call(editing).status() == status
       expect person.post_call(dating).status() == status

@@ -69,7 +69,8 @@ export mutation describe(
   profile
 }
 
-// The edit begins from none if the finalist has no dates yet.
+// The edit begins from none if the finalist has no dates yet. `seen_name` is the name that they had
+// when the form was opened.
 export mutation record_dates(
   user: User,
   edit db: State,
@@ -77,8 +78,14 @@ export mutation record_dates(
   zone: ServerZone,
   id: Text,
   finalist_id: Text,
+  seen_name: Seen<Text>,
   change: Edit<Timing?>,
 ) -> Timing? {
+  // Dates that were typed for one name are never saved under another.
+  claim if succeeds {
+    (old db).saved(id)?.lineup.find(finalist_id)?.profile.name == seen_name.value
+  }
+
   // The dates go to this finalist alone, as they were entered.
   claim if succeeds {
     db.differs_only_in_lineup(old db, id)
@@ -90,12 +97,17 @@ export mutation record_dates(
   }
 
   var opened = access.shortlist(db, user, id, :record_dates)
-  saved = opened.shortlist.lineup.get(finalist_id).timing
-  timing = change.over(saved) else fail calls.invalid("Enter a date and a number of days.")
-  if timing == saved { return timing }
+  saved = opened.shortlist.lineup.get(finalist_id)
+  name = saved.profile.name
+  seen_name.check_unchanged(
+    name,
+    "Nothing was saved, since {seen_name.value} was renamed to {name} while this form was open. Cancel, and check whose dates these are.",
+  )
+
+  timing = change.over(saved.timing) else fail calls.invalid("Enter a date and a number of days.")
+  if timing == saved.timing { return timing }
 
   opened.shortlist.lineup.set_timing(finalist_id, timing, zone.to_local(tx.now).date)
-  name = opened.shortlist.lineup.get(finalist_id).profile.name
   history.save(edit db, edit tx, opened, :dated(name, timing))
   timing
 }

@@ -14,11 +14,7 @@ test "a manager adds a finalist, but only a recruiter gives them dates" {
       and e.message == refusal
 
     team.hana.send(Server.finalists.add(team.id, ada, none))
-    dating = Server.finalists.record_dates(
-      team.id,
-      team.finalist("Ada").id,
-      Edit.of(none, some(timing(9, 3))),
-    )
+    dating = team.dating("Ada", timing(9, 3))
     expect team.hana.send(dating) fails e and e.message == refusal
     _ = team.rita.send(dating)
     expect team.finalist("Ada").timing == timing(9, 3)
@@ -36,11 +32,8 @@ test "a finalist isn't added if their deadline has passed" {
 test "a recruiter whose screen is behind doesn't overwrite newer dates" {
   play(() => {
     team = team_with_finalists()
-    ben = team.finalist("Ben")
-    _ = team.rita.send(
-      Server.finalists.record_dates(team.id, ben.id, Edit.of(ben.timing, some(timing(3, 3))))
-    )
-    late = Server.finalists.record_dates(team.id, ben.id, Edit.of(ben.timing, some(timing(20, 3))))
+    late = team.dating("Ben", timing(20, 3))
+    _ = team.rita.send(team.dating("Ben", timing(3, 3)))
     expect team.raj.send(late) fails e and e.code == "changed_elsewhere"
   })
 }

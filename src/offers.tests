@@ -79,10 +79,9 @@ test "an offer isn't saved if the line, its dates or the day has changed since i
   play(() => {
     team = team_with_finalists()
     (previewed, ben) = (team.offer("Ada", until: 6), team.finalist("Ben"))
-    sooner = Edit.of(ben.timing, some(timing(2, 4)))
     match each(0..5) {
       0 => team.hana.send(Server.finalists.move(team.id, ben.id, none))
-      1 => _ = team.raj.send(Server.finalists.record_dates(team.id, ben.id, sooner))
+      1 => _ = team.raj.send(team.dating("Ben", timing(2, 4)))
       2 => team.raj.send(team.answer("Ben", :gone))
       3 => team.add("Dev", hear_by: 4, days: 1)
       else => wait(15h)

@@ -2,7 +2,7 @@
 import calls { Edit, ExportCall, Seen }
 import test_tabs { BrowserTab }
 import server/scenarios { TestClient }
-import ../share/lineup { Days, Finalist, Outcome, Profile, march, timing }
+import ../share/lineup { Days, Finalist, Outcome, Profile, Timing, march, timing }
 import ./calendar
 import ./finalists
 import ./offers { Situation }
@@ -64,6 +64,12 @@ pub fn Team.undoing(self, name: Str) -> ExportCall<()> {
 pub fn Team.describing(self, name: Str, profile: Profile) -> ExportCall<Profile> {
   finalist = @finalist(name)
   Server.finalists.describe(@id, finalist.id, Edit.of(finalist.profile, profile))
+}
+
+pub fn Team.dating(self, name: Str, dates: Timing) -> ExportCall<Timing?> {
+  finalist = @finalist(name)
+  change = Edit.of(finalist.timing, some(dates))
+  Server.finalists.record_dates(@id, finalist.id, Seen.of(Text(name)), change)
 }
 
 fn Team.contents(self) -> Seen<Contents> {

@@ -1,5 +1,5 @@
 // The forms that add a finalist, describe one, and record their dates.
-import calls
+import calls { Seen }
 import editing { Draft }
 import time { Date }
 import widgets/dialog { Dialog }
@@ -90,13 +90,16 @@ fn why_fixed(finalist: Finalist) -> Text {
 pub view DatesDialog(id: Text, finalist: Finalist, on.close) {
   var draft = Draft.of(finalist.timing)
 
+  // This doesn't follow a rename, since what has been typed is about the person who was named.
+  var name_at_first = Text(finalist.profile.name)
+
   <Dialog aria-label="Record a finalist's dates" on.close={on.close()}>
-    <h2>"Dates for {finalist.profile.name}"</h2>
+    <h2>"Dates for {@name_at_first}"</h2>
     <form
       edits={edit @draft}
       key={finalist.id}
       on.submit={
-        await Server.finalists.record_dates(id, finalist.id, form)
+        await Server.finalists.record_dates(id, finalist.id, Seen.of(@name_at_first), form)
         on.close()
       }
     >

@@ -77,6 +77,6 @@ pub view FinalistDialogs(shortlist: Shortlist, edit editing: Editing?) {
     />
   }
   if @editing is some(:dates(id)) and shortlist.lineup.find(id) is some(finalist) {
-    <DatesDialog id={shortlist.id} finalist={finalist} on.close={@editing = none}/>
+    <DatesDialog key={id} id={shortlist.id} finalist={finalist} on.close={@editing = none}/>
   }
 }

@@ -1,10 +1,8 @@
 // A decision is saved only if what it's about is still as the person saw it.
-import calls { Edit }
 import test_tabs { css }
 import server/scenarios { wait }
 import ../../share/lineup { timing }
 import ../account { signed_in }
-import ../finalists
 import ../history
 import ../main { play }
 import ../shortlists
@@ -22,10 +20,9 @@ table Decision | clicks: Str {
 }
 
 fn change_adas_dates(team: Team) {
-  (was_closed, ada) = (team.shortlist().is_closed, team.finalist("Ada"))
+  was_closed = team.shortlist().is_closed
   if was_closed { team.raj.send(Server.shortlists.reopen(team.id)) }
-  change = Edit.of(ada.timing, some(timing(2, 4)))
-  _ = team.raj.send(Server.finalists.record_dates(team.id, ada.id, change))
+  _ = team.raj.send(team.dating("Ada", timing(2, 4)))
   if was_closed { team.raj.send(team.closing()) }
 }
 

@@ -1,5 +1,4 @@
 // Adding, editing and removing finalists, through the page.
-import calls { Edit }
 import test_tabs { BrowserTab, css }
 import server/scenarios { wait }
 import ../../share/lineup { Profile, timing }
@@ -116,8 +115,7 @@ test "a manager renames someone with no dates, unless those are recorded while t
     start_editing(tab, "Dan")
     tab.type("Name", "Zed")
     tab.type("Note (optional)", "Keen")
-    dates = Edit.of(none, some(timing(9, 3)))
-    _ = team.rita.send(Server.finalists.record_dates(team.id, team.finalist("Dan").id, dates))
+    _ = team.rita.send(team.dating("Dan", timing(9, 3)))
     wait(each(0s, 5s))  // The page may or may not have heard.
     tab.click("Save")
     expect tab.has_text(css("dialog"), "Only a recruiter can rename a finalist who has dates")
@@ -128,5 +126,31 @@ test "a manager renames someone with no dates, unless those are recorded while t
     tab.type("Name", "Dan")
     tab.click("Save")
     expect team.finalist("Dan").profile.note == "Keen"
+  })
+}
+
+fn type_dates_for(tab: BrowserTab, name: Str) {
+  tab.click("Record dates for {name}")
+  tab.type("Must hear back by", "2027-03-09")
+  tab.type("Days to decide", "3")
+}
+
+test "dates are refused if their finalist was renamed while the form was open" {
+  play(() => {
+    team = new_team()
+    team.hana.send(Server.finalists.add(team.id, Profile { name: "Dan" }, none))
+    tab = team.open(team.rita)
+    type_dates_for(tab, "Dan")
+    _ = team.hana.send(team.describing("Dan", Profile { name: "Zed" }))
+    wait(each(0s, 5s))  // The page may or may not have heard.
+    for _ in 0..2 { tab.click("Save") }
+    expect tab.has_text(css("dialog"), "Nothing was saved, since Dan was renamed to Zed")
+    expect tab.is_visible("Dates for Dan") and team.finalist("Zed").timing is none
+
+    tab.click("Cancel")
+    type_dates_for(tab, "Zed")
+    _ = team.hana.send(team.describing("Zed", Profile { name: "Zed", note: "Keen" }))
+    tab.click("Save")
+    expect team.finalist("Zed").timing == timing(9, 3)
   })
 }

@@ -1,5 +1,4 @@
 // Choosing a reply date, through the page.
-import calls { Edit }
 import test_tabs { BrowserTab, css }
 import server/scenarios { TestClient, becomes_true, wait }
 import ../../share/lineup { Profile, offered_until, timing }
@@ -87,9 +86,8 @@ test "a hiring manager can try dates, but not save one" {
 test "Save is stopped once if a backup's deadline changes under the recruiter's eyes" {
   play(() => {
     team = team_with_finalists()
-    (tab, ben) = (plan_for_ada(team, team.rita), team.finalist("Ben"))
-    sooner = Edit.of(ben.timing, some(timing(2, 4)))
-    _ = team.raj.send(Server.finalists.record_dates(team.id, ben.id, sooner))
+    tab = plan_for_ada(team, team.rita)
+    _ = team.raj.send(team.dating("Ben", timing(2, 4)))
     wait(3s)
     tab.click("Save offer")
     expect team.finalist("Ada").stage is :waiting and consequences(tab) == ["You'd lose Ben."]
