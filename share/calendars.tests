@@ -1,0 +1,29 @@
+import ./lineup { march }
+
+// `day` is a day in March.
+pub fn holiday(day: Int) -> Holiday { Holiday { date: march(day), name: "Day {day}" } }
+
+pub fn monday_to_friday(holidays: [Int] = []) -> Calendar {
+  Calendar { weekdays: [1, 2, 3, 4, 5], holidays: holidays.map(holiday) }
+}
+
+fn change(from: [Int], to: [Int]) -> Calendar {
+  monday_to_friday(from).revised(monday_to_friday(to), march(1))
+}
+
+test "a new holiday is from today to 730 days ahead, and isn't listed yet" {
+  expect change([], [1, 731]) == monday_to_friday([1, 731])
+  expect change([], [0]) fails e and e.message == "Day 0 has already passed."
+  expect change([], [732]) fails e and e.message == "Day 732 is more than 730 days ahead."
+  expect change([8], [8, 9, 8]) fails e and e.message == "That date is already listed, as Day 8."
+}
+
+test "a holiday that has passed can be kept or removed" {
+  expect change([-5], [-5, 8]) == monday_to_friday([-5, 8])
+  expect change([-5], []) == monday_to_friday()
+}
+
+test "a calendar is saved in order, however it was entered" {
+  entered = Calendar { weekdays: [5, 1, 4, 1, 3, 2], holidays: [holiday(400), holiday(8)] }
+  expect in_force(none).revised(entered, march(1)) == monday_to_friday([8, 400])
+}
