@@ -1,5 +1,6 @@
 // The organization's calendar, as a recruiter enters it and the server saves it.
 import calls
+import json { Json }
 import time { Date }
 
 // From 1 for Monday to 7 for Sunday, as in `Date.weekday`.
@@ -12,6 +13,11 @@ pub type Holidays = List<Holiday> where it.size <= 200, "There can't be more tha
 
 pub data Holiday { key date: Date, name: HolidayName }
 pub data Calendar { weekdays: Weekdays, holidays: Holidays = [] }
+
+pub Calendar is Json
+
+// Which days are counted: all of them, or just the working days.
+pub type DayKind = calendar | working
 
 // Every day is a working day until a calendar has been saved.
 pub fn in_force(saved: Calendar?) -> Calendar {

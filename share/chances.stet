@@ -3,6 +3,7 @@ import time { Date }
 import ./forecast { Backup, backups }
 import ./lineup { Finalist, Lineup }
 import ./reply_dates { backups_if, with_offer }
+import ./workdays { Workdays }
 
 // If those who are `passed_over` were gone, a reply by `reply_by` would lose none of the
 // `hopefuls`. The date is in doubt if someone ahead of a hopeful has no dates.
@@ -14,19 +15,19 @@ pub data Chance {
 }
 
 // `holder` has an offer, or is next in line for one. Returns none if nobody has a chance.
-pub fn find(lineup: Lineup, holder: Finalist, today: Date) -> Chance? {
+pub fn find(lineup: Lineup, holder: Finalist, today: Date, workdays: Workdays) -> Chance? {
   if holder.stage is :offered(offer)
       and offer.reply_by >= today
-      and find_in(lineup, holder.id, today) is some(chance) {
+      and find_in(lineup, holder.id, today, workdays) is some(chance) {
     return chance
   }
 
-  find_in(try with_offer(lineup, holder.id, today, today), holder.id, today)
+  find_in(try with_offer(lineup, holder.id, today, today), holder.id, today, workdays)
 }
 
 // Starts from the reply date that the holder has in `supposed`.
-fn find_in(supposed: Lineup, holder_id: Str, today: Date) -> Chance? {
-  (line, thinned) = (backups(supposed, today), pass_over_lost(supposed, today))
+fn find_in(supposed: Lineup, holder_id: Str, today: Date, workdays: Workdays) -> Chance? {
+  (line, thinned) = (backups(supposed, today, workdays), pass_over_lost(supposed, today, workdays))
   reached = thinned.waiting()
   last_hopeful = try line.find_last_where(it => is_lost(it) and reached.has(it.finalist))
 
@@ -36,7 +37,7 @@ fn find_in(supposed: Lineup, holder_id: Str, today: Date) -> Chance? {
   Chance {
     passed_over: front.map(it => it.finalist).filter(it => not reached.has(it)),
     hopefuls,
-    reply_by: last_date_keeping(hopefuls, thinned, holder_id, today),
+    reply_by: last_date_keeping(hopefuls, thinned, holder_id, today, workdays),
     is_in_doubt: front.any(it => it.finalist.timing is none),
   }
 }
@@ -45,20 +46,27 @@ fn is_lost(backup: Backup) -> Bool { backup.verdict is :lost(_) }
 
 // Marks lost backups as gone. It takes one at a time, from the front, since the days that each
 // frees may save the next.
-fn pass_over_lost(lineup: Lineup, today: Date) -> Lineup {
+fn pass_over_lost(lineup: Lineup, today: Date, workdays: Workdays) -> Lineup {
   var thinned = copy lineup
   loop {
-    first_lost = backups(thinned, today).first_where(is_lost) else return thinned
+    first_lost = backups(thinned, today, workdays).first_where(is_lost) else return thinned
     thinned.log(first_lost.finalist.id, :gone) catch _ { panic("a backup is in line") }
   }
 }
 
 // The hopefuls are all kept by a reply today.
-fn last_date_keeping(hopefuls: [Finalist], lineup: Lineup, id: Str, today: Date) -> Date {
+fn last_date_keeping(
+  hopefuls: [Finalist],
+  lineup: Lineup,
+  id: Str,
+  today: Date,
+  workdays: Workdays,
+) -> Date {
   // The date can be chosen, and putting the reply off until then loses none of them.
   claim 0 <= result.day_number() - today.day_number() <= 90
   claim every reply_by: Date {
-    if today < reply_by <= result and backups_if(lineup, id, reply_by, today) returns some(line) {
+    if today < reply_by <= result
+        and backups_if(lineup, id, reply_by, today, workdays) returns some(line) {
       every backup in line {
         if hopefuls.has(backup.finalist) { backup.verdict is not :lost(_) }
       }
@@ -67,14 +75,14 @@ fn last_date_keeping(hopefuls: [Finalist], lineup: Lineup, id: Str, today: Date)
 
   // If the next day can be chosen too, it loses one.
   claim if result.plus_days(1) is some(next_day)
-      and backups_if(lineup, id, next_day, today) returns some(line) {
+      and backups_if(lineup, id, next_day, today, workdays) returns some(line) {
     any backup in line { hopefuls.has(backup.finalist) and backup.verdict is :lost(_) }
   }
 
   var last = today
   loop {
     next_day = last.plus_days(1) else return last
-    line = backups_if(lineup, id, next_day, today) else return last
+    line = backups_if(lineup, id, next_day, today, workdays) else return last
     if line.any(it => is_lost(it) and hopefuls.has(it.finalist)) { return last }
     last = next_day
   }

@@ -1,11 +1,17 @@
 // site/src/advice.tests compares drawn lines with a model. These are the cases that it can't draw.
 import ./lineup { Stage, finalist, lineup_of, march, offered_until }
+import ./workdays { every_day }
 
 // Cleo is behind two backups who can't be reached, and who need 120 days between them.
 fn date_for_cleo(hear_by: Int, adas_stage: Stage = :waiting) -> Date? {
   ada = finalist("Ada", stage: adas_stage)
   slow = ["Ben", "Dan"].map(name => finalist(name, hear_by: 1, days: 60))
-  find(lineup_of([ada] + slow + [finalist("Cleo", hear_by: hear_by)]), ada, march(1))?.reply_by
+  find(
+    lineup_of([ada] + slow + [finalist("Cleo", hear_by: hear_by)]),
+    ada,
+    march(1),
+    every_day(),
+  )?.reply_by
 }
 
 test "a chance's date is one that can be chosen, from today to 90 days ahead" {

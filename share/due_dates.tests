@@ -1,8 +1,9 @@
 import ./forecast { Sketch, Small, lineup_from, live_through }
 import ./lineup { Finalist, finalist, lineup_of, march, offered_until }
+import ./workdays { CalendarSketch, every_day, five_day_week }
 
-fn due(finalists: List<Finalist>, openings: Int = 1) -> Date? {
-  last_day_to_offer(lineup_of(finalists, openings), march(1))
+fn due(finalists: List<Finalist>, openings: Int = 1, workdays: Workdays = every_day()) -> Date? {
+  last_day_to_offer(lineup_of(finalists, openings), march(1), workdays)
 }
 
 expect due([]) is none
@@ -26,17 +27,27 @@ test "a turn that follows a live offer isn't delayed until that offer has run ou
   expect due(line, openings: 2) == march(32)
 }
 
-fn lost_on(lineup: Lineup, day: Int) -> List<Bool> {
-  live_through(lineup, day).map(((_, verdict)) => verdict is :lost(_))
+test "waiting over a weekend can use up several working days at once" {
+  // From Friday, Ada's days end on Sunday, and Ben has two to spare. From Monday, he's lost.
+  expect due([finalist("Ada"), finalist("Ben", hear_by: 10)], workdays: five_day_week()) == march(5)
 }
 
-test "the due date is what living through the days shows" (sketches: List<Sketch>, today: Small) {
-  drawn = lineup_from(sketches, each(1, 2))
-  lost_anyway = lost_on(drawn, today)
-  if last_day_to_offer(drawn, march(today)) is some(found) {
+fn lost_on(lineup: Lineup, day: Int, workdays: Workdays) -> List<Bool> {
+  live_through(lineup, day, workdays).map(((_, verdict)) => verdict is :lost(_))
+}
+
+test "the due date is what living through the days shows" (
+  sketches: List<Sketch>,
+  today: Small,
+  calendar: CalendarSketch,
+) {
+  (drawn, workdays) = (lineup_from(sketches, each(1, 2)), each(every_day(), calendar.workdays()))
+  lost_anyway = lost_on(drawn, today, workdays)
+  if last_day_to_offer(drawn, march(today), workdays) is some(found) {
     last = found.day_number() - march(0).day_number()
-    expect lost_on(drawn, last) == lost_anyway and lost_on(drawn, last + 1) != lost_anyway
+    expect lost_on(drawn, last, workdays) == lost_anyway
+      and lost_on(drawn, last + 1, workdays) != lost_anyway
   } else {
-    expect lost_on(drawn, 400) == lost_anyway
+    expect lost_on(drawn, 400, workdays) == lost_anyway
   }
 }

@@ -4,6 +4,7 @@ part proofs/delays
 import time { Date }
 import ./lineup { Finalist, Lineup }
 import ./turns { Turn }
+import ./workdays { Workdays, worked }
 
 // `unknown` means that their dates are missing, or those of someone ahead of them.
 pub type Verdict = safe(spare_days: Int) | lost(late_days: Int) | unknown
@@ -17,7 +18,7 @@ pub spec fn held_on(day: Int, finalists: [Finalist]) -> Int {
 }
 
 // Returns everyone who is in line, in order, or nobody if every opening has been filled.
-pub fn backups(lineup: Lineup, today: Date) -> List<Backup> {
+pub fn backups(lineup: Lineup, today: Date, workdays: Workdays) -> List<Backup> {
   claim if lineup.finalists.count(it => it.stage is :accepted) < lineup.openings {
     result.map(it => it.finalist) == lineup.finalists.filter(it => it.stage is :waiting)
   } else {
@@ -40,12 +41,13 @@ pub fn backups(lineup: Lineup, today: Date) -> List<Backup> {
     }
   }
 
-  // The days to spare, or the days late, are those between their turn's first day and their
-  // deadline.
+  // The days to spare are the working days after their turn's first day, up to their deadline. The
+  // days late are all those between the two.
   claim every backup in result {
     deadline = backup.finalist.timing?.hear_by.day_number()
     match backup.verdict {
-      :safe(spare_days) => spare_days >= 0 and deadline == backup.turn.first + spare_days
+      :safe(spare_days) => deadline is some(last)
+        and spare_days == worked(workdays.calendar, backup.turn.first + 1, last)
       :lost(late_days) => late_days >= 1 and deadline == backup.turn.first - late_days
       :unknown => true
     }
@@ -56,20 +58,23 @@ pub fn backups(lineup: Lineup, today: Date) -> List<Backup> {
     if backup.finalist.timing is none { backup.turn.last == backup.turn.first }
   }
 
-  // Nobody is promised a turn in the past, or on a day when there'd be no opening to offer them.
+  // Nobody is promised a turn in the past, on a day off, or when there'd be no opening for them.
   claim every backup in result { backup.turn.first >= today.day_number() }
+  claim every backup in result { workdays.calendar.is_working(backup.turn.first) }
   claim every i, backup in result {
     held_on(backup.turn.first, lineup.finalists)
         + result[..i].count(ahead => ahead.turn.last >= backup.turn.first)
       < lineup.openings
   }
 
-  // Nor is anyone kept waiting when there would have been an opening for them a day earlier.
+  // Nor is anyone kept waiting through a working day on which there'd be an opening for them.
   claim every i, backup in result {
-    backup.turn.first == today.day_number()
-      or held_on(backup.turn.first - 1, lineup.finalists)
-          + result[..i].count(ahead => ahead.turn.last >= backup.turn.first - 1)
-        >= lineup.openings
+    every day in today.day_number()..backup.turn.first {
+      if workdays.calendar.is_working(day) {
+        held_on(day, lineup.finalists) + result[..i].count(ahead => ahead.turn.last >= day)
+          >= lineup.openings
+      }
+    }
   }
 
   free_from = days_openings_come_free(lineup, today.day_number())
@@ -77,12 +82,12 @@ pub fn backups(lineup: Lineup, today: Date) -> List<Backup> {
 
   // Someone with no dates needs at least a day, so whoever is lost even then is certainly lost.
   line = lineup.waiting()
-  laid_out = turns.lay_out(free_from, line.map(it => Int(it.timing?.days else 1)))
+  laid_out = turns.lay_out(free_from, line.map(it => Int(it.timing?.days else 1)), workdays)
   first_undated = line.find_where(it => it.timing is none) else line.size
   List.filled_by(line.size, i => Backup {
     finalist: line[i],
     turn: laid_out[i],
-    verdict: judge(line[i], laid_out[i], is_certain: i < first_undated),
+    verdict: judge(line[i], laid_out[i], workdays, is_certain: i < first_undated),
   })
 }
 
@@ -110,13 +115,13 @@ fn days_openings_come_free(lineup: Lineup, today: Int) -> List<Int> {
   days
 }
 
-fn judge(finalist: Finalist, turn: Turn, is_certain: Bool) -> Verdict {
+fn judge(finalist: Finalist, turn: Turn, workdays: Workdays, is_certain: Bool) -> Verdict {
   timing = finalist.timing else return :unknown
-  spare_days = timing.hear_by.day_number() - turn.first
-  if spare_days < 0 {
-    :lost(-spare_days)
+  deadline = timing.hear_by.day_number()
+  if turn.first > deadline {
+    :lost(turn.first - deadline)
   } else if is_certain {
-    :safe(spare_days)
+    :safe(workdays.count(turn.first + 1, deadline))
   } else {
     :unknown
   }

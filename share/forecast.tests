@@ -1,8 +1,14 @@
 import ./lineup { Stage, finalist, lineup_of, march, offered_until }
+import ./workdays { CalendarSketch, every_day, five_day_week, is_day_off }
 
 // Gives the day in March on which each turn begins, and its verdict.
-fn outlook(finalists: List<Finalist>, openings: Int = 1, today: Int = 1) -> List<(Int, Verdict)> {
-  backups(lineup_of(finalists, openings), march(today))
+fn outlook(
+  finalists: List<Finalist>,
+  openings: Int = 1,
+  today: Int = 1,
+  workdays: Workdays = every_day(),
+) -> List<(Int, Verdict)> {
+  backups(lineup_of(finalists, openings), march(today), workdays)
     .map(it => (it.turn.first - march(0).day_number(), it.verdict))
 }
 
@@ -46,6 +52,17 @@ test "nobody behind a finalist with no dates is safe, though they may be lost" {
     == [(1, :safe(19)), (4, :unknown), (5, :lost(1)), (8, :unknown)]
 }
 
+test "a turn waits for a working day, and only the days to spare skip days off" {
+  line: List<Finalist> = [
+    finalist("Ada", stage: offered_until(5)),
+    finalist("Ben", hear_by: 15, days: 4),
+    finalist("Cleo", hear_by: 12),
+  ]
+
+  expect outlook(line, workdays: five_day_week()) == [(8, :safe(5)), (12, :safe(0))]
+  expect outlook(line, workdays: five_day_week([8])) == [(9, :safe(4)), (15, :lost(3))]
+}
+
 // ## Against a plain model
 
 pub type Small = Int where 1 <= it <= 9
@@ -70,7 +87,7 @@ pub fn lineup_from(sketches: [Sketch], spare_openings: Int) -> Lineup {
 }
 
 // Lives through the days one at a time, and makes an offer whenever there's room for one.
-pub fn live_through(lineup: Lineup, today: Int) -> List<(Int, Verdict)> {
+pub fn live_through(lineup: Lineup, today: Int, workdays: Workdays) -> List<(Int, Verdict)> {
   unfilled = lineup.openings - lineup.finalists.count(it => it.stage is :accepted)
   var reply_dates = List<Date>(), seen = List<(Int, Verdict)>(), day = today
   var is_certain = true
@@ -79,7 +96,11 @@ pub fn live_through(lineup: Lineup, today: Int) -> List<(Int, Verdict)> {
   }
 
   for person in lineup.finalists.filter(it => it.stage is :waiting and unfilled > 0) {
-    while reply_dates.count(it => it >= march(day)) >= unfilled { day += 1 }
+    while reply_dates.count(it => it >= march(day)) >= unfilled
+        or is_day_off(workdays, march(day)) {
+      day += 1
+    }
+
     timing = person.timing else {
       reply_dates.push(march(day))
       seen.push((day, :unknown))
@@ -89,8 +110,9 @@ pub fn live_through(lineup: Lineup, today: Int) -> List<(Int, Verdict)> {
 
     reply_dates.push(march(day + timing.days - 1))
     late = march(day).day_number() - timing.hear_by.day_number()
+    spare = march(day + 1).through(timing.hear_by).count(it => not is_day_off(workdays, it))
     seen.push(
-      (day, if late > 0 { :lost(late) } else if is_certain { :safe(-late) } else { :unknown })
+      (day, if late > 0 { :lost(late) } else if is_certain { :safe(spare) } else { :unknown })
     )
   }
 
@@ -100,7 +122,9 @@ pub fn live_through(lineup: Lineup, today: Int) -> List<(Int, Verdict)> {
 test "the forecast is what happens if everyone takes all their days and declines" (
   sketches: List<Sketch>,
   today: Small,
+  calendar: CalendarSketch,
 ) {
-  drawn = lineup_from(sketches, each(0..3))
-  expect outlook(drawn.finalists, drawn.openings, today) == live_through(drawn, today)
+  (drawn, workdays) = (lineup_from(sketches, each(0..3)), each(every_day(), calendar.workdays()))
+  expect outlook(drawn.finalists, drawn.openings, today, workdays)
+    == live_through(drawn, today, workdays)
 }

@@ -2,6 +2,7 @@
 import time { Date }
 import ./forecast { Backup, loses_more, names_newly_lost }
 import ./lineup { Lineup, is_offer_made, max_reply_days }
+import ./workdays { Workdays }
 
 // Returns the lineup as it would be if this finalist had an offer until `reply_by`, or none if that
 // offer would be refused.
@@ -17,13 +18,19 @@ pub fn with_offer(lineup: Lineup, id: Str, reply_by: Date, today: Date) -> Lineu
   supposed
 }
 
-pub fn backups_if(lineup: Lineup, id: Str, reply_by: Date, today: Date) -> List<Backup>? {
+pub fn backups_if(
+  lineup: Lineup,
+  id: Str,
+  reply_by: Date,
+  today: Date,
+  workdays: Workdays,
+) -> List<Backup>? {
   claim match with_offer(lineup, id, reply_by, today) {
-    some(after) => result == forecast.backups(after, today)
+    some(after) => result == forecast.backups(after, today, workdays)
     none => result is none
   }
 
-  forecast.backups(try with_offer(lineup, id, reply_by, today), today)
+  forecast.backups(try with_offer(lineup, id, reply_by, today), today, workdays)
 }
 
 // `first_lost` names the backups who would be lost by waiting one day longer.
@@ -31,11 +38,11 @@ pub data Limit { last_safe: Date, first_lost: List<Text> }
 
 // Finds the last reply date that loses no more backups than a reply today would. Returns none if no
 // reply date does any more harm than that.
-pub fn limit(lineup: Lineup, id: Str, today: Date) -> Limit? {
+pub fn limit(lineup: Lineup, id: Str, today: Date, workdays: Workdays) -> Limit? {
   // No reply date up to the limit loses anyone more, and if there's no limit, no date at all does.
   claim every reply_by: Date {
-    if backups_if(lineup, id, today, today) returns some(at_best)
-        and backups_if(lineup, id, reply_by, today) returns some(backups)
+    if backups_if(lineup, id, today, today, workdays) returns some(at_best)
+        and backups_if(lineup, id, reply_by, today, workdays) returns some(backups)
         and (if result is some(found) { reply_by <= found.last_safe }) {
       not loses_more(at_best, backups)
     }
@@ -43,26 +50,27 @@ pub fn limit(lineup: Lineup, id: Str, today: Date) -> Limit? {
 
   // The limit is a date that can be chosen. So is the next, which loses just those who are named.
   claim if result is some(found) {
-    backups_if(lineup, id, found.last_safe, today) is not none
-      and backups_if(lineup, id, today, today) is some(at_best)
+    backups_if(lineup, id, found.last_safe, today, workdays) is not none
+      and backups_if(lineup, id, today, today, workdays) is some(at_best)
       and found.last_safe.plus_days(1) is some(next_day)
-      and backups_if(lineup, id, next_day, today) is some(backups)
+      and backups_if(lineup, id, next_day, today, workdays) is some(backups)
       and loses_more(at_best, backups)
       and found.first_lost == names_newly_lost(at_best, backups)
   }
 
-  at_best = try backups_if(lineup, id, today, today)
+  at_best = try backups_if(lineup, id, today, today, workdays)
   var last_safe = today
   for days_ahead in 0..max_reply_days {
     invariant last_safe.day_number() == today.day_number() + days_ahead
     invariant every reply_by: Date {
-      if reply_by <= last_safe and backups_if(lineup, id, reply_by, today) returns some(backups) {
+      if reply_by <= last_safe
+          and backups_if(lineup, id, reply_by, today, workdays) returns some(backups) {
         not loses_more(at_best, backups)
       }
     }
 
     next_day = try last_safe.plus_days(1)
-    first_lost = names_newly_lost(at_best, try backups_if(lineup, id, next_day, today))
+    first_lost = names_newly_lost(at_best, try backups_if(lineup, id, next_day, today, workdays))
     if not first_lost.is_empty() { return Limit { last_safe, first_lost } }
     last_safe = next_day
   }
@@ -78,10 +86,11 @@ pub proof fn a_later_reply_saves_nobody(
   sooner: Date,
   later: Date,
   today: Date,
+  workdays: Workdays,
 ) {
   require sooner <= later
-  claim if backups_if(lineup, id, sooner, today) returns some(if_sooner)
-      and backups_if(lineup, id, later, today) returns some(if_later) {
+  claim if backups_if(lineup, id, sooner, today, workdays) returns some(if_sooner)
+      and backups_if(lineup, id, later, today, workdays) returns some(if_later) {
     if_sooner.size == if_later.size and every place, backup in if_sooner {
       if_later[place].finalist == backup.finalist
         and if backup.verdict is :lost(_) { if_later[place].verdict is :lost(_) }
@@ -96,6 +105,6 @@ pub proof fn a_later_reply_saves_nobody(
       == b.finalists.count(it => it.stage is :accepted)
     prove a.finalists.filter(it => it.stage is :waiting)
       == b.finalists.filter(it => it.stage is :waiting)
-    forecast.turns_slip_at_most(0, a, today, b, today)
+    forecast.turns_slip_at_most(0, a, today, b, today, workdays)
   }
 }

@@ -1,4 +1,5 @@
 // Lays decision periods end to end. A day here is a `Date.day_number`.
+import ./workdays { Workdays }
 
 // The days that one finalist has to decide, including both ends.
 pub data Turn { first: Int, last: Int }
@@ -9,9 +10,9 @@ pub spec fn ahead_on(day: Int, free_from: [Int], earlier: [Turn]) -> Int {
   free_from.count(it => it > day) + earlier.count(turn => turn.last >= day)
 }
 
-// Gives each finalist a turn of their length, in order, as soon as an opening is free. `free_from`
-// has the first day on which each opening could be offered.
-pub fn lay_out(free_from: [Int], lengths: [Int]) -> List<Turn> {
+// Gives each finalist a turn of their length, in order, on the first working day that an opening is
+// free. `free_from` has the first day on which each opening could be offered.
+pub fn lay_out(free_from: [Int], lengths: [Int], workdays: Workdays) -> List<Turn> {
   require not free_from.is_empty(), lengths.all(it => it >= 1)
   claim result.size == lengths.size
   claim every i, turn in result { turn.last - turn.first + 1 == lengths[i] }
@@ -19,13 +20,18 @@ pub fn lay_out(free_from: [Int], lengths: [Int]) -> List<Turn> {
     any day in free_from { day <= turn.first }
   }
 
-  // There's an opening for each turn on its first day, and there wasn't one the day before.
+  // Each turn begins on the first working day that has an opening for it.
   claim every i, turn in result {
-    ahead_on(turn.first, free_from, result[..i]) < free_from.size
+    workdays.calendar.is_working(turn.first)
+      and ahead_on(turn.first, free_from, result[..i]) < free_from.size
   }
 
   claim every i, turn in result {
-    ahead_on(turn.first - 1, free_from, result[..i]) >= free_from.size
+    every day: Int {
+      if day < turn.first and workdays.calendar.is_working(day) {
+        ahead_on(day, free_from, result[..i]) >= free_from.size
+      }
+    }
   }
 
   var next_free: List<Int> = copy free_from, turns = List<Turn>()
@@ -36,11 +42,13 @@ pub fn lay_out(free_from: [Int], lengths: [Int]) -> List<Turn> {
     }
 
     invariant every day: Int {
-      next_free.count(it => it > day) == min(ahead_on(day, free_from, turns), free_from.size)
+      if workdays.calendar.is_working(day) {
+        next_free.count(it => it > day) == min(ahead_on(day, free_from, turns), free_from.size)
+      }
     }
 
     opening = position_of_earliest(next_free)
-    first = next_free[opening]
+    first = workdays.first_from(next_free[opening])
     prove next_free.count(it => it > first) < next_free.size
     turns.push(Turn { first, last: first + length - 1 })
     next_free[opening] = first + length

@@ -2,8 +2,10 @@
 import calls { Seen }
 import time { Date }
 import server/backend { ServerZone, Tx, User }
+import ../share/calendars { Calendar }
 import ../share/forecast
 import ../share/lineup { Finalist, Lineup, Outcome, is_logged, is_offer_made, is_undone }
+import ../share/workdays { Workdays }
 import ./access
 import ./events { Event, OfferSummary }
 import ./history
@@ -11,12 +13,12 @@ import ./state { State }
 
 // All that a forecast depends on. If this is as the recruiter saw it, then so are the backups that
 // their offer would lose.
-pub data Situation { lineup: Lineup, today: Date }
+pub data Situation { lineup: Lineup, today: Date, calendar: Calendar }
 
-const out_of_date =
-  "Nothing was saved, since the shortlist or today's date has changed. Check the backups again."
+const out_of_date = "Nothing was saved, since the shortlist, the calendar or today's date has changed. Check the backups again."
 
 // Makes an offer to the first finalist in line, or moves the reply date of one that's live.
+// allow(mass-assignment): the calendar that was seen is only compared.
 export mutation save(
   user: User,
   edit db: State,
@@ -33,6 +35,11 @@ export mutation save(
   // Nothing is saved unless the line, its dates and today's date are as the recruiter saw them.
   claim if succeeds { before == seen.value.lineup and date_now == seen.value.today }
 
+  // Nor unless the calendar is.
+  claim if succeeds {
+    calendars.in_force((old db).saved_calendar()) == seen.value.calendar
+  }
+
   // What's saved is the offer that was asked for, and nothing else.
   claim if succeeds {
     db.differs_only_in_lineup(old db, id)
@@ -42,14 +49,15 @@ export mutation save(
   }
 
   var opened = access.shortlist(db, user, id, :log_offers)
-  today = zone.to_local(tx.now).date
-  seen.check_unchanged(Situation { lineup: opened.shortlist.lineup, today }, out_of_date)
+  (today, workdays) = (zone.to_local(tx.now).date, Workdays(db.saved_calendar()))
+  situation = Situation { lineup: opened.shortlist.lineup, today, calendar: workdays.calendar }
+  seen.check_unchanged(situation, out_of_date)
 
   finalist = opened.shortlist.lineup.get(finalist_id)
   opened.shortlist.lineup.offer(finalist_id, reply_by, today)
   if opened.shortlist.lineup.get(finalist_id) == finalist { return }
 
-  lost = forecast.names_lost(forecast.backups(opened.shortlist.lineup, today))
+  lost = forecast.names_lost(forecast.backups(opened.shortlist.lineup, today, workdays))
   summary = OfferSummary { name: finalist.profile.name, reply_by, lost }
   event: Event = if finalist.stage is :waiting {
     :offered(summary)

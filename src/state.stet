@@ -4,6 +4,7 @@ import server/members
 import server/private_rows { Private }
 import server/saved_state
 import server/store
+import ../share/calendars { Calendar }
 import ../share/lineup { Lineup }
 import ./changes
 import ./events { Event }
@@ -32,9 +33,16 @@ pub type State {
 
   // By shortlist and id. An entry's owner is its shortlist.
   pub history: store.Table<(Text, Text), Private<Entry>> = store.Table(),
+
+  // This has just one row, under `our_calendar`. As a plain field, every change would copy it.
+  pub calendars: store.Table<Int, Calendar> = store.Table(),
 }
 
 pub State is store.Tables
+
+pub const our_calendar = 0
+
+pub fn State.saved_calendar(self) -> Calendar? { @calendars.get(our_calendar) }
 
 // What's saved under this id, for claims to speak of. No code that runs can call this.
 pub spec fn State.saved(self, id: Str) -> Shortlist? {
@@ -73,7 +81,7 @@ pub State is saved_state.Stored {
   // nothing is saved.
   fn rules(before: State, after: State, edit tx: saved_state.Tx) {
     // A new table won't compile until it's listed here. Give it a rule, or write `name: _`.
-    State { names, shortlists, history } = after
+    State { names, shortlists, history, calendars } = after
     is_recruiter = tx.role >= Role.recruiter.rank()
 
     only_own_name = names.all_changes(before.names, (member_id, _, _) => member_id == tx.user_id)
@@ -183,5 +191,10 @@ pub State is saved_state.Stored {
 
     kept_room = tx.keeps_rule("only recruiters add to a long history", has_room or is_recruiter)
     proved require kept_room
+
+    leaves_calendar_alone = calendars.all_changes(before.calendars, (_, _, _) => false)
+    kept_calendar =
+      tx.keeps_rule("only recruiters change the calendar", leaves_calendar_alone or is_recruiter)
+    proved require kept_calendar
   }
 }

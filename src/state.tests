@@ -1,5 +1,6 @@
 // These tests break each rule in `State.rules` on purpose. The mutations never do, so nothing else
 // would notice if a rule were weakened or removed.
+import ../share/calendars { monday_to_friday }
 import ../share/lineup { Profile, march, three_in_line, timing }
 
 fn designer() -> Shortlist { Shortlist { title: "Designer", lineup: three_in_line() } }
@@ -38,6 +39,12 @@ test "only staff can set someone else's name" {
   expect is_allowed("ann", current => current.names.put("ann", "Ann"))
   expect not is_allowed("bo", current => current.names.put("ann", "Ann"))
   expect is_allowed("rita", current => current.names.put("ann", "Ann"))
+}
+
+test "only recruiters change the calendar" {
+  user_id = each("hana", "rita", "amy")
+  expect is_allowed(user_id, current => current.calendars.put(our_calendar, monday_to_friday()))
+    == (user_id != "hana")
 }
 
 fn may_save(

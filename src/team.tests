@@ -2,6 +2,7 @@
 import calls { Edit, ExportCall, Seen }
 import test_tabs { BrowserTab }
 import server/scenarios { TestClient }
+import ../share/calendars { Calendar }
 import ../share/lineup { Days, Finalist, Outcome, Profile, Timing, march, timing }
 import ./calendar
 import ./finalists
@@ -47,9 +48,16 @@ pub fn Team.order(self) -> Text {
   @shortlist().lineup.finalists.map(it => Text(it.profile.name)).join(" ")
 }
 
+pub fn Team.calendar(self) -> Calendar { calendars.in_force(@rita.send(Server.calendar.saved())) }
+
 // The call that a page showing the shortlist as it is now would make. `until` is a day in March.
 pub fn Team.offer(self, name: Str, until: Int) -> ExportCall<()> {
-  seen = Situation { lineup: @shortlist().lineup, today: @rita.send(Server.calendar.today()) }
+  seen = Situation {
+    lineup: @shortlist().lineup,
+    today: @rita.send(Server.calendar.today()),
+    calendar: @calendar(),
+  }
+
   Server.offers.save(@id, Seen.of(seen), @finalist(name).id, march(until))
 }
 

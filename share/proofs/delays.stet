@@ -4,12 +4,12 @@ part of forecast
 
 // If nothing is done for some days, no turn begins sooner, and none begins more than that many days
 // later. So a backup can wait for as many days as they're said to have to spare.
-pub proof fn waiting_delays_by_at_most_its_length(lineup: Lineup) {
+pub proof fn waiting_delays_by_at_most_its_length(lineup: Lineup, workdays: Workdays) {
   claim every today: Date {
     every later: Date {
       if today <= later
-          and backups(lineup, today) returns at_once
-          and backups(lineup, later) returns delayed {
+          and backups(lineup, today, workdays) returns at_once
+          and backups(lineup, later, workdays) returns delayed {
         at_once.size == delayed.size and every place, backup in at_once {
           delayed[place].finalist == backup.finalist
             and 0
@@ -19,24 +19,39 @@ pub proof fn waiting_delays_by_at_most_its_length(lineup: Lineup) {
       }
     }
   } by {
-    turns_slip_at_most(0, lineup, today, lineup, later)
-    turns_slip_at_most(later.day_number() - today.day_number(), lineup, later, lineup, today)
+    turns_slip_at_most(0, lineup, today, lineup, later, workdays)
+    turns_slip_at_most(
+      later.day_number() - today.day_number(),
+      lineup,
+      later,
+      lineup,
+      today,
+      workdays,
+    )
   }
 }
 
 // If every opening comes free at most `slip` days later in `a` than in `b`, every turn begins at
 // most that much later too.
-pub proof fn turns_slip_at_most(slip: Int, a: Lineup, today_a: Date, b: Lineup, today_b: Date) {
+pub proof fn turns_slip_at_most(
+  slip: Int,
+  a: Lineup,
+  today_a: Date,
+  b: Lineup,
+  today_b: Date,
+  workdays: Workdays,
+) {
   require slip >= 0, today_a.day_number() <= today_b.day_number() + slip
   require is_same_line(a, b), comes_free_within(slip, a, b)
 
-  claim if backups(a, today_a) returns in_a and backups(b, today_b) returns in_b {
+  claim if backups(a, today_a, workdays) returns in_a
+      and backups(b, today_b, workdays) returns in_b {
     in_a.size == in_b.size and every place, backup in in_a {
       backup.finalist == in_b[place].finalist and backup.turn.first <= in_b[place].turn.first + slip
     }
   }
 
-  if backups(a, today_a) returns in_a and backups(b, today_b) returns in_b {
+  if backups(a, today_a, workdays) returns in_a and backups(b, today_b, workdays) returns in_b {
     first_turns_slip_at_most(in_a.size, slip, a, in_a, b, in_b)
   }
 }

@@ -5,14 +5,15 @@ import ../../share/chances { Chance }
 import ../../share/forecast { Backup }
 import ../../share/lineup { Finalist, Lineup, Offer }
 import ../../share/reply_dates { Limit }
+import ../../share/workdays { Workdays }
 import ./dates { day_count, days_from, full_date }
 
 pub data Advice { headline: Text, detail: Text }
 
-pub fn advice_for(lineup: Lineup, finalist: Finalist, today: Date) -> Advice {
-  at_best = backups_at_best(lineup, finalist.id, today)
-  limit = reply_dates.limit(lineup, finalist.id, today)
-  chance = chances.find(lineup, finalist, today)
+pub fn advice_for(lineup: Lineup, finalist: Finalist, today: Date, workdays: Workdays) -> Advice {
+  at_best = backups_at_best(lineup, finalist.id, today, workdays)
+  limit = reply_dates.limit(lineup, finalist.id, today, workdays)
+  chance = chances.find(lineup, finalist, today, workdays)
   sentences = if limit is some(found) { about_limit(found, finalist, today) } else { List<Text>() }
   Advice {
     headline: headline(finalist.profile.name, limit, at_best, chance),
@@ -20,8 +21,8 @@ pub fn advice_for(lineup: Lineup, finalist: Finalist, today: Date) -> Advice {
   }
 }
 
-fn backups_at_best(lineup: Lineup, id: Str, today: Date) -> List<Backup> {
-  reply_dates.backups_if(lineup, id, today, today)
+fn backups_at_best(lineup: Lineup, id: Str, today: Date, workdays: Workdays) -> List<Backup> {
+  reply_dates.backups_if(lineup, id, today, today, workdays)
     else panic("advice is only asked for someone who has an offer, or can be given one")
 }
 
@@ -87,14 +88,20 @@ fn about_chance(name: Str, chance: Chance) -> Text {
 }
 
 // Compares a live offer's reply date with its limit.
-pub fn leeway(lineup: Lineup, finalist: Finalist, offer: Offer, today: Date) -> Text {
-  at_best = backups_at_best(lineup, finalist.id, today)
-  comparison: List<Text> = match reply_dates.limit(lineup, finalist.id, today) {
+pub fn leeway(
+  lineup: Lineup,
+  finalist: Finalist,
+  offer: Offer,
+  today: Date,
+  workdays: Workdays,
+) -> Text {
+  at_best = backups_at_best(lineup, finalist.id, today, workdays)
+  comparison: List<Text> = match reply_dates.limit(lineup, finalist.id, today, workdays) {
     some(limit) => [compare_with_limit(offer.reply_by, limit, at_best)]
     none => if at_best.is_empty() { ["Nobody else is in line."] } else { [] }
   }
 
-  chance = chances.find(lineup, finalist, today)
+  chance = chances.find(lineup, finalist, today, workdays)
   (comparison + about_backups(finalist.profile.name, at_best, chance)).join(" ")
 }
 

@@ -1,31 +1,42 @@
 import messages
 import ../../share/forecast { Sketch, Small, lineup_from, live_through }
 import ../../share/lineup { march }
+import ../../share/workdays { CalendarSketch, every_day, is_day_off }
 
 with Intl = messages.English {}
 
 // All that the page says about how long this finalist can have. That leaves out the sentence about
 // a chance, whose date has its own rule for "at most", and is tested below.
-fn everything_said(lineup: Lineup, finalist: Finalist, today: Date) -> List<Text> {
-  advice = advice_for(lineup, finalist, today)
+fn everything_said(
+  lineup: Lineup,
+  finalist: Finalist,
+  today: Date,
+  workdays: Workdays,
+) -> List<Text> {
+  advice = advice_for(lineup, finalist, today, workdays)
   var said: List<Text> = [advice.headline, advice.detail]
-  if finalist.stage is :offered(offer) { said.push(leeway(lineup, finalist, offer, today)) }
+  if finalist.stage is :offered(offer) {
+    said.push(leeway(lineup, finalist, offer, today, workdays))
+  }
+
   said.map(it => Text(it.cut_text("Without ").0))
 }
 
 test "the last safe date is given as \"at most\" just when someone's fate is unknown" (
   sketches: List<Sketch>,
   day: Small,
+  calendar: CalendarSketch,
 ) {
+  workdays = each(every_day(), calendar.workdays())
   (drawn, today) = (lineup_from(sketches, each(0, 1)), march(day))
   for finalist in drawn.finalists {
-    limit = reply_dates.limit(drawn, finalist.id, today) else continue
+    limit = reply_dates.limit(drawn, finalist.id, today, workdays) else continue
     supposed = reply_dates.with_offer(drawn, finalist.id, limit.last_safe, today)
       else panic("a limit can be chosen")
 
-    is_in_doubt = live_through(supposed, day).any(((_, verdict)) => verdict is :unknown)
+    is_in_doubt = live_through(supposed, day, workdays).any(((_, verdict)) => verdict is :unknown)
     date = full_date(limit.last_safe)
-    for text in everything_said(drawn, finalist, today).filter(it => it.contains(date)) {
+    for text in everything_said(drawn, finalist, today, workdays).filter(it => it.contains(date)) {
       expect text.contains("{date} at most") == is_in_doubt
     }
   }
@@ -35,7 +46,13 @@ test "the last safe date is given as \"at most\" just when someone's fate is unk
 
 // Lives through the days as if `holder` had until `reply_by`, and names those in line who would get
 // an offer in time. The others have left by their turn, so they take no days.
-fn reached_if(lineup: Lineup, holder: Finalist, reply_by: Date, today: Int) -> List<Text> {
+fn reached_if(
+  lineup: Lineup,
+  holder: Finalist,
+  reply_by: Date,
+  today: Int,
+  workdays: Workdays,
+) -> List<Text> {
   unfilled = lineup.openings - lineup.finalists.count(it => it.stage is :accepted)
   others = lineup.finalists.filter(it => it != holder)
   var held_until: List<Date> = [reply_by], reached = List<Text>(), day = today
@@ -44,7 +61,10 @@ fn reached_if(lineup: Lineup, holder: Finalist, reply_by: Date, today: Int) -> L
   }
 
   for person in others.filter(it => it.stage is :waiting) {
-    while held_until.count(it => it >= march(day)) >= unfilled { day += 1 }
+    while held_until.count(it => it >= march(day)) >= unfilled or is_day_off(workdays, march(day)) {
+      day += 1
+    }
+
     if person.timing is some(timing) and timing.hear_by < march(day) { continue }
     held_until.push(march(day + (person.timing?.days else 1) - 1))
     reached.push(person.profile.name)
@@ -53,22 +73,34 @@ fn reached_if(lineup: Lineup, holder: Finalist, reply_by: Date, today: Int) -> L
   reached
 }
 
-fn called_lost_if(lineup: Lineup, holder: Finalist, reply_by: Date, today: Int) -> List<Text> {
-  backups = reply_dates.backups_if(lineup, holder.id, reply_by, march(today))
+fn called_lost_if(
+  lineup: Lineup,
+  holder: Finalist,
+  reply_by: Date,
+  today: Int,
+  workdays: Workdays,
+) -> List<Text> {
+  backups = reply_dates.backups_if(lineup, holder.id, reply_by, march(today), workdays)
   forecast.names_lost(backups else panic("that offer can be made"))
 }
 
-fn hopefuls_if(lineup: Lineup, holder: Finalist, reply_by: Date, today: Int) -> List<Text> {
-  reached = reached_if(lineup, holder, reply_by, today)
-  called_lost_if(lineup, holder, reply_by, today).filter(it => reached.has(it))
+fn hopefuls_if(
+  lineup: Lineup,
+  holder: Finalist,
+  reply_by: Date,
+  today: Int,
+  workdays: Workdays,
+) -> List<Text> {
+  reached = reached_if(lineup, holder, reply_by, today, workdays)
+  called_lost_if(lineup, holder, reply_by, today, workdays).filter(it => reached.has(it))
 }
 
 // Each finalist who is advised on, with the reply date that their advice starts from.
-fn advised(lineup: Lineup, today: Int) -> List<(Finalist, Date)> {
+fn advised(lineup: Lineup, today: Int, workdays: Workdays) -> List<(Finalist, Date)> {
   lineup.finalists.filter(it => lineup.offer_refusal(it) is none).map(it => {
     if it.stage is :offered(offer)
         and offer.reply_by >= march(today)
-        and not hopefuls_if(lineup, it, offer.reply_by, today).is_empty() {
+        and not hopefuls_if(lineup, it, offer.reply_by, today, workdays).is_empty() {
       return (it, offer.reply_by)
     }
 
@@ -77,10 +109,10 @@ fn advised(lineup: Lineup, today: Int) -> List<(Finalist, Date)> {
 }
 
 // The offer screen's paragraph, and that of the card if there's a live offer that isn't overdue.
-fn paragraphs(lineup: Lineup, holder: Finalist, today: Date) -> List<Text> {
-  var said: List<Text> = [advice_for(lineup, holder, today).detail]
+fn paragraphs(lineup: Lineup, holder: Finalist, today: Date, workdays: Workdays) -> List<Text> {
+  var said: List<Text> = [advice_for(lineup, holder, today, workdays).detail]
   if holder.stage is :offered(offer) and offer.reply_by >= today {
-    said.push(leeway(lineup, holder, offer, today))
+    said.push(leeway(lineup, holder, offer, today, workdays))
   }
 
   said
@@ -89,18 +121,20 @@ fn paragraphs(lineup: Lineup, holder: Finalist, today: Date) -> List<Text> {
 test "the advice never gives up on someone who would be reached in time" (
   sketches: List<Sketch>,
   day: Small,
+  calendar: CalendarSketch,
 ) {
+  workdays = each(every_day(), calendar.workdays())
   (drawn, today) = (lineup_from(sketches, each(0, 1)), march(day))
-  for (holder, start) in advised(drawn, day) {
-    reached = reached_if(drawn, holder, start, day)
-    if advice_for(drawn, holder, today).headline.ends_with("won't change who is kept") {
-      reached_at_worst = reached_if(drawn, holder, march(day + 90), day)
+  for (holder, start) in advised(drawn, day, workdays) {
+    reached = reached_if(drawn, holder, start, day, workdays)
+    if advice_for(drawn, holder, today, workdays).headline.ends_with("won't change who is kept") {
+      reached_at_worst = reached_if(drawn, holder, march(day + 90), day, workdays)
       expect reached.all(it => reached_at_worst.has(it))
     }
 
-    given_up = called_lost_if(drawn, holder, today, day).filter(it => not reached.has(it))
+    given_up = called_lost_if(drawn, holder, today, day, workdays).filter(it => not reached.has(it))
     expected: List<Text> = if given_up.is_empty() { [] } else { [locale.list(given_up)] }
-    for text in paragraphs(drawn, holder, today) {
+    for text in paragraphs(drawn, holder, today, workdays) {
       listed = text.split('.').list().filter_map(sentence => {
         Text(try sentence.trim().strip_suffix(" would be lost whatever the date"))
       })
@@ -117,6 +151,7 @@ fn expected_ending(
   reached: [Text],
   hopefuls: [Text],
   today: Int,
+  workdays: Workdays,
 ) -> Text {
   line = lineup.waiting().filter(it => it != holder)
   last = line.find_last_where(it => hopefuls.has(it.profile.name)) else panic("they're in line")
@@ -125,7 +160,7 @@ fn expected_ending(
   for person in passed_over { thinned.log(person.id, :gone) }
 
   date = List.filled_by(91, i => march(today + i)).last_where(reply_by => {
-    called_lost_if(thinned, holder, reply_by, today).all(it => not hopefuls.has(it))
+    called_lost_if(thinned, holder, reply_by, today, workdays).all(it => not hopefuls.has(it))
   }) else panic("some date keeps them")
 
   without = locale.list(passed_over.map(it => Text(it.profile.name)))
@@ -137,22 +172,24 @@ fn expected_ending(
 test "whoever is called lost but would be reached has a chance, until the last date that keeps them" (
   sketches: List<Sketch>,
   day: Small,
+  calendar: CalendarSketch,
 ) {
+  workdays = each(every_day(), calendar.workdays())
   (drawn, today) = (lineup_from(sketches, each(0, 1)), march(day))
-  for (holder, start) in advised(drawn, day) {
-    reached = reached_if(drawn, holder, start, day)
-    hopefuls = hopefuls_if(drawn, holder, start, day)
-    headline = advice_for(drawn, holder, today).headline
+  for (holder, start) in advised(drawn, day, workdays) {
+    reached = reached_if(drawn, holder, start, day, workdays)
+    hopefuls = hopefuls_if(drawn, holder, start, day, workdays)
+    headline = advice_for(drawn, holder, today, workdays).headline
     if headline.cut_text("could still cost you ").1 is some(names) {
       expect not hopefuls.is_empty() and names == locale.list(hopefuls)
     }
 
-    for text in paragraphs(drawn, holder, today) {
+    for text in paragraphs(drawn, holder, today, workdays) {
       if hopefuls.is_empty() {
         expect not text.contains("chance")
       } else {
         expect not headline.contains("won't change")
-        expect text.ends_with(expected_ending(drawn, holder, reached, hopefuls, day))
+        expect text.ends_with(expected_ending(drawn, holder, reached, hopefuls, day, workdays))
       }
     }
   }

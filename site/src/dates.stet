@@ -1,6 +1,7 @@
 // How the page writes dates.
 import locale
 import time { Date }
+import ../../share/calendars { DayKind }
 import ../../share/turns { Turn }
 
 // As in "Mar 6".
@@ -14,7 +15,12 @@ pub fn turn_dates(turn: Turn) -> Text {
   if first == last { short_date(first) } else { "{short_date(first)} – {short_date(last)}" }
 }
 
-pub fn day_count(days: Int) -> Text { days.with_noun("day", "days") }
+pub fn day_count(days: Int, kind: DayKind = :calendar) -> Text {
+  match kind {
+    :calendar => days.with_noun("day", "days")
+    :working => days.with_noun("working day", "working days")
+  }
+}
 
 // Counts both ends, as a turn does.
 pub fn days_from(first: Date, through: Date) -> Int {

@@ -3,6 +3,7 @@ import icons { Icon }
 import time { Date }
 import extra/data_table { DataTable }
 import widgets/tabs
+import ../../share/workdays { Workdays }
 import ../../src/account
 import ../../src/calendar
 import ../../src/shortlists
@@ -14,8 +15,10 @@ import ./overview { Summary, summarize }
 view HomeScreen(edit closed: Bool = false) at "/" in Shell {
   live listed = await Server.shortlists.list(@closed)
   live today = await Server.calendar.today()
+  live saved_calendar = await Server.calendar.saved()
   live is_staff = await Server.account.is_staff()
-  live summaries = @listed.map(shortlist => summarize(shortlist, @today))
+  live workdays = Workdays(@saved_calendar)
+  live summaries = @listed.map(shortlist => summarize(shortlist, @today, @workdays))
   var is_starting = false
 
   <title>"Shortlists"</title>

@@ -3,6 +3,7 @@ import icons { Icon }
 import time { Date }
 import extra/sortable { Sortable }
 import ../../share/lineup { Lineup }
+import ../../share/workdays { Workdays }
 import ../../src/finalists
 import ../../src/shortlists { Shortlist }
 import ./finalist_forms { AddFinalistDialog }
@@ -10,11 +11,11 @@ import ./finalist_menu { Editing, FinalistDialogs, FinalistMenu }
 import ./timeline { Axis, Legend, TurnRow }
 import ./timeline_rows { Row, Scale, line_rows, offer_rows, scale_for }
 
-pub view Line(shortlist: Shortlist, today: Date) {
+pub view Line(shortlist: Shortlist, today: Date, workdays: Workdays) {
   live moves =
     Server.finalists.move.pending.map(call => (call.args.finalist_id, call.args.ahead_of))
   live offers = offer_rows(shortlist.lineup, today)
-  live line = line_rows(with_moves(shortlist.lineup, @moves), today, shortlist.is_closed)
+  live line = line_rows(with_moves(shortlist.lineup, @moves), today, workdays, shortlist.is_closed)
   live scale = scale_for(@offers + @line, today)
   live has_turns = (@offers + @line).any(row => row.standing is not :idle)
   var is_adding = false

@@ -3,23 +3,30 @@ import calls
 import locale
 import time { Date }
 import ../../share/lineup { Finalist, Offer, Outcome }
+import ../../share/workdays { Workdays }
 import ../../src/offers
 import ../../src/shortlists { Shortlist }
 import ./advice { advice_for, leeway }
 import ./dates { full_date, short_date }
 import ./outcomes { confirm_outcome }
 
-pub view NextSteps(shortlist: Shortlist, today: Date) {
+pub view NextSteps(shortlist: Shortlist, today: Date, workdays: Workdays) {
   live lineup = shortlist.lineup
   live hired = @lineup.accepted().map(it => Text(it.profile.name))
 
   <div class="steps">
     if @lineup.free_openings() > 0 and @lineup.next_in_line() is some(finalist) {
-      <NextOffer shortlist={shortlist} finalist={finalist} today={today}/>
+      <NextOffer shortlist={shortlist} finalist={finalist} today={today} workdays={workdays}/>
     }
     for finalist in @lineup.finalists {
       if finalist.stage is :offered(offer) {
-        <LiveOffer shortlist={shortlist} finalist={finalist} offer={offer} today={today}/>
+        <LiveOffer
+          shortlist={shortlist}
+          finalist={finalist}
+          offer={offer}
+          today={today}
+          workdays={workdays}
+        />
       }
     }
     if @hired.size == @lineup.openings {
@@ -32,8 +39,8 @@ pub view NextSteps(shortlist: Shortlist, today: Date) {
   </div>
 }
 
-view NextOffer(shortlist: Shortlist, finalist: Finalist, today: Date) {
-  live advice = advice_for(shortlist.lineup, finalist, today)
+view NextOffer(shortlist: Shortlist, finalist: Finalist, today: Date, workdays: Workdays) {
+  live advice = advice_for(shortlist.lineup, finalist, today, workdays)
 
   <div class="card step">
     <small>"Next offer"</small>
@@ -47,7 +54,13 @@ view NextOffer(shortlist: Shortlist, finalist: Finalist, today: Date) {
   </div>
 }
 
-view LiveOffer(shortlist: Shortlist, finalist: Finalist, offer: Offer, today: Date) {
+view LiveOffer(
+  shortlist: Shortlist,
+  finalist: Finalist,
+  offer: Offer,
+  today: Date,
+  workdays: Workdays,
+) {
   live decision = calls.deciding_on(finalist)
   live name = finalist.profile.name
 
@@ -66,7 +79,7 @@ view LiveOffer(shortlist: Shortlist, finalist: Finalist, offer: Offer, today: Da
       </p>
     } else {
       <h2>"{@name} has until {full_date(offer.reply_by)}"</h2>
-      <p>{leeway(shortlist.lineup, finalist, offer, today)}</p>
+      <p>{leeway(shortlist.lineup, finalist, offer, today, workdays)}</p>
     }
     <div class="row">
       if shortlist.allowed.has(:log_offers) {

@@ -8,6 +8,7 @@ import widgets/toasts
 import ../../share/forecast { Backup }
 import ../../share/lineup { Finalist, Lineup, reply_date_refusal }
 import ../../share/reply_dates
+import ../../share/workdays { Workdays }
 import ../../src/calendar
 import ../../src/offers { Situation }
 import ../../src/shortlists { Shortlist }
@@ -21,6 +22,8 @@ import ./timeline_rows { line_rows, offer_rows, scale_for }
 view OfferScreen(id: Text, finalist_id: Text) at "/shortlists/{id}/offer/{finalist_id}" in Shell {
   live shortlist = await Server.shortlists.one(id)
   live today = await Server.calendar.today()
+  live saved_calendar = await Server.calendar.saved()
+  live workdays = Workdays(@saved_calendar)
 
   <title>"Offer for {@shortlist.job.title}"</title>
   <a class="back" href="/shortlists/{id}"><Icon name={icons.arrow_left}/>{@shortlist.job.title}</a>
@@ -30,17 +33,24 @@ view OfferScreen(id: Text, finalist_id: Text) at "/shortlists/{id}/offer/{finali
     } else if @shortlist.is_closed {
       <p class="alert warning" role="alert">"This shortlist has been closed."</p>
     } else {
-      <Planner key={finalist.id} shortlist={@shortlist} finalist={finalist} today={@today}/>
+      <Planner
+        key={finalist.id}
+        shortlist={@shortlist}
+        finalist={finalist}
+        today={@today}
+        workdays={@workdays}
+      />
     }
   } else {
     <p class="alert warning" role="alert">"That finalist is no longer on this shortlist."</p>
   }
 }
 
-view Planner(shortlist: Shortlist, finalist: Finalist, today: Date) {
+view Planner(shortlist: Shortlist, finalist: Finalist, today: Date, workdays: Workdays) {
   var reply_by: Date? = starting_date(finalist, today)
-  live advice = advice_for(shortlist.lineup, finalist, today)
-  live decision = calls.deciding_on(Situation { lineup: shortlist.lineup, today })
+  live advice = advice_for(shortlist.lineup, finalist, today, workdays)
+  live decision =
+    calls.deciding_on(Situation { lineup: shortlist.lineup, today, calendar: workdays.calendar })
   live supposed = if @reply_by is some(date) {
     reply_dates.with_offer(shortlist.lineup, finalist.id, date, today)
   } else {
@@ -60,6 +70,7 @@ view Planner(shortlist: Shortlist, finalist: Finalist, today: Date) {
       lineup={shortlist.lineup}
       finalist_id={finalist.id}
       today={today}
+      workdays={workdays}
       chosen={@reply_by}
       on.choose={@reply_by = value}
     />
@@ -71,7 +82,13 @@ view Planner(shortlist: Shortlist, finalist: Finalist, today: Date) {
         </small>
       }
       if @reply_by is some(date) {
-        <Consequences finalist={finalist} supposed={@supposed} reply_by={date} today={today}/>
+        <Consequences
+          finalist={finalist}
+          supposed={@supposed}
+          reply_by={date}
+          today={today}
+          workdays={workdays}
+        />
       }
       if shortlist.allowed.has(:log_offers) {
         <button class="primary" disabled={@supposed is none}>
@@ -82,7 +99,9 @@ view Planner(shortlist: Shortlist, finalist: Finalist, today: Date) {
       }
     </form>
   </div>
-  if @supposed is some(lineup) { <Preview lineup={lineup} today={today}/> }
+  if @supposed is some(lineup) {
+    <Preview lineup={lineup} today={today} workdays={workdays}/>
+  }
 }
 
 // A new offer starts from the days that its finalist needs, or else from a week.
@@ -94,10 +113,16 @@ fn starting_date(finalist: Finalist, today: Date) -> Date? {
   today.plus_days((finalist.timing?.days else 7) - 1)
 }
 
-view Consequences(finalist: Finalist, supposed: Lineup?, reply_by: Date, today: Date) {
+view Consequences(
+  finalist: Finalist,
+  supposed: Lineup?,
+  reply_by: Date,
+  today: Date,
+  workdays: Workdays,
+) {
   <div class="stack consequences" role="status">
     if supposed is some(lineup) {
-      <Cost backups={forecast.backups(lineup, today)}/>
+      <Cost backups={forecast.backups(lineup, today, workdays)}/>
       for caution in cautions(finalist, reply_by, today) { <p class="alert warning">{caution}</p> }
     } else if reply_date_refusal(reply_by, today) is some(reason) {
       <p class="alert danger">{reason}</p>
@@ -124,8 +149,8 @@ view Cost(backups: List<Backup>) {
   }
 }
 
-view Preview(lineup: Lineup, today: Date) {
-  live rows = offer_rows(lineup, today) + line_rows(lineup, today)
+view Preview(lineup: Lineup, today: Date, workdays: Workdays) {
+  live rows = offer_rows(lineup, today) + line_rows(lineup, today, workdays)
   live scale = scale_for(@rows, today)
 
   <section>

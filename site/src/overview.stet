@@ -4,6 +4,7 @@ import time { Date }
 import ../../share/due_dates { last_day_to_offer }
 import ../../share/forecast { Backup, loses_more }
 import ../../share/lineup { Lineup }
+import ../../share/workdays { Workdays }
 import ../../src/shortlists { Shortlist }
 
 pub data Summary {
@@ -23,10 +24,19 @@ pub data Summary {
 
 pub Summary is fields.Fields
 
-pub fn summarize(shortlist: Shortlist, today: Date) -> Summary {
+pub fn summarize(shortlist: Shortlist, today: Date, workdays: Workdays) -> Summary {
   lineup = shortlist.lineup
-  backups = if shortlist.is_closed { List<Backup>() } else { forecast.backups(lineup, today) }
-  step = if shortlist.is_closed { Step { text: "Closed" } } else { most_urgent(lineup, today) }
+  backups = if shortlist.is_closed {
+    List<Backup>()
+  } else {
+    forecast.backups(lineup, today, workdays)
+  }
+
+  step = if shortlist.is_closed {
+    Step { text: "Closed" }
+  } else {
+    most_urgent(lineup, today, workdays)
+  }
 
   Summary {
     id: shortlist.id,
@@ -46,13 +56,13 @@ pub fn summarize(shortlist: Shortlist, today: Date) -> Summary {
 
 data Step { text: Text, due: Date? = none }
 
-fn most_urgent(lineup: Lineup, today: Date) -> Step {
+fn most_urgent(lineup: Lineup, today: Date, workdays: Workdays) -> Step {
   // While an opening is free, something is due before any day by which waiting would lose a backup.
   claim every day: Date {
     if lineup.free_openings() > 0
         and day >= today
-        and forecast.backups(lineup, today) returns at_once
-        and forecast.backups(lineup, day) returns delayed
+        and forecast.backups(lineup, today, workdays) returns at_once
+        and forecast.backups(lineup, day, workdays) returns delayed
         and loses_more(at_once, delayed) {
       result.due is some(due) and due < day
     }
@@ -69,18 +79,19 @@ fn most_urgent(lineup: Lineup, today: Date) -> Step {
     Step { text: "{verb} {finalist.profile.name}'s reply", due: offer.reply_by }
   })
 
-  if lineup.free_openings() > 0 { steps.push(fill_free_opening(lineup, today)) }
+  if lineup.free_openings() > 0 { steps.push(fill_free_opening(lineup, today, workdays)) }
   steps.min_by(step => (step.due is none, step.due else today))
     else Step { text: "Filled, and ready to close" }
 }
 
-fn fill_free_opening(lineup: Lineup, today: Date) -> Step {
+fn fill_free_opening(lineup: Lineup, today: Date, workdays: Workdays) -> Step {
   next = lineup.next_in_line() else return Step { text: "Add finalists" }
   verb = if next.timing is none { "Record dates for" } else { "Make an offer to" }
-  due = if next.timing is some(timing) and timing.hear_by < today {
+  soonest_turn = workdays.first_from(today.day_number())
+  due = if next.timing is some(timing) and timing.hear_by.day_number() < soonest_turn {
     some(timing.hear_by)
   } else {
-    last_day_to_offer(lineup, today)
+    last_day_to_offer(lineup, today, workdays)
   }
 
   Step { text: "{verb} {next.profile.name}", due }

@@ -4,6 +4,7 @@ import time { Date }
 import ../../share/forecast { Backup }
 import ../../share/lineup { Lineup }
 import ../../share/reply_dates
+import ../../share/workdays { Workdays }
 import ./dates { full_date, short_date }
 
 const days_shown = 28
@@ -12,6 +13,7 @@ pub view ReplyCalendar(
   lineup: Lineup,
   finalist_id: Text,
   today: Date,
+  workdays: Workdays,
   chosen: Date?,
   on.choose: Date,
 ) {
@@ -21,7 +23,7 @@ pub view ReplyCalendar(
     }
     for offset in 0..days_shown {
       date = today.monday().plus_days(offset) else continue
-      backups = reply_dates.backups_if(lineup, finalist_id, date, today)
+      backups = reply_dates.backups_if(lineup, finalist_id, date, today, workdays)
       <Day date={date} backups={backups} is_chosen={date == chosen} on.choose={on.choose(date)}/>
     }
   </div>

@@ -4,6 +4,7 @@ import icons { Icon }
 import router
 import widgets/dialog
 import widgets/menus { Menu, MenuItem }
+import ../../share/workdays { Workdays }
 import ../../src/calendar
 import ../../src/history
 import ../../src/shortlists { Contents, Shortlist }
@@ -17,12 +18,16 @@ import ./settled { Settled }
 view ShortlistScreen(id: Text) at "/shortlists/{id}" in Shell {
   live shortlist = await Server.shortlists.one(id)
   live today = await Server.calendar.today()
+  live saved_calendar = await Server.calendar.saved()
   live entries = await Server.history.list(id)
+  live workdays = Workdays(@saved_calendar)
 
   <title>{@shortlist.job.title}</title>
   <Heading shortlist={@shortlist}/>
-  if not @shortlist.is_closed { <NextSteps shortlist={@shortlist} today={@today}/> }
-  <Line shortlist={@shortlist} today={@today}/>
+  if not @shortlist.is_closed {
+    <NextSteps shortlist={@shortlist} today={@today} workdays={@workdays}/>
+  }
+  <Line shortlist={@shortlist} today={@today} workdays={@workdays}/>
   <div class="columns">
     <Settled shortlist={@shortlist}/>
     <History id={id} newest={@entries}/>

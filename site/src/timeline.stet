@@ -47,7 +47,7 @@ pub view TurnRow(row: Row, scale: Scale, if_undated: view(), children: view()) {
     </div>
     if row.standing is not :idle { <Track row={row} scale={scale}/> }
     <div class="verdict">
-      <strong>{verdict_text(row.standing)}</strong>
+      <strong>{verdict_text(row)}</strong>
       if row.turn is some(turn) and row.standing != :backup(:unknown) {
         <small>{turn_dates(turn)}</small>
       }
@@ -108,14 +108,18 @@ table tone(standing: Standing) -> Literal {
   :backup(:unknown) or :idle    => "is-unknown"
 }
 
-fn verdict_text(standing: Standing) -> Text {
-  match standing {
+fn verdict_text(row: Row) -> Text {
+  match row.standing {
     :deciding => "Deciding"
     :overdue => "Reply overdue"
     :backup(:safe(0)) => "Safe, just in time"
-    :backup(:safe(spare)) => "Safe by {day_count(spare)}"
+    :backup(:safe(spare)) => "Safe by {day_count(spare, if spare == days_to_deadline(row) { :calendar } else { :working })}"
     :backup(:lost(late)) => "Lost by {day_count(late)}"
     :backup(:unknown) => "Can't tell yet"
     :idle => "Not needed"
   }
+}
+
+fn days_to_deadline(row: Row) -> Int? {
+  (try row.finalist.timing).hear_by.day_number() - (try row.turn).first
 }

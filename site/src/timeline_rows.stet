@@ -3,6 +3,7 @@ import time { Date }
 import ../../share/forecast { Verdict }
 import ../../share/lineup { Finalist, Lineup }
 import ../../share/turns { Turn }
+import ../../share/workdays { Workdays }
 
 // `idle` is for someone in line who has no opening to wait for.
 pub type Standing = deciding | overdue | backup(Verdict) | idle
@@ -19,8 +20,13 @@ pub fn offer_rows(lineup: Lineup, today: Date) -> List<Row> {
   })
 }
 
-pub fn line_rows(lineup: Lineup, today: Date, is_closed: Bool = false) -> List<Row> {
-  (line, backups) = (lineup.waiting(), forecast.backups(lineup, today))
+pub fn line_rows(
+  lineup: Lineup,
+  today: Date,
+  workdays: Workdays,
+  is_closed: Bool = false,
+) -> List<Row> {
+  (line, backups) = (lineup.waiting(), forecast.backups(lineup, today, workdays))
   List.filled_by(line.size, i => {
     row = Row { finalist: line[i], standing: :idle, place: i + 1 }
     if is_closed or backups.is_empty() { return row }
