@@ -2,8 +2,8 @@
 part proofs/delays
 
 import time { Date }
-import ./lineup { Finalist, Lineup }
-import ./turns { Turn }
+import ./lineup { Days, Finalist, Lineup }
+import ./turns { Length, Turn }
 import ./workdays { Workdays, worked }
 
 // `unknown` means that their dates are missing, or those of someone ahead of them.
@@ -36,7 +36,7 @@ pub fn backups(lineup: Lineup, today: Date, workdays: Workdays) -> List<Backup> 
   // Everyone gets all their days, and is called lost just when their turn begins too late.
   claim every backup in result {
     if backup.finalist.timing is some(timing) {
-      backup.turn.last - backup.turn.first + 1 == timing.days
+      backup.turn.lasts(timing.days, timing.kind, workdays.calendar)
         and (backup.verdict is :lost(_)) == (backup.turn.first > timing.hear_by.day_number())
     }
   }
@@ -82,13 +82,18 @@ pub fn backups(lineup: Lineup, today: Date, workdays: Workdays) -> List<Backup> 
 
   // Someone with no dates needs at least a day, so whoever is lost even then is certainly lost.
   line = lineup.waiting()
-  laid_out = turns.lay_out(free_from, line.map(it => Int(it.timing?.days else 1)), workdays)
+  laid_out = turns.lay_out(free_from, line.map(it => days_needed(it, if_undated: 1)), workdays)
   first_undated = line.find_where(it => it.timing is none) else line.size
   List.filled_by(line.size, i => Backup {
     finalist: line[i],
     turn: laid_out[i],
     verdict: judge(line[i], laid_out[i], workdays, is_certain: i < first_undated),
   })
+}
+
+pub fn days_needed(finalist: Finalist, if_undated: Days) -> Length {
+  timing = finalist.timing else return Length { days: if_undated, kind: :calendar }
+  Length { days: timing.days, kind: timing.kind }
 }
 
 // An opening that has been accepted never comes free, so it's left out.

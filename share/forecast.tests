@@ -1,4 +1,5 @@
-import ./lineup { Stage, finalist, lineup_of, march, offered_until }
+import ./calendars { DayKind }
+import ./lineup { Stage, Timing, finalist, lineup_of, march, offered_until }
 import ./workdays { CalendarSketch, every_day, five_day_week, is_day_off }
 
 // Gives the day in March on which each turn begins, and its verdict.
@@ -63,11 +64,24 @@ test "a turn waits for a working day, and only the days to spare skip days off" 
   expect outlook(line, workdays: five_day_week([8])) == [(9, :safe(4)), (15, :lost(3))]
 }
 
+test "two openings that come free over a weekend are both offered on Monday" {
+  line: List<Finalist> = [
+    finalist("Ada", stage: offered_until(5)),
+    finalist("Ben", stage: offered_until(6)),
+    finalist("Cleo", hear_by: 8, days: 2, kind: :working),
+    finalist("Dan", hear_by: 8, days: 5),
+    finalist("Eve", hear_by: 9, days: 1),
+  ]
+
+  expect outlook(line, openings: 2, workdays: five_day_week())
+    == [(8, :safe(0)), (8, :safe(0)), (10, :lost(1))]
+}
+
 // ## Against a plain model
 
 pub type Small = Int where 1 <= it <= 9
 pub type Kind = waiting | also_waiting | undated | offered | accepted | declined
-pub data Sketch { kind: Kind, hear_by: Small, days: Small, reply_by: Small }
+pub data Sketch { kind: Kind, hear_by: Small, days: Small, day_kind: DayKind, reply_by: Small }
 
 pub fn lineup_from(sketches: [Sketch], spare_openings: Int) -> Lineup {
   var finalists = List<Finalist>()
@@ -79,11 +93,28 @@ pub fn lineup_from(sketches: [Sketch], spare_openings: Int) -> Lineup {
       :declined => :declined
     }
 
-    dated = finalist("{i}", hear_by: sketch.hear_by + 2 * i, days: sketch.days, stage: stage)
+    dated = finalist(
+      "{i}",
+      hear_by: sketch.hear_by + 2 * i,
+      days: sketch.days,
+      stage: stage,
+      kind: sketch.day_kind,
+    )
     finalists.push(if sketch.kind is :undated { Finalist { ..dated, timing: none } } else { dated })
   }
 
   lineup_of(finalists, max(1, finalists.count(it => it.holds_opening()) + spare_openings))
+}
+
+// `first` is a working day in March.
+pub fn runs_out(timing: Timing, first: Int, workdays: Workdays) -> Date {
+  var last = first
+  for _ in 1..timing.days {
+    last += 1
+    while timing.kind is :working and is_day_off(workdays, march(last)) { last += 1 }
+  }
+
+  march(last)
 }
 
 // Lives through the days one at a time, and makes an offer whenever there's room for one.
@@ -108,7 +139,7 @@ pub fn live_through(lineup: Lineup, today: Int, workdays: Workdays) -> List<(Int
       continue
     }
 
-    reply_dates.push(march(day + timing.days - 1))
+    reply_dates.push(runs_out(timing, day, workdays))
     late = march(day).day_number() - timing.hear_by.day_number()
     spare = march(day + 1).through(timing.hear_by).count(it => not is_day_off(workdays, it))
     seen.push(

@@ -6,6 +6,7 @@ import calls
 import json { Json }
 import time { Date }
 import unicode
+import ./calendars { DayKind }
 
 pub const max_finalists = 30
 
@@ -19,9 +20,9 @@ pub type FinalistName = Text
 
 pub data Profile { name: FinalistName, note: Note = "" }
 
-// A finalist has to have an offer by the end of `hear_by`. They then need `days` to decide, which
-// include the day of the offer.
-pub data Timing { hear_by: Date, days: Days }
+// A finalist has to have an offer by the end of `hear_by`. They then need `days` of that `kind` to
+// decide, counting from the day of the offer.
+pub data Timing { hear_by: Date, days: Days, kind: DayKind = :calendar }
 
 // The finalist may answer until the end of `reply_by`.
 pub data Offer { made_on: Date, reply_by: Date }

@@ -5,11 +5,19 @@ pub fn march(day: Int) -> Date {
   Date.of(2027, 3, 1)?.plus_days(day - 1) else panic("that day is out of range")
 }
 
-pub fn timing(hear_by: Int, days: Days) -> Timing { Timing { hear_by: march(hear_by), days } }
+pub fn timing(hear_by: Int, days: Days, kind: DayKind = :calendar) -> Timing {
+  Timing { hear_by: march(hear_by), days, kind }
+}
 
 // A finalist whose id is their name.
-pub fn finalist(name: Str, hear_by: Int = 20, days: Days = 3, stage: Stage = :waiting) -> Finalist {
-  Finalist { id: name, profile: Profile { name }, timing: timing(hear_by, days), stage }
+pub fn finalist(
+  name: Str,
+  hear_by: Int = 20,
+  days: Days = 3,
+  stage: Stage = :waiting,
+  kind: DayKind = :calendar,
+) -> Finalist {
+  Finalist { id: name, profile: Profile { name }, timing: timing(hear_by, days, kind), stage }
 }
 
 pub fn offered_until(day: Int) -> Stage {
@@ -238,6 +246,7 @@ test "an older lineup still opens, and only the answers that are logged since ca
   saved = codec.from_hex(saved_before_undo.join("")) else panic("that's hex")
   var lineup = bytes.try_decode<Lineup>(saved) else panic("it should still open")
   expect lineup.finalists.map(it => it.stage) == [:declined, :accepted, offered_until(5)]
+  expect lineup.finalists.all(it => it.timing?.kind == :calendar)
   expect lineup.undo("Ada") fails e and e.message.contains("no answer")
   lineup.log("Ben", :gone)
   lineup.undo("Ben")

@@ -1,7 +1,9 @@
 import ./workdays { every_day }
 
 fn spans(free_from: [Int], lengths: [Int]) -> Text {
-  lay_out(free_from, lengths, every_day()).map(turn => "{turn.first}-{turn.last}").join(" ")
+  lay_out(free_from, lengths.map(days => Length { days, kind: :calendar }), every_day())
+    .map(turn => "{turn.first}-{turn.last}")
+    .join(" ")
 }
 
 expect spans([1], []) == ""

@@ -2,7 +2,7 @@
 import calls { Edit, ExportCall, Seen }
 import test_tabs { BrowserTab }
 import server/scenarios { TestClient }
-import ../share/calendars { Calendar }
+import ../share/calendars { Calendar, DayKind }
 import ../share/lineup { Days, Finalist, Outcome, Profile, Timing, march, timing }
 import ./calendar
 import ./finalists
@@ -35,8 +35,8 @@ pub fn team_with_finalists(openings: Int = 1) -> Team {
 }
 
 // `hear_by` is a day in March.
-pub fn Team.add(self, name: Str, hear_by: Int, days: Days) {
-  @rita.send(Server.finalists.add(@id, Profile { name }, timing(hear_by, days)))
+pub fn Team.add(self, name: Str, hear_by: Int, days: Days, kind: DayKind = :calendar) {
+  @rita.send(Server.finalists.add(@id, Profile { name }, timing(hear_by, days, kind)))
 }
 
 pub fn Team.finalist(self, name: Str) -> Finalist {

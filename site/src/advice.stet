@@ -14,7 +14,12 @@ pub fn advice_for(lineup: Lineup, finalist: Finalist, today: Date, workdays: Wor
   at_best = backups_at_best(lineup, finalist.id, today, workdays)
   limit = reply_dates.limit(lineup, finalist.id, today, workdays)
   chance = chances.find(lineup, finalist, today, workdays)
-  sentences = if limit is some(found) { about_limit(found, finalist, today) } else { List<Text>() }
+  sentences = if limit is some(found) {
+    about_limit(found, finalist, today, workdays)
+  } else {
+    List<Text>()
+  }
+
   Advice {
     headline: headline(finalist.profile.name, limit, at_best, chance),
     detail: (sentences + about_backups(finalist.profile.name, at_best, chance)).join(" "),
@@ -55,12 +60,12 @@ fn last_date_text(date: Date, may_be_sooner: Bool) -> Text {
   "{full_date(date)}{if may_be_sooner { " at most" } else { "" }}"
 }
 
-fn about_limit(limit: Limit, finalist: Finalist, today: Date) -> List<Text> {
+fn about_limit(limit: Limit, finalist: Finalist, today: Date, workdays: Workdays) -> List<Text> {
   cost: Text = "Any later, and you'd lose {locale.list(limit.first_lost)}."
   (some(timing), :waiting) = (finalist.timing, finalist.stage) else return [cost]
-  days = days_from(today, limit.last_safe)
+  days = days_from(today, limit.last_safe, timing.kind, workdays)
   joiner = if days < timing.days { "but" } else { "and" }
-  ["That's {day_count(days)}, {joiner} they need {timing.days}.", cost]
+  ["That's {day_count(days, timing.kind)}, {joiner} they need {timing.days}.", cost]
 }
 
 fn about_backups(name: Str, at_best: [Backup], chance: Chance?) -> List<Text> {
@@ -117,12 +122,13 @@ fn compare_with_limit(reply_by: Date, limit: Limit, at_best: [Backup]) -> Text {
 }
 
 // What a reply date would cost the finalist who is given it.
-pub fn cautions(finalist: Finalist, reply_by: Date, today: Date) -> List<Text> {
+pub fn cautions(finalist: Finalist, reply_by: Date, today: Date, workdays: Workdays) -> List<Text> {
   (name, timing) = (finalist.profile.name, finalist.timing else return [])
   var sentences = List<Text>()
-  days = days_from(if finalist.stage is :offered(offer) { offer.made_on } else { today }, reply_by)
+  made_on = if finalist.stage is :offered(offer) { offer.made_on } else { today }
+  days = days_from(made_on, reply_by, timing.kind, workdays)
   if days < timing.days {
-    sentences.push("This gives {name} {day_count(days)}, but they need {timing.days}.")
+    sentences.push("This gives {name} {day_count(days, timing.kind)}, but they need {timing.days}.")
   }
 
   if finalist.stage is :waiting and timing.hear_by < today {

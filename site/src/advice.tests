@@ -1,7 +1,7 @@
 import messages
-import ../../share/forecast { Sketch, Small, lineup_from, live_through }
-import ../../share/lineup { march }
-import ../../share/workdays { CalendarSketch, every_day, is_day_off }
+import ../../share/forecast { Sketch, Small, lineup_from, live_through, runs_out }
+import ../../share/lineup { finalist, lineup_of, march }
+import ../../share/workdays { CalendarSketch, every_day, five_day_week, is_day_off }
 
 with Intl = messages.English {}
 
@@ -42,6 +42,18 @@ test "the last safe date is given as \"at most\" just when someone's fate is unk
   }
 }
 
+test "the advice and the warnings count a finalist's own kind of day" {
+  (ada, workdays) = (finalist("Ada", hear_by: 3, days: 6, kind: :working), five_day_week())
+  advice =
+    advice_for(lineup_of([ada, finalist("Ben", hear_by: 8, days: 2)]), ada, march(1), workdays)
+  expect advice.headline == "Ada can have until Sun, Mar 7"
+  expect advice.detail == "That's 5 working days, but they need 6. Any later, and you'd lose Ben."
+  expect cautions(ada, march(7), march(1), workdays)
+    == ["This gives Ada 5 working days, but they need 6."]
+  expect cautions(ada, march(8), march(1), workdays).is_empty()
+  expect cautions(finalist("Ada", days: 6), march(6), march(1), workdays).is_empty()
+}
+
 // ## Against what would really happen
 
 // Lives through the days as if `holder` had until `reply_by`, and names those in line who would get
@@ -66,7 +78,7 @@ fn reached_if(
     }
 
     if person.timing is some(timing) and timing.hear_by < march(day) { continue }
-    held_until.push(march(day + (person.timing?.days else 1) - 1))
+    held_until.push(person.timing.map(it => runs_out(it, day, workdays)) else march(day))
     reached.push(person.profile.name)
   }
 

@@ -3,6 +3,7 @@ import locale
 import time { Date }
 import ../../share/calendars { DayKind }
 import ../../share/turns { Turn }
+import ../../share/workdays { Workdays }
 
 // As in "Mar 6".
 pub fn short_date(date: Date) -> Text { locale.date(date, :month_and_day) }
@@ -23,6 +24,6 @@ pub fn day_count(days: Int, kind: DayKind = :calendar) -> Text {
 }
 
 // Counts both ends, as a turn does.
-pub fn days_from(first: Date, through: Date) -> Int {
-  through.day_number() - first.day_number() + 1
+pub fn days_from(first: Date, through: Date, kind: DayKind, workdays: Workdays) -> Int {
+  Turn { first: first.day_number(), last: through.day_number() }.days(kind, workdays)
 }

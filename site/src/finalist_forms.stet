@@ -3,13 +3,14 @@ import calls { Seen }
 import editing { Draft }
 import time { Date }
 import widgets/dialog { Dialog }
+import ../../share/calendars { DayKind }
 import ../../share/lineup { Days, Finalist, Profile, Timing }
 import ../../src/finalists
 import ./layout { Field, FormButtons }
 
 pub view AddFinalistDialog(id: Text, may_record_dates: Bool, on.close) {
-  fn add(profile: Profile, hear_by: Date?, days: Days?) {
-    await Server.finalists.add(id, profile, timing_from(hear_by, days))
+  fn add(profile: Profile, hear_by: Date?, days: Days?, kind: DayKind = :calendar) {
+    await Server.finalists.add(id, profile, timing_from(hear_by, days, kind))
   }
 
   <Dialog aria-label="Add a finalist" on.close={on.close()}>
@@ -29,17 +30,24 @@ pub view AddFinalistDialog(id: Text, may_record_dates: Bool, on.close) {
           <Field label="Days to decide" name="days" type="number"/>
         </div>
         <small class="muted">"If you haven't asked them yet, leave both blank."</small>
+        <label>"Count them as" <select name="kind" value="calendar"><KindOptions/></select></label>
       }
       <FormButtons save="Add to the line" on.cancel={on.close()}/>
     </form>
   </Dialog>
 }
 
-fn timing_from(hear_by: Date?, days: Days?) -> Timing? {
+view KindOptions() {
+  <option value="calendar">"Calendar days"</option>
+  <option value="working">"Working days"</option>
+}
+
+fn timing_from(hear_by: Date?, days: Days?, kind: DayKind) -> Timing? {
   if hear_by is none and days is none { return none }
   Timing {
     hear_by: hear_by else fail calls.invalid("Enter the date too.", field: "hear_by"),
     days: days else fail calls.invalid("Enter their days too.", field: "days"),
+    kind,
   }
 }
 
@@ -113,7 +121,8 @@ pub view DatesDialog(id: Text, finalist: Finalist, on.close) {
         />
         <Field label="Days to decide" type="number" value={edit @draft.days} required/>
       </div>
-      <small class="muted">"Count the day of the offer, and any weekend."</small>
+      <label>"Count them as" <select value={edit @draft.kind}><KindOptions/></select></label>
+      <small class="muted">"Count the day of the offer. Working days skip our days off."</small>
       <FormButtons save="Save" on.cancel={on.close()}/>
     </form>
   </Dialog>

@@ -74,7 +74,7 @@ fn describe_job(job: JobSummary) -> Text {
 }
 
 fn describe_timing(timing: Timing) -> Text {
-  "must hear by {short_date(timing.hear_by)} and needs {day_count(timing.days)}"
+  "must hear by {short_date(timing.hear_by)} and needs {day_count(timing.days, timing.kind)}"
 }
 
 fn describe_offer(offer: OfferSummary) -> Text {

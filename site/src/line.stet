@@ -16,7 +16,7 @@ pub view Line(shortlist: Shortlist, today: Date, workdays: Workdays) {
     Server.finalists.move.pending.map(call => (call.args.finalist_id, call.args.ahead_of))
   live offers = offer_rows(shortlist.lineup, today)
   live line = line_rows(with_moves(shortlist.lineup, @moves), today, workdays, shortlist.is_closed)
-  live scale = scale_for(@offers + @line, today)
+  live scale = scale_for(@offers + @line, today, workdays)
   live has_turns = (@offers + @line).any(row => row.standing is not :idle)
   var is_adding = false
   var editing: Editing? = none

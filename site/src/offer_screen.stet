@@ -6,8 +6,9 @@ import router
 import time { Date }
 import widgets/toasts
 import ../../share/forecast { Backup }
-import ../../share/lineup { Finalist, Lineup, reply_date_refusal }
+import ../../share/lineup { Finalist, Lineup, max_reply_days, reply_date_refusal }
 import ../../share/reply_dates
+import ../../share/turns { Turn }
 import ../../share/workdays { Workdays }
 import ../../src/calendar
 import ../../src/offers { Situation }
@@ -47,7 +48,7 @@ view OfferScreen(id: Text, finalist_id: Text) at "/shortlists/{id}/offer/{finali
 }
 
 view Planner(shortlist: Shortlist, finalist: Finalist, today: Date, workdays: Workdays) {
-  var reply_by: Date? = starting_date(finalist, today)
+  var reply_by: Date? = starting_date(finalist, today, workdays)
   live advice = advice_for(shortlist.lineup, finalist, today, workdays)
   live decision =
     calls.deciding_on(Situation { lineup: shortlist.lineup, today, calendar: workdays.calendar })
@@ -105,12 +106,13 @@ view Planner(shortlist: Shortlist, finalist: Finalist, today: Date, workdays: Wo
 }
 
 // A new offer starts from the days that its finalist needs, or else from a week.
-fn starting_date(finalist: Finalist, today: Date) -> Date? {
+fn starting_date(finalist: Finalist, today: Date, workdays: Workdays) -> Date? {
   if finalist.stage is :offered(offer) {
     return if offer.reply_by < today { today } else { offer.reply_by }
   }
 
-  today.plus_days((finalist.timing?.days else 7) - 1)
+  turn = Turn.starting(today.day_number(), forecast.days_needed(finalist, if_undated: 7), workdays)
+  today.plus_days(min(turn.last - turn.first, max_reply_days))
 }
 
 view Consequences(
@@ -123,7 +125,9 @@ view Consequences(
   <div class="stack consequences" role="status">
     if supposed is some(lineup) {
       <Cost backups={forecast.backups(lineup, today, workdays)}/>
-      for caution in cautions(finalist, reply_by, today) { <p class="alert warning">{caution}</p> }
+      for caution in cautions(finalist, reply_by, today, workdays) {
+        <p class="alert warning">{caution}</p>
+      }
     } else if reply_date_refusal(reply_by, today) is some(reason) {
       <p class="alert danger">{reason}</p>
     }
@@ -151,7 +155,7 @@ view Cost(backups: List<Backup>) {
 
 view Preview(lineup: Lineup, today: Date, workdays: Workdays) {
   live rows = offer_rows(lineup, today) + line_rows(lineup, today, workdays)
-  live scale = scale_for(@rows, today)
+  live scale = scale_for(@rows, today, workdays)
 
   <section>
     <h2>"If everyone takes all their days"</h2>

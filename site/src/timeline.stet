@@ -1,6 +1,7 @@
 // Draws the finalists' turns end to end, each with a flag at its finalist's deadline.
 import icons { Icon }
 import time { Date }
+import ../../share/turns { Turn }
 import ./dates { day_count, short_date, turn_dates }
 import ./timeline_rows { Row, Scale, Standing }
 
@@ -35,7 +36,7 @@ pub view TurnRow(row: Row, scale: Scale, if_undated: view(), children: view()) {
       <small class="timing">
         if row.finalist.timing is some(timing) {
           if row.place is not none { "Hear by {short_date(timing.hear_by)} · " }
-          "Needs {day_count(timing.days)}"
+          "Needs {day_count(timing.days, timing.kind)}"
         } else {
           "No dates yet"
           if_undated()
@@ -73,13 +74,18 @@ view Track(row: Row, scale: Scale) {
         class.runs-on={last > scale.days}
         style.grid-column="{first} / {min(last, scale.days) + 1}"
       >
-        if row.standing == :backup(:unknown) { "?" } else { "{last - first + 1}d" }
+        if row.standing == :backup(:unknown) { "?" } else { {bar_label(turn, row, scale)} }
       </span>
     }
     if row.finalist.timing is some(timing) and row.place is not none {
       <Deadline hear_by={timing.hear_by} scale={scale}/>
     }
   </div>
+}
+
+fn bar_label(turn: Turn, row: Row, scale: Scale) -> Text {
+  kind = row.finalist.timing?.kind else :calendar
+  "{turn.days(kind, scale.workdays)}{if kind is :working { "wd" } else { "d" }}"
 }
 
 // The flag stands at the end of its day, so a turn is in time if it begins anywhere before it.

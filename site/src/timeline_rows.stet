@@ -35,7 +35,7 @@ pub fn line_rows(
 }
 
 // A timeline has a column for each of `days` days, of which `first` is today's day number.
-pub data Scale { first: Int, days: Int }
+pub data Scale { first: Int, days: Int, workdays: Workdays }
 
 // Columns count from 1, as a CSS grid's do.
 pub fn Scale.column(self, day: Int) -> Int { day - @first + 1 }
@@ -46,10 +46,10 @@ pub fn Scale.dates(self) -> List<Date> {
 
 // The scale grows by whole weeks, so that it seldom jumps while someone tries out reply dates. A
 // distant deadline is left off the end, since it would squeeze the turns.
-pub fn scale_for(rows: [Row], today: Date) -> Scale {
+pub fn scale_for(rows: [Row], today: Date, workdays: Workdays) -> Scale {
   first = today.day_number()
   last_turn = rows.filter_map(row => row.turn?.last).max() else first
   deadlines = rows.filter_map(row => row.finalist.timing.map(it => Int(it.hear_by.day_number())))
   last = max(last_turn, deadlines.filter(day => day <= last_turn + 14).max() else first)
-  Scale { first, days: 7 * (last - first + 2).ceil_div(7).clamp(2, 18) }
+  Scale { first, days: 7 * (last - first + 2).ceil_div(7).clamp(2, 18), workdays }
 }

@@ -60,6 +60,32 @@ test "a manager adds a finalist once though the reply is lost, and a recruiter d
   })
 }
 
+test "a recruiter records working days in either form, and the row and the history say so" {
+  play(() => {
+    team = new_team()
+    tab = team.open(team.rita)
+    tab.click("Add finalist")
+    tab.type("Name", "Ada")
+    tab.type("Must hear back by", "2027-03-05")
+    tab.type("Days to decide", "3")
+    tab.type("Count them as", "working")
+    tab.click("Add to the line")
+    expect tab.texts(css(".timing, .bar")) == ["Hear by Mar 5 · Needs 3 working days", "3wd"]
+
+    for kind in ["calendar", "working"] {
+      for label in ["More for Ada", "Record dates"] { tab.click(label) }
+      tab.type("Count them as", kind)
+      tab.click("Save")
+    }
+
+    expect tab.texts(css(".history p"))[..3] == [
+      "Rita recorded that Ada must hear by Mar 5 and needs 3 working days.",
+      "Rita recorded that Ada must hear by Mar 5 and needs 3 days.",
+      "Rita added Ada, who must hear by Mar 5 and needs 3 working days.",
+    ]
+  })
+}
+
 test "a manager writes a note on one finalist, and removes another" {
   play(() => {
     team = team_with_finalists()
