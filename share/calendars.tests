@@ -27,3 +27,16 @@ test "a calendar is saved in order, however it was entered" {
   entered = Calendar { weekdays: [5, 1, 4, 1, 3, 2], holidays: [holiday(400), holiday(8)] }
   expect in_force(none).revised(entered, march(1)) == monday_to_friday([8, 400])
 }
+
+// A browser could send anything.
+fn is_readable(weekdays: Str, holidays: Int = 0, name: Str = "Day") -> Bool {
+  listed = List.filled_by(holidays, i => "\{\"date\":\"{march(i + 1)}\",\"name\":\"{name}\"}")
+  json.try_decode<Calendar>("\{\"weekdays\":{weekdays},\"holidays\":[{listed.join(",")}]}")
+    is not none
+}
+
+test "a calendar isn't read if it has no weekday, a 201st holiday or one with no name" {
+  expect is_readable("[7]") and not is_readable(each("[]", "[0]", "[8]"))
+  expect is_readable("[1]", holidays: 200) and not is_readable("[1]", holidays: 201)
+  expect not is_readable("[1]", holidays: 1, name: " ")
+}

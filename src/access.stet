@@ -66,6 +66,13 @@ pub fn check_may_start(user: User) {
   }
 }
 
+// This covers asking whom a change would lose, too.
+pub fn check_may_change_calendar(user: User) {
+  if not is_recruiter(user) {
+    fail calls.forbidden("Only a recruiter can change the working days.")
+  }
+}
+
 // Returns none if the user may not see this shortlist.
 pub fn visible(user: User, stored: Private<Shortlist>) -> Shortlist? {
   claim (result is not none) == (user.role >= Role.recruiter.rank() or stored.owner == user.id)

@@ -2,8 +2,10 @@ import calls { Edit, Seen }
 import server/access_test { Customer }
 import server/scenarios { TestClient, anonymous }
 import server/two_worlds
+import ../share/calendars { in_force, monday_to_friday }
 import ../share/lineup { Profile, timing }
 import ./account { joined, signed_in }
+import ./calendar { Effect }
 import ./finalists
 import ./main { play }
 import ./people { invited }
@@ -16,6 +18,7 @@ test "each route keeps users apart" with scenarios {
   set_time_limit(5m)
   access_test.run(play, set_up_users, [
     :shared("/_calls/account/join"),
+    :shared("/_calls/calendar/saved"),
     :shared("/_calls/reset/*"),
   ])
 }
@@ -66,6 +69,26 @@ test "another hiring manager can't tell whether a shortlist has been closed" wit
   })
 }
 
+test "a new calendar doesn't tell a hiring manager whether it cost anyone else a backup"
+    with scenarios {
+  set_time_limit(5m)
+  two_worlds.run(play, worlds => {
+    (team, (omar, manager_id)) = (new_team(), invited("Omar"))
+    id = team.rita.send(Server.shortlists.start(Job { title: "Writer", manager_id }))
+    Team { ..team, id }.add("Wim", hear_by: 1, days: 2)
+    ada = Profile { name: "Ada" }
+    _ = worlds.secretly_either(
+      owner: team.rita,
+      outsiders: [omar],
+      () => team.rita.post_call(Server.finalists.add(team.id, ada, timing(1, 2))),
+      () => team.rita.post_call(Server.finalists.add(team.id, ada, timing(9, 2))),
+    )
+
+    team.work_monday_to_friday([1])
+    try_to_edit(omar, team.id)
+  })
+}
+
 // two_worlds can't make up valid arguments for these by itself.
 fn try_to_edit(outsider: TestClient, id: Str) {
   job = Job { title: "Designer", manager_id: "someone" }
@@ -73,6 +96,9 @@ fn try_to_edit(outsider: TestClient, id: Str) {
   _ = outsider.post_call(Server.finalists.add(id, Profile { name: "Ada" }, none))
   dates = Edit.of(none, some(timing(9, 3)))
   _ = outsider.post_call(Server.finalists.record_dates(id, "1", Seen.of(Text("Ada")), dates))
+  weekdays = Edit.of(in_force(none), monday_to_friday())
+  _ = outsider.post_call(Server.calendar.preview(monday_to_friday()))
+  _ = outsider.post_call(Server.calendar.save(Seen.of(List<Effect>()), weekdays))
 }
 
 // List what a lower role may use after `except`, so that a route that's added later is refused too.
@@ -95,6 +121,8 @@ fn set_up_users(name: Str) -> Customer {
     staff_only: [
       "/_calls/people/*",
       "/_calls/offers/*",
+      "/_calls/calendar/preview",
+      "/_calls/calendar/save",
       "/_calls/finalists/record_dates",
       "/_calls/shortlists/start",
       "/_calls/shortlists/edit_job",
@@ -116,6 +144,7 @@ fn go_through_a_search(name: Str, manager_id: Str, manager: TestClient, recruite
   spare = Team { ..team, id: recruiter.send(Server.shortlists.start(job)) }
   _ = recruiter.send(Server.shortlists.edit_job(id, Edit.of(job, Job { ..job, openings: 2 })))
 
+  team.work_monday_to_friday([29, 30])
   for first_name in ["Ada", "Ben"] { team.add("{first_name} {name}", hear_by: 9, days: 3) }
   manager.send(Server.finalists.add(id, Profile { name: "Cleo {name}" }, none))
   ben = team.finalist("Ben {name}")

@@ -1,11 +1,86 @@
 // Today's date and the working days. They come from the server, so that everyone sees the same
 // backups as safe.
+import calls { Edit, Seen }
 import time { Date }
-import server/backend { Now, ServerZone, User }
-import ../share/calendars { Calendar }
-import ./state { State }
+import server/backend { Now, ServerZone, Tx, User }
+import ../share/calendars { Calendar, in_force }
+import ../share/forecast { backups, names_newly_lost }
+import ../share/workdays { Workdays }
+import ./access { Opened }
+import ./events { Losses }
+import ./history
+import ./state { State, our_calendar }
 
 export query today(_: User, now: Now, zone: ServerZone) -> Date { zone.to_local(now).date }
 
 // Gives none until a recruiter has set it.
 export query saved(_: User, db: State) -> Calendar? { db.saved_calendar() }
+
+// What a new calendar would do to the shortlist that has this id.
+pub data Effect { key id: Text, title: Text, losses: Losses }
+
+// allow(mass-assignment): a recruiter sets the whole calendar.
+export query preview(
+  user: User,
+  db: State,
+  now: Now,
+  zone: ServerZone,
+  proposed: Calendar,
+) -> List<Effect> {
+  access.check_may_change_calendar(user)
+  date = zone.to_local(now).date
+  effects_of(in_force(db.saved_calendar()).revised(proposed, date), db, user, date)
+}
+
+fn effects_of(calendar: Calendar, db: State, user: User, date: Date) -> List<Effect> {
+  (before, after) = (Workdays(db.saved_calendar()), Workdays(calendar))
+  access.all_visible(db, user).filter_map(opened => effect_on(opened, date, before, after))
+}
+
+// Returns none if the shortlist is closed, or would lose just those whom it loses now.
+fn effect_on(opened: Opened, date: Date, before: Workdays, after: Workdays) -> Effect? {
+  if opened.shortlist.is_closed { return none }
+  lineup = opened.shortlist.lineup
+  (was, would_be) = (backups(lineup, date, before), backups(lineup, date, after))
+  losses = Losses {
+    newly_lost: names_newly_lost(was, would_be),
+    no_longer_lost: names_newly_lost(would_be, was),
+  }
+
+  if losses.newly_lost.is_empty() and losses.no_longer_lost.is_empty() { return none }
+  Effect { id: opened.id, title: opened.shortlist.title, losses }
+}
+
+// `seen` is the preview that the recruiter was shown.
+// allow(mass-assignment): a recruiter sets the whole calendar.
+export mutation save(
+  user: User,
+  edit db: State,
+  edit tx: Tx,
+  zone: ServerZone,
+  seen: Seen<List<Effect>>,
+  change: Edit<Calendar>,
+) -> Calendar {
+  // No deadline or reply date moves, and nor does anything else on a shortlist.
+  claim identical(db.shortlists, (old db).shortlists)
+
+  access.check_may_change_calendar(user)
+  (date, current) = (zone.to_local(tx.now).date, in_force(db.saved_calendar()))
+  calendar = current.revised(change.over(current), date)
+  effects = effects_of(calendar, db, user, date)
+  seen.check_unchanged(
+    effects,
+    "Nothing was saved, since the list of who would be lost has changed. Check it again.",
+  )
+
+  db.calendars.put(our_calendar, calendar)
+
+  // Ids count upward, so if each entry had its own, the gaps would tell a hiring manager how many
+  // other shortlists got one.
+  entry_id = tx.new_id()
+  for effect in effects {
+    history.record(edit db, tx, effect.id, entry_id, :calendar_changed(effect.losses))
+  }
+
+  calendar
+}

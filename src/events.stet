@@ -17,8 +17,12 @@ pub type Event =
   | undone(name: Text, answer: Stage, restored: Stage)
   | closed
   | reopened
+  | calendar_changed(Losses)
 
 pub data JobSummary { title: Text, openings: Int, manager_name: Text }
 
 // `lost` names the backups who stood to be lost when the reply date was saved.
 pub data OfferSummary { name: Text, reply_by: Date, lost: List<Text> }
+
+// The backups on one shortlist whom a new calendar loses, and those whom only the old one did.
+pub data Losses { newly_lost: List<Text>, no_longer_lost: List<Text> }

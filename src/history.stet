@@ -23,8 +23,14 @@ pub fn save(edit db: State, edit tx: Tx, opened: Opened, event: Event) {
   }
 
   db.shortlists.put(opened.id, Private(opened.manager_id, opened.shortlist))
+  entry_id = tx.new_id()
+  record(edit db, tx, opened.id, entry_id, event)
+}
+
+// Adds an entry to the history of the shortlist that has this id.
+pub fn record(edit db: State, tx: Tx, id: Str, entry_id: Str, event: Event) {
   entry = state.Entry { at: tx.now, author_id: tx.user_id, event }
-  db.history.insert((opened.id, tx.new_id()), Private(opened.id, entry))
+  db.history.insert((id, entry_id), Private(id, entry))
 }
 
 pub data Entry { key id: Text, at: Moment, author: Text, event: Event }

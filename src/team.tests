@@ -2,7 +2,7 @@
 import calls { Edit, ExportCall, Seen }
 import test_tabs { BrowserTab }
 import server/scenarios { TestClient }
-import ../share/calendars { Calendar, DayKind }
+import ../share/calendars { Calendar, DayKind, monday_to_friday }
 import ../share/lineup { Days, Finalist, Outcome, Profile, Timing, march, timing }
 import ./calendar
 import ./finalists
@@ -23,6 +23,12 @@ pub fn new_team(openings: Int = 1) -> Team {
 pub fn Team.open(self, person: TestClient) -> BrowserTab { person.open_tab("/shortlists/{@id}") }
 
 pub fn Team.shortlist(self) -> Shortlist { @rita.send(Server.shortlists.one(@id)) }
+
+// The same people, with a second shortlist.
+pub fn Team.another(self, title: Str, openings: Int = 1) -> Team {
+  job = Job { ..@shortlist().job, title, openings }
+  Team { ..self, id: @rita.send(Server.shortlists.start(job)) }
+}
 
 // Ada can have until March 6. Ben would then decide from the 7th to the 10th, and Cleo's turn would
 // begin on her deadline. Ben himself is only lost if Ada has until the 9th or later.
@@ -59,6 +65,17 @@ pub fn Team.offer(self, name: Str, until: Int) -> ExportCall<()> {
   }
 
   Server.offers.save(@id, Seen.of(seen), @finalist(name).id, march(until))
+}
+
+// The call that Rita's page would make, once it had shown her whom this calendar would lose.
+pub fn Team.setting(self, proposed: Calendar) -> ExportCall<Calendar> {
+  seen = Seen.of(@rita.send(Server.calendar.preview(proposed)))
+  Server.calendar.save(seen, Edit.of(@calendar(), proposed))
+}
+
+// `holidays` are days in March.
+pub fn Team.work_monday_to_friday(self, holidays: [Int] = []) {
+  _ = @rita.send(@setting(monday_to_friday(holidays)))
 }
 
 pub fn Team.answer(self, name: Str, outcome: Outcome) -> ExportCall<()> {

@@ -2,7 +2,7 @@
 import locale
 import widgets/relative_time { RelativeTime }
 import ../../share/lineup { Outcome, Timing }
-import ../../src/events { Event, JobSummary, OfferSummary }
+import ../../src/events { Event, JobSummary, Losses, OfferSummary }
 import ../../src/history { Entry }
 import ./dates { day_count, short_date }
 import ./outcomes { describe_answer, describe_restored }
@@ -66,6 +66,8 @@ fn describe(event: Event) -> Text {
       "undid {describe_answer(name, answer)}, which brought back {describe_restored(restored)}"
     :closed => "closed the shortlist"
     :reopened => "reopened the shortlist"
+    :calendar_changed(losses) =>
+      "changed the working days, which meant that {describe_losses(losses)}"
   }
 }
 
@@ -80,6 +82,20 @@ fn describe_timing(timing: Timing) -> Text {
 fn describe_offer(offer: OfferSummary) -> Text {
   date = short_date(offer.reply_by)
   if offer.lost.is_empty() { date } else { "{date}, which stood to lose {locale.list(offer.lost)}" }
+}
+
+// A calendar's preview and its entries in the history both use these words.
+pub fn describe_losses(losses: Losses) -> Text {
+  var clauses = List<Text>()
+  if not losses.newly_lost.is_empty() {
+    clauses.push("{locale.list(losses.newly_lost)} would be lost")
+  }
+
+  if not losses.no_longer_lost.is_empty() {
+    clauses.push("{locale.list(losses.no_longer_lost)} would no longer be lost")
+  }
+
+  clauses.join(", and ")
 }
 
 fn describe_outcome(name: Str, outcome: Outcome) -> Text {

@@ -5,15 +5,9 @@ import ../../share/lineup { Profile }
 import ../account { joined }
 import ../finalists
 import ../main { play }
-import ../shortlists { Job }
-import ../team { Team, team_with_finalists }
+import ../team { team_with_finalists }
 
 with scenarios, test_tabs
-
-fn another(team: Team, title: Str, openings: Int = 1) -> Team {
-  job = Job { ..team.shortlist().job, title, openings }
-  Team { ..team, id: team.rita.send(Server.shortlists.start(job)) }
-}
 
 fn rows(tab: BrowserTab) -> List<Text> {
   tab.texts(css("tbody tr:has(a) > *")).chunks(6).list().map(cells => cells.join(" | "))
@@ -22,8 +16,8 @@ fn rows(tab: BrowserTab) -> List<Text> {
 test "the most urgent shortlist comes first, and the totals cover them all" {
   play(() => {
     team = team_with_finalists()
-    (writer, nurse) = (another(team, "Writer"), another(team, "Nurse", openings: 3))
-    _ = another(team, "Analyst")
+    (writer, nurse) = (team.another("Writer"), team.another("Nurse", openings: 3))
+    _ = team.another("Analyst")
     team.hana.send(Server.finalists.add(writer.id, Profile { name: "Wim" }, none))
     for name in ["Nia", "Noor", "Ned", "Nils"] { nurse.add(name, hear_by: 1, days: 2) }
     for (name, until) in [("Nia", 4), ("Noor", 2), ("Ned", 1)] {
@@ -51,7 +45,7 @@ test "an offer is due on the last day that it can wait without losing anyone mor
     team = team_with_finalists()
 
     // Cleo has no days to spare, but her turn follows Ada's, and doesn't wait for Ben's offer.
-    nurse = another(team, "Nurse", openings: 2)
+    nurse = team.another("Nurse", openings: 2)
     for (name, hear_by) in [("Ada", 1), ("Ben", 9), ("Cleo", 5)] {
       nurse.add(name, hear_by, days: 10)
     }
@@ -59,7 +53,7 @@ test "an offer is due on the last day that it can wait without losing anyone mor
     team.rita.send(nurse.offer("Ada", until: 4))
 
     // Cleo isn't safe while Ben has no dates, but after Wednesday she's certain to be lost.
-    writer = another(team, "Writer")
+    writer = team.another("Writer")
     writer.add("Ada", hear_by: 20, days: 2)
     team.hana.send(Server.finalists.add(writer.id, Profile { name: "Ben" }, none))
     writer.add("Cleo", hear_by: 6, days: 2)
@@ -77,7 +71,7 @@ test "a step is due before a backup is lost, even if the next in line has no dat
     team = team_with_finalists()
 
     // However few days Wim needs, Xia is lost unless he gets his offer today.
-    writer = another(team, "Writer")
+    writer = team.another("Writer")
     team.hana.send(Server.finalists.add(writer.id, Profile { name: "Wim" }, none))
     writer.add("Xia", hear_by: 2, days: 2)
 
