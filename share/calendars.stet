@@ -3,13 +3,17 @@ import calls
 import json { Json }
 import time { Date }
 
+const max_holidays = 200
+
 // From 1 for Monday to 7 for Sunday, as in `Date.weekday`.
 pub type Weekday = Int where 1 <= it <= 7
 
 // A form shows the message that follows each `where`.
 pub type Weekdays = List<Weekday> where not it.is_empty(), "Choose at least one weekday."
 pub type HolidayName = Text where not it.is_blank(), "Enter the holiday's name."
-pub type Holidays = List<Holiday> where it.size <= 200, "There can't be more than 200 holidays."
+
+pub type Holidays = List<Holiday>
+  where it.size <= max_holidays, "There can't be more than 200 holidays."
 
 pub data Holiday { key date: Date, name: HolidayName }
 pub data Calendar { weekdays: Weekdays, holidays: Holidays = [] }
@@ -57,10 +61,7 @@ pub fn Calendar.revised(self, proposed: Calendar, today: Date) -> Calendar {
   }
 
   for holiday in proposed.holidays {
-    if proposed.holidays.count(it => it.date == holiday.date) > 1 {
-      fail calls.invalid("That date is already listed, as {holiday.name}.")
-    }
-
+    if proposed.holidays.count(it => it.date == holiday.date) > 1 { fail already_listed(holiday) }
     if not @holidays.has(holiday) { check_new_holiday(holiday, today) }
   }
 
@@ -68,6 +69,20 @@ pub fn Calendar.revised(self, proposed: Calendar, today: Date) -> Calendar {
     weekdays: in_force(none).weekdays.filter(it => proposed.weekdays.has(it)),
     holidays: proposed.holidays.sorted_by(it => it.date),
   }
+}
+
+// Lets a form refuse a holiday as it's entered, and not when the whole calendar is sent.
+pub fn check_may_add(holiday: Holiday, listed: [Holiday], today: Date) {
+  if listed.first_where(it => it.date == holiday.date) is some(other) { fail already_listed(other) }
+  if listed.size >= max_holidays {
+    fail calls.invalid("There can't be more than {max_holidays} holidays. Remove one first.")
+  }
+
+  check_new_holiday(holiday, today)
+}
+
+fn already_listed(holiday: Holiday) -> calls.CallError {
+  calls.invalid("That date is already listed, as {holiday.name}.")
 }
 
 fn check_new_holiday(holiday: Holiday, today: Date) {

@@ -4,6 +4,7 @@ import site
 import ../../src/account
 import ./layout { Brand, Layout }
 import ./account_screen
+import ./calendar_screen
 import ./home_screen
 import ./offer_screen
 import ./people_screen

@@ -11,6 +11,11 @@ pub fn short_date(date: Date) -> Text { locale.date(date, :month_and_day) }
 // As in "Sat, Mar 6".
 pub fn full_date(date: Date) -> Text { "{locale.date(date, :short_weekday)}, {short_date(date)}" }
 
+// As in "Sat, Mar 6, 2027".
+pub fn date_with_year(date: Date) -> Text {
+  "{locale.date(date, :short_weekday)}, {locale.date(date)}"
+}
+
 pub fn turn_dates(turn: Turn) -> Text {
   (first, last) = (Date.from_day_number(turn.first), Date.from_day_number(turn.last))
   if first == last { short_date(first) } else { "{short_date(first)} – {short_date(last)}" }

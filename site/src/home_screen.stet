@@ -30,6 +30,14 @@ view HomeScreen(edit closed: Bool = false) at "/" in Shell {
       </button>
     }
   </header>
+  if @is_staff and @saved_calendar is none {
+    <p class="alert warning">
+      <span>
+        "These forecasts assume that an offer can go out on any day, even a Sunday. "
+        <a href="/working-days">"Set your working days"</a>
+      </span>
+    </p>
+  }
   <tabs.Tabs
     id="status"
     aria-label="Status"

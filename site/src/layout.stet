@@ -39,6 +39,9 @@ pub view Shell(children: view()) in Layout {
         <a href="/" aria-current={if @section == "shortlists" { "page" }}>
           <Icon name={icons.list_ordered}/>"Shortlists"
         </a>
+        <a href="/working-days" aria-current={if @section == "working-days" { "page" }}>
+          <Icon name={icons.calendar_days}/>"Working days"
+        </a>
         if @is_staff {
           <a href="/people" aria-current={if @section == "people" { "page" }}>
             <Icon name={icons.users}/>"People"

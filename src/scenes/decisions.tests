@@ -3,6 +3,7 @@ import test_tabs { css }
 import server/scenarios { wait }
 import ../../share/lineup { timing }
 import ../account { signed_in }
+import ../calendar
 import ../history
 import ../main { play }
 import ../shortlists
@@ -64,5 +65,39 @@ test "each decision is stopped once by someone else's change" with scenarios, te
     tab.set_network(:ok)
     for label in decision.clicks.split_text(", ") { tab.click(label) }
     expect last_change(team) != theirs
+  })
+}
+
+test "a calendar is stopped if someone it would lose is marked as gone before it arrives"
+    with scenarios, test_tabs {
+  play(() => {
+    team = team_with_finalists()
+    team.rita.send(team.offer("Ada", until: 5))
+    tab = team.rita.open_tab("/working-days")
+    for label in ["Saturday", "Sunday", "Review and save"] { tab.click(label) }
+    team.raj.send(team.answer("Cleo", :gone))
+    theirs = last_change(team)
+    wait(each(0s, 5s))  // The page may or may not have heard.
+    tab.click("Save")
+    expect tab.has_text(css("form"), "Nothing was saved") and last_change(team) == theirs
+    expect team.rita.send(Server.calendar.saved()) is none
+
+    for label in ["Review and save", "Save"] { tab.click(label) }
+    expect team.calendar().weekdays == [1, 2, 3, 4, 5] and last_change(team) == theirs
+  })
+}
+
+test "an offer is stopped once by a new holiday" with scenarios, test_tabs {
+  play(() => {
+    team = team_with_finalists()
+    team.work_monday_to_friday()
+    tab = team.open(team.raj)
+    tab.click("Plan the offer")
+    team.work_monday_to_friday([8])
+    wait(each(0s, 5s))
+    tab.click("Save offer")
+    expect team.finalist("Ada").stage is :waiting and tab.has_text(css("body"), "has changed")
+    tab.click("Save offer")
+    expect team.finalist("Ada").stage is :offered(_)
   })
 }
