@@ -63,7 +63,7 @@ pub view Line(shortlist: Shortlist, today: Date, workdays: Workdays) {
       }
     </div>
     if @has_turns {
-      <Legend/>
+      <Legend scale={@scale}/>
     } else if shortlist.lineup.finalists.is_empty() and not shortlist.is_closed {
       <p class="empty">
         "Add the finalists, with the first choice first, to see how long each can have."

@@ -165,6 +165,6 @@ view Preview(lineup: Lineup, today: Date, workdays: Workdays) {
         for row in @rows key row.finalist.id { <li><TurnRow row={row} scale={@scale}/></li> }
       </ul>
     </div>
-    <Legend/>
+    <Legend scale={@scale}/>
   </section>
 }

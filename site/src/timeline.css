@@ -1,4 +1,4 @@
-.turn-row { display: grid; grid-template: "place who track verdict actions" / 1.75rem 14rem minmax(0, 1fr) 8.5rem 2.25rem; column-gap: .75rem; align-items: center; width: 100%; --tone: var(--muted-foreground); --tint: var(--muted) }
+.turn-row { display: grid; grid-template: "place who track verdict actions" / 1.75rem 15rem minmax(0, 1fr) 10.5rem 2.25rem; column-gap: .75rem; align-items: center; width: 100%; --tone: var(--muted-foreground); --tint: var(--muted) }
 .is-offered { --tone: var(--primary-text); --tint: color-mix(in oklab, var(--primary) 16%, var(--background)) }
 .is-safe { --tone: var(--safe); --tint: var(--safe-tint) }
 .is-lost { --tone: var(--lost); --tint: var(--lost-tint) }
@@ -13,7 +13,7 @@ small { color: var(--muted-foreground) }
 
 .track { grid-area: track; display: grid; align-self: stretch; min-height: 3.25rem; border-inline-start: 2px solid var(--primary) }
 .track > * { grid-row: 1 }
-.weekend { background: color-mix(in oklab, var(--foreground) 4%, transparent) }
+.day-off { background: color-mix(in oklab, var(--foreground) 4%, transparent) }
 .bar { align-self: center; overflow: hidden; border: 1px solid var(--tone); border-radius: .35rem; background: var(--tint); color: var(--tone); font-size: .72rem; font-weight: 600; line-height: 1.35rem; text-indent: .2rem; white-space: nowrap }
 .bar.runs-on { border-inline-end: 0; border-start-end-radius: 0; border-end-end-radius: 0 }
 .is-offered .bar { border-color: var(--primary); background: var(--primary); color: var(--primary-foreground) }

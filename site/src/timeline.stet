@@ -3,6 +3,7 @@ import icons { Icon }
 import time { Date }
 import ../../share/turns { Turn }
 import ./dates { day_count, short_date, turn_dates }
+import ./holiday_names { HolidayNames }
 import ./timeline_rows { Row, Scale, Standing }
 
 pub view Axis(scale: Scale) {
@@ -64,8 +65,8 @@ view Track(row: Row, scale: Scale) {
     aria-hidden="true"
     style.grid-template-columns="repeat({scale.days}, minmax(0, 1fr))"
   >
-    for i, date in scale.dates() if date.weekday() >= 6 key i {
-      <span class="weekend" style.grid-column="{i + 1}"></span>
+    for i, date in scale.dates() if not scale.workdays.has(date.day_number()) key i {
+      <span class="day-off" style.grid-column="{i + 1}"></span>
     }
     if row.turn is some(turn) and scale.column(turn.first) <= scale.days {
       (first, last) = (scale.column(turn.first), scale.column(turn.last))
@@ -101,10 +102,18 @@ view Deadline(hear_by: Date, scale: Scale) {
   }
 }
 
-pub view Legend() {
+pub view Legend(scale: Scale) {
   <p class="legend muted">
     "A bar is the days that someone has to decide, and a flag is their deadline. A backup is safe if their bar begins before their flag."
+    if scale.workdays.count(scale.first, scale.first + scale.days - 1) < scale.days {
+      " Our days off are shaded."
+    }
   </p>
+  <HolidayNames
+    workdays={scale.workdays}
+    first={Date.from_day_number(scale.first)}
+    days={scale.days}
+  />
 }
 
 table tone(standing: Standing) -> Literal {

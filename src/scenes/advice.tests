@@ -1,7 +1,7 @@
 // What the page says of backups who are only lost to the days of someone who can't be kept.
 import test_tabs { BrowserTab, css }
 import server/scenarios { wait }
-import ../../share/lineup { Profile }
+import ../../share/lineup { Profile, timing }
 import ../finalists
 import ../main { play }
 import ../team { Team, new_team }
@@ -74,6 +74,11 @@ test "a live offer's card looks again from today if its reply date gives nobody 
       "Ada has until Tue, Mar 9",
       "Ben would be lost whatever the date. Without Ben, Cleo would have a chance if Ada replies by Sun, Mar 7.",
     ]
+
+    team.work_monday_to_friday()
+    _ = team.rita.send(team.dating("Cleo", timing(7, 2)))
+    expect card(team.open(team.rita))[1]
+      == "Ben would be lost whatever the date. Without Ben, Cleo would have a chance if Ada replies by Thu, Mar 4."
   })
 }
 

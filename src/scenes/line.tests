@@ -1,6 +1,7 @@
 // The timeline and the ranking, through the page.
 import test_tabs { BrowserTab, css }
 import server/scenarios { becomes_true, wait }
+import ../../share/calendars { Calendar, holiday }
 import ../../share/lineup { Profile }
 import ../finalists
 import ../main { play }
@@ -35,10 +36,33 @@ test "each turn is drawn after the one before, with a flag at its deadline" {
       and columns_of(tab, ".is-safe .deadline") == "8"
     expect columns_of(tab, ".is-lost .bar") == "11 / 13"
       and columns_of(tab, ".is-lost .deadline") == "10"
-    expect columns_of(tab, ".is-lost .weekend:first-child") == "5"
-    expect tab.count(css(".is-lost .weekend")) == 4
+    expect tab.count(css(".day-off")) == 0
     expect tab.texts(css(".axis .day")).join(" ") == "2 3 4 5 6 7 8 9 10 11 12 13 14 15"
     expect tab.texts(css(".place")) == ["", "1", "2"]
+  })
+}
+
+test "the timeline shades just our days off, and names the holidays that it covers" {
+  play(() => {
+    team = new_team()
+    team.add("Ada", hear_by: 3, days: 2)
+    sunday_to_thursday = Calendar {
+      weekdays: [7, 1, 2, 3, 4],
+      holidays: [1, 2, 15, 16].map(holiday),
+    }
+
+    _ = team.rita.send(team.setting(sunday_to_thursday))
+    wait(24h)
+
+    // The columns are March 2 to 15.
+    tab = team.open(team.hana)
+    shaded = List.filled_by(
+      tab.count(css(".day-off")),
+      i => columns_of(tab, ".day-off:nth-child({i + 1})"),
+    )
+    expect shaded == ["1", "4", "5", "11", "12", "14"]
+    tab.resize(390, 800)
+    expect tab.is_visible("Holidays: Day 2 (Tue, Mar 2) and Day 15 (Mon, Mar 15).")
   })
 }
 

@@ -74,6 +74,65 @@ test "the advice owns up to missing backups, missing dates, and backups who can'
   })
 }
 
+test "the planner starts where a finalist's working days run out, and marks the days off" {
+  play(() => {
+    team = new_team()
+    team.work_monday_to_friday([26, 29])
+    team.add("Ada", hear_by: 3, days: 6, kind: :working)
+    team.add("Ben", hear_by: 8, days: 2)
+    tab = plan_for_ada(team, team.rita)
+    expect tab.value("Reply by") == "2027-03-08" and consequences(tab) == ["You'd lose Ben."]
+    expect tab.texts(css(".calendar .day-off b")).join(" ") == "6 7 13 14 20 21 26 27 28"
+    tab.click("Sun, Mar 7, day off: all safe")
+    expect consequences(tab)
+      == ["Every backup is safe.", "This gives Ada 5 working days, but they need 6."]
+    tab.resize(390, 800)
+    expect tab.is_visible("Holidays: Day 26 (Fri, Mar 26).")
+  })
+}
+
+test "the planner starts 90 days ahead if a finalist's working days would outlast that" {
+  play(() => {
+    team = new_team()
+    team.work_monday_to_friday([8, 9, 10, 11, 12, 15])
+    team.add("Ada", hear_by: 3, days: 60, kind: :working)
+    tab = plan_for_ada(team, team.rita)
+    expect tab.value("Reply by") == "2027-05-30" and not tab.is_disabled("Save offer")
+    expect tab.is_visible("This gives Ada 59 working days, but they need 60.")
+  })
+}
+
+test "an offer that's left until Saturday is due on Sunday's deadline, and can still be saved" {
+  play(() => {
+    team = new_team()
+    team.work_monday_to_friday()
+    team.add("Ada", hear_by: 7, days: 2)
+    team.add("Ben", hear_by: 19, days: 2)
+    monday = team.rita.open_tab("/")
+    expect monday.is_visible("Fri, Mar 5")
+    monday.close()
+
+    wait(120h)
+    tab = team.rita.open_tab("/")
+    expect tab.is_visible("Sun, Mar 7")
+    tab.click("Designer")
+    expect verdicts(tab)[0] == "Lost by 1 day"
+    for label in ["Plan the offer", "Save offer"] { tab.click(label) }
+    expect tab.is_visible("Offered Mar 6")
+    expect tab.texts(css(".verdict small")) == ["Mar 6 – Mar 7", "Mar 8 – Mar 9"]
+  })
+}
+
+test "a day off isn't one of a finalist's working days, even if their offer is made on it" {
+  play(() => {
+    team = new_team()
+    team.work_monday_to_friday()
+    team.add("Ada", hear_by: 7, days: 2, kind: :working)
+    wait(120h)
+    expect plan_for_ada(team, team.rita).value("Reply by") == "2027-03-09"
+  })
+}
+
 test "a hiring manager can try dates, but not save one" {
   play(() => {
     team = team_with_finalists()

@@ -1,0 +1,1 @@
+p { max-width: none; font-size: .8rem; overflow-wrap: anywhere }
