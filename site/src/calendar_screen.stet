@@ -136,20 +136,18 @@ view HolidayDialog(on.add: Holiday, on.close) {
 // This is drawn inside the calendar's form, which its button sends.
 view PreviewDialog(effects: List<Effect>, on.close) {
   <Dialog aria-label="Save these working days?" on.close={on.close()}>
-    <div class="stack">
-      <h2>"Save these working days?"</h2>
-      if effects.is_empty() {
-        <p>"Nobody would be newly lost on any open shortlist, and nobody would be won back."</p>
-      } else {
-        <ul class="list effects">
-          for effect in effects {
-            <li>
-              <div><strong>{effect.title}</strong><p>"{describe_losses(effect.losses)}."</p></div>
-            </li>
-          }
-        </ul>
-      }
-      <FormButtons save="Save" on.cancel={on.close()}/>
-    </div>
+    <h2>"Save these working days?"</h2>
+    if effects.is_empty() {
+      <p>"Nobody would be newly lost on any open shortlist, and nobody would be won back."</p>
+    } else {
+      <ul class="list effects">
+        for effect in effects {
+          <li>
+            <div><strong>{effect.title}</strong><p>"{describe_losses(effect.losses)}."</p></div>
+          </li>
+        }
+      </ul>
+    }
+    <FormButtons save="Save" on.cancel={on.close()}/>
   </Dialog>
 }

@@ -30,7 +30,7 @@ pub view AddFinalistDialog(id: Text, may_record_dates: Bool, on.close) {
           <Field label="Days to decide" name="days" type="number"/>
         </div>
         <small class="muted">"If you haven't asked them yet, leave both blank."</small>
-        <label>"Count them as" <select name="kind" value="calendar"><KindOptions/></select></label>
+        <label>"Kind of days" <select name="kind" value="calendar"><KindOptions/></select></label>
       }
       <FormButtons save="Add to the line" on.cancel={on.close()}/>
     </form>
@@ -121,7 +121,7 @@ pub view DatesDialog(id: Text, finalist: Finalist, on.close) {
         />
         <Field label="Days to decide" type="number" value={edit @draft.days} required/>
       </div>
-      <label>"Count them as" <select value={edit @draft.kind}><KindOptions/></select></label>
+      <label>"Kind of days" <select value={edit @draft.kind}><KindOptions/></select></label>
       <small class="muted">"Count the day of the offer. Working days skip our days off."</small>
       <FormButtons save="Save" on.cancel={on.close()}/>
     </form>

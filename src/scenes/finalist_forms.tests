@@ -68,13 +68,13 @@ test "a recruiter records working days in either form, and the row and the histo
     tab.type("Name", "Ada")
     tab.type("Must hear back by", "2027-03-05")
     tab.type("Days to decide", "3")
-    tab.type("Count them as", "working")
+    tab.type("Kind of days", "working")
     tab.click("Add to the line")
     expect tab.texts(css(".timing, .bar")) == ["Hear by Mar 5 · Needs 3 working days", "3wd"]
 
     for kind in ["calendar", "working"] {
       for label in ["More for Ada", "Record dates"] { tab.click(label) }
-      tab.type("Count them as", kind)
+      tab.type("Kind of days", kind)
       tab.click("Save")
     }
 
