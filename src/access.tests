@@ -1,11 +1,11 @@
-import calls { Edit, Seen }
+import calls { Edit, ExportCall, Seen }
 import server/access_test { Customer }
 import server/scenarios { TestClient, anonymous }
 import server/two_worlds
-import ../share/calendars { in_force, monday_to_friday }
+import ../share/calendars { Calendar, in_force, monday_to_friday }
 import ../share/lineup { Profile, timing }
 import ./account { joined, signed_in }
-import ./calendar { Effect }
+import ./calendar { Preview }
 import ./finalists
 import ./main { play }
 import ./people { invited }
@@ -16,14 +16,27 @@ import ./team { Team, new_team, team_with_finalists }
 // each export by itself.
 test "each route keeps users apart" with scenarios {
   set_time_limit(5m)
-  access_test.run(play, set_up_users, [
+  access_test.run(play_with_a_calendar, set_up_users, [
     :shared("/_calls/account/join"),
     :shared("/_calls/calendar/saved"),
     :shared("/_calls/reset/*"),
   ])
 }
 
-// The test above lets a `:shared` route send anything. This one plays a scene twice, changing only
+// Both users' set-ups have to send the same requests, so neither can be the first to save one.
+fn play_with_a_calendar(scene: fn()) {
+  play(() => {
+    _ = signed_in("admin").send(first_calendar())
+    scene()
+  })
+}
+
+fn first_calendar() -> ExportCall<Calendar> {
+  seen = Seen.of(Preview { replaced: none, effects: [] })
+  Server.calendar.save(seen, Edit.of(in_force(none), monday_to_friday([29, 30])))
+}
+
+// The first test lets a `:shared` route send anything. This one plays a scene twice, changing only
 // a secret, and fails if any route then sends an outsider something different.
 test "only staff can tell what a member's email address is" with scenarios {
   set_time_limit(5m)
@@ -96,9 +109,8 @@ fn try_to_edit(outsider: TestClient, id: Str) {
   _ = outsider.post_call(Server.finalists.add(id, Profile { name: "Ada" }, none))
   dates = Edit.of(none, some(timing(9, 3)))
   _ = outsider.post_call(Server.finalists.record_dates(id, "1", Seen.of(Text("Ada")), dates))
-  weekdays = Edit.of(in_force(none), monday_to_friday())
   _ = outsider.post_call(Server.calendar.preview(monday_to_friday()))
-  _ = outsider.post_call(Server.calendar.save(Seen.of(List<Effect>()), weekdays))
+  _ = outsider.post_call(first_calendar())
 }
 
 // List what a lower role may use after `except`, so that a route that's added later is refused too.

@@ -19,6 +19,9 @@ export query saved(_: User, db: State) -> Calendar? { db.saved_calendar() }
 // What a new calendar would do to the shortlist that has this id.
 pub data Effect { key id: Text, title: Text, losses: Losses }
 
+// What a recruiter goes by when they save a calendar.
+pub data Preview { replaced: Calendar?, effects: List<Effect> }
+
 // allow(mass-assignment): a recruiter sets the whole calendar.
 export query preview(
   user: User,
@@ -26,15 +29,17 @@ export query preview(
   now: Now,
   zone: ServerZone,
   proposed: Calendar,
-) -> List<Effect> {
+) -> Preview {
   access.check_may_change_calendar(user)
   date = zone.to_local(now).date
-  effects_of(in_force(db.saved_calendar()).revised(proposed, date), db, user, date)
+  preview_of(in_force(db.saved_calendar()).revised(proposed, date), db, user, date)
 }
 
-fn effects_of(calendar: Calendar, db: State, user: User, date: Date) -> List<Effect> {
+fn preview_of(calendar: Calendar, db: State, user: User, date: Date) -> Preview {
   (before, after) = (Workdays(db.saved_calendar()), Workdays(calendar))
-  access.all_visible(db, user).filter_map(opened => effect_on(opened, date, before, after))
+  effects =
+    access.all_visible(db, user).filter_map(opened => effect_on(opened, date, before, after))
+  Preview { replaced: db.saved_calendar(), effects }
 }
 
 // Returns none if the shortlist is closed, or would lose just those whom it loses now.
@@ -51,14 +56,13 @@ fn effect_on(opened: Opened, date: Date, before: Workdays, after: Workdays) -> E
   Effect { id: opened.id, title: opened.shortlist.title, losses }
 }
 
-// `seen` is the preview that the recruiter was shown.
 // allow(mass-assignment): a recruiter sets the whole calendar.
 export mutation save(
   user: User,
   edit db: State,
   edit tx: Tx,
   zone: ServerZone,
-  seen: Seen<List<Effect>>,
+  seen: Seen<Preview>,
   change: Edit<Calendar>,
 ) -> Calendar {
   // No deadline or reply date moves, and nor does anything else on a shortlist.
@@ -67,10 +71,10 @@ export mutation save(
   access.check_may_change_calendar(user)
   (date, current) = (zone.to_local(tx.now).date, in_force(db.saved_calendar()))
   calendar = current.revised(change.over(current), date)
-  effects = effects_of(calendar, db, user, date)
+  fresh = preview_of(calendar, db, user, date)
   seen.check_unchanged(
-    effects,
-    "Nothing was saved, since the list of who would be lost has changed. Check it again.",
+    fresh,
+    "Nothing was saved, since the calendar or the list of who would be lost has changed. Review it again.",
   )
 
   db.calendars.put(our_calendar, calendar)
@@ -78,7 +82,7 @@ export mutation save(
   // Ids count upward, so if each entry had its own, the gaps would tell a hiring manager how many
   // other shortlists got one.
   entry_id = tx.new_id()
-  for effect in effects {
+  for effect in fresh.effects {
     history.record(edit db, tx, effect.id, entry_id, :calendar_changed(effect.losses))
   }
 

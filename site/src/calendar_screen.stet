@@ -8,7 +8,7 @@ import widgets/dialog { Dialog }
 import widgets/toasts
 import ../../share/calendars { Calendar, Holiday, in_force }
 import ../../src/account
-import ../../src/calendar { Effect }
+import ../../src/calendar { Effect, Preview }
 import ./dates { date_with_year }
 import ./history_list { describe_losses }
 import ./layout { Field, FormButtons, Shell }
@@ -40,7 +40,7 @@ view CalendarForm(current: Calendar, today: Date) {
   var is_adding = false
 
   // This doesn't follow other people's changes, so it's just what the recruiter has read.
-  var preview: List<Effect>? = none
+  var preview: Preview? = none
   live holidays = @draft.holidays.filter_map(it => it.value()).sorted_by(it => it.date)
 
   fn add(holiday: Holiday) {
@@ -55,9 +55,12 @@ view CalendarForm(current: Calendar, today: Date) {
     on.submit={
       if @preview is some(shown) {
         @preview = none
+
+        // allow(unchecked-edit): no refresh changes the preview.
         await Server.calendar.save(Seen.of(shown), form)
         toasts.show("The working days have been saved.", kind: :success)
       } else {
+        // allow(unchecked-edit): a preview saves nothing.
         @preview = await Server.calendar.preview(form)
       }
     }
@@ -85,8 +88,8 @@ view CalendarForm(current: Calendar, today: Date) {
     if @draft.value() != current {
       <small class="warning" role="status">"Your changes haven't been saved yet."</small>
     }
-    if @preview is some(effects) {
-      <PreviewDialog effects={effects} on.close={@preview = none}/>
+    if @preview is some(shown) {
+      <PreviewDialog effects={shown.effects} on.close={@preview = none}/>
     }
   </form>
   if @is_adding {

@@ -107,6 +107,7 @@ pub view DatesDialog(id: Text, finalist: Finalist, on.close) {
       edits={edit @draft}
       key={finalist.id}
       on.submit={
+        // allow(unchecked-edit): no refresh changes that name.
         await Server.finalists.record_dates(id, finalist.id, Seen.of(@name_at_first), form)
         on.close()
       }

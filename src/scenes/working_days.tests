@@ -154,3 +154,15 @@ test "a holiday that another recruiter adds meanwhile isn't lost, and stops the 
     expect team.calendar() == monday_to_friday([8, 9])
   })
 }
+
+test "a recruiter who has changed nothing isn't told that they saved another's calendar" {
+  play(() => {
+    team = new_team()
+    tab = team.raj.open_tab("/working-days")
+    expect review(tab) == [nobody]
+    team.work_monday_to_friday()
+    wait(5s)
+    tab.click("Save")
+    expect tab.has_text(css("form"), "Nothing was saved")
+  })
+}
