@@ -32,8 +32,9 @@ fn play_with_a_calendar(scene: fn()) {
 }
 
 fn first_calendar() -> ExportCall<Calendar> {
-  seen = Seen.of(Preview { replaced: none, effects: [] })
-  Server.calendar.save(seen, Edit.of(in_force(none), monday_to_friday([29, 30])))
+  proposed = monday_to_friday([29, 30])
+  seen = Seen.of(Preview { replaced: none, proposed, effects: [] })
+  Server.calendar.save(seen, Edit.of(in_force(none), proposed))
 }
 
 // The first test lets a `:shared` route send anything. This one plays a scene twice, changing only

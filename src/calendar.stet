@@ -20,7 +20,7 @@ export query saved(_: User, db: State) -> Calendar? { db.saved_calendar() }
 pub data Effect { key id: Text, title: Text, losses: Losses }
 
 // What a recruiter goes by when they save a calendar.
-pub data Preview { replaced: Calendar?, effects: List<Effect> }
+pub data Preview { replaced: Calendar?, proposed: Calendar, effects: List<Effect> }
 
 // allow(mass-assignment): a recruiter sets the whole calendar.
 export query preview(
@@ -39,7 +39,7 @@ fn preview_of(calendar: Calendar, db: State, user: User, date: Date) -> Preview 
   (before, after) = (Workdays(db.saved_calendar()), Workdays(calendar))
   effects =
     access.all_visible(db, user).filter_map(opened => effect_on(opened, date, before, after))
-  Preview { replaced: db.saved_calendar(), effects }
+  Preview { replaced: db.saved_calendar(), proposed: calendar, effects }
 }
 
 // Returns none if the shortlist is closed, or would lose just those whom it loses now.

@@ -139,9 +139,10 @@ test "the server refuses a bad holiday, but one that has since passed stops noth
     team = new_team()
     team.work_monday_to_friday([1, 8])
     wait(48h)
-    seen = Seen.of(Preview { replaced: team.calendar(), effects: [] })
     for (day, reason) in [(2, "already passed"), (734, "730 days"), (8, "already listed")] {
-      change = Edit.of(team.calendar(), monday_to_friday([1, 8, day]))
+      proposed = monday_to_friday([1, 8, day])
+      seen = Seen.of(Preview { replaced: team.calendar(), proposed, effects: [] })
+      change = Edit.of(team.calendar(), proposed)
       expect team.rita.send(Server.calendar.save(seen, change)) fails e
         and e.message.contains(reason)
     }
