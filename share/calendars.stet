@@ -30,6 +30,7 @@ pub fn in_force(saved: Calendar?) -> Calendar {
 
 // `day` is a `Date.day_number`, and day 0 was a Thursday.
 pub spec fn Calendar.is_working(self, day: Int) -> Bool {
+  opaque
   (any weekday in @weekdays { weekday == (day + 3).floor_mod(7) + 1 })
     and every holiday in @holidays { holiday.date.day_number() != day }
 }

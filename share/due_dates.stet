@@ -18,34 +18,46 @@ pub fn last_day_to_offer(lineup: Lineup, today: Date, workdays: Workdays) -> Dat
     }
   }
 
-  proof forecast.waiting_delays_by_at_most_its_length(lineup, workdays)
+  proof forecast.waiting_only_delays(lineup, workdays)
   at_once = backups(lineup, today, workdays)
 
   // Near a day off, a day's wait can use up several spare days, or none. So this halves the days
   // that are left until someone's deadline, after which they're certain to be lost.
-  var last = today, too_late = try (try next_deadline(at_once)).plus_days(1)
-  loop {
-    invariant today <= last < too_late
-    invariant if backups(lineup, last, workdays) returns delayed {
-      not loses_more(at_once, delayed)
+  var last = today, at_most = try next_deadline(at_once)
+  while last < at_most {
+    invariant today <= last <= at_most
+    invariant every day: Date {
+      if today <= day <= last and backups(lineup, day, workdays) returns delayed {
+        not loses_more(at_once, delayed)
+      }
     }
 
-    invariant if backups(lineup, too_late, workdays) returns delayed {
-      loses_more(at_once, delayed)
+    invariant every day: Date {
+      if day > at_most and backups(lineup, day, workdays) returns delayed {
+        loses_more(at_once, delayed)
+      }
     }
 
-    middle = Date.from_day_number((Int(last.day_number()) + too_late.day_number()).floor_div(2))
-    if middle == last { return last }
+    middle = Date.from_day_number((Int(last.day_number()) + at_most.day_number() + 1).floor_div(2))
     if names_newly_lost(at_once, backups(lineup, middle, workdays)).is_empty() {
       last = middle
     } else {
-      too_late = middle
+      at_most = Date.from_day_number(middle.day_number() - 1)
     }
   }
+
+  last
 }
 
 // The soonest deadline of anyone who isn't lost. That includes those who are behind someone with no
 // dates, since a delay can still lose them.
 fn next_deadline(line: [Backup]) -> Date? {
+  claim match result {
+    some(date) => any backup in line {
+      backup.verdict is not :lost(_) and backup.finalist.timing?.hear_by == date
+    }
+    none => every backup in line { backup.verdict is :lost(_) or backup.finalist.timing is none }
+  }
+
   line.filter(it => it.verdict is not :lost(_)).filter_map(it => it.finalist.timing?.hear_by).min()
 }

@@ -1,6 +1,6 @@
 import ./forecast { Sketch, Small, lineup_from, live_through }
 import ./lineup { Finalist, finalist, lineup_of, march, offered_until }
-import ./workdays { CalendarSketch, every_day, five_day_week }
+import ./workdays { CalendarSketch, every_day, five_day_week, is_day_off }
 
 fn due(finalists: List<Finalist>, openings: Int = 1, workdays: Workdays = every_day()) -> Date? {
   last_day_to_offer(lineup_of(finalists, openings), march(1), workdays)
@@ -44,6 +44,7 @@ test "the due date is what living through the days shows" (
   (drawn, workdays) = (lineup_from(sketches, each(1, 2)), each(every_day(), calendar.workdays()))
   lost_anyway = lost_on(drawn, today, workdays)
   if last_day_to_offer(drawn, march(today), workdays) is some(found) {
+    expect not is_day_off(workdays, found)
     last = found.day_number() - march(0).day_number()
     expect lost_on(drawn, last, workdays) == lost_anyway
       and lost_on(drawn, last + 1, workdays) != lost_anyway

@@ -2,9 +2,10 @@
 part proofs/delays
 
 import time { Date }
-import ./lineup { Days, Finalist, Lineup }
+import ./calendars { Calendar }
+import ./lineup { Days, Finalist, Lineup, Timing }
 import ./turns { Length, Turn }
-import ./workdays { Workdays, worked }
+import ./workdays { Workdays, worked, worked_adds_up }
 
 // `unknown` means that their dates are missing, or those of someone ahead of them.
 pub type Verdict = safe(spare_days: Int) | lost(late_days: Int) | unknown

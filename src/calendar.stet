@@ -4,11 +4,12 @@ import calls { Edit, Seen }
 import time { Date }
 import server/backend { Now, ServerZone, Tx, User }
 import ../share/calendars { Calendar, in_force }
-import ../share/forecast { backups, names_newly_lost }
+import ../share/forecast { backups, loses_more, names_newly_lost }
+import ../share/lineup { Lineup }
 import ../share/workdays { Workdays }
 import ./access { Opened }
-import ./events { Losses }
-import ./history
+import ./events { Event, Losses }
+import ./history { has_entry }
 import ./state { State, our_calendar }
 
 export query today(_: User, now: Now, zone: ServerZone) -> Date { zone.to_local(now).date }
@@ -36,14 +37,40 @@ export query preview(
 }
 
 fn preview_of(calendar: Calendar, db: State, user: User, date: Date) -> Preview {
+  // Nobody is named under another's shortlist, whose hiring manager would read it in the history.
+  claim if succeeds {
+    every effect in result.effects {
+      db.saved(effect.id) is some(shortlist) and names_only(shortlist.lineup, effect.losses)
+    }
+  }
+
   (before, after) = (Workdays(db.saved_calendar()), Workdays(calendar))
   effects =
     access.all_visible(db, user).filter_map(opened => effect_on(opened, date, before, after))
   Preview { replaced: db.saved_calendar(), proposed: calendar, effects }
 }
 
+spec fn names_only(lineup: Lineup, losses: Losses) -> Bool {
+  every name: Text {
+    if losses.newly_lost.has(name) or losses.no_longer_lost.has(name) {
+      any finalist in lineup.finalists { finalist.profile.name == name }
+    }
+  }
+}
+
 // Returns none if the shortlist is closed, or would lose just those whom it loses now.
 fn effect_on(opened: Opened, date: Date, before: Workdays, after: Workdays) -> Effect? {
+  claim if backups(opened.shortlist.lineup, date, before) returns was
+      and backups(opened.shortlist.lineup, date, after) returns would_be {
+    (result is not none)
+      == (not opened.shortlist.is_closed
+        and (loses_more(was, would_be) or loses_more(would_be, was)))
+  }
+
+  claim if result is some(effect) {
+    effect.id == opened.id and names_only(opened.shortlist.lineup, effect.losses)
+  }
+
   if opened.shortlist.is_closed { return none }
   lineup = opened.shortlist.lineup
   (was, would_be) = (backups(lineup, date, before), backups(lineup, date, after))
@@ -68,6 +95,30 @@ export mutation save(
   // No deadline or reply date moves, and nor does anything else on a shortlist.
   claim identical(db.shortlists, (old db).shortlists)
 
+  // What's saved is what was previewed, and only if a new preview would be just the same.
+  claim if succeeds {
+    (old db).saved_calendar() == seen.value.replaced
+      and db.saved_calendar() == seen.value.proposed
+      and seen.value == preview_of(result, old db, user, zone.to_local(old tx.now).date)
+  }
+
+  // Only the shortlists on that list get an entry, and each gets only its own part of the list.
+  claim if succeeds {
+    every key: (Text, Text) {
+      db.history.row(key) == (old db).history.row(key) or any effect in seen.value.effects {
+        effect.id == key.0 and has_entry(db, key, tx.user_id, :calendar_changed(effect.losses))
+      }
+    }
+  }
+
+  claim if succeeds {
+    any entry_id: Text {
+      every effect in seen.value.effects {
+        has_entry(db, (effect.id, entry_id), tx.user_id, :calendar_changed(effect.losses))
+      }
+    }
+  }
+
   access.check_may_change_calendar(user)
   (date, current) = (zone.to_local(tx.now).date, in_force(db.saved_calendar()))
   calendar = current.revised(change.over(current), date)
@@ -78,13 +129,10 @@ export mutation save(
   )
 
   db.calendars.put(our_calendar, calendar)
-
-  // Ids count upward, so if each entry had its own, the gaps would tell a hiring manager how many
-  // other shortlists got one.
-  entry_id = tx.new_id()
-  for effect in fresh.effects {
-    history.record(edit db, tx, effect.id, entry_id, :calendar_changed(effect.losses))
-  }
-
+  history.record_each(
+    edit db,
+    edit tx,
+    fresh.effects.map(it => (it.id, Event.calendar_changed(it.losses))),
+  )
   calendar
 }

@@ -11,6 +11,7 @@ pub fn save(edit db: State, edit tx: Tx, opened: Opened, event: Event) {
   claim db.saved(opened.id) == opened.shortlist
   claim db.shortlists.row(opened.id)?.owner == opened.manager_id
   claim db.shortlists.differs_only_at((old db).shortlists, opened.id)
+  claim db.history.count_in(:under(opened.id)) > (old db).history.count_in(:under(opened.id))
 
   // All that changes in the history is a new entry for this shortlist, in the caller's name.
   claim every key: (Text, Text) {
@@ -23,14 +24,47 @@ pub fn save(edit db: State, edit tx: Tx, opened: Opened, event: Event) {
   }
 
   db.shortlists.put(opened.id, Private(opened.manager_id, opened.shortlist))
-  entry_id = tx.new_id()
-  record(edit db, tx, opened.id, entry_id, event)
+  entry = state.Entry { at: tx.now, author_id: tx.user_id, event }
+  db.history.insert((opened.id, tx.new_id()), Private(opened.id, entry))
 }
 
-// Adds an entry to the history of the shortlist that has this id.
-pub fn record(edit db: State, tx: Tx, id: Str, entry_id: Str, event: Event) {
-  entry = state.Entry { at: tx.now, author_id: tx.user_id, event }
-  db.history.insert((id, entry_id), Private(id, entry))
+pub spec fn has_entry(db: State, key: (Text, Text), author_id: Str, event: Event) -> Bool {
+  db.history.row(key)?.read(private_rows.read_as(key.0)) is some(entry)
+    and entry.author_id == author_id
+    and entry.event == event
+}
+
+// Records a change that bears on several shortlists, but edits none. Each event comes with the id
+// of the shortlist whose history gets it.
+pub fn record_each(edit db: State, edit tx: Tx, events: [(Text, Event)]) {
+  claim any entry_id: Text {
+    every (id, event) in events { has_entry(db, (id, entry_id), tx.user_id, event) }
+  }
+
+  claim every key: (Text, Text) {
+    db.history.row(key) == (old db).history.row(key)
+      or ((old db).history.row(key) is none
+        and any (id, event) in events { id == key.0 and has_entry(db, key, tx.user_id, event) })
+  }
+
+  // Ids count upward, so if each entry had its own, the gaps would tell a hiring manager how many
+  // other shortlists got one.
+  shared_id = tx.new_id()
+  for done, (shortlist_id, happened) in events {
+    invariant every (id, event) in events[..done] {
+      has_entry(db, (id, shared_id), tx.user_id, event)
+    }
+
+    invariant every key: (Text, Text) {
+      db.history.row(key) == (old db).history.row(key)
+        or ((old db).history.row(key) is none
+          and key.1 == shared_id
+          and any (id, _) in events { id == key.0 })
+    }
+
+    entry = state.Entry { at: tx.now, author_id: tx.user_id, event: happened }
+    db.history.insert((shortlist_id, shared_id), Private(shortlist_id, entry))
+  }
 }
 
 pub data Entry { key id: Text, at: Moment, author: Text, event: Event }

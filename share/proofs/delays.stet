@@ -1,10 +1,10 @@
-// Compares two forecasts for one line: a delay never brings a turn forward, and never grows on its
-// way down the line.
+// Compares two forecasts for one line: a delay never brings a turn forward, and only a day off
+// can make it grow on its way down the line.
 part of forecast
 
-// If nothing is done for some days, no turn begins sooner, and none begins more than that many days
-// later. So a backup can wait for as many days as they're said to have to spare.
-pub proof fn waiting_delays_by_at_most_its_length(lineup: Lineup, workdays: Workdays) {
+// If nothing is done for some days, no turn begins sooner. If there are no days off, none begins
+// more than that many days later, so a backup can wait for as many days as they have to spare.
+pub proof fn waiting_only_delays(lineup: Lineup, workdays: Workdays) {
   claim every today: Date {
     every later: Date {
       if today <= later
@@ -12,9 +12,11 @@ pub proof fn waiting_delays_by_at_most_its_length(lineup: Lineup, workdays: Work
           and backups(lineup, later, workdays) returns delayed {
         at_once.size == delayed.size and every place, backup in at_once {
           delayed[place].finalist == backup.finalist
-            and 0
-              <= delayed[place].turn.first - backup.turn.first
-              <= later.day_number() - today.day_number()
+            and backup.turn.first <= delayed[place].turn.first
+            and if has_no_day_off(workdays.calendar) {
+              delayed[place].turn.first - backup.turn.first
+                <= later.day_number() - today.day_number()
+            }
         }
       }
     }
@@ -31,6 +33,21 @@ pub proof fn waiting_delays_by_at_most_its_length(lineup: Lineup, workdays: Work
   }
 }
 
+// It loses nobody to wait through days off, on which no turn could have begun.
+pub proof fn waiting_through_days_off_is_free(lineup: Lineup, today: Date, workdays: Workdays) {
+  claim every later: Date {
+    if (every day in today.day_number()..later.day_number() {
+      not workdays.calendar.is_working(day)
+    })
+        and backups(lineup, today, workdays) returns at_once
+        and backups(lineup, later, workdays) returns delayed {
+      not loses_more(at_once, delayed)
+    }
+  } by {
+    turns_slip_at_most(0, lineup, later, lineup, today, workdays)
+  }
+}
+
 // If every opening comes free at most `slip` days later in `a` than in `b`, every turn begins at
 // most that much later too.
 pub proof fn turns_slip_at_most(
@@ -41,7 +58,12 @@ pub proof fn turns_slip_at_most(
   today_b: Date,
   workdays: Workdays,
 ) {
-  require slip >= 0, today_a.day_number() <= today_b.day_number() + slip
+  require slip >= 0
+  require every day in today_b.day_number() + slip..today_a.day_number() {
+    not workdays.calendar.is_working(day)
+  }
+
+  require slip == 0 or has_no_day_off(workdays.calendar)
   require is_same_line(a, b), comes_free_within(slip, a, b)
 
   claim if backups(a, today_a, workdays) returns in_a
@@ -52,8 +74,52 @@ pub proof fn turns_slip_at_most(
   }
 
   if backups(a, today_a, workdays) returns in_a and backups(b, today_b, workdays) returns in_b {
+    prove in_a.size == in_b.size
+    prove every i, backup in in_a { backup.finalist == in_b[i].finalist }
+    prove every i, backup in in_a {
+      if backup.turn.first <= in_b[i].turn.first + slip {
+        backup.turn.last <= in_b[i].turn.last + slip
+      }
+    } by {
+      if backup.finalist.timing is some(timing) {
+        an_end_slips_no_more(slip, backup.turn, in_b[i].turn, timing, workdays.calendar)
+      }
+    }
+
+    prove every backup in in_b {
+      workdays.calendar.is_working(backup.turn.first + slip)
+        or backup.turn.first + slip > Int.max_value()
+    }
+
+    prove every backup in in_b { today_a.day_number() <= backup.turn.first + slip }
     first_turns_slip_at_most(in_a.size, slip, a, in_a, b, in_b)
   }
+}
+
+pub spec fn has_no_day_off(calendar: Calendar) -> Bool {
+  every day: Int { calendar.is_working(day) }
+}
+
+// If `a` ended any later, it would have all of `b`'s working days, and its own last one too.
+proof fn an_end_slips_no_more(slip: Int, a: Turn, b: Turn, timing: Timing, calendar: Calendar) {
+  require slip == 0 or has_no_day_off(calendar)
+  require a.lasts(timing.days, timing.kind, calendar), b.lasts(timing.days, timing.kind, calendar)
+  claim if a.first <= b.first + slip { a.last <= b.last + slip }
+
+  if slip != 0 {
+    all_are_worked(calendar, a.first, a.last)
+  } else if a.first <= b.first and b.last < a.last {
+    worked_adds_up(calendar, a.first, b.first - 1, b.last)
+    worked_adds_up(calendar, a.first, b.last, a.last)
+  }
+}
+
+proof fn all_are_worked(calendar: Calendar, first: Int, last: Int) {
+  require first - 1 <= last, every day in first..=last { calendar.is_working(day) }
+  decreases last - first + 1
+  claim worked(calendar, first, last) == last - first + 1
+
+  if first <= last { all_are_worked(calendar, first, last - 1) }
 }
 
 pub spec fn is_same_line(a: Lineup, b: Lineup) -> Bool {
@@ -73,7 +139,7 @@ pub spec fn comes_free_within(slip: Int, a: Lineup, b: Lineup) -> Bool {
 }
 
 // The induction, along the line. If a turn slipped further, every opening would still have been
-// held the day before. But nobody ahead has slipped that far, and `b` had one free by then.
+// held `slip` days late. But nobody ahead has slipped that far, and `b` had one free by then.
 proof fn first_turns_slip_at_most(
   count: Int,
   slip: Int,
@@ -85,13 +151,15 @@ proof fn first_turns_slip_at_most(
   require slip >= 0, 0 <= count <= in_a.size, in_a.size == in_b.size
   require a.openings == b.openings, comes_free_within(slip, a, b)
   require every i, backup in in_a {
-    backup.turn.last - backup.turn.first == in_b[i].turn.last - in_b[i].turn.first
+    if backup.turn.first <= in_b[i].turn.first + slip {
+      backup.turn.last <= in_b[i].turn.last + slip
+    }
   }
 
   require every i, backup in in_a {
     backup.turn.first <= in_b[i].turn.first + slip
-      or held_on(backup.turn.first - 1, a.finalists)
-          + in_a[..i].count(ahead => ahead.turn.last >= backup.turn.first - 1)
+      or held_on(in_b[i].turn.first + slip, a.finalists)
+          + in_a[..i].count(ahead => ahead.turn.last >= in_b[i].turn.first + slip)
         >= a.openings
   }
 

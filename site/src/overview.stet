@@ -85,6 +85,16 @@ fn most_urgent(lineup: Lineup, today: Date, workdays: Workdays) -> Step {
 }
 
 fn fill_free_opening(lineup: Lineup, today: Date, workdays: Workdays) -> Step {
+  claim every day: Date {
+    if day >= today
+        and forecast.backups(lineup, today, workdays) returns at_once
+        and forecast.backups(lineup, day, workdays) returns delayed
+        and loses_more(at_once, delayed) {
+      result.due is some(due) and due < day
+    }
+  }
+
+  proof forecast.waiting_through_days_off_is_free(lineup, today, workdays)
   next = lineup.next_in_line() else return Step { text: "Add finalists" }
   verb = if next.timing is none { "Record dates for" } else { "Make an offer to" }
   soonest_turn = workdays.first_from(today.day_number())
