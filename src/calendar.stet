@@ -67,6 +67,13 @@ fn effect_on(opened: Opened, date: Date, before: Workdays, after: Workdays) -> E
         and (loses_more(was, would_be) or loses_more(would_be, was)))
   }
 
+  claim if result is some(effect)
+      and backups(opened.shortlist.lineup, date, before) returns was
+      and backups(opened.shortlist.lineup, date, after) returns would_be {
+    effect.losses.newly_lost == names_newly_lost(was, would_be)
+      and effect.losses.no_longer_lost == names_newly_lost(would_be, was)
+  }
+
   claim if result is some(effect) {
     effect.id == opened.id and names_only(opened.shortlist.lineup, effect.losses)
   }

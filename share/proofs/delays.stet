@@ -74,7 +74,6 @@ pub proof fn turns_slip_at_most(
   }
 
   if backups(a, today_a, workdays) returns in_a and backups(b, today_b, workdays) returns in_b {
-    prove in_a.size == in_b.size
     prove every i, backup in in_a { backup.finalist == in_b[i].finalist }
     prove every i, backup in in_a {
       if backup.turn.first <= in_b[i].turn.first + slip {
@@ -84,11 +83,6 @@ pub proof fn turns_slip_at_most(
       if backup.finalist.timing is some(timing) {
         an_end_slips_no_more(slip, backup.turn, in_b[i].turn, timing, workdays.calendar)
       }
-    }
-
-    prove every backup in in_b {
-      workdays.calendar.is_working(backup.turn.first + slip)
-        or backup.turn.first + slip > Int.max_value()
     }
 
     prove every backup in in_b { today_a.day_number() <= backup.turn.first + slip }
