@@ -2,7 +2,11 @@
 
 ## Open questions
 
-None. Questions 1 to 16 are decided, under Other rules.
+Each has the answer that the app gives today. Questions 1 to 16 are decided, under Other rules.
+
+- Question 17: **If an offer is saved on a day off, is that one of a finalist's working days?** It isn't. With 2 working days from a Saturday, the offer screen starts on Tuesday, and a reply by Sunday "gives them 0 working days". If "the first day counts" even then, it would start on Monday.
+- Question 18: **Should a live offer's advice also look from today when someone already has a chance?** It doesn't, as the answer to question 14 says. So a second backup, whom only a shorter offer would give a chance, is still "lost whatever the date".
+- Question 19: **Should a holiday's name have a limit, such as the 80 characters of a finalist's?** It has none, since none was given, and only can't be blank. A long one is shown in full below the timeline.
 
 ## Rules that always hold
 
@@ -73,6 +77,7 @@ Dates:
 - Those are calendar days, unless they're recorded as working days, which skip days off. Rows, advice, warnings and history then say "working days", and count that way.
 - A backup's turn begins on the first working day, from today, on which an opening would be free.
 - "Safe by" counts the working days after a turn's first day, up to and including the deadline, and says "working" if that skipped any day. With none, it's "just in time". "Lost by" counts calendar days.
+- A backup's spare days aren't how long the next offer can wait. Putting it off from Friday to Monday can use up several, if someone ahead would have spent calendar days on the weekend. The due date allows for that.
 - A deadline or a reply date may be a day off. An offer can be saved on one too, and runs from that day, though that isn't one of a finalist's working days.
 - The offer screen starts on the day that the finalist's days would run out if the offer were saved today, or 90 days ahead if that's sooner.
 - A newly entered deadline is from today to 365 days ahead. A reply date is from today to 90 days ahead.

@@ -2,7 +2,7 @@
 
 A hiring shortlist that works out how long your first choice can consider an offer before the backups are lost to other employers.
 
-A hiring manager drags the finalists into order. A recruiter records when each must hear back and how many days each needs, and logs offers and answers, or undoes a mistaken answer. Before an offer is saved, a calendar shows what each reply date would cost, above a timeline of everyone's turns. NOTES.md has the rules, and the questions that are still open.
+A hiring manager drags the finalists into order. A recruiter records when each must hear back and how many days each needs, and logs offers and answers, or undoes a mistaken answer. Before an offer is saved, a calendar shows what each reply date would cost, above a timeline of everyone's turns. Turns are planned around the weekends and holidays that a recruiter sets under Working days. NOTES.md has the rules, and the questions that are still open.
 
 ## Starting it
 
@@ -18,8 +18,9 @@ The proofs take Stet's store and sign-in on trust, and say nothing of a call tha
 
 Proved of the forecast:
 
-- A backup is safe exactly when their turn begins by their deadline and nobody ahead lacks dates, and lost exactly when it begins after. Everyone in line gets all their days, and each turn begins on the first day, from today, on which an opening would be free for it.
-- "Safe by" and "lost by" are the days between a turn's first day and its deadline. A day's wait uses up at most one of anyone's spare days.
+- A backup is safe exactly when their turn begins by their deadline and nobody ahead lacks dates, and lost exactly when it begins after. Everyone in line gets all their days, of either kind, and each turn begins on the first working day, from today, on which an opening would be free for it.
+- A working day is one of the calendar's weekdays that isn't a holiday. With no saved calendar, every day is one.
+- "Safe by" is the working days after a turn's first day, up to its deadline, and "lost by" is all the days between the two. A wait never brings a turn forward. If there are no days off, a day's wait uses up at most one of anyone's spare days.
 - No reply date up to the last safe one loses anyone whom a reply today would keep, and every later one does. Those it names are the ones whom one more day would lose. If there's no limit, no date that can be chosen loses anyone more. That holds for a new offer and for a live one.
 - The advice also names backups who would have a chance without others who can't be reached. The search for their date gives one that can be chosen, up to which no delay loses any of them, and after which the next day does, if it can be chosen. Finding who has a chance, who is passed over and the line without them is only tested, against a model on drawn lines, and so is the wording.
 - Putting off the next offer until its due date loses nobody more, and any longer does. While an opening is free, the step that's chosen for the first screen is due no later than that. It's never due after a live offer's reply date. That it isn't due too soon is only tested, and so is its wording.
@@ -28,7 +29,7 @@ Proved of offers, answers and the ranking:
 
 - Live and accepted offers never outnumber a shortlist's openings. It has at most 30 finalists.
 - Making an offer never skips someone who is ahead in line.
-- An offer or a new reply date is saved only if the finalists, the openings and today's date are the ones that the recruiter's page sent with it.
+- An offer or a new reply date is saved only if the finalists, the openings, the calendar and today's date are the ones that the recruiter's page sent with it.
 - A saved offer has the reply date that was chosen. An answer is saved as it was given, and only if its finalist is still as shown. Neither changes another finalist or another shortlist.
 - An undo brings back exactly what the finalist's last answer replaced, whatever else has been edited since, and changes no other finalist or shortlist. It's saved only if they're still as shown. Putting someone back in line leaves nothing to undo.
 - A lineup refuses an undo only if there's nothing to undo, or it needs an opening and none is free. That the server then accepts a recruiter's call is only tested.
@@ -37,6 +38,14 @@ Proved of offers, answers and the ranking:
 - A lineup takes an offer to the first in line if an opening is free, a new date for a live offer, and a yes or no to one. A reply date has to be from today to 90 days ahead. That the server then accepts a recruiter's call is only tested.
 - Of the ways to edit a lineup, only logging an answer ends a live offer. Editing the job, closing and reopening change no finalist.
 - Adding, describing, dating or removing a finalist saves what was asked, and changes nobody else.
+- A finalist's dates are saved only if they still have the name that the page sent. That it sends the one from when the form was opened is only tested.
+
+Proved of changing the calendar:
+
+- A calendar is saved only if it's the one in the preview that the page sent, and the saved calendar and the list of losses are still as that preview has them. Saving it changes no shortlist.
+- A shortlist that's looked at is put on that list exactly when it's open, and someone on it would be newly lost or no longer lost. Just those are named. That every shortlist is looked at, under the old calendar and the new, is only tested.
+- Each shortlist on the list gets an entry in the recruiter's name, which names only its own finalists. No other shortlist gets one.
+- The check of the holidays refuses just a date that's listed twice, or a new one that isn't from today to 730 days ahead, and otherwise puts them in order. That the server and the form use it is only tested, and so are the limits of one weekday and 200 holidays.
 
 Proved of every change that the server can make, and also checked on each one as it runs:
 
@@ -45,26 +54,27 @@ Proved of every change that the server can make, and also checked on each one as
 - Only recruiters and admins can rename a finalist who has dates, or who isn't in line. That a hiring manager can still rename the others, and edit any note, is only tested.
 - A shortlist doesn't close with a live offer. Once closed, it can only be reopened, or deleted by an admin. An open one can't be deleted.
 - Each change to a shortlist adds an entry to its history, under its author's name, unless it deletes the shortlist. No entry is changed, or removed while its shortlist remains. What an entry says is only tested.
+- Only recruiters and admins change the calendar.
 - A hiring manager can't add to a history that has 2,000 entries.
 
 Proved of who sees what:
 
 - The functions that open a saved shortlist or its history do so only for recruiters, admins and its own hiring manager, and a history has only its own shortlist's entries. The compiler checks that nothing else can open one, apart from the store's rules.
 - A history is read at most 100 entries at a time. That its pages reach every entry is only tested.
-- A hiring manager's list has only their own shortlists. If they ask for another, or for its history, the reply is the same whatever it holds, and whether or not it exists. That nothing leaks through any other call, such as a refused change, is only tested. How long a reply takes isn't checked.
+- A hiring manager's list has only their own shortlists. If they ask for another, or for its history, the reply is the same whatever it holds, and whether or not it exists. If they read the calendar, or ask whom a change to it would lose, the reply doesn't depend on any shortlist. That nothing leaks in any other way, such as through a refused change or the id of a calendar's entry, is only tested. How long a reply takes isn't checked.
 - Deleting a shortlist removes its history too, though not at once from the disk (NOTES.md, question 12).
 
 Checked on every change as the server runs, and tested: only recruiters and admins set someone else's name.
 
-Also only tested: what two recruiters are told when they act at once; lost replies, crashes and restarts; opening a lineup that was saved before there was Undo; refusing a repeated name, a deadline that's out of range or an edit from a stale screen; and accounts.
+Also only tested: what two recruiters are told when they act at once; lost replies, crashes and restarts; opening a lineup that was saved before there was Undo, or working days; refusing a repeated name, a deadline that's out of range or an edit from a stale screen; and accounts.
 
 ## Where things are
 
-- share/ has the rules that the server and the page both use. Start with lineup.stet, and then read forecast.stet, reply_dates.stet, chances.stet and due_dates.stet. proofs/delays.stet proves what a delay does to a forecast.
+- share/ has the rules that the server and the page both use. Start with lineup.stet, and then read forecast.stet, reply_dates.stet, chances.stet and due_dates.stet. calendars.stet has the calendar, and workdays.stet counts its days. proofs/delays.stet proves what a delay does to a forecast.
 - src/ is the server. state.stet has the saved data and its rules, access.stet says who may do what, and privacy.stet proves that a refused query gives nothing away. src/scenes/ tests the page against the server.
 - site/ is the page, which starts in site/src/app.stet.
 
-The page uses Stet's look, data table, sortable list, dialogs, menus, tabs, toasts and icons. The timeline is a sortable list and not a data table, since its order is the ranking and a table's rows can't be dragged. People is the starter's list. A hiring manager is chosen from a plain select and not a combobox, since one organization's list is short. There are no tooltips, since each row spells out its dates.
+The page uses Stet's look, data table, sortable list, dialogs, menus, tabs, toasts and icons. The timeline is a sortable list and not a data table, since its order is the ranking and a table's rows can't be dragged. People is the starter's list. So are the holidays and a calendar's losses, since each has one order, and a data table's pages would hide part of what's about to be saved. A hiring manager is chosen from a plain select and not a combobox, since one organization's list is short. There are no tooltips, since each row spells out its dates, and holidays are named in text that a phone shows too.
 
 ## Putting it online
 Stet's pages are experimental, and `stet doc KNOWN.pages` lists their known bugs.
