@@ -2,11 +2,9 @@
 
 ## Open questions
 
-Each has the answer that the app gives today. Questions 1 to 16 are decided, under Other rules.
+Each has the answer that the app gives today. Questions 1 to 19 are decided, under Other rules.
 
-- Question 17: **If an offer is saved on a day off, is that one of a finalist's working days?** It isn't. With 2 working days from a Saturday, the offer screen starts on Tuesday, and a reply by Sunday "gives them 0 working days". If "the first day counts" even then, it would start on Monday.
-- Question 18: **Should a live offer's advice also look from today when someone already has a chance?** It doesn't, as the answer to question 14 says. So a second backup, whom only a shorter offer would give a chance, is still "lost whatever the date".
-- Question 19: **Should a holiday's name have a limit, such as the 80 characters of a finalist's?** It has none, since none was given, and only can't be blank. A long one is shown in full below the timeline.
+- Question 20: **Should a hiring manager be told that a finalist is up for someone else's job?** They aren't, and get lines only for the shortlists that they manage. The ticket asks for a line for each other shortlist, but only recruiters and a shortlist's own hiring manager may see it. Even a line with no title would let a manager add any name, and learn whether that person is a finalist elsewhere. So Ben can have accepted another manager's job, and only recruiters will see that under his name.
 
 ## Rules that always hold
 
@@ -18,7 +16,9 @@ Each has the answer that the app gives today. Questions 1 to 16 are decided, und
 - A shortlist is closed or deleted only if its job and its finalists are still as that person saw them.
 - A live offer holds its opening until a recruiter logs what happened, even after its reply date.
 - Only recruiters and a shortlist's own hiring manager can see it or change it.
-- A hiring manager learns nothing of anyone else's shortlists through the calendar.
+- A hiring manager learns nothing of anyone else's shortlists through the calendar, or through the lines about a finalist's other jobs.
+- Each line about a finalist's other job is true of the shortlist that it names.
+- Such a line never changes a verdict, a date or a history, and never stops an offer from being saved.
 - Only recruiters change the calendar, and only if it, and the list of whom the change would lose or no longer lose, are still as they saw them.
 - Changing the calendar never moves a deadline or a saved reply date.
 - Only a shortlist's hiring manager moves a finalist ahead of another (but see question 8).
@@ -46,6 +46,9 @@ Decided by the owner, under the numbers that the questions had:
 - Question 14: If nobody has a chance from a live offer's reply date, its advice looks again from today (see Advice).
 - Question 15: The headline says "could still cost you" even of someone whose chance outlasts every reply date. Their date is then the last that can be chosen, 90 days ahead.
 - Question 16: Dates are refused if the finalist was renamed while that form was open. The form says so, and keeps the old name in its heading. It has to be opened again to save dates under the new one.
+- Question 17: If an offer is saved on a day off, that isn't one of a finalist's working days. With 2 working days from a Saturday, the offer screen starts on Tuesday.
+- Question 18: A live offer's advice doesn't look from today when someone already has a chance. So a second backup, whom only a shorter offer would give a chance, is still "lost whatever the date".
+- Question 19: A new holiday's name has at most 80 characters. A longer one that's already saved stays, and doesn't stop other changes.
 
 Who may do what:
 
@@ -57,9 +60,18 @@ Who may do what:
 
 Shortlists and finalists:
 
-- A shortlist has 1 to 20 openings, and up to 30 finalists, no two with the same name. Case, extra spaces, invisible marks and a curled apostrophe don't make a name different, but accents do. Someone who is on two shortlists is treated as two people.
+- A shortlist has 1 to 20 openings, and up to 30 finalists, no two with the same name. Case, extra spaces, invisible marks and a curled apostrophe don't make a name different, but accents do. Someone who is on two shortlists is planned for as two people (but see Other jobs).
 - A new finalist joins the end of the line. Only one who is in line can be removed.
 - A closed shortlist can be read but not changed. It can't be closed while an offer is live.
+
+Other jobs, under a finalist's name on the timeline of an open shortlist and of its offer screen:
+
+- Anyone who is in line or has a live offer gets one line for each other shortlist that has their name, if the reader may see that shortlist (question 20). Names match just when one shortlist would refuse them as a repeat.
+- It says "Has accepted Engineer", whether that's open or closed; "Has an offer for Engineer until Mar 4", even once that's overdue; or "Also in line for Engineer", only while that's open. The title links to that shortlist.
+- Someone who declined, had their offer withdrawn or is marked as gone there gets no line for it.
+- The lines come in that order, and then alphabetically by title. Case and accents are ignored, and "Level 2" comes before "Level 10".
+- An old shortlist may have two finalists whose names now count as the same. It still gives one line, whichever would come first.
+- A closed shortlist shows no such lines, and nor does the Settled list. Open pages follow a change without a reload.
 
 The calendar, on the screen called "Working days":
 
