@@ -5,6 +5,9 @@ import time { Date }
 
 const max_holidays = 200
 
+// This isn't a limit on HolidayName, since a longer name may have been saved before there was one.
+const max_new_name_length = 80
+
 // From 1 for Monday to 7 for Sunday, as in `Date.weekday`.
 pub type Weekday = Int where 1 <= it <= 7
 
@@ -55,10 +58,13 @@ pub fn Calendar.revised(self, proposed: Calendar, today: Date) -> Calendar {
       }
   }
 
-  // It's refused just when a date is listed twice, or a new holiday is out of range.
+  // It's refused just when a date is listed twice, or a new holiday is out of range or has too
+  // long a name.
   claim succeeds == every holiday in proposed.holidays {
     proposed.holidays.count(it => it.date == holiday.date) == 1
-      and (@holidays.has(holiday) or 0 <= holiday.date.day_number() - today.day_number() <= 730)
+      and (@holidays.has(holiday)
+        or (0 <= holiday.date.day_number() - today.day_number() <= 730
+          and holiday.name.char_count() <= 80))
   }
 
   for holiday in proposed.holidays {
@@ -87,6 +93,10 @@ fn already_listed(holiday: Holiday) -> calls.CallError {
 }
 
 fn check_new_holiday(holiday: Holiday, today: Date) {
+  if holiday.name.char_count() > max_new_name_length {
+    fail calls.invalid("Keep a new holiday's name to {max_new_name_length} characters.")
+  }
+
   if holiday.date < today { fail calls.invalid("{holiday.name} has already passed.") }
   if holiday.date.day_number() - today.day_number() > 730 {
     fail calls.invalid("{holiday.name} is more than 730 days ahead.")

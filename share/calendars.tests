@@ -7,6 +7,11 @@ pub fn monday_to_friday(holidays: [Int] = []) -> Calendar {
   Calendar { weekdays: [1, 2, 3, 4, 5], holidays: holidays.map(holiday) }
 }
 
+// Each letter takes two bytes, so that a limit on bytes would show.
+pub fn long_named(day: Int, letters: Size) -> Holiday {
+  Holiday { date: march(day), name: "é".repeat(letters) }
+}
+
 fn change(from: [Int], to: [Int]) -> Calendar {
   monday_to_friday(from).revised(monday_to_friday(to), march(1))
 }
@@ -21,6 +26,21 @@ test "a new holiday is from today to 730 days ahead, and isn't listed yet" {
 test "a holiday that has passed can be kept or removed" {
   expect change([-5], [-5, 8]) == monday_to_friday([-5, 8])
   expect change([-5], []) == monday_to_friday()
+}
+
+test "a new holiday's name has at most 80 characters, but a longer one that's saved can stay" {
+  saved = Calendar { weekdays: [1], holidays: [long_named(8, 100)] }
+  added = Calendar { weekdays: [2], holidays: [long_named(8, 100), long_named(9, 80)] }
+  expect saved.revised(added, march(1)) == added
+
+  // A holiday that's moved or renamed is a new one.
+  refused = Calendar {
+    ..saved,
+    holidays: [each(long_named(9, 81), long_named(9, 100), long_named(8, 99))],
+  }
+
+  expect saved.revised(refused, march(1)) fails e
+    and e.message == "Keep a new holiday's name to 80 characters."
 }
 
 test "a calendar is saved in order, however it was entered" {

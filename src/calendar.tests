@@ -1,6 +1,6 @@
 import tasks
 import server/scenarios { anonymous, kill, start, wait }
-import ../share/calendars { holiday, monday_to_friday }
+import ../share/calendars { holiday, long_named, monday_to_friday }
 import ../share/lineup { march, offered_until, timing }
 import ./account { signed_in }
 import ./main { play }
@@ -149,6 +149,16 @@ test "the server refuses a bad holiday, but one that has since passed stops noth
 
     team.work_monday_to_friday([1, 733, 3])
     expect team.calendar() == monday_to_friday([1, 3, 733])
+  })
+}
+
+test "the server refuses a new holiday whose name has 81 characters" with scenarios {
+  play(() => {
+    team = new_team()
+    proposed = Calendar { ..monday_to_friday(), holidays: [long_named(8, 81)] }
+    seen = Seen.of(Preview { replaced: none, proposed, effects: [] })
+    expect team.rita.send(Server.calendar.save(seen, Edit.of(team.calendar(), proposed))) fails e
+      and e.message.contains("80 characters")
   })
 }
 

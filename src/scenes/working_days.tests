@@ -1,10 +1,14 @@
 // Reading and changing the calendar, through the page.
 import test_tabs { BrowserTab, css }
+import server/rules
+import server/saved_state
 import server/scenarios { wait }
-import ../../share/calendars { monday_to_friday }
+import server/store
+import ../../share/calendars { Calendar, long_named, monday_to_friday }
 import ../../share/lineup { march }
 import ../calendar
-import ../main { play }
+import ../main { play, scene_settings }
+import ../state
 import ../team { new_team, team_with_finalists }
 import ./answers { click_each }
 import ./line { verdicts }
@@ -14,10 +18,10 @@ with scenarios, test_tabs
 const nobody = "Nobody would be newly lost on any open shortlist, and nobody would be won back."
 
 // `day` is a day in March.
-fn add_holiday(tab: BrowserTab, day: Int) {
+fn add_holiday(tab: BrowserTab, day: Int, name: Text? = none) {
   tab.click("Add holiday")
   tab.type("Date", "{march(day)}")
-  tab.type("Name", "Day {day}")
+  tab.type("Name", name else "Day {day}")
   tab.click("Add to the list")
 }
 
@@ -164,5 +168,43 @@ test "a recruiter who has changed nothing isn't told that they saved another's c
     wait(5s)
     tab.click("Save")
     expect tab.has_text(css("form"), "Nothing was saved")
+  })
+}
+
+// Stands in for a release that had no limit on a holiday's name.
+type EarlierState { calendars: store.Table<Int, Calendar> = store.Table() }
+
+EarlierState is store.Tables
+
+EarlierState is saved_state.Stored {
+  keeps_members = true
+
+  fn rules(_before: EarlierState, _after: EarlierState, edit _tx: saved_state.Tx) {}
+}
+
+fn save_a_long_name() {
+  earlier = saved_state.Database<EarlierState>.new()
+  with saved_state.Store = earlier.open(state.store_options) {
+    saved = Calendar { ..monday_to_friday(), holidays: [long_named(8, 100)] }
+    earlier.change(rules.no_caller(), (db, _) => db.calendars.put(state.our_calendar, saved))
+  }
+}
+
+fn upgraded_server() -> u8 {
+  save_a_long_name() catch e { panic("couldn't save the earlier calendar: {e}") }
+  main.main()
+}
+
+test "a name of 100 that was saved earlier stays, and a new holiday's can have 80 but not 81" {
+  scenarios.run(upgraded_server, settings: scene_settings().map(it => it[..]), () => {
+    team = new_team()
+    tab = team.rita.open_tab("/working-days")
+    expect tab.has_text(css(".holidays"), long_named(8, 100).name)
+    add_holiday(tab, 9, name: long_named(9, 81).name)
+    expect tab.has_text(css("dialog"), "Keep a new holiday's name to 80 characters.")
+
+    tab.type("Name", long_named(9, 80).name)
+    click_each(tab, ["Add to the list", "Review and save", "Save"])
+    expect team.calendar().holidays == [long_named(8, 100), long_named(9, 80)]
   })
 }
