@@ -150,7 +150,7 @@ fn Lineup.check_name_is_free(self, id: Str, name: Str) {
 }
 
 // A pasted name may have odd spaces or invisible marks, and a phone curls its apostrophes.
-fn as_read(name: Str) -> Text {
+pub fn as_read(name: Str) -> Text {
   visible = unicode.split_where(name, unicode.is_default_ignorable).join("")
   unicode.name_key(unicode.words(visible).join(" ").replace("’", "'"))
 }

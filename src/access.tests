@@ -8,6 +8,7 @@ import ./account { joined, signed_in }
 import ./calendar { Preview }
 import ./finalists
 import ./main { play }
+import ./other_jobs
 import ./people { invited }
 import ./shortlists { Job }
 import ./team { Team, new_team, team_with_finalists }
@@ -65,6 +66,25 @@ test "another hiring manager can't tell who is on a shortlist" with scenarios {
       () => team.hana.post_call(Server.finalists.add(team.id, Profile { name: "Ben" }, none)),
     )
 
+    try_to_edit(omar, team.id)
+  })
+}
+
+test "another hiring manager can't tell whether their own finalist is on a shortlist"
+    with scenarios {
+  set_time_limit(5m)
+  two_worlds.run(play, worlds => {
+    (team, (omar, manager_id)) = (new_team(), invited("Omar"))
+    id = team.rita.send(Server.shortlists.start(Job { title: "Writer", manager_id }))
+    omar.send(Server.finalists.add(id, Profile { name: "Ada" }, none))
+    _ = worlds.secretly_either(
+      owner: team.hana,
+      outsiders: [omar],
+      () => team.hana.post_call(Server.finalists.add(team.id, Profile { name: "Ada" }, none)),
+      () => team.hana.post_call(Server.finalists.add(team.id, Profile { name: "Ben" }, none)),
+    )
+
+    _ = omar.post_call(Server.other_jobs.list(id))
     try_to_edit(omar, team.id)
   })
 }
@@ -160,6 +180,7 @@ fn go_through_a_search(name: Str, manager_id: Str, manager: TestClient, recruite
   team.work_monday_to_friday([29, 30])
   for first_name in ["Ada", "Ben"] { team.add("{first_name} {name}", hear_by: 9, days: 3) }
   manager.send(Server.finalists.add(id, Profile { name: "Cleo {name}" }, none))
+  team.another("Other job for {name}").add("Ben {name}", hear_by: 9, days: 3)
   ben = team.finalist("Ben {name}")
   noted = Edit.of(ben.profile, Profile { ..ben.profile, note: "Known to {name}" })
   _ = manager.send(Server.finalists.describe(id, ben.id, noted))

@@ -6,6 +6,7 @@ import server/backend { Now, ServerZone, User }
 import ../share/calendars { Calendar }
 import ./calendar
 import ./history
+import ./other_jobs { OtherJob }
 import ./roles { Role }
 import ./shortlists
 import ./state { Shortlist, State }
@@ -13,18 +14,20 @@ import ./state { Shortlist, State }
 type Reply =
   | shortlist(shortlists.Shortlist)
   | entries(List<history.Entry>)
+  | lines(List<OtherJob>)
   | saved_calendar(Calendar?)
   | preview(calendar.Preview)
   | refused(CallError)
   | failed(error.Error)
 
 // Every query that takes a shortlist's id. Add a case for each new one.
-pub type Query = shortlist | history(older_than: Text?)
+pub type Query = shortlist | history(older_than: Text?) | other_jobs
 
 fn reply_to(query: Query, user: User, db: State, id: Str) -> Reply {
   match query {
     :shortlist => Reply.shortlist(shortlists.one(user, db, id))
     :history(older_than) => Reply.entries(history.list(user, db, id, older_than))
+    :other_jobs => Reply.lines(other_jobs.list(user, db, id))
   } catch refusal {
     match refusal {
       CallError(reason) => :refused(reason)

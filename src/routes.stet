@@ -7,6 +7,7 @@ import ./calendar
 import ./finalists
 import ./history
 import ./offers
+import ./other_jobs
 import ./people
 import ./reset
 import ./shortlists
@@ -26,6 +27,7 @@ pub fn add(edit router: backend.Router) {
   finalists.add_routes(edit router)
   history.add_routes(edit router)
   offers.add_routes(edit router)
+  other_jobs.add_routes(edit router)
   people.add_routes(edit router)
   reset.add_routes(edit router)
   shortlists.add_routes(edit router)
