@@ -5,13 +5,14 @@ import extra/sortable { Sortable }
 import ../../share/lineup { Lineup }
 import ../../share/workdays { Workdays }
 import ../../src/finalists
+import ../../src/other_jobs { OtherJob }
 import ../../src/shortlists { Shortlist }
 import ./finalist_forms { AddFinalistDialog }
 import ./finalist_menu { Editing, FinalistDialogs, FinalistMenu }
 import ./timeline { Axis, Legend, TurnRow }
 import ./timeline_rows { Row, Scale, line_rows, offer_rows, scale_for }
 
-pub view Line(shortlist: Shortlist, today: Date, workdays: Workdays) {
+pub view Line(shortlist: Shortlist, other_jobs: List<OtherJob>, today: Date, workdays: Workdays) {
   live moves =
     Server.finalists.move.pending.map(call => (call.args.finalist_id, call.args.ahead_of))
   live offers = offer_rows(shortlist.lineup, today)
@@ -37,7 +38,15 @@ pub view Line(shortlist: Shortlist, today: Date, workdays: Workdays) {
       if @has_turns { <Axis scale={@scale}/> }
       <ul aria-label="Live offers">
         for row in @offers key row.finalist.id {
-          <li><LineRow shortlist={shortlist} row={row} scale={@scale} editing={edit @editing}/></li>
+          <li>
+            <LineRow
+              shortlist={shortlist}
+              row={row}
+              scale={@scale}
+              other_jobs={other_jobs}
+              editing={edit @editing}
+            />
+          </li>
         }
       </ul>
       if shortlist.allowed.has(:rank) and not @line.is_empty() {
@@ -49,14 +58,26 @@ pub view Line(shortlist: Shortlist, today: Date, workdays: Workdays) {
           on.move={Server.finalists.move(shortlist.id, value.id, value.before)}
         >
           view row(row) {
-            <LineRow shortlist={shortlist} row={row} scale={@scale} editing={edit @editing}/>
+            <LineRow
+              shortlist={shortlist}
+              row={row}
+              scale={@scale}
+              other_jobs={other_jobs}
+              editing={edit @editing}
+            />
           }
         </Sortable>
       } else {
         <ul aria-label="Finalists in line">
           for row in @line key row.finalist.id {
             <li>
-              <LineRow shortlist={shortlist} row={row} scale={@scale} editing={edit @editing}/>
+              <LineRow
+                shortlist={shortlist}
+                row={row}
+                scale={@scale}
+                other_jobs={other_jobs}
+                editing={edit @editing}
+              />
             </li>
           }
         </ul>
@@ -82,8 +103,14 @@ pub view Line(shortlist: Shortlist, today: Date, workdays: Workdays) {
   }
 }
 
-view LineRow(shortlist: Shortlist, row: Row, scale: Scale, edit editing: Editing?) {
-  <TurnRow row={row} scale={scale}>
+view LineRow(
+  shortlist: Shortlist,
+  row: Row,
+  scale: Scale,
+  other_jobs: List<OtherJob>,
+  edit editing: Editing?,
+) {
+  <TurnRow row={row} scale={scale} other_jobs={other_jobs}>
     view if_undated() {
       if shortlist.allowed.has(:record_dates) {
         " · "

@@ -12,6 +12,7 @@ import ../../share/turns { Turn }
 import ../../share/workdays { Workdays }
 import ../../src/calendar
 import ../../src/offers { Situation }
+import ../../src/other_jobs { OtherJob }
 import ../../src/shortlists { Shortlist }
 import ./advice { advice_for, cautions }
 import ./dates { full_date }
@@ -22,6 +23,7 @@ import ./timeline_rows { line_rows, offer_rows, scale_for }
 
 view OfferScreen(id: Text, finalist_id: Text) at "/shortlists/{id}/offer/{finalist_id}" in Shell {
   live shortlist = await Server.shortlists.one(id)
+  live lines = await Server.other_jobs.list(id)
   live today = await Server.calendar.today()
   live saved_calendar = await Server.calendar.saved()
   live workdays = Workdays(@saved_calendar)
@@ -38,6 +40,7 @@ view OfferScreen(id: Text, finalist_id: Text) at "/shortlists/{id}/offer/{finali
         key={finalist.id}
         shortlist={@shortlist}
         finalist={finalist}
+        other_jobs={@lines}
         today={@today}
         workdays={@workdays}
       />
@@ -47,7 +50,13 @@ view OfferScreen(id: Text, finalist_id: Text) at "/shortlists/{id}/offer/{finali
   }
 }
 
-view Planner(shortlist: Shortlist, finalist: Finalist, today: Date, workdays: Workdays) {
+view Planner(
+  shortlist: Shortlist,
+  finalist: Finalist,
+  other_jobs: List<OtherJob>,
+  today: Date,
+  workdays: Workdays,
+) {
   var reply_by: Date? = starting_date(finalist, today, workdays)
   live advice = advice_for(shortlist.lineup, finalist, today, workdays)
   live decision =
@@ -101,7 +110,7 @@ view Planner(shortlist: Shortlist, finalist: Finalist, today: Date, workdays: Wo
     </form>
   </div>
   if @supposed is some(lineup) {
-    <Preview lineup={lineup} today={today} workdays={workdays}/>
+    <Preview lineup={lineup} other_jobs={other_jobs} today={today} workdays={workdays}/>
   }
 }
 
@@ -153,7 +162,7 @@ view Cost(backups: List<Backup>) {
   }
 }
 
-view Preview(lineup: Lineup, today: Date, workdays: Workdays) {
+view Preview(lineup: Lineup, other_jobs: List<OtherJob>, today: Date, workdays: Workdays) {
   live rows = offer_rows(lineup, today) + line_rows(lineup, today, workdays)
   live scale = scale_for(@rows, today, workdays)
 
@@ -162,7 +171,9 @@ view Preview(lineup: Lineup, today: Date, workdays: Workdays) {
     <div class="timeline">
       <Axis scale={@scale}/>
       <ul>
-        for row in @rows key row.finalist.id { <li><TurnRow row={row} scale={@scale}/></li> }
+        for row in @rows key row.finalist.id {
+          <li><TurnRow row={row} scale={@scale} other_jobs={other_jobs}/></li>
+        }
       </ul>
     </div>
     <Legend scale={@scale}/>

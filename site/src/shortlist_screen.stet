@@ -7,6 +7,7 @@ import widgets/menus { Menu, MenuItem }
 import ../../share/workdays { Workdays }
 import ../../src/calendar
 import ../../src/history
+import ../../src/other_jobs
 import ../../src/shortlists { Contents, Shortlist }
 import ./history_list { History }
 import ./job_forms { JobDialog }
@@ -17,6 +18,7 @@ import ./settled { Settled }
 
 view ShortlistScreen(id: Text) at "/shortlists/{id}" in Shell {
   live shortlist = await Server.shortlists.one(id)
+  live lines = await Server.other_jobs.list(id)
   live today = await Server.calendar.today()
   live saved_calendar = await Server.calendar.saved()
   live entries = await Server.history.list(id)
@@ -27,7 +29,7 @@ view ShortlistScreen(id: Text) at "/shortlists/{id}" in Shell {
   if not @shortlist.is_closed {
     <NextSteps shortlist={@shortlist} today={@today} workdays={@workdays}/>
   }
-  <Line shortlist={@shortlist} today={@today} workdays={@workdays}/>
+  <Line shortlist={@shortlist} other_jobs={@lines} today={@today} workdays={@workdays}/>
   <div class="columns">
     <Settled shortlist={@shortlist}/>
     <History id={id} newest={@entries}/>

@@ -5,6 +5,8 @@
 
 .place { grid-area: place; display: grid; place-items: center; aspect-ratio: 1; border-radius: 50%; background: var(--tint); color: var(--tone); font-size: .8rem; font-weight: 700 }
 .who { grid-area: who; display: grid; padding-block: .7rem; overflow-wrap: anywhere }
+.other-job { color: var(--risk) }
+.other-job a { color: inherit }
 .note { font-style: italic }
 .verdict { grid-area: verdict; display: grid }
 .verdict strong { color: var(--tone); font-size: .85rem }

@@ -2,6 +2,7 @@
 import icons { Icon }
 import time { Date }
 import ../../share/turns { Turn }
+import ../../src/other_jobs { OtherJob }
 import ./dates { day_count, short_date, turn_dates }
 import ./holiday_names { HolidayNames }
 import ./timeline_rows { Row, Scale, Standing }
@@ -26,14 +27,24 @@ pub view Axis(scale: Scale) {
   </div>
 }
 
-// `children` is drawn at the end of the row, and `if_undated` after the words "No dates yet".
-pub view TurnRow(row: Row, scale: Scale, if_undated: view(), children: view()) {
+// `other_jobs` are those of the whole shortlist. `children` is drawn at the end of the row, and
+// `if_undated` after the words "No dates yet".
+pub view TurnRow(
+  row: Row,
+  scale: Scale,
+  other_jobs: List<OtherJob>,
+  if_undated: view(),
+  children: view(),
+) {
   <div class="turn-row {tone(row.standing)}">
     <span class="place" aria-hidden="true">
       if row.place is some(place) { "{place}" } else { <Icon name={icons.hourglass}/> }
     </span>
     <div class="who">
       <strong>{row.finalist.profile.name}</strong>
+      for job in other_jobs if job.finalist_id == row.finalist.id key job.shortlist_id {
+        <OtherJobLine job={job}/>
+      }
       <small class="timing">
         if row.finalist.timing is some(timing) {
           if row.place is not none { "Hear by {short_date(timing.hear_by)} · " }
@@ -56,6 +67,18 @@ pub view TurnRow(row: Row, scale: Scale, if_undated: view(), children: view()) {
     </div>
     <div class="actions">children()</div>
   </div>
+}
+
+view OtherJobLine(job: OtherJob) {
+  <small class="other-job">
+    match job.progress {
+      :accepted => "Has accepted "
+      :offered(_) => "Has an offer for "
+      :in_line => "Also in line for "
+    }
+    <a href="/shortlists/{job.shortlist_id}">{job.title}</a>
+    if job.progress is :offered(reply_by) { " until {short_date(reply_by)}" }
+  </small>
 }
 
 // The row's text says all that this shows, so screen readers skip it.

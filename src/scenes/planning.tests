@@ -9,7 +9,7 @@ import ./line { verdicts }
 
 with scenarios, test_tabs
 
-fn plan_for_ada(team: Team, person: TestClient) -> BrowserTab {
+pub fn plan_for_ada(team: Team, person: TestClient) -> BrowserTab {
   person.open_tab("/shortlists/{team.id}/offer/{team.finalist("Ada").id}")
 }
 
