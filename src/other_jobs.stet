@@ -5,44 +5,193 @@ import extra/text_order
 import server/backend { User }
 import ../share/lineup { Finalist, Stage, as_read }
 import ./access { Opened }
-import ./state { State }
+import ./roles { Role }
+import ./state { Shortlist, State }
 
 pub type Progress = accepted | offered(reply_by: Date) | in_line
 
 // A line under this finalist's name, about the shortlist that has this id and title.
 pub data OtherJob { finalist_id: Text, shortlist_id: Text, title: Text, progress: Progress }
 
+// Whether the line is for someone who is in line or has a live offer on an open shortlist, and is
+// true of their name on the other.
+spec fn is_true(line: OtherJob, here: Shortlist, there: Shortlist) -> Bool {
+  not here.is_closed and any person in here.lineup.finalists {
+    person.id == line.finalist_id
+      and person.stage is :waiting | :offered(_)
+      and is_true_of_name(line, as_read(person.profile.name), there)
+  }
+}
+
+spec fn is_true_of_name(line: OtherJob, name: Str, there: Shortlist) -> Bool {
+  line.title == there.title and any namesake in there.lineup.finalists {
+    as_read(namesake.profile.name) == name
+      and describes(line.progress, namesake.stage, there.is_closed)
+  }
+}
+
+spec fn describes(progress: Progress, stage: Stage, is_closed: Bool) -> Bool {
+  match progress {
+    :accepted => stage is :accepted
+    :offered(reply_by) => stage is :offered(offer) and offer.reply_by == reply_by
+    :in_line => stage is :waiting and not is_closed
+  }
+}
+
 // Gives the lines for all of a shortlist's finalists, in the order that they're shown. A hiring
 // manager is told only of their own shortlists (NOTES.md, question 20).
 export query list(user: User, db: State, id: Text) -> List<OtherJob> {
-  lines_for(access.shortlist(db, user, id, :see), access.all_visible(db, user))
+  // Each line is true of the other shortlist that it names, and a closed shortlist has none.
+  claim if succeeds {
+    every line in result {
+      line.shortlist_id != id
+        and db.saved(id) is some(here)
+        and db.saved(line.shortlist_id) is some(there)
+        and is_true(line, here, there)
+    }
+  }
+
+  // Nobody is told of a shortlist that they couldn't open.
+  claim if succeeds {
+    every line in result {
+      user.role >= Role.recruiter.rank() or db.shortlists.row(line.shortlist_id)?.owner == user.id
+    }
+  }
+
+  (opened, visible) = (access.shortlist(db, user, id, :see), access.all_visible(db, user))
+  prove every other in visible {
+    db.saved(other.id) == other.shortlist
+      and (user.role >= Role.recruiter.rank() or db.shortlists.row(other.id)?.owner == user.id)
+  }
+
+  lines_for(opened, visible)
+}
+
+spec fn has_acceptance(lines: [OtherJob], finalist_id: Str, shortlist_id: Str) -> Bool {
+  any line in lines {
+    line.finalist_id == finalist_id
+      and line.shortlist_id == shortlist_id
+      and line.progress is :accepted
+  }
+}
+
+spec fn has_hired(there: Shortlist, name: Str) -> Bool {
+  any namesake in there.lineup.finalists {
+    namesake.stage is :accepted and as_read(namesake.profile.name) == name
+  }
 }
 
 fn lines_for(here: Opened, shortlists: [Opened]) -> List<OtherJob> {
+  claim every line in result {
+    any other in shortlists {
+      line.shortlist_id == other.id
+        and other.id != here.id
+        and is_true(line, here.shortlist, other.shortlist)
+    }
+  }
+
+  // Nobody is counted on with no word that they've accepted another of these jobs.
+  claim every other in shortlists {
+    every person in here.shortlist.lineup.finalists {
+      if not here.shortlist.is_closed
+          and other.id != here.id
+          and person.stage is :waiting | :offered(_)
+          and has_hired(other.shortlist, as_read(person.profile.name)) {
+        has_acceptance(result, person.id, other.id)
+      }
+    }
+  }
+
   if here.shortlist.is_closed { return [] }
   names = here.shortlist.lineup.finalists
     .filter(it => it.stage is :waiting | :offered(_))
     .map(it => (it.id, as_read(it.profile.name)))
 
-  shortlists
-    .filter(other => other.id != here.id)
-    .flat_map(other => lines_about(other, names))
-    .sorted_by(line => (position(line.progress), text_order.sort_key(line.title.trim())))
+  prove every (id, name) in names {
+    any person in here.shortlist.lineup.finalists {
+      person.id == id
+        and person.stage is :waiting | :offered(_)
+        and as_read(person.profile.name) == name
+    }
+  }
+
+  prove every person in here.shortlist.lineup.finalists {
+    if person.stage is :waiting | :offered(_) {
+      any (id, name) in names { id == person.id and name == as_read(person.profile.name) }
+    }
+  }
+
+  var lines = List<OtherJob>()
+  for done, job in shortlists {
+    invariant every line in lines {
+      any other in shortlists {
+        line.shortlist_id == other.id
+          and other.id != here.id
+          and is_true(line, here.shortlist, other.shortlist)
+      }
+    }
+
+    invariant every other in shortlists[..done] {
+      every (id, name) in names {
+        if other.id != here.id and has_hired(other.shortlist, name) {
+          has_acceptance(lines, id, other.id)
+        }
+      }
+    }
+
+    if job.id != here.id { lines.append(lines_about(job, names)) }
+  }
+
+  lines.sorted_by(line => (position(line.progress), text_order.sort_key(line.title.trim())))
 }
 
 // `names` has each finalist's id, and their name as it's read.
 fn lines_about(other: Opened, names: [(Text, Text)]) -> List<OtherJob> {
+  claim every line in result {
+    line.shortlist_id == other.id and any (id, name) in names {
+      id == line.finalist_id and is_true_of_name(line, name, other.shortlist)
+    }
+  }
+
+  claim every (id, name) in names {
+    if has_hired(other.shortlist, name) { has_acceptance(result, id, other.id) }
+  }
+
   there = other.shortlist.lineup.finalists.filter_map(finalist => {
     progress = try progress_at(finalist.stage, other.shortlist.is_closed)
     (as_read(finalist.profile.name), progress)
   })
 
+  prove every (name, progress) in there {
+    any namesake in other.shortlist.lineup.finalists {
+      as_read(namesake.profile.name) == name
+        and describes(progress, namesake.stage, other.shortlist.is_closed)
+    }
+  }
+
+  prove every (_, name) in names {
+    if has_hired(other.shortlist, name) {
+      any (found, progress) in there { found == name and progress is :accepted }
+    }
+  }
+
   names.filter_map(((finalist_id, name)) => {
-    // An old shortlist may have two finalists whose names now read the same.
-    namesakes = there.filter(it => it.0 == name).map(it => it.1)
-    progress = try namesakes.min_by(position)
+    progress = try furthest(there, name)
     OtherJob { finalist_id, shortlist_id: other.id, title: other.shortlist.title, progress }
   })
+}
+
+// An old shortlist may have two finalists whose names now read the same.
+fn furthest(there: [(Text, Progress)], name: Str) -> Progress? {
+  claim if result is some(progress) {
+    any it in there { it.0 == name and it.1 == progress }
+  }
+
+  claim every it in there {
+    if it.0 == name and it.1 is :accepted { result == :accepted }
+  }
+
+  there.filter(it => it.0 == name).map(it => it.1).min_by(position)
 }
 
 fn progress_at(stage: Stage, is_closed: Bool) -> Progress? {
