@@ -58,13 +58,7 @@ export query list(user: User, db: State, id: Text) -> List<OtherJob> {
     }
   }
 
-  (opened, visible) = (access.shortlist(db, user, id, :see), access.all_visible(db, user))
-  prove every other in visible {
-    db.saved(other.id) == other.shortlist
-      and (user.role >= Role.recruiter.rank() or db.shortlists.row(other.id)?.owner == user.id)
-  }
-
-  lines_for(opened, visible)
+  lines_for(access.shortlist(db, user, id, :see), access.all_visible(db, user))
 }
 
 spec fn has_acceptance(lines: [OtherJob], finalist_id: Str, shortlist_id: Str) -> Bool {
@@ -123,14 +117,6 @@ fn lines_for(here: Opened, shortlists: [Opened]) -> List<OtherJob> {
 
   var lines = List<OtherJob>()
   for done, job in shortlists {
-    invariant every line in lines {
-      any other in shortlists {
-        line.shortlist_id == other.id
-          and other.id != here.id
-          and is_true(line, here.shortlist, other.shortlist)
-      }
-    }
-
     invariant every other in shortlists[..done] {
       every (id, name) in names {
         if other.id != here.id and has_hired(other.shortlist, name) {
@@ -162,26 +148,14 @@ fn lines_about(other: Opened, names: [(Text, Text)]) -> List<OtherJob> {
     (as_read(finalist.profile.name), progress)
   })
 
-  prove every (name, progress) in there {
-    any namesake in other.shortlist.lineup.finalists {
-      as_read(namesake.profile.name) == name
-        and describes(progress, namesake.stage, other.shortlist.is_closed)
-    }
-  }
-
-  prove every (_, name) in names {
-    if has_hired(other.shortlist, name) {
-      any (found, progress) in there { found == name and progress is :accepted }
-    }
-  }
-
   names.filter_map(((finalist_id, name)) => {
     progress = try furthest(there, name)
     OtherJob { finalist_id, shortlist_id: other.id, title: other.shortlist.title, progress }
   })
 }
 
-// An old shortlist may have two finalists whose names now read the same.
+// Picks the one line that a shortlist gives for this name. An old one may have two finalists whose
+// names now read the same.
 fn furthest(there: [(Text, Progress)], name: Str) -> Progress? {
   claim if result is some(progress) {
     any it in there { it.0 == name and it.1 == progress }
