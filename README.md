@@ -4,6 +4,8 @@ A hiring shortlist that works out how long your first choice can consider an off
 
 A hiring manager drags the finalists into order. A recruiter records when each must hear back and how many days each needs, and logs offers and answers, or undoes a mistaken answer. Before an offer is saved, a calendar shows what each reply date would cost, above a timeline of everyone's turns. Turns are planned around the weekends and holidays that a recruiter sets under Working days. NOTES.md has the rules, and the questions that are still open.
 
+If a finalist is up for another job, a line under their name says so, such as "Has accepted Engineer". **It's only a hint:** people are matched by name, so two who share one look like the same person, and one who is spelled two ways is missed. It changes no verdict. A hiring manager gets lines only for the shortlists that they manage, so for them, no line doesn't mean no other job (NOTES.md, question 20).
+
 ## Starting it
 
     ADMIN_EMAIL=you@example.com ADMIN_PASSWORD='a long password' stet run --watch
@@ -45,7 +47,14 @@ Proved of changing the calendar:
 - A calendar is saved only if it's the one in the preview that the page sent, and the saved calendar and the list of losses are still as that preview has them. Saving it changes no shortlist.
 - A shortlist that's looked at is put on that list exactly when it's open, and someone on it would be newly lost or no longer lost. Just those are named. That every shortlist is looked at, under the old calendar and the new, is only tested.
 - Each shortlist on the list gets an entry in the recruiter's name, which names only its own finalists. No other shortlist gets one.
-- The check of the holidays refuses just a date that's listed twice, or a new one that isn't from today to 730 days ahead, and otherwise puts them in order. That the server and the form use it is only tested, and so are the limits of one weekday and 200 holidays.
+- The check of the holidays refuses just a date that's listed twice, or a new holiday that isn't from today to 730 days ahead or whose name has over 80 characters, and otherwise puts them in order. That the server and the form use it is only tested, and so are the limits of one weekday and 200 holidays.
+
+Proved of the lines about a finalist's other jobs:
+
+- Each line that the server sends is true of the other shortlist that it names. That has the line's title, and someone with the same name who has accepted, has an offer until that date, or is in line while it's open. Which names count as the same is only tested.
+- Lines are sent only for an open shortlist, and only for those who are in line or have a live offer.
+- If such a person's name has accepted on another shortlist that's looked at, they get that line. That every shortlist that the reader may see is looked at is only tested. So are the other two kinds of line never being missed, there being just one for each shortlist, and their order.
+- The lines come from a query, which can't save anything. That they change no verdict on the page, and stop no offer, is only tested.
 
 Proved of every change that the server can make, and also checked on each one as it runs:
 
@@ -61,17 +70,17 @@ Proved of who sees what:
 
 - The functions that open a saved shortlist or its history do so only for recruiters, admins and its own hiring manager, and a history has only its own shortlist's entries. The compiler checks that nothing else can open one, apart from the store's rules.
 - A history is read at most 100 entries at a time. That its pages reach every entry is only tested.
-- A hiring manager's list has only their own shortlists. If they ask for another, or for its history, the reply is the same whatever it holds, and whether or not it exists. If they read the calendar, or ask whom a change to it would lose, the reply doesn't depend on any shortlist. That nothing leaks in any other way, such as through a refused change or the id of a calendar's entry, is only tested. How long a reply takes isn't checked.
+- A hiring manager's list has only their own shortlists. If they ask for another, for its history or for its finalists' other jobs, the reply is the same whatever it holds, and whether or not it exists. A line about another job only ever names a shortlist of their own. If they read the calendar, or ask whom a change to it would lose, the reply doesn't depend on any shortlist. That nothing leaks in any other way, such as through a refused change, the lines that they do get or the id of a calendar's entry, is only tested. How long a reply takes isn't checked.
 - Deleting a shortlist removes its history too, though not at once from the disk (NOTES.md, question 12).
 
 Checked on every change as the server runs, and tested: only recruiters and admins set someone else's name.
 
-Also only tested: what two recruiters are told when they act at once; lost replies, crashes and restarts; opening a lineup that was saved before there was Undo, or working days; refusing a repeated name, a deadline that's out of range or an edit from a stale screen; and accounts.
+Also only tested: what two recruiters are told when they act at once; lost replies, crashes and restarts; opening a lineup that was saved before there was Undo, or working days; opening a calendar that has a longer holiday name; refusing a repeated name, a deadline that's out of range or an edit from a stale screen; and accounts.
 
 ## Where things are
 
 - share/ has the rules that the server and the page both use. Start with lineup.stet, and then read forecast.stet, reply_dates.stet, chances.stet and due_dates.stet. calendars.stet has the calendar, and workdays.stet counts its days. proofs/delays.stet proves what a delay does to a forecast.
-- src/ is the server. state.stet has the saved data and its rules, access.stet says who may do what, and privacy.stet proves that a refused query gives nothing away. src/scenes/ tests the page against the server.
+- src/ is the server. state.stet has the saved data and its rules, access.stet says who may do what, and privacy.stet proves that a refused query gives nothing away. other_jobs.stet finds the lines under a finalist's name. src/scenes/ tests the page against the server.
 - site/ is the page, which starts in site/src/app.stet.
 
 The page uses Stet's look, data table, sortable list, dialogs, menus, tabs, toasts and icons. The timeline is a sortable list and not a data table, since its order is the ranking and a table's rows can't be dragged. People is the starter's list. So are the holidays and a calendar's losses, since each has one order, and a data table's pages would hide part of what's about to be saved. A hiring manager is chosen from a plain select and not a combobox, since one organization's list is short. There are no tooltips, since each row spells out its dates, and holidays are named in text that a phone shows too.
