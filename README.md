@@ -16,66 +16,76 @@ It needs Node 22.15 or later, and some tests need Chromium. To check a change, r
 
 ## What's proved, and what's only tested
 
-The proofs take Stet's store and sign-in on trust, and say nothing of a call that panics or never ends. What the page draws and sends is only tested. So is finding today's date.
+These limits apply to all of the proofs:
 
-Proved of the forecast:
+- They take Stet's store and sign-in on trust, and say nothing of a call that panics or never ends.
+- What the page draws, words and sends is only tested. So are finding today's date, and who has which role.
+- They say what a change may save. That the server accepts a change that it should is only tested.
+- Which names count as the same is only tested, and REVIEWS.md has some that are missed.
 
-- A backup is safe exactly when their turn begins by their deadline and nobody ahead lacks dates, and lost exactly when it begins after. Everyone in line gets all their days, of either kind, and each turn begins on the first working day, from today, on which an opening would be free for it.
+Proved of the forecast, which supposes that everyone ahead uses all their days and then says no. With several openings, a yes can therefore lose a backup who was safe.
+
+- A backup is safe exactly when their turn begins by their deadline and nobody ahead lacks dates. They're lost exactly when it begins after their deadline.
+- Each turn begins on the first working day, from today, on which an opening would be free for it. It lasts for all the days that its finalist needs, or for one if they have no dates.
 - A working day is one of the calendar's weekdays that isn't a holiday. With no saved calendar, every day is one.
-- "Safe by" is the working days after a turn's first day, up to its deadline, and "lost by" is all the days between the two. A wait never brings a turn forward. If there are no days off, a day's wait uses up at most one of anyone's spare days.
-- No reply date up to the last safe one loses anyone whom a reply today would keep, and every later one does. Those it names are the ones whom one more day would lose. If there's no limit, no date that can be chosen loses anyone more. That holds for a new offer and for a live one.
-- The advice also names backups who would have a chance without others who can't be reached. The search for their date gives one that can be chosen, up to which no delay loses any of them, and after which the next day does, if it can be chosen. Finding who has a chance, who is passed over and the line without them is only tested, against a model on drawn lines, and so is the wording.
-- Putting off the next offer until its due date loses nobody more, and any longer does. While an opening is free, the step that's chosen for the first screen is due no later than that. It's never due after a live offer's reply date. That it isn't due too soon is only tested, and so is its wording.
+- "Safe by" counts the working days after a turn's first day, up to the deadline. "Lost by" counts all the days from the deadline to the turn.
+- Waiting never brings a turn forward. If there are no days off, a day's wait uses up at most one of anyone's spare days.
+- The last safe reply date, for a new offer or a live one, loses nobody whom a reply today would keep. Nor does any earlier date, and every later one loses someone. The advice names just those whom one more day would lose. If it gives no such date, none that can be chosen loses anyone more.
+- When the advice says that some backups "would have a chance" by a date, waiting until then loses none of them. One more day loses one, unless that's over 90 days ahead. Finding who has a chance, and who is passed over for them, is only tested.
+- While an opening is free, the first screen's next step is due before waiting would lose anyone more. It's never due after a live offer's reply date. That it isn't due too soon is only tested.
 
 Proved of offers, answers and the ranking:
 
 - Live and accepted offers never outnumber a shortlist's openings. It has at most 30 finalists.
 - Making an offer never skips someone who is ahead in line.
+- A reply date is from today to 90 days ahead. With such a date, the rules allow an offer to the first in line if an opening is free, and a change to a live offer. They allow a yes or a no just when there's a live offer.
 - An offer or a new reply date is saved only if the finalists, the openings, the calendar and today's date are the ones that the recruiter's page sent with it.
 - A saved offer has the reply date that was chosen. An answer is saved as it was given, and only if its finalist is still as shown. Neither changes another finalist or another shortlist.
-- An undo brings back exactly what the finalist's last answer replaced, whatever else has been edited since, and changes no other finalist or shortlist. It's saved only if they're still as shown. Putting someone back in line leaves nothing to undo.
-- A lineup refuses an undo only if there's nothing to undo, or it needs an opening and none is free. That the server then accepts a recruiter's call is only tested.
-- A shortlist is closed or deleted only if its finalists and openings are the ones that the page sent.
-- A moved finalist is saved just ahead of the one chosen, or else last, and the rest keep their order.
-- A lineup takes an offer to the first in line if an opening is free, a new date for a live offer, and a yes or no to one. A reply date has to be from today to 90 days ahead. That the server then accepts a recruiter's call is only tested.
-- Of the ways to edit a lineup, only logging an answer ends a live offer. Editing the job, closing and reopening change no finalist.
+- An undo brings back exactly the offer, acceptance or wait in line that the last answer replaced. It changes nobody else, and is saved only if its finalist is still as shown. The rules allow it unless there's nothing to undo, or it needs an opening and none is free.
+- Putting someone back in line leaves nothing to undo.
+- A moved finalist is saved just ahead of the one chosen, or else last, and the rest keep their order. That order includes those who have an offer or have left the line, so a move can pass them unseen. **That someone who comes back has their old rank isn't proved,** and a move can change it (REVIEWS.md, bug 1).
 - Adding, describing, dating or removing a finalist saves what was asked, and changes nobody else.
-- A finalist's dates are saved only if they still have the name that the page sent. That it sends the one from when the form was opened is only tested.
+- A finalist's dates are saved only if they still have the name that the page sent. That it sends the name from when the form was opened is only tested.
+- No change to the finalists ends a live offer, apart from logging an answer. Editing the job, closing and reopening change no finalist.
+- A shortlist is closed or deleted only if its finalists and openings are the ones that the page sent.
 
 Proved of changing the calendar:
 
-- A calendar is saved only if it's the one in the preview that the page sent, and the saved calendar and the list of losses are still as that preview has them. Saving it changes no shortlist.
-- A shortlist that's looked at is put on that list exactly when it's open, and someone on it would be newly lost or no longer lost. Just those are named. That every shortlist is looked at, under the old calendar and the new, is only tested.
-- Each shortlist on the list gets an entry in the recruiter's name, which names only its own finalists. No other shortlist gets one.
-- The check of the holidays refuses just a date that's listed twice, or a new holiday that isn't from today to 730 days ahead or whose name has over 80 characters, and otherwise puts them in order. That the server and the form use it is only tested, and so are the limits of one weekday and 200 holidays.
+- A calendar is saved only if it's the one that was previewed, and neither the saved calendar nor the list of who would be lost has changed since. Saving it changes no shortlist.
+- That list has a shortlist exactly when it's open, and someone on it would be newly lost or no longer lost. Just those people are named. That every shortlist is checked for the list, under the old calendar and the new, is only tested.
+- Each shortlist on the list gets an entry in its history, under the recruiter's name, which names only its own finalists. No other shortlist gets one.
+- The rule for holidays refuses just a date that's listed twice, and a new holiday that isn't from today to 730 days ahead or whose name has over 80 characters. It puts the rest in order. That the server and the form apply it is only tested, and so are the limits of one weekday and 200 holidays.
 
 Proved of the lines about a finalist's other jobs:
 
-- Each line that the server sends is true of the other shortlist that it names. That has the line's title, and someone with the same name who has accepted, has an offer until that date, or is in line while it's open. Which names count as the same is only tested.
-- Lines are sent only for an open shortlist, and only for those who are in line or have a live offer.
-- If such a person's name has accepted on another shortlist that's looked at, they get that line. That every shortlist that the reader may see is looked at is only tested. So are the other two kinds of line never being missed, there being just one for each shortlist, and their order.
-- The lines come from a query, which can't save anything. That they change no verdict on the page, and stop no offer, is only tested.
+- Each line is true of the shortlist that it names. Someone with the same name has accepted there, has an offer until that date, or is in line while it's open.
+- Only an open shortlist has lines, and only for those who are in line or have a live offer.
+- The search never misses an acceptance on a shortlist that it's given. That it's given every shortlist that the reader may see is only tested. So is finding the other two kinds of line, giving just one for each shortlist, and their order.
+- Finding the lines can't save anything. That they change no verdict on the page, and stop no offer, is only tested.
 
 Proved of every change that the server can make, and also checked on each one as it runs:
 
-- A hiring manager can't change someone else's shortlist, or start, edit, hand over, close, reopen or delete one.
-- Only a shortlist's hiring manager can move a finalist ahead of another, and only recruiters and admins record dates, offers and answers, or undo an answer. That's about one change at a time, and knows a finalist by their row and not their name. A recruiter can still change the order by renaming, removing and adding again, or taking over a shortlist (NOTES.md, question 8).
-- Only recruiters and admins can rename a finalist who has dates, or who isn't in line. That a hiring manager can still rename the others, and edit any note, is only tested.
-- A shortlist doesn't close with a live offer. Once closed, it can only be reopened, or deleted by an admin. An open one can't be deleted.
-- Each change to a shortlist adds an entry to its history, under its author's name, unless it deletes the shortlist. No entry is changed, or removed while its shortlist remains. What an entry says is only tested.
+- A hiring manager can't change someone else's shortlist. Nor can they start, edit the job of, hand over, close, reopen or delete any.
+- Only a shortlist's hiring manager can move a finalist ahead of another. A recruiter can still get another order by renaming, by removing and adding again, or by taking over the shortlist (NOTES.md, question 8).
+- Only recruiters and admins record dates, offers and answers, or undo an answer. A hiring manager can still remove someone who is in line, along with their dates.
+- Only recruiters and admins can rename a finalist who has dates, or who isn't in line.
+- A shortlist doesn't close with a live offer. Once it's closed, nothing on it changes until it's reopened. Only an admin deletes a shortlist, and only a closed one.
+- Each change to a shortlist, apart from deleting it, adds an entry to its history under its author's name. No entry is changed, or removed while its shortlist remains. What an entry says is only tested.
 - Only recruiters and admins change the calendar.
 - A hiring manager can't add to a history that has 2,000 entries.
 
 Proved of who sees what:
 
-- The functions that open a saved shortlist or its history do so only for recruiters, admins and its own hiring manager, and a history has only its own shortlist's entries. The compiler checks that nothing else can open one, apart from the store's rules.
+- Only recruiters, admins and a shortlist's own hiring manager can open it or its history. A history has only its own shortlist's entries.
+- A hiring manager's list has only their own shortlists, and the lines that they get name only those.
+- If they ask for someone else's shortlist, its history or its lines, the reply is the same whatever it holds, and whether or not it exists. Reading the calendar, or asking whom a change to it would lose, tells them nothing of any shortlist.
+- That nothing leaks in another way, such as through a refused change, the lines that they do get or the id of an entry, is only tested. How long a reply takes isn't checked.
 - A history is read at most 100 entries at a time. That its pages reach every entry is only tested.
-- A hiring manager's list has only their own shortlists. If they ask for another, for its history or for its finalists' other jobs, the reply is the same whatever it holds, and whether or not it exists. A line about another job only ever names a shortlist of their own. If they read the calendar, or ask whom a change to it would lose, the reply doesn't depend on any shortlist. That nothing leaks in any other way, such as through a refused change, the lines that they do get or the id of a calendar's entry, is only tested. How long a reply takes isn't checked.
 - Deleting a shortlist removes its history too, though not at once from the disk (NOTES.md, question 12).
 
-Checked on every change as the server runs, and tested: only recruiters and admins set someone else's name.
+Checked on every change as the server runs, and tested: only recruiters and admins set the name on someone else's account.
 
-Also only tested: what two recruiters are told when they act at once; lost replies, crashes and restarts; opening a lineup that was saved before there was Undo, or working days; opening a calendar that has a longer holiday name; refusing a repeated name, a deadline that's out of range or an edit from a stale screen; and accounts.
+Also only tested: what two recruiters are told when they act at once; lost replies, crashes and restarts; opening a shortlist that was saved before there was Undo, or working days; opening a calendar that has a longer holiday name; refusing a repeated name, a deadline that's out of range or an edit from a stale screen; and accounts.
 
 ## Where things are
 
