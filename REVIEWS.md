@@ -1,5 +1,47 @@
 # Reviews
 
+## January 8, 2027, second review, at 2a83c25
+
+I looked where the review below didn't. The code hasn't changed since, so its three bugs still stand. I ran the built server, by HTTP and in Chromium, and wrote some scenes that aren't committed. These showed no bug:
+
+- Accounts: invitations to odd addresses, and ones that were expired, repeated, withdrawn or disabled. Two admins disabling each other at once, a recruiter disabled with their page open, a changed password, and Back after signing out.
+- Ranking by keyboard and by touch, and a finalist removed or given an offer in mid-drag. After each of 100 rounds of 16 moves at once, the history's newest ranking was the saved one.
+- A question left open while its finalist changed, a reload in the dates form, half-typed dates, and a double click on a holiday's Remove. Lost and repeated messages during an undo or a calendar's save, and saving an offer just after midnight.
+- Markup and control characters in names, six browser languages, a width of 320 pixels, and the dark theme.
+- 5,000 shortlists, of which 4,800 were closed. The Closed tab opened within a second, and 15 open pages followed an offer in half a second.
+- README.md's first start, and good and bad values of TZ, SITE_URL, SMTP, DATA_THERE and ADMIN_EMAIL. `stet release` passes. Its `--verify`, `stet deploy docker` and out/backup need tools that weren't installed, so they're untried.
+
+### Bugs, worst first
+
+**1. The offer screen drops a reply date that was picked on its calendar, with no notice, and Save then saves another.**
+
+- Input: One opening, on January 8, with no saved calendar. The order is Ada (must hear by Jan 10, needs 7 days), Ben (Jan 16, 4) and Cleo (Jan 18, 2). Rita opens "Plan the offer", which starts on Jan 14, and clicks Jan 12, "all safe". Then either of these happens, and she presses "Save offer":
+  - She follows the link in "Also in line for Engineer" under Ben, and comes back with Back.
+  - While she's looking away, Hana moves Ben above Ada, and a few seconds later moves Ada back.
+- Right answer: The offer runs to Jan 12, or Rita is told that her date has gone. NOTES.md says that an offer is saved with the reply date that was chosen. A date that's typed does survive Back, and gets a notice after Hana's moves.
+- What it did: It went back to Jan 14, and the first press saved that, which loses Cleo. The form did show Jan 14 and "You'd lose Cleo", but nothing said that the date had changed.
+- "Change date" does the same if another recruiter logs a refusal and undoes it. Rita had picked Jan 13 to keep both backups, and her press left the reply date at Jan 16, which loses both.
+- After such a change, Save also isn't stopped for a line that's now different. With Ada needing 5 days, Hana moved Cleo to the top and then down to second, and the first press saved an offer against Ada, Cleo, Ben. NOTES.md says that the line has to be still as the recruiter saw it.
+
+**2. On a closed shortlist, the end of a settled finalist's note can't be read.**
+
+- Input: Ada's note is "Agreed 92k plus relocation. Starts on March 15, but only if the visa has come by then. Call her, do not email." She accepts, and Rita closes the shortlist. Hana opens it in Chromium, 1,280 pixels wide.
+- Right answer: The whole note. It may have 300 characters, and NOTES.md says that a closed shortlist can be read.
+- What it did: Settled cut it to one line, which ends "only if the visa has come b…". An open shortlist cuts it too, to about 16 characters on a small phone, but has "Edit name or note". A closed one has no such menu, and the history doesn't quote notes. The page's text is whole, so only a picture shows it.
+
+**3. Working days says that there are unsaved changes when there are none.** This is minor.
+
+- Input: Monday to Friday is saved. Rita unticks Monday, and ticks it again.
+- Right answer: No warning, since the form shows just what's saved.
+- What it did: It showed "Your changes haven't been saved yet."
+
+### Gaps for the owner to decide
+
+- **With two live offers, "lost whatever the date" can be said of a backup who could be kept.** Each card tries only its own reply date. With two openings, Ann and Bob both have until Jan 17, and behind them are Cy (must hear by Jan 19, needs 10 days) and Dan (Jan 12, 2). Both cards say "Dan would be lost whatever the date", yet moving both dates to Jan 11 makes him safe. Someone could let him go on that advice. Should a card say that the other offer matters?
+- **Inviting someone again replaces their role, without saying so.** An admin who renews a recruiter's expired invitation, and leaves "Their role" as it starts, makes them a hiring manager. People also shows an expired invitation as just "invited".
+- **Nobody's name can be corrected once they've joined.** Every admin who is added by ADMIN_EMAIL is called "Admin", and the history shows only names, so it can't tell two of them apart.
+- **An invitation looks sent while the mail relay is down.** It's retried, but only the server's log says that it failed.
+
 ## January 8, 2027, at 7d1f27a
 
 I ran the built server, by HTTP and in Chromium, and wrote some scenes that aren't committed. These showed no bug:
