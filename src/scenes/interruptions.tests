@@ -1,9 +1,10 @@
 // A recruiter is interrupted between choosing a reply date and saving it.
 import test_tabs { BrowserTab, css }
 import server/scenarios { wait }
-import ../../share/lineup { offered_until }
+import ../../share/lineup { Outcome, march, offered_until, timing }
 import ../finalists
 import ../main { play }
+import ../shortlists
 import ../team { Team, new_team }
 import ./planning { plan_for_ada }
 
@@ -103,5 +104,82 @@ test "a live offer's new date stays while an answer is logged and undone" {
     expect tab.value("Reply by") == "2027-03-06"
     tab.click("Save reply date")
     expect team.finalist("Ada").stage == offered_until(6)
+  })
+}
+
+// ## Any run of choices and interruptions
+
+type Day = Int where 2 <= it <= 12
+
+// Each way for the planner to leave the screen, and to come back.
+type Absence = other_job | own_shortlist | outranked | answered | put_back | closed
+
+type Step = pick(Day) | type_in(Day) | line_changes | away(Absence) | line_changes_away(Absence)
+
+// Gives Ada a day more than before, which also moves the date that her screen starts on.
+fn change_the_line(team: Team) {
+  days = team.finalist("Ada").timing?.days else panic("she has dates")
+  _ = team.raj.send(team.dating("Ada", timing(3, days + 1)))
+}
+
+fn leave_and_return(team: Team, tab: BrowserTab, absence: Absence, meanwhile: fn()) {
+  has_offer = team.finalist("Ada").stage is :offered(_)
+  answer: Outcome = if has_offer { :declined } else { :gone }
+
+  // Someone with an offer can't be outranked, and their shortlist can't be closed.
+  way = if has_offer and absence is :outranked | :closed { Absence.answered } else { absence }
+  match way {
+    :other_job => tab.click("Engineer")
+    :own_shortlist => tab.click("Designer")
+    :outranked => rank(team, "Ben", ahead_of: "Ada")
+    :answered | :put_back => team.raj.send(team.answer("Ada", answer))
+    :closed => team.raj.send(team.closing())
+  }
+
+  wait(3s)
+  expect not tab.is_visible("Reply by")
+  if way is :closed { team.raj.send(Server.shortlists.reopen(team.id)) }
+  meanwhile()
+  match way {
+    :other_job | :own_shortlist => tab.back()
+    :outranked => rank(team, "Ada", ahead_of: "Ben")
+    :answered => team.raj.send(team.undoing("Ada"))
+    :put_back => team.raj.send(team.answer("Ada", :back_in_line))
+    :closed => {}
+  }
+}
+
+test "Save saves the last date that was chosen, and is stopped once just if the line has changed" (
+  has_offer: Bool,
+  steps: List<Step>,
+) {
+  set_time_limit(5m)
+  play(() => {
+    team = team_with_slow_ada()
+    if has_offer { team.rita.send(team.offer("Ada", until: 13)) }
+    (tab, first_seen) = (team.open(team.rita), team.shortlist().lineup)
+    tab.click(if has_offer { "Change date" } else { "Plan the offer" })
+
+    var chosen: Day? = none
+    for step in steps[..min(steps.size, 5)] {
+      match step {
+        :pick(day) => tab.click(css(".calendar button:nth-of-type({day})"))
+        :type_in(day) => tab.type("Reply by", "{march(day)}")
+        :line_changes => change_the_line(team)
+        :away(absence) => leave_and_return(team, tab, absence, () => {})
+        :line_changes_away(absence) =>
+          leave_and_return(team, tab, absence, () => change_the_line(team))
+      }
+
+      wait(3s)
+      if step is :pick(day) | :type_in(day) { chosen = day }
+      if chosen is some(day) { expect tab.value("Reply by") == "{march(day)}" }
+    }
+
+    shown = tab.value("Reply by")
+    if team.shortlist().lineup != first_seen { expect_save_to_be_stopped(team, tab) }
+    tab.click(css("form button"))
+    expect tab.address() == "/shortlists/{team.id}"
+    expect team.finalist("Ada").stage is :offered(offer) and "{offer.reply_by}" == shown
   })
 }
