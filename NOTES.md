@@ -11,7 +11,7 @@ Each has the answer that the app gives today. Questions 1 to 19 are decided, und
 - Live and accepted offers never outnumber the openings, even when two recruiters act together, or one of them undoes an answer or lowers the number of openings.
 - A backup is called safe only if their turn would begin on a working day, by their own deadline, with everyone ahead using all their days, of either kind. Nobody is called safe while their dates, or those of anyone ahead, are missing.
 - An offer or a new reply date is saved only if the line, its dates, the calendar and today's date are still as the recruiter saw them.
-- An offer is saved with the reply date that was chosen. It changes no other finalist, and nor does an answer.
+- An offer is saved only with the reply date that the recruiter chose. It changes no other finalist, and nor does an answer.
 - An undo restores exactly what the answer replaced, and changes nobody else.
 - A shortlist is closed or deleted only if its job and its finalists are still as that person saw them.
 - A live offer holds its opening until a recruiter logs what happened, even after its reply date.
@@ -92,6 +92,8 @@ Dates:
 - A backup's spare days aren't how long the next offer can wait. Putting it off from Friday to Monday can use up several, if someone ahead would have spent calendar days on the weekend. The due date allows for that.
 - A deadline or a reply date may be a day off. An offer can be saved on one too, and runs from that day, though that isn't one of a finalist's working days.
 - The offer screen starts on the day that the finalist's days would run out if the offer were saved today, or 90 days ahead if that's sooner.
+- A date that's picked or typed there stays through Back, a reload, and any spell in which the offer can't be made, as when its finalist is outranked. "Plan the offer" and "Change date" start afresh.
+- The first Save there is stopped if the line, its dates, the calendar or today's date has changed since the screen was opened or reloaded, even while the recruiter was on another screen. A change that came and went while the planner wasn't showing stops nothing.
 - A newly entered deadline is from today to 365 days ahead. A reply date is from today to 90 days ahead.
 - A reply date may give someone fewer days than they need, and an offer may go to someone whose deadline has passed. The recruiter is warned of each.
 - The "last safe reply date" is the last one that loses no more backups than a reply today would.

@@ -39,7 +39,7 @@ Proved of offers, answers and the ranking:
 - Live and accepted offers never outnumber a shortlist's openings. It has at most 30 finalists.
 - Making an offer never skips someone who is ahead in line.
 - A reply date is from today to 90 days ahead. With such a date, the rules allow an offer to the first in line if an opening is free, and a change to a live offer. They allow a yes or a no just when there's a live offer.
-- An offer or a new reply date is saved only if the finalists, the openings, the calendar and today's date are the ones that the recruiter's page sent with it.
+- An offer or a new reply date is saved only if the finalists, the openings, the calendar and today's date are the ones that the recruiter's page sent with it. That the page keeps a chosen date, and stops the first Save after a change, is only tested.
 - A saved offer has the reply date that was chosen. An answer is saved as it was given, and only if its finalist is still as shown. Neither changes another finalist or another shortlist.
 - An undo brings back exactly the offer, acceptance or wait in line that the last answer replaced. It changes nobody else, and is saved only if its finalist is still as shown. The rules allow it unless there's nothing to undo, or it needs an opening and none is free.
 - Putting someone back in line leaves nothing to undo.

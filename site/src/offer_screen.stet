@@ -1,5 +1,5 @@
 // Tries out reply dates for an offer, and shows which backups each would lose, before it's saved.
-import calls
+import calls { Seen }
 import icons { Icon }
 import locale
 import router
@@ -18,36 +18,66 @@ import ./advice { advice_for, cautions }
 import ./dates { full_date }
 import ./layout { Field, Shell }
 import ./reply_calendar { ReplyCalendar }
+import ./sightings
 import ./timeline { Axis, Legend, TurnRow }
 import ./timeline_rows { line_rows, offer_rows, scale_for }
 
-view OfferScreen(id: Text, finalist_id: Text) at "/shortlists/{id}/offer/{finalist_id}" in Shell {
+// A date that's been chosen is kept in the address, where it outlasts the planner and this screen.
+view OfferScreen(
+  id: Text,
+  finalist_id: Text,
+  edit reply_by: Date? = none,
+) at "/shortlists/{id}/offer/{finalist_id}" in Shell {
   live shortlist = await Server.shortlists.one(id)
   live lines = await Server.other_jobs.list(id)
   live today = await Server.calendar.today()
   live saved_calendar = await Server.calendar.saved()
   live workdays = Workdays(@saved_calendar)
+  live refusal = why_no_offer(@shortlist, finalist_id)
+  live situation = Situation {
+    lineup: @shortlist.lineup,
+    today: @today,
+    calendar: @workdays.calendar,
+  }
+
+  live watch = sightings.watch(finalist_id, if @refusal is none { @situation } else { none })
+
+  fn save(name: Text, date: Date) {
+    @watch.check_unchanged()
+
+    // allow(unchecked-edit): the watch has done what `calls.deciding_on` would.
+    await Server.offers.save(id, Seen.of(@situation), finalist_id, date) catch e {
+      if e.code == "changed_elsewhere" { @watch.mark_as_told() }
+      fail e
+    }
+
+    toasts.show("{name} has until {full_date(date)}.", kind: :success)
+    router.replace("/shortlists/{id}")
+  }
 
   <title>"Offer for {@shortlist.job.title}"</title>
   <a class="back" href="/shortlists/{id}"><Icon name={icons.arrow_left}/>{@shortlist.job.title}</a>
-  if @shortlist.lineup.find(finalist_id) is some(finalist) {
-    if @shortlist.lineup.offer_refusal(finalist) is some(reason) {
-      <p class="alert warning" role="alert">{reason}</p>
-    } else if @shortlist.is_closed {
-      <p class="alert warning" role="alert">"This shortlist has been closed."</p>
-    } else {
-      <Planner
-        key={finalist.id}
-        shortlist={@shortlist}
-        finalist={finalist}
-        other_jobs={@lines}
-        today={@today}
-        workdays={@workdays}
-      />
-    }
-  } else {
-    <p class="alert warning" role="alert">"That finalist is no longer on this shortlist."</p>
+  if @refusal is some(reason) {
+    <p class="alert warning" role="alert">{reason}</p>
+  } else if @shortlist.lineup.find(finalist_id) is some(finalist) {
+    <Planner
+      key={finalist.id}
+      shortlist={@shortlist}
+      finalist={finalist}
+      other_jobs={@lines}
+      today={@today}
+      workdays={@workdays}
+      chosen={edit @reply_by}
+      on.save={await save(finalist.profile.name, value)}
+    />
   }
+}
+
+fn why_no_offer(shortlist: Shortlist, finalist_id: Str) -> Text? {
+  finalist =
+    shortlist.lineup.find(finalist_id) else return "That finalist is no longer on this shortlist."
+  if shortlist.lineup.offer_refusal(finalist) is some(reason) { return reason }
+  if shortlist.is_closed { "This shortlist has been closed." } else { none }
 }
 
 view Planner(
@@ -56,22 +86,20 @@ view Planner(
   other_jobs: List<OtherJob>,
   today: Date,
   workdays: Workdays,
+  edit chosen: Date?,
+  on.save: Date,
 ) {
-  var reply_by: Date? = starting_date(finalist, today, workdays)
+  var reply_by: Date? = if @chosen is none {
+    starting_date(finalist, today, workdays)
+  } else {
+    @chosen
+  }
+
   live advice = advice_for(shortlist.lineup, finalist, today, workdays)
-  live decision =
-    calls.deciding_on(Situation { lineup: shortlist.lineup, today, calendar: workdays.calendar })
   live supposed = if @reply_by is some(date) {
     reply_dates.with_offer(shortlist.lineup, finalist.id, date, today)
   } else {
     none
-  }
-
-  fn save() {
-    date = @reply_by else return
-    await Server.offers.save(shortlist.id, @decision.seen, finalist.id, date)
-    toasts.show("{finalist.profile.name} has until {full_date(date)}.", kind: :success)
-    router.replace("/shortlists/{shortlist.id}")
   }
 
   <hgroup><h1>{@advice.headline}</h1><p>{@advice.detail}</p></hgroup>
@@ -82,10 +110,23 @@ view Planner(
       today={today}
       workdays={workdays}
       chosen={@reply_by}
-      on.choose={@reply_by = value}
+      on.choose={
+        @reply_by = value
+        @chosen = value
+      }
     />
-    <form class="card" data-never-store="" on.submit={await save()}>
-      <Field label="Reply by" type="date" value={edit @reply_by} required/>
+    <form
+      class="card"
+      data-never-store=""
+      on.submit={if @reply_by is some(date) { await on.save(date) }}
+    >
+      <Field
+        label="Reply by"
+        type="date"
+        value={edit @reply_by}
+        on.input={@chosen = @reply_by}
+        required
+      />
       if finalist.stage is :offered(offer) {
         <small class="muted">
           "{finalist.profile.name} already has an offer, until {full_date(offer.reply_by)}."

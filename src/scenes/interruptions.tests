@@ -107,6 +107,34 @@ test "a live offer's new date stays while an answer is logged and undone" {
   })
 }
 
+test "Save is stopped once if the line changed and changed back while a date was being chosen" {
+  play(() => {
+    team = team_with_slow_ada()
+    tab = plan_for_ada(team, team.rita)
+    rank(team, "Cleo", ahead_of: "Ben")
+    tab.click("Sat, Mar 6: all safe")
+    rank(team, "Ben", ahead_of: "Cleo")
+    expect_save_to_be_stopped(team, tab)
+    tab.click("Save offer")
+    expect team.finalist("Ada").stage == offered_until(6)
+  })
+}
+
+test "a reload keeps the chosen date, but \"Plan the offer\" starts afresh" {
+  play(() => {
+    team = team_with_slow_ada()
+    tab = plan_for_ada(team, team.rita)
+    tab.click("Fri, Mar 5: all safe")
+    tab.reload()
+    expect tab.value("Reply by") == "2027-03-05"
+
+    tab.click("Designer")
+    rank(team, "Cleo", ahead_of: "Ben")
+    for label in ["Plan the offer", "Save offer"] { tab.click(label) }
+    expect team.finalist("Ada").stage == offered_until(7)
+  })
+}
+
 // ## Any run of choices and interruptions
 
 type Day = Int where 2 <= it <= 12
