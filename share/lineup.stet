@@ -81,6 +81,12 @@ pub type Lineup { pub readonly openings: Openings, pub readonly finalists: List<
       }
     }
   }
+  // Whoever isn't in line keeps their numbered place, unless someone ahead is removed.
+  claim every method except [remove] {
+    every place, was in old @finalists {
+      if was.stage is not :waiting { @finalists.get(place)?.id == was.id }
+    }
+  }
 
 pub Lineup is Json, Bytes
 
