@@ -22,6 +22,7 @@ Each has the answer that the app gives today. Questions 1 to 19 are decided, und
 - Only recruiters change the calendar, and only if it, and the list of whom the change would lose or no longer lose, are still as they saw them.
 - Changing the calendar never moves a deadline or a saved reply date.
 - Only a shortlist's hiring manager moves a finalist ahead of another (but see question 8).
+- A drag never changes the place of anyone who isn't in line.
 - Only recruiters record dates, offers, acceptances and refusals.
 - A hiring manager who isn't a recruiter never puts another name on recorded dates, an offer or an answer.
 - Every change to a shortlist goes in its history, under the name of whoever made it. The history is never rewritten, and goes only when its shortlist is deleted.
@@ -61,7 +62,9 @@ Who may do what:
 Shortlists and finalists:
 
 - A shortlist has 1 to 20 openings, and up to 30 finalists, no two with the same name. Case, extra spaces, invisible marks and a curled apostrophe don't make a name different, but accents do. Someone who is on two shortlists is planned for as two people (but see Other jobs).
-- A new finalist joins the end of the line. Only one who is in line can be removed.
+- A new finalist joins the end of the line. Only one who is in line can be removed, and everyone behind them then moves up a place, in line or not.
+- Anyone who has an offer, has answered or has left keeps their numbered place among all the finalists. A drag only rearranges those in line, among the other places.
+- A drag changes nothing if its finalist has just left the line. If the one whom they were dropped above has, they go just ahead of whoever is next in line after that one.
 - A closed shortlist can be read but not changed. It can't be closed while an offer is live.
 
 Other jobs, under a finalist's name on the timeline of an open shortlist and of its offer screen:
@@ -113,7 +116,7 @@ Advice, on the next offer's card, the offer screen and the card of a live offer 
 Answers:
 
 - A refusal, a withdrawn offer or a finalist who has gone elsewhere frees their opening, even if they had accepted.
-- Anyone who has answered or left can be put back in line, at their old rank. They then have no offer, as its question says, and nothing is left to undo.
+- Anyone who has answered or left can be put back in line, at their numbered place. They then have no offer, as its question says, and nothing is left to undo.
 - An acceptance, a refusal, a withdrawal or a move elsewhere can be undone. That brings back what it replaced: a live offer with both of its dates, even if it's now overdue; an acceptance, which can be undone in turn; or a place in line.
 - Undo asks first, saying what will come back, and its entry in the history says the same.
 - An undo isn't a new offer, so the ranking doesn't stop it. It's refused if it needs an opening and none is free, if the shortlist is closed, or if the finalist is no longer as shown.

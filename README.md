@@ -4,6 +4,8 @@ A hiring shortlist that works out how long your first choice can consider an off
 
 A hiring manager drags the finalists into order. A recruiter records when each must hear back and how many days each needs, and logs offers and answers, or undoes a mistaken answer. Before an offer is saved, a calendar shows what each reply date would cost, above a timeline of everyone's turns. Turns are planned around the weekends and holidays that a recruiter sets under Working days. NOTES.md has the rules, and the questions that are still open.
 
+A drag only rearranges those who are in line. Anyone who has an offer, has answered or has left keeps their numbered place among all the finalists, so **someone who comes back may have different people ahead of them.** If Ben is gone from Ada, Ben, Cleo, and Ada is dragged below Cleo, he comes back to Cleo, Ben, Ada.
+
 If a finalist is up for another job, a line under their name says so, such as "Has accepted Engineer". **It's only a hint:** people are matched by name, so two who share one look like the same person, and one who is spelled two ways is missed. It changes no verdict. A hiring manager gets lines only for the shortlists that they manage, so for them, no line doesn't mean no other job (NOTES.md, question 20).
 
 ## Starting it
@@ -43,7 +45,8 @@ Proved of offers, answers and the ranking:
 - A saved offer has the reply date that was chosen. An answer is saved as it was given, and only if its finalist is still as shown. Neither changes another finalist or another shortlist.
 - An undo brings back exactly the offer, acceptance or wait in line that the last answer replaced. It changes nobody else, and is saved only if its finalist is still as shown. The rules allow it unless there's nothing to undo, or it needs an opening and none is free.
 - Putting someone back in line leaves nothing to undo.
-- A moved finalist is saved just ahead of the one chosen, or else last, and the rest keep their order. That order includes those who have an offer or have left the line, so a move can pass them unseen. **That someone who comes back has their old rank isn't proved,** and a move can change it (REVIEWS.md, bug 1).
+- A moved finalist is saved just ahead of the one chosen in the line, or else last in it, and the rest of the line keep their order.
+- Anyone who isn't in line keeps their numbered place through every change to the finalists, apart from a removal, which closes its gap. They come back at that place.
 - Adding, describing, dating or removing a finalist saves what was asked, and changes nobody else.
 - A finalist's dates are saved only if they still have the name that the page sent. That it sends the name from when the form was opened is only tested.
 - No change to the finalists ends a live offer, apart from logging an answer. Editing the job, closing and reopening change no finalist.

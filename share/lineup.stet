@@ -185,15 +185,25 @@ fn check_deadline(hear_by: Date, today: Date) {
   }
 }
 
-// Whether this finalist is now just ahead of the other, or else last, and the rest kept their
-// order.
+// Whether just those in line have changed places, so that this finalist is now just ahead of the
+// other in the line, or else last, and the rest kept their order. If the other isn't in line, the
+// next who is stands in for them.
 pub spec fn is_moved(before: Lineup, after: Lineup, id: Str, ahead_of: Text?) -> Bool {
-  if ahead_of == id { return after == before }
-  from = before.finalists.find_where(it => it.id == id) else return false
-  after.openings == before.openings and any to, moved in after.finalists {
-    moved == before.finalists[from]
-      and after.finalists.get(to + 1)?.id == ahead_of
-      and all_but(after.finalists, to) == all_but(before.finalists, from)
+  moved = before.find(id) else return false
+  if ahead_of == id or moved.stage is not :waiting { return after == before }
+  to = before.finalists.find_where(it => it.id == ahead_of) else before.finalists.size
+  after.openings == before.openings
+    and has_same_places(before.finalists, after.finalists)
+    and after.finalists.filter(it => it.stage is :waiting)
+      == before.finalists[..to].filter(it => it.stage is :waiting and it.id != id)
+        + [moved]
+        + before.finalists[to..].filter(it => it.stage is :waiting and it.id != id)
+}
+
+// Whether everyone who isn't in line is where they were, and the other places are still the line's.
+pub spec fn has_same_places(before: [Finalist], after: [Finalist]) -> Bool {
+  after.size == before.size and every place, was in before {
+    if was.stage is :waiting { after[place].stage is :waiting } else { after[place] == was }
   }
 }
 
@@ -201,7 +211,8 @@ pub spec fn all_but(finalists: [Finalist], at: Int) -> [Finalist] {
   finalists[..at] + finalists[at + 1..]
 }
 
-// Ranks a finalist just ahead of another, or else last.
+// Ranks a finalist just ahead of another in the line, or else last. Whoever isn't in line keeps
+// their place, even if they're the one who was dragged.
 pub fn Lineup.move(edit self, id: Str, ahead_of: Text?) {
   claim is_permutation(@finalists, old @finalists)
   claim if fails { identical(self, old self) } else { is_moved(old self, self, id, ahead_of) }
@@ -211,10 +222,40 @@ pub fn Lineup.move(edit self, id: Str, ahead_of: Text?) {
 
   from = @position_of(id)
   to = if ahead_of is some(other_id) { @position_of(other_id) } else { @finalists.size }
-  var ranked = copy @finalists
-  moved = ranked.remove(from)
-  ranked.insert(if to > from { to - 1 } else { to }, moved)
-  @finalists = ranked
+  moved = copy @finalists[from]
+  if to == from or moved.stage is not :waiting { return }
+
+  ahead = @finalists[..to].filter(it => it.stage is :waiting and it.id != id)
+  behind = @finalists[to..].filter(it => it.stage is :waiting and it.id != id)
+  prove ahead + behind == all_but(@finalists, from).filter(it => it.stage is :waiting)
+  @finalists = with_line(@finalists, ahead + [moved] + behind)
+}
+
+// Puts `line`, in order, into the places of those who are in line.
+fn with_line(finalists: [Finalist], line: [Finalist]) -> List<Finalist> {
+  proved require is_permutation(line, finalists.filter(it => it.stage is :waiting))
+  claim is_permutation(result, finalists) and has_same_places(finalists, result)
+  claim result.filter(it => it.stage is :waiting) == line
+
+  var placed = List<Finalist>(), next = 0
+  for done, finalist in finalists {
+    invariant next == finalists[..done].count(it => it.stage is :waiting)
+    invariant has_same_places(finalists[..done], placed)
+    invariant placed.filter(it => it.stage is :waiting) == line[..next]
+    invariant is_permutation(
+      placed + finalists[..done].filter(it => it.stage is :waiting),
+      finalists[..done] + line[..next],
+    )
+
+    if finalist.stage is :waiting {
+      placed.push(line[next])
+      next += 1
+    } else {
+      placed.push(finalist)
+    }
+  }
+
+  placed
 }
 
 pub fn Lineup.remove(edit self, id: Str) {

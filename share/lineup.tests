@@ -46,6 +46,16 @@ expect order_after_move("Ada", none) == "Ben Cleo Ada"
 expect order_after_move("Ben", "Ben") == "Ada Ben Cleo"
 expect order_after_move("Ben", "Zed") fails e and e.kind is :not_found
 
+test "a drag that arrives late moves nobody who has left the line meanwhile" {
+  var lineup = three_in_line()
+  lineup.log("Ben", :gone)
+  before = copy lineup
+  lineup.move("Ben", each("Ada", none))
+  lineup.move("Cleo", "Ben")
+  lineup.move("Ada", "Ben")
+  expect lineup == before
+}
+
 test "a new finalist goes last, unless their name is taken or the list is full" {
   var lineup = three_in_line()
   expect lineup.add("4", Profile { name: " ADA " }) fails e and e.message.contains("already on")
@@ -206,12 +216,13 @@ test "someone who is put back in line has their old place" {
 // ## Undoing an answer
 
 test "an undo that needs an opening waits for one, and the ranking doesn't stop it" {
-  var lineup = three_in_line()
+  var lineup =
+    lineup_of([finalist("Ben", stage: :gone), finalist("Cleo", stage: :gone), finalist("Ada")])
   lineup.offer("Ada", march(5), march(1))
   if each(false, true) { lineup.log("Ada", :accepted) }
-  ada = copy lineup.finalists[0]
+  ada = copy lineup.finalists[2]
   lineup.log("Ada", :withdrawn)
-  lineup.move("Ada", none)
+  for id in ["Ben", "Cleo"] { lineup.log(id, :back_in_line) }
   lineup.offer("Ben", march(6), march(2))
   expect lineup.undo("Ada") fails e and e.message.contains("would need an opening")
   lineup.log("Ben", :declined)

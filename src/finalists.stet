@@ -112,7 +112,7 @@ export mutation record_dates(
   timing
 }
 
-// Ranks a finalist just ahead of another, or else last.
+// Ranks a finalist just ahead of another in the line, or else last.
 export mutation move(
   user: User,
   edit db: State,
