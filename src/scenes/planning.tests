@@ -13,7 +13,7 @@ pub fn plan_for_ada(team: Team, person: TestClient) -> BrowserTab {
   person.open_tab("/shortlists/{team.id}/offer/{team.finalist("Ada").id}")
 }
 
-fn consequences(tab: BrowserTab) -> List<Text> { tab.texts(css(".consequences p")) }
+pub fn consequences(tab: BrowserTab) -> List<Text> { tab.texts(css(".consequences p")) }
 
 test "a recruiter sees who each reply date would lose, before anything is saved" {
   play(() => {
