@@ -1,12 +1,17 @@
 // What the advice says when there are several openings.
+import locale
+import messages
 import test_tabs { BrowserTab, css }
 import server/scenarios { TestClient, wait }
+import ../../share/forecast { Small }
 import ../../share/lineup { Days, march, offered_until }
+import ../../share/workdays { every_day }
 import ../main { play }
 import ../team { Team, new_team }
 import ./planning { consequences }
 
 with scenarios, test_tabs
+with Intl = messages.English {}
 
 // Each finalist has a name, a day in March to hear by, and the days that they need.
 fn team_of(openings: Int, finalists: [(Str, Int, Days)]) -> Team {
@@ -63,5 +68,67 @@ test "the warning supposes that the other offers and the next in line accept, an
 
     tab.click("Save offer")
     expect team.finalist("Bob").stage == offered_until(10)
+  })
+}
+
+// ## Against what a yes really does
+
+type UpToFour = Int where 1 <= it <= 4
+
+fn names_lost(team: Team) -> List<Text> {
+  forecast.names_lost(forecast.backups(team.shortlist().lineup, march(1), every_day()))
+}
+
+// The next to say yes is someone else who has a live offer, or else the next in line.
+fn accept_another(team: Team, holder: Str) -> Text? {
+  lineup = team.shortlist().lineup
+  other = lineup.finalists.first_where(it => it.stage is :offered(_) and it.id != holder) else {
+    if lineup.free_openings() == 0 { return none }
+    next = try lineup.next_in_line()
+    team.rita.send(team.offer(next.profile.name, until: 1))
+    next
+  }
+
+  team.rita.send(team.answer(other.profile.name, :accepted))
+  other.profile.name
+}
+
+test "the offer screen names just those who are lost once the other openings have been filled" (
+  openings: UpToFour,
+  needs: [(Small, UpToFour); 6],
+  live_offers: List<Small>,
+  holder_at: UpToFour,
+  reply_by: Small,
+) {
+  set_time_limit(5m)
+  play(() => {
+    names = ["Ann", "Bob", "Cy", "Dan", "Eve", "Flo"]
+    team = new_team(openings)
+    for i, (hear_by, days) in needs { team.add(names[i], hear_by + i, days) }
+    offered = min(live_offers.size, openings)
+    for i in 0..offered { team.rita.send(team.offer(names[i], until: live_offers[i])) }
+
+    holder = team.finalist(names[min(holder_at - 1, min(offered, openings - 1))])
+    tab = plan_for(team, holder.profile.name, team.rita)
+    said = consequences_of(tab, reply_by)
+    tab.click(css("form button"))
+    lost_already = names_lost(team)
+
+    // Nobody is lost without a warning, even if only some of the others say yes.
+    var accepted = List<Text>()
+    while accept_another(team, holder.id) is some(name) {
+      accepted.push(name)
+      expect names_lost(team)
+        .all(lost => said.any(it => it.cut_text("lose ").1?.contains(lost) == true))
+    }
+
+    newly_lost = names_lost(team).filter(it => not lost_already.has(it))
+    verb = if accepted.size == 1 { "accepts" } else { "accept" }
+    warning: Text = "If {locale.list(accepted)} {verb}, you'd lose {locale.list(newly_lost)}."
+    expect said.filter(it => it.starts_with("If "))
+      == if newly_lost.is_empty() { [] } else { [warning] }
+    if lost_already.is_empty() {
+      expect said[0] == if openings > 1 { safe_unless_yes } else { "Every backup is safe." }
+    }
   })
 }
