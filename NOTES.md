@@ -113,6 +113,13 @@ Advice, on the next offer's card, the offer screen and the card of a live offer 
 - That date is given as "at most" if a backup ahead of someone with a chance lacks dates. Whoever the offer is for doesn't count, since their turn runs to its reply date.
 - Nobody with a chance is listed as "lost whatever the date". A headline that would say that the reply date "won't change who is kept" says that it "could still cost you" them.
 
+Several openings, while two or more have no acceptance:
+
+- "Won't change who is kept" and "Every backup is safe" both end "if everyone says no".
+- The offer screen also supposes that all the other openings are filled: by everyone else who has a live offer, even an overdue one, and then by the next in line, whatever their dates.
+- If the chosen date would then lose backups whom it doesn't lose now, it warns "If Ada and Bob accept, you'd lose Cleo and Dan", with both lists in ranked order. Hiring managers see that too, and it doesn't stop Save.
+- Verdicts, last safe dates, due dates, the reply calendar and the history still suppose that everyone says no.
+
 Answers:
 
 - A refusal, a withdrawn offer or a finalist who has gone elsewhere frees their opening, even if they had accepted.

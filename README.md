@@ -25,7 +25,7 @@ These limits apply to all of the proofs:
 - They say what a change may save. That the server accepts a change that it should is only tested.
 - Which names count as the same is only tested, and REVIEWS.md has some that are missed.
 
-Proved of the forecast, which supposes that everyone ahead uses all their days and then says no. With several openings, a yes can therefore lose a backup who was safe.
+Proved of the forecast, which supposes that everyone ahead uses all their days and then says no. With several openings, a yes can therefore lose a backup who was safe. The offer screen warns of that, and finding whom it names is only tested.
 
 - A backup is safe exactly when their turn begins by their deadline and nobody ahead lacks dates. They're lost exactly when it begins after their deadline.
 - Each turn begins on the first working day, from today, on which an opening would be free for it. It lasts for all the days that its finalist needs, or for one if they have no dates.
@@ -92,7 +92,7 @@ Also only tested: what two recruiters are told when they act at once; lost repli
 
 ## Where things are
 
-- share/ has the rules that the server and the page both use. Start with lineup.stet, and then read forecast.stet, reply_dates.stet, chances.stet and due_dates.stet. calendars.stet has the calendar, and workdays.stet counts its days. proofs/delays.stet proves what a delay does to a forecast.
+- share/ has the rules that the server and the page both use. Start with lineup.stet, and then read forecast.stet, reply_dates.stet, chances.stet, acceptances.stet and due_dates.stet. calendars.stet has the calendar, and workdays.stet counts its days. proofs/delays.stet proves what a delay does to a forecast.
 - src/ is the server. state.stet has the saved data and its rules, access.stet says who may do what, and privacy.stet proves that a refused query gives nothing away. other_jobs.stet finds the lines under a finalist's name. src/scenes/ tests the page against the server.
 - site/ is the page, which starts in site/src/app.stet.
 

@@ -133,6 +133,10 @@ fn judge(finalist: Finalist, turn: Turn, workdays: Workdays, is_certain: Bool) -
   }
 }
 
+pub fn lost(forecast: [Backup]) -> List<Finalist> {
+  forecast.filter(it => it.verdict is :lost(_)).map(it => it.finalist)
+}
+
 pub fn names_lost(forecast: [Backup]) -> List<Text> {
   claim every name: Text {
     result.has(name) == any backup in forecast {

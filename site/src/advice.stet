@@ -1,6 +1,7 @@
 // Puts into words how long someone can have to consider an offer.
 import locale
 import time { Date }
+import ../../share/acceptances { Risk }
 import ../../share/chances { Chance }
 import ../../share/forecast { Backup }
 import ../../share/lineup { Finalist, Lineup, Offer }
@@ -21,7 +22,7 @@ pub fn advice_for(lineup: Lineup, finalist: Finalist, today: Date, workdays: Wor
   }
 
   Advice {
-    headline: headline(finalist.profile.name, limit, at_best, chance),
+    headline: headline(lineup, finalist.profile.name, limit, at_best, chance),
     detail: (sentences + about_backups(finalist.profile.name, at_best, chance)).join(" "),
   }
 }
@@ -31,7 +32,7 @@ fn backups_at_best(lineup: Lineup, id: Str, today: Date, workdays: Workdays) -> 
     else panic("advice is only asked for someone who has an offer, or can be given one")
 }
 
-fn headline(name: Str, limit: Limit?, at_best: [Backup], chance: Chance?) -> Text {
+fn headline(lineup: Lineup, name: Str, limit: Limit?, at_best: [Backup], chance: Chance?) -> Text {
   if limit is some(found) {
     "{name} can have until {last_safe_text(found, at_best)}"
   } else if is_in_doubt(at_best) {
@@ -41,8 +42,18 @@ fn headline(name: Str, limit: Limit?, at_best: [Backup], chance: Chance?) -> Tex
   } else if chance is some(found) {
     "{name}'s reply date could still cost you {list_names(found.hopefuls)}"
   } else {
-    "{name}'s reply date won't change who is kept"
+    "{name}'s reply date won't change who is kept{proviso(lineup)}"
   }
+}
+
+// While several openings are unfilled, a yes takes one away from the backups of the rest.
+pub fn proviso(lineup: Lineup) -> Str {
+  if lineup.openings - lineup.accepted().size >= 2 { " if everyone says no" } else { "" }
+}
+
+pub fn about_risk(risk: Risk) -> Text {
+  verb = if risk.accepting.size == 1 { "accepts" } else { "accept" }
+  "If {list_names(risk.accepting)} {verb}, you'd lose {list_names(risk.newly_lost)}."
 }
 
 fn list_names(finalists: [Finalist]) -> Text {

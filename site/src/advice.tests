@@ -139,7 +139,10 @@ test "the advice never gives up on someone who would be reached in time" (
   (drawn, today) = (lineup_from(sketches, each(0, 1)), march(day))
   for (holder, start) in advised(drawn, day, workdays) {
     reached = reached_if(drawn, holder, start, day, workdays)
-    if advice_for(drawn, holder, today, workdays).headline.ends_with("won't change who is kept") {
+    headline = advice_for(drawn, holder, today, workdays).headline
+    if headline.cut_text("won't change who is kept").1 is some(ending) {
+      unfilled = drawn.openings - drawn.finalists.count(it => it.stage is :accepted)
+      expect ending == if unfilled > 1 { " if everyone says no" } else { "" }
       reached_at_worst = reached_if(drawn, holder, march(day + 90), day, workdays)
       expect reached.all(it => reached_at_worst.has(it))
     }

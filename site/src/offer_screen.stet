@@ -5,6 +5,7 @@ import locale
 import router
 import time { Date }
 import widgets/toasts
+import ../../share/acceptances
 import ../../share/forecast { Backup }
 import ../../share/lineup { Finalist, Lineup, max_reply_days, reply_date_refusal }
 import ../../share/reply_dates
@@ -14,7 +15,7 @@ import ../../src/calendar
 import ../../src/offers { Situation }
 import ../../src/other_jobs { OtherJob }
 import ../../src/shortlists { Shortlist }
-import ./advice { advice_for, cautions }
+import ./advice { about_risk, advice_for, cautions, proviso }
 import ./dates { full_date }
 import ./layout { Field, Shell }
 import ./reply_calendar { ReplyCalendar }
@@ -174,7 +175,10 @@ view Consequences(
 ) {
   <div class="stack consequences" role="status">
     if supposed is some(lineup) {
-      <Cost backups={forecast.backups(lineup, today, workdays)}/>
+      <Cost lineup={lineup} backups={forecast.backups(lineup, today, workdays)}/>
+      if acceptances.risk(lineup, finalist.id, today, workdays) is some(risk) {
+        <p class="alert warning">{about_risk(risk)}</p>
+      }
       for caution in cautions(finalist, reply_by, today, workdays) {
         <p class="alert warning">{caution}</p>
       }
@@ -184,7 +188,7 @@ view Consequences(
   </div>
 }
 
-view Cost(backups: List<Backup>) {
+view Cost(lineup: Lineup, backups: List<Backup>) {
   lost = forecast.names_lost(backups)
   unknown = backups.filter(it => it.verdict is :unknown).map(it => Text(it.finalist.profile.name))
 
@@ -199,7 +203,7 @@ view Cost(backups: List<Backup>) {
   if backups.is_empty() {
     <p class="alert">"Nobody else is in line."</p>
   } else if lost.is_empty() and unknown.is_empty() {
-    <p class="alert success">"Every backup is safe."</p>
+    <p class="alert success">"Every backup is safe{proviso(lineup)}."</p>
   }
 }
 
