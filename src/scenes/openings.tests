@@ -8,6 +8,7 @@ import ../../share/lineup { Days, march, offered_until }
 import ../../share/workdays { every_day }
 import ../main { play }
 import ../team { Team, new_team }
+import ./line { verdicts }
 import ./planning { consequences }
 
 with scenarios, test_tabs
@@ -68,6 +69,36 @@ test "the warning supposes that the other offers and the next in line accept, an
 
     tab.click("Save offer")
     expect team.finalist("Bob").stage == offered_until(10)
+  })
+}
+
+// Ann and Bob each have until March 10. If one replied sooner, Cy would take that opening.
+fn team_with_two_offers(dan_hears_by: Int) -> Team {
+  team = team_of(2, [("Ann", 3, 2), ("Bob", 3, 2), ("Cy", 12, 10), ("Dan", dan_hears_by, 2)])
+  for name in ["Ann", "Bob"] { team.rita.send(team.offer(name, until: 10)) }
+  team
+}
+
+fn cards(team: Team) -> List<Text> { team.open(team.rita).texts(css(".step p")) }
+
+test "a backup whom shortening both offers would keep isn't lost whatever the date" {
+  play(() => {
+    team = team_with_two_offers(dan_hears_by: 5)
+    advice = "To keep Dan, you'd need an earlier reply to another offer."
+    expect cards(team) == [advice, advice]
+    expect plan_for(team, "Bob", team.hana).texts(css("hgroup p")) == [advice]
+
+    team.rita.send(team.offer("Ann", until: 4))
+    expect cards(team) == [advice, "To keep Dan, you'd need a reply by Thu, Mar 4."]
+    team.rita.send(team.offer("Bob", until: 4))
+    expect verdicts(team.open(team.rita))[3] == "Safe, just in time"
+  })
+}
+
+test "a backup whom no reply dates would keep is lost whatever the date" {
+  play(() => {
+    advice = "Dan would be lost whatever the date."
+    expect cards(team_with_two_offers(dan_hears_by: 1)) == [advice, advice]
   })
 }
 
