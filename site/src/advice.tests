@@ -1,4 +1,5 @@
 import messages
+import sim { Sim }
 import ../../share/forecast { Sketch, Small, lineup_from, live_through, runs_out }
 import ../../share/lineup { finalist, lineup_of, march }
 import ../../share/workdays { CalendarSketch, every_day, five_day_week, is_day_off }
@@ -130,6 +131,43 @@ fn paragraphs(lineup: Lineup, holder: Finalist, today: Date, workdays: Workdays)
   said
 }
 
+// The names in each sentence that begins and ends in this way.
+fn named_in(text: Str, start: Str, end: Str) -> List<Text> {
+  text.split('.').list().filter_map(sentence => {
+    Text(try (try sentence.trim().strip_prefix(start)).strip_suffix(end))
+  })
+}
+
+// Puts two live offers ahead of the rest, since a drawn line seldom has several.
+fn behind_two_offers(offers: [Sketch; 2], sketches: [Sketch]) -> List<Sketch> {
+  offers.map(it => Sketch { ..it, kind: :offered }) + sketches
+}
+
+test "nobody is called lost whatever the date if other reply dates alone would keep them" (
+  offers: [Sketch; 2],
+  sketches: List<Sketch>,
+  day: Small,
+  calendar: CalendarSketch,
+) {
+  workdays = each(every_day(), calendar.workdays())
+  (drawn, today) = (lineup_from(behind_two_offers(offers, sketches), each(0, 1)), march(day))
+  for (holder, _) in advised(drawn, day, workdays) {
+    var tried = copy drawn
+    for person in drawn.finalists {
+      if person == holder or (person.stage is :offered(_) and Sim.below(4) > 0) {
+        tried.offer(person.id, march(day + Sim.below(3)), today)
+      }
+    }
+
+    lost = forecast.names_lost(forecast.backups(tried, today, workdays))
+    for text in paragraphs(drawn, holder, today, workdays) {
+      for names in named_in(text, "", " would be lost whatever the date") {
+        expect names.replace(",", "").words().list().all(it => it == "and" or lost.has(it))
+      }
+    }
+  }
+}
+
 test "the advice never gives up on someone who would be reached in time" (
   sketches: List<Sketch>,
   day: Small,
@@ -150,11 +188,7 @@ test "the advice never gives up on someone who would be reached in time" (
     given_up = called_lost_if(drawn, holder, today, day, workdays).filter(it => not reached.has(it))
     expected: List<Text> = if given_up.is_empty() { [] } else { [locale.list(given_up)] }
     for text in paragraphs(drawn, holder, today, workdays) {
-      listed = text.split('.').list().filter_map(sentence => {
-        Text(try sentence.trim().strip_suffix(" would be lost whatever the date"))
-      })
-
-      expect listed == expected
+      expect named_in(text, "", " would be lost whatever the date") == expected
     }
   }
 }
