@@ -10,6 +10,7 @@ Each has the answer that the app gives today. Questions 1 to 19 are decided, und
 
 - Live and accepted offers never outnumber the openings, even when two recruiters act together, or one of them undoes an answer or lowers the number of openings.
 - A backup is called safe only if their turn would begin on a working day, by their own deadline, with everyone ahead using all their days, of either kind. Nobody is called safe while their dates, or those of anyone ahead, are missing.
+- Nobody is called "lost whatever the date" if earlier reply dates alone could keep them.
 - An offer or a new reply date is saved only if the line, its dates, the calendar and today's date are still as the recruiter saw them.
 - An offer is saved only with the reply date that the recruiter chose. It changes no other finalist, and nor does an answer.
 - An undo restores exactly what the answer replaced, and changes nobody else.
@@ -111,7 +112,9 @@ Advice, on the next offer's card, the offer screen and the card of a live offer 
 - It starts from the live offer's reply date, or from today for a new or overdue offer, and goes down the line, passing over each backup whose turn would begin after their deadline. Anyone who is lost under that reply date, but isn't passed over, "has a chance". If nobody has one from a live offer's reply date, it starts again from today.
 - It then ends by naming those passed over ahead of anyone with a chance, all who have one, and the last reply date that could be chosen without losing any of those, were the former marked as gone.
 - That date is given as "at most" if a backup ahead of someone with a chance lacks dates. Whoever the offer is for doesn't count, since their turn runs to its reply date.
-- Nobody with a chance is listed as "lost whatever the date". A headline that would say that the reply date "won't change who is kept" says that it "could still cost you" them.
+- It calls a backup "lost whatever the date" only if they'd be lost with a reply today to this offer and to every other live one. An overdue offer's opening stays free today, and those who have no offer yet keep all their days.
+- Anyone else whom a reply today to this offer would lose is named next: "To keep Dan, you'd need an earlier reply to another offer."
+- Nobody with a chance is named in either sentence. A headline that would say that the reply date "won't change who is kept" says that it "could still cost you" them.
 
 Several openings, while two or more have no acceptance:
 

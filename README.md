@@ -33,6 +33,7 @@ Proved of the forecast, which supposes that everyone ahead uses all their days a
 - "Safe by" counts the working days after a turn's first day, up to the deadline. "Lost by" counts all the days from the deadline to the turn.
 - Waiting never brings a turn forward. If there are no days off, a day's wait uses up at most one of anyone's spare days.
 - The last safe reply date, for a new offer or a live one, loses nobody whom a reply today would keep. Nor does any earlier date, and every later one loses someone. The advice names just those whom one more day would lose. If it gives no such date, none that can be chosen loses anyone more.
+- No reply dates for the live offers, from today on, would keep anyone who is found to be "lost whatever the date". That all such people are found, and who is named as needing an earlier reply to another offer, are only tested.
 - When the advice says that some backups "would have a chance" by a date, waiting until then loses none of them. One more day loses one, unless that's over 90 days ahead. Finding who has a chance, and who is passed over for them, is only tested.
 - While an opening is free, the first screen's next step is due before waiting would lose anyone more. It's never due after a live offer's reply date. That it isn't due too soon is only tested.
 

@@ -133,7 +133,13 @@ fn judge(finalist: Finalist, turn: Turn, workdays: Workdays, is_certain: Bool) -
   }
 }
 
+pub spec fn is_lost_in(forecast: [Backup], finalist: Finalist) -> Bool {
+  any backup in forecast { backup.finalist == finalist and backup.verdict is :lost(_) }
+}
+
 pub fn lost(forecast: [Backup]) -> List<Finalist> {
+  claim every finalist: Finalist { result.has(finalist) == is_lost_in(forecast, finalist) }
+
   forecast.filter(it => it.verdict is :lost(_)).map(it => it.finalist)
 }
 

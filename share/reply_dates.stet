@@ -1,7 +1,7 @@
 // Works out how long someone can have to consider an offer.
 import time { Date }
-import ./forecast { Backup, loses_more, names_newly_lost }
-import ./lineup { Lineup, is_offer_made, max_reply_days }
+import ./forecast { Backup, is_lost_in, loses_more, names_newly_lost }
+import ./lineup { Finalist, Lineup, Offer, is_offer_made, max_reply_days }
 import ./workdays { Workdays }
 
 // Returns the lineup as it would be if this finalist had an offer until `reply_by`, or none if that
@@ -78,8 +78,8 @@ pub fn limit(lineup: Lineup, id: Str, today: Date, workdays: Workdays) -> Limit?
   none
 }
 
-// Giving someone longer never wins a backup back. So whoever is lost by a reply today is lost
-// whatever the date, and whoever is lost just past the limit is lost by every later date too.
+// Giving someone longer never wins a backup back. So whoever is lost by a reply today, or by one
+// just past the limit, is lost by every later date too.
 pub proof fn a_later_reply_saves_nobody(
   lineup: Lineup,
   id: Str,
@@ -107,4 +107,75 @@ pub proof fn a_later_reply_saves_nobody(
       == b.finalists.filter(it => it.stage is :waiting)
     forecast.turns_slip_at_most(0, a, today, b, today, workdays)
   }
+}
+
+// Whether `other` is this lineup with any of its live offers given a reply date from today on.
+pub spec fn is_rescheduled(lineup: Lineup, other: Lineup, today: Date) -> Bool {
+  other.openings == lineup.openings
+    and other.finalists.size == lineup.finalists.size
+    and every i, was in lineup.finalists {
+      other.finalists[i] == was
+        or (was.stage is :offered(_)
+          and other.finalists[i].stage is :offered(offer)
+          and offer.reply_by >= today)
+    }
+}
+
+// Returns those who would still be lost if every live offer's reply date were brought forward to
+// today.
+pub fn lost_whatever_the_dates(lineup: Lineup, today: Date, workdays: Workdays) -> List<Finalist> {
+  // No choice of reply dates keeps any of them.
+  claim every other: Lineup {
+    if is_rescheduled(lineup, other, today)
+        and forecast.backups(other, today, workdays) returns line {
+      every finalist in result { is_lost_in(line, finalist) }
+    }
+  }
+
+  soonest = with_replies_today(lineup, today)
+  lost = forecast.lost(forecast.backups(soonest, today, workdays))
+  prove every other: Lineup {
+    if is_rescheduled(lineup, other, today)
+        and forecast.backups(other, today, workdays) returns line {
+      every finalist in lost { is_lost_in(line, finalist) }
+    }
+  } by {
+    if is_rescheduled(lineup, other, today) {
+      forecast.sooner_replies_lose_nobody(soonest, other, today, workdays)
+    }
+  }
+
+  lost
+}
+
+// An overdue offer stays as it is, since its opening is already taken to be free.
+fn with_replies_today(lineup: Lineup, today: Date) -> Lineup {
+  claim is_rescheduled(lineup, result, today)
+  claim every i, was in lineup.finalists {
+    if was.stage is :offered(offer) and offer.reply_by > today {
+      result.finalists[i].stage is :offered(sooner) and sooner.reply_by == today
+    } else {
+      result.finalists[i] == was
+    }
+  }
+
+  var soonest = copy lineup
+  for done, finalist in lineup.finalists {
+    invariant soonest.openings == lineup.openings
+      and soonest.finalists.size == lineup.finalists.size
+    invariant every i, was in lineup.finalists {
+      if i < done and was.stage is :offered(offer) and offer.reply_by > today {
+        soonest.finalists[i]
+          == Finalist { ..was, stage: :offered(Offer { ..offer, reply_by: today }) }
+      } else {
+        soonest.finalists[i] == was
+      }
+    }
+
+    if finalist.stage is :offered(offer) and offer.reply_by > today {
+      soonest.offer(finalist.id, today, today) catch _ { panic("a live offer can end today") }
+    }
+  }
+
+  soonest
 }

@@ -48,6 +48,43 @@ pub proof fn waiting_through_days_off_is_free(lineup: Lineup, today: Date, workd
   }
 }
 
+// Whether the same people are in the same places, and no reply is due later in `a` than in `b`.
+pub spec fn replies_no_later(a: [Finalist], b: [Finalist]) -> Bool {
+  a.size == b.size and every i, one in a {
+    one == b[i]
+      or (one.stage is :offered(sooner)
+        and b[i].stage is :offered(later)
+        and sooner.reply_by <= later.reply_by)
+  }
+}
+
+// Bringing any of the reply dates forward loses nobody.
+pub proof fn sooner_replies_lose_nobody(a: Lineup, b: Lineup, today: Date, workdays: Workdays) {
+  require a.openings == b.openings, replies_no_later(a.finalists, b.finalists)
+  claim if backups(a, today, workdays) returns in_a and backups(b, today, workdays) returns in_b {
+    every finalist in lost(in_a) { is_lost_in(in_b, finalist) }
+  }
+
+  replies_leave_the_line_alone(a.finalists, b.finalists)
+  turns_slip_at_most(0, a, today, b, today, workdays)
+}
+
+proof fn replies_leave_the_line_alone(a: [Finalist], b: [Finalist]) {
+  require replies_no_later(a, b)
+  decreases a.size
+  claim a.filter(it => it.stage is :waiting) == b.filter(it => it.stage is :waiting)
+  claim a.count(it => it.stage is :accepted) == b.count(it => it.stage is :accepted)
+  claim every day_a: Int {
+    every day_b: Int {
+      if day_a >= day_b { held_on(day_a, a) <= held_on(day_b, b) }
+    }
+  }
+
+  if not a.is_empty() {
+    replies_leave_the_line_alone(a[..a.size - 1], b[..b.size - 1])
+  }
+}
+
 // If every opening comes free at most `slip` days later in `a` than in `b`, every turn begins at
 // most that much later too.
 pub proof fn turns_slip_at_most(

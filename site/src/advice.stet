@@ -23,13 +23,17 @@ pub fn advice_for(lineup: Lineup, finalist: Finalist, today: Date, workdays: Wor
 
   Advice {
     headline: headline(lineup, finalist.profile.name, limit, at_best, chance),
-    detail: (sentences + about_backups(finalist.profile.name, at_best, chance)).join(" "),
+    detail: (sentences + about_backups(lineup, finalist, chance, today, workdays)).join(" "),
   }
 }
 
-fn backups_at_best(lineup: Lineup, id: Str, today: Date, workdays: Workdays) -> List<Backup> {
-  reply_dates.backups_if(lineup, id, today, today, workdays)
+fn with_reply_today(lineup: Lineup, id: Str, today: Date) -> Lineup {
+  reply_dates.with_offer(lineup, id, today, today)
     else panic("advice is only asked for someone who has an offer, or can be given one")
+}
+
+fn backups_at_best(lineup: Lineup, id: Str, today: Date, workdays: Workdays) -> List<Backup> {
+  forecast.backups(with_reply_today(lineup, id, today), today, workdays)
 }
 
 fn headline(lineup: Lineup, name: Str, limit: Limit?, at_best: [Backup], chance: Chance?) -> Text {
@@ -79,12 +83,27 @@ fn about_limit(limit: Limit, finalist: Finalist, today: Date, workdays: Workdays
   ["That's {day_count(days, timing.kind)}, {joiner} they need {timing.days}.", cost]
 }
 
-fn about_backups(name: Str, at_best: [Backup], chance: Chance?) -> List<Text> {
-  var sentences = List<Text>()
+fn about_backups(
+  lineup: Lineup,
+  holder: Finalist,
+  chance: Chance?,
+  today: Date,
+  workdays: Workdays,
+) -> List<Text> {
+  supposed = with_reply_today(lineup, holder.id, today)
+  at_best = forecast.backups(supposed, today, workdays)
   hopefuls = chance?.hopefuls else []
-  lost = forecast.names_lost(at_best.filter(it => not hopefuls.has(it.finalist)))
-  if not lost.is_empty() {
-    sentences.push("{locale.list(lost)} would be lost whatever the date.")
+  lost_anyway = reply_dates.lost_whatever_the_dates(supposed, today, workdays)
+    .filter(it => not hopefuls.has(it))
+  held_up = forecast.lost(at_best).filter(it => not hopefuls.has(it) and not lost_anyway.has(it))
+
+  var sentences = List<Text>()
+  if not lost_anyway.is_empty() {
+    sentences.push("{list_names(lost_anyway)} would be lost whatever the date.")
+  }
+
+  if not held_up.is_empty() {
+    sentences.push("To keep {list_names(held_up)}, you'd need an earlier reply to another offer.")
   }
 
   undated =
@@ -93,7 +112,7 @@ fn about_backups(name: Str, at_best: [Backup], chance: Chance?) -> List<Text> {
     sentences.push("Dates are missing for {locale.list(undated)}.")
   }
 
-  if chance is some(found) { sentences.push(about_chance(name, found)) }
+  if chance is some(found) { sentences.push(about_chance(holder.profile.name, found)) }
   sentences
 }
 
@@ -118,7 +137,7 @@ pub fn leeway(
   }
 
   chance = chances.find(lineup, finalist, today, workdays)
-  (comparison + about_backups(finalist.profile.name, at_best, chance)).join(" ")
+  (comparison + about_backups(lineup, finalist, chance, today, workdays)).join(" ")
 }
 
 fn compare_with_limit(reply_by: Date, limit: Limit, at_best: [Backup]) -> Text {

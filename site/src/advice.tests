@@ -1,7 +1,7 @@
 import messages
 import sim { Sim }
 import ../../share/forecast { Sketch, Small, lineup_from, live_through, runs_out }
-import ../../share/lineup { finalist, lineup_of, march }
+import ../../share/lineup { finalist, lineup_of, march, offered_until }
 import ../../share/workdays { CalendarSketch, every_day, five_day_week, is_day_off }
 
 with Intl = messages.English {}
@@ -168,13 +168,28 @@ test "nobody is called lost whatever the date if other reply dates alone would k
   }
 }
 
+fn brought_forward(lineup: Lineup, day: Int) -> Lineup {
+  finalists = lineup.finalists.map(it => {
+    is_later = it.stage is :offered(offer) and offer.reply_by > march(day)
+    if is_later { Finalist { ..it, stage: offered_until(day) } } else { it }
+  })
+
+  lineup_of(finalists, lineup.openings)
+}
+
+fn as_sentences(names: [Text]) -> List<Text> {
+  if names.is_empty() { [] } else { [locale.list(names)] }
+}
+
 test "the advice never gives up on someone who would be reached in time" (
+  offers: [Sketch; 2]?,
   sketches: List<Sketch>,
   day: Small,
   calendar: CalendarSketch,
 ) {
   workdays = each(every_day(), calendar.workdays())
-  (drawn, today) = (lineup_from(sketches, each(0, 1)), march(day))
+  everyone = if offers is some(two) { behind_two_offers(two, sketches) } else { sketches }
+  (drawn, today) = (lineup_from(everyone, each(0, 1)), march(day))
   for (holder, start) in advised(drawn, day, workdays) {
     reached = reached_if(drawn, holder, start, day, workdays)
     headline = advice_for(drawn, holder, today, workdays).headline
@@ -185,12 +200,33 @@ test "the advice never gives up on someone who would be reached in time" (
       expect reached.all(it => reached_at_worst.has(it))
     }
 
-    given_up = called_lost_if(drawn, holder, today, day, workdays).filter(it => not reached.has(it))
-    expected: List<Text> = if given_up.is_empty() { [] } else { [locale.list(given_up)] }
+    lost = called_lost_if(drawn, holder, today, day, workdays).filter(it => not reached.has(it))
+    still_lost = called_lost_if(brought_forward(drawn, day), holder, today, day, workdays)
     for text in paragraphs(drawn, holder, today, workdays) {
-      expect named_in(text, "", " would be lost whatever the date") == expected
+      expect named_in(text, "", " would be lost whatever the date")
+        == as_sentences(lost.filter(it => still_lost.has(it)))
+      expect named_in(text, "To keep ", ", you'd need an earlier reply to another offer")
+        == as_sentences(lost.filter(it => not still_lost.has(it)))
     }
   }
+}
+
+test "those whom another offer holds up are named next after those who are lost anyway" {
+  ann = finalist("Ann", stage: offered_until(10))
+  lineup = lineup_of(
+    [
+      ann,
+      finalist("Bob", stage: offered_until(10)),
+      finalist("Cy", hear_by: 12, days: 10),
+      finalist("Dan", hear_by: 5, days: 2),
+      finalist("Eve", hear_by: 1),
+      Finalist { ..finalist("Flo"), timing: none },
+    ],
+    openings: 2,
+  )
+
+  expect advice_for(lineup, ann, march(1), every_day()).detail
+    == "Eve would be lost whatever the date. To keep Dan, you'd need an earlier reply to another offer. Dates are missing for Flo."
 }
 
 // Works out the sentence about those who have a chance by trying every reply date.
