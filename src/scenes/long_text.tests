@@ -1,9 +1,12 @@
 // What people have typed is shown whole, however long it is.
 import test_tabs { BrowserTab, css }
 import server/scenarios
-import ../../share/lineup { Profile }
+import ../../share/calendars { Calendar, Holiday }
+import ../../share/lineup { Profile, march }
+import ../account { signed_in }
+import ../people { invited }
 import ../main { play }
-import ../team { team_with_finalists }
+import ../team { new_team, team_with_finalists }
 
 with scenarios, test_tabs
 
@@ -34,6 +37,41 @@ test "a settled finalist's name and note can be read to the end, open or closed,
         css(".settled, .settled li, .settled div, .settled small")
       )
       expect not tab.overflows_horizontally(css("html"))
+    }
+  })
+}
+
+// As long as a name, a title or a holiday can be, with nowhere to break the line.
+fn longest(letter: Str) -> Text { letter.repeat(80) }
+
+test "no screen cuts off or spills the longest text that can be typed" {
+  set_time_limit(2m)
+  play(() => {
+    team = new_team().another(longest("T"), openings: 2)
+    _ = invited("p".repeat(50))
+    names = ["A", "B", "C", "D", "E"].map(longest)
+    for name in names {
+      team.add(name, hear_by: 3, days: 3)
+      _ = team.rita.send(team.describing(name, Profile { name, note: "n".repeat(300) }))
+    }
+
+    team.rita.send(team.offer(names[0], until: 2))
+    team.rita.send(team.answer(names[4], :gone))
+    team.another(longest("U")).add(names[1], hear_by: 3, days: 3)
+    holiday = Holiday { date: march(9), name: longest("H") }
+    _ = team.rita.send(team.setting(Calendar { weekdays: [1, 2, 3, 4, 5], holidays: [holiday] }))
+
+    tab = signed_in("admin").open_tab("/")
+    shortlist: Text = "/shortlists/{team.id}"
+    offer: Text = "{shortlist}/offer/{team.finalist(names[1]).id}?reply_by={march(20)}"
+    for address in ["/", shortlist, offer, "/working-days", "/people"] {
+      tab.visit(address)
+      for width in [1280, 320] {
+        tab.resize(width, 800)
+        expect not tab.overflows_horizontally(
+          css("html, main :is(h1, h2, p, small, strong, a, li)")
+        )
+      }
     }
   })
 }
