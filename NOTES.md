@@ -66,6 +66,7 @@ Shortlists and finalists:
 - A new finalist joins the end of the line. Only one who is in line can be removed, and everyone behind them then moves up a place, in line or not.
 - Anyone who has an offer, has answered or has left keeps their numbered place among all the finalists. A drag only rearranges those in line, among the other places.
 - A drag changes nothing if its finalist has just left the line. If the one whom they were dropped above has, they go just ahead of whoever is next in line after that one.
+- Settled shows each name and note whole, open or closed. No screen cuts off what was typed, or scrolls sideways to fit it, even on a phone.
 - A closed shortlist can be read but not changed. It can't be closed while an offer is live.
 
 Other jobs, under a finalist's name on the timeline of an open shortlist and of its offer screen:

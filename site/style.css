@@ -13,7 +13,8 @@
   --risk-tint: light-dark(#fcefcf, #3d3012);
 }
 
-h1, h2, h3 { overflow-wrap: anywhere }
+h1, h2, h3, p, .back { overflow-wrap: anywhere }
+.list small { white-space: normal }  /* The look would cut it to one line. */
 .brand { display: flex; align-items: center; gap: .5rem; font: 600 1.1rem var(--font-heading); text-decoration: none }
 .account-link { display: flex; align-items: center; gap: .5rem; color: inherit; text-decoration: none }
 .field-pair { display: grid; grid-template-columns: 3fr 2fr; gap: 1rem; align-items: start }
