@@ -2,15 +2,16 @@
 
 ## Open questions
 
-Each has the answer that the app gives today. Questions 1 to 19 are decided, under Other rules.
+Each has the answer that the app gives today. Questions 1 to 20 are decided, under Other rules.
 
-- Question 20: **Should a hiring manager be told that a finalist is up for someone else's job?** They aren't, and get lines only for the shortlists that they manage. The ticket asks for a line for each other shortlist, but only recruiters and a shortlist's own hiring manager may see it. Even a line with no title would let a manager add any name, and learn whether that person is a finalist elsewhere. So Ben can have accepted another manager's job, and only recruiters will see that under his name.
+- Question 21: **Should "lost whatever the date" allow for shortening an offer that hasn't been made yet?** It doesn't. Only live offers, and the one being planned, are brought forward, and everyone else keeps the days that they need. So with two free openings and Ada, Ben, Cy and Dan in line, Dan can be "lost whatever the date" on Ada's card, though giving Ben less than the ten days that he needs would keep him.
+- Question 22: **Should someone who isn't in line keep their number when a finalist ahead of them is removed?** They move up one, as everyone behind does. Keeping the number would put someone in line ahead of them, so a recruiter's removal would change the hiring manager's ranking.
 
 ## Rules that always hold
 
 - Live and accepted offers never outnumber the openings, even when two recruiters act together, or one of them undoes an answer or lowers the number of openings.
 - A backup is called safe only if their turn would begin on a working day, by their own deadline, with everyone ahead using all their days, of either kind. Nobody is called safe while their dates, or those of anyone ahead, are missing.
-- Nobody is called "lost whatever the date" if earlier reply dates alone could keep them.
+- Nobody is called "lost whatever the date" if earlier reply dates alone could keep them (but see question 21).
 - An offer or a new reply date is saved only if the line, its dates, the calendar and today's date are still as the recruiter saw them.
 - An offer is saved only with the reply date that the recruiter chose. It changes no other finalist, and nor does an answer.
 - An undo restores exactly what the answer replaced, and changes nobody else.
@@ -51,6 +52,7 @@ Decided by the owner, under the numbers that the questions had:
 - Question 17: If an offer is saved on a day off, that isn't one of a finalist's working days. With 2 working days from a Saturday, the offer screen starts on Tuesday.
 - Question 18: A live offer's advice doesn't look from today when someone already has a chance. So a second backup, whom only a shorter offer would give a chance, is still "lost whatever the date".
 - Question 19: A new holiday's name has at most 80 characters. A longer one that's already saved stays, and doesn't stop other changes.
+- Question 20: A hiring manager isn't told that a finalist is up for someone else's job, and gets lines only for the shortlists that they manage. Otherwise they could add any name, and learn whether that person is a finalist elsewhere.
 
 Who may do what:
 
@@ -63,7 +65,7 @@ Who may do what:
 Shortlists and finalists:
 
 - A shortlist has 1 to 20 openings, and up to 30 finalists, no two with the same name. Case, extra spaces, invisible marks and a curled apostrophe don't make a name different, but accents do. Someone who is on two shortlists is planned for as two people (but see Other jobs).
-- A new finalist joins the end of the line. Only one who is in line can be removed, and everyone behind them then moves up a place, in line or not.
+- A new finalist joins the end of the line. Only one who is in line can be removed (see question 22).
 - Anyone who has an offer, has answered or has left keeps their numbered place among all the finalists. A drag only rearranges those in line, among the other places.
 - A drag changes nothing if its finalist has just left the line. If the one whom they were dropped above has, they go just ahead of whoever is next in line after that one.
 - Settled shows each name and note whole, open or closed. No screen cuts off what was typed, or scrolls sideways to fit it, even on a phone.
@@ -113,7 +115,7 @@ Advice, on the next offer's card, the offer screen and the card of a live offer 
 - It starts from the live offer's reply date, or from today for a new or overdue offer, and goes down the line, passing over each backup whose turn would begin after their deadline. Anyone who is lost under that reply date, but isn't passed over, "has a chance". If nobody has one from a live offer's reply date, it starts again from today.
 - It then ends by naming those passed over ahead of anyone with a chance, all who have one, and the last reply date that could be chosen without losing any of those, were the former marked as gone.
 - That date is given as "at most" if a backup ahead of someone with a chance lacks dates. Whoever the offer is for doesn't count, since their turn runs to its reply date.
-- It calls a backup "lost whatever the date" only if they'd be lost with a reply today to this offer and to every other live one. An overdue offer's opening stays free today, and those who have no offer yet keep all their days.
+- It calls a backup "lost whatever the date" only if they'd be lost with a reply today to this offer and to every other live one. An overdue offer's opening stays free today (and see question 21).
 - Anyone else whom a reply today to this offer would lose is named next: "To keep Dan, you'd need an earlier reply to another offer."
 - Nobody with a chance is named in either sentence. A headline that would say that the reply date "won't change who is kept" says that it "could still cost you" them.
 

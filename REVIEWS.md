@@ -1,5 +1,7 @@
 # Reviews
 
+These say what was found at the time. Since then, the second review's bugs 1 and 2 and its gap on two live offers have been fixed, and so have the first review's bug 1 and its gap on several openings. Question 20 has been decided.
+
 ## January 8, 2027, second review, at 2a83c25
 
 I looked where the review below didn't. The code hasn't changed since, so its three bugs still stand. I ran the built server, by HTTP and in Chromium, and wrote some scenes that aren't committed. These showed no bug:
