@@ -93,8 +93,10 @@ test "with two openings, a manager sees the live offer and the next, but can't l
     team = team_with_finalists(openings: 2)
     team.rita.send(team.offer("Ada", until: 1))
     tab = team.open(team.hana)
-    expect headlines(tab)
-      == ["Ben's reply date won't change who is kept", "Ada has until Mon, Mar 1"]
+    expect headlines(tab) == [
+      "Ben's reply date won't change who is kept if everyone says no",
+      "Ada has until Mon, Mar 1",
+    ]
     tab.click("More for Ada")
     expect tab.texts(css("[role=menuitem]")) == ["Edit name or note"]
     expect not tab.is_visible("Ada accepted")
