@@ -2,11 +2,11 @@
 
 A hiring shortlist that works out how long your first choice can consider an offer before the backups are lost to other employers.
 
-A hiring manager drags the finalists into order. A recruiter records when each must hear back and how many days each needs, and logs offers and answers, or undoes a mistaken answer. Before an offer is saved, a calendar shows what each reply date would cost, above a timeline of everyone's turns. Turns are planned around the weekends and holidays that a recruiter sets under Working days. NOTES.md has the rules, and the questions that are still open.
+A hiring manager drags the finalists into order. A recruiter records when each must hear back and how many days each needs, and logs offers and answers, or undoes a mistaken answer. Before an offer is saved, a calendar shows what each reply date would cost, above a timeline of everyone's turns. Turns are planned around the weekends and holidays that a recruiter sets under Working days. NOTES.md has the rules.
 
 A drag only rearranges those who are in line. Anyone who has an offer, has answered or has left keeps their numbered place among all the finalists, so **someone who comes back may have different people ahead of them.** If Ben is gone from Ada, Ben, Cleo, and Ada is dragged below Cleo, he comes back to Cleo, Ben, Ada.
 
-If a finalist is up for another job, a line under their name says so, such as "Has accepted Engineer". **It's only a hint:** people are matched by name, so two who share one look like the same person, and one who is spelled two ways is missed. It changes no verdict. A hiring manager gets lines only for the shortlists that they manage, so for them, no line doesn't mean no other job (NOTES.md, question 20).
+If a finalist is up for another job, a line under their name says so, such as "Has accepted Engineer". **It's only a hint:** people are matched by name, so two who share one look like the same person, and one who is spelled two ways is missed. It changes no verdict. A hiring manager gets lines only for the shortlists that they manage, so for them, no line doesn't mean no other job.
 
 ## Starting it
 
@@ -70,7 +70,7 @@ Proved of the lines about a finalist's other jobs:
 Proved of every change that the server can make, and also checked on each one as it runs:
 
 - A hiring manager can't change someone else's shortlist. Nor can they start, edit the job of, hand over, close, reopen or delete any.
-- Only a shortlist's hiring manager can move a finalist ahead of another. A recruiter can still get another order by renaming, by removing and adding again, or by taking over the shortlist (NOTES.md, question 8).
+- Only a shortlist's hiring manager can move a finalist ahead of another. A recruiter can still get another order by renaming, by removing and adding again, or by taking over the shortlist. Recruiters are trusted, and the history shows it.
 - Only recruiters and admins record dates, offers and answers, or undo an answer. A hiring manager can still remove someone who is in line, along with their dates.
 - Only recruiters and admins can rename a finalist who has dates, or who isn't in line.
 - A shortlist doesn't close with a live offer. Once it's closed, nothing on it changes until it's reopened. Only an admin deletes a shortlist, and only a closed one.
@@ -85,7 +85,7 @@ Proved of who sees what:
 - If they ask for someone else's shortlist, its history or its lines, the reply is the same whatever it holds, and whether or not it exists. Reading the calendar, or asking whom a change to it would lose, tells them nothing of any shortlist.
 - That nothing leaks in another way, such as through a refused change, the lines that they do get or the id of an entry, is only tested. How long a reply takes isn't checked.
 - A history is read at most 100 entries at a time. That its pages reach every entry is only tested.
-- Deleting a shortlist removes its history too, though not at once from the disk (NOTES.md, question 12).
+- Deleting a shortlist removes its history too, though not at once from the disk.
 
 Checked on every change as the server runs, and tested: only recruiters and admins set the name on someone else's account.
 

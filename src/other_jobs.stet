@@ -39,7 +39,8 @@ spec fn describes(progress: Progress, stage: Stage, is_closed: Bool) -> Bool {
 }
 
 // Gives the lines for all of a shortlist's finalists, in the order that they're shown. A hiring
-// manager is told only of their own shortlists (NOTES.md, question 20).
+// manager is told only of their own shortlists. Otherwise they could add any name, and learn
+// whether that person is a finalist elsewhere.
 export query list(user: User, db: State, id: Text) -> List<OtherJob> {
   // Each line is true of the other shortlist that it names, and a closed shortlist has none.
   claim if succeeds {
