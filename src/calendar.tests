@@ -5,7 +5,7 @@ import ../share/lineup { march, offered_until, timing }
 import ./account { signed_in }
 import ./main { play }
 import ./shortlists
-import ./team { Team, new_team, team_with_finalists }
+import ./team { Team, new_team, team_with_an_offer, team_with_finalists }
 
 test "today is the date in the server's zone, for the page and for offers alike" with scenarios {
   play(() => {
@@ -18,13 +18,6 @@ test "today is the date in the server's zone, for the page and for offers alike"
     team.add("Ada", hear_by: 0, days: 1)
     team.rita.send(team.offer("Ada", until: 0))
   })
-}
-
-// A five-day week loses Cleo.
-fn team_with_an_offer() -> Team {
-  team = team_with_finalists()
-  team.rita.send(team.offer("Ada", until: 5))
-  team
 }
 
 // Newest first.

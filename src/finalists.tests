@@ -1,7 +1,7 @@
 import server/scenarios
 import ../share/lineup { timing }
 import ./main { play }
-import ./team { new_team, team_with_finalists }
+import ./team { new_team, team_with_an_offer, team_with_finalists }
 import ./shortlists
 
 with scenarios
@@ -76,8 +76,7 @@ test "a closed shortlist takes no finalists until it's reopened" {
 
 test "a manager can edit the note on someone who has accepted, but only a recruiter renames them" {
   play(() => {
-    team = team_with_finalists()
-    team.rita.send(team.offer("Ada", until: 5))
+    team = team_with_an_offer()
     team.rita.send(team.answer("Ada", :accepted))
     before = team.shortlist()
     expect team.hana.send(team.describing("Ada", Profile { name: "Zed", note: "Hired" })) fails e

@@ -5,7 +5,7 @@ import ../share/lineup { march, offered_until, timing }
 import ./finalists
 import ./main { play }
 import ./shortlists { Job }
-import ./team { Team, team_with_finalists }
+import ./team { Team, team_with_an_offer, team_with_finalists }
 
 with scenarios
 
@@ -129,8 +129,7 @@ test "an offer is saved once, even if the server crashes or its disk fails" {
 // ## Undoing an answer
 
 fn team_after_adas_refusal() -> Team {
-  team = team_with_finalists()
-  team.rita.send(team.offer("Ada", until: 5))
+  team = team_with_an_offer()
   team.rita.send(team.answer("Ada", :declined))
   team
 }
@@ -168,8 +167,7 @@ test "if one recruiter undoes a refusal as another offers its opening, just one 
 
 test "of two recruiters who undo the same answer at once, the second doesn't undo the one before" {
   play(() => {
-    team = team_with_finalists()
-    team.rita.send(team.offer("Ada", until: 5))
+    team = team_with_an_offer()
     for outcome in [Outcome.accepted, :gone] { team.rita.send(team.answer("Ada", outcome)) }
     (recruiters, undoing) = ([copy team.rita, copy team.raj], team.undoing("Ada"))
     simulate(only: [], () => {

@@ -20,9 +20,25 @@ pub fn new_team(openings: Int = 1) -> Team {
   Team { rita, raj, hana, id }
 }
 
-pub fn Team.open(self, person: TestClient) -> BrowserTab { person.open_tab("/shortlists/{@id}") }
+// Each finalist has a name, a day in March to hear by, and the days that they need.
+pub fn team_of(finalists: [(Str, Int, Days)], openings: Int = 1) -> Team {
+  team = new_team(openings)
+  for (name, hear_by, days) in finalists { team.add(name, hear_by, days) }
+  team
+}
 
-pub fn Team.shortlist(self) -> Shortlist { @rita.send(Server.shortlists.one(@id)) }
+// Ada can have until March 6. Ben would then decide from the 7th to the 10th, and Cleo's turn would
+// begin on her deadline. Ben himself is only lost if Ada has until the 9th or later.
+pub fn team_with_finalists(openings: Int = 1) -> Team {
+  team_of([("Ada", 3, 5), ("Ben", 9, 4), ("Cleo", 11, 2)], openings)
+}
+
+// Ada has an offer until Friday, March 5. That keeps Ben and Cleo, but a five-day week loses Cleo.
+pub fn team_with_an_offer() -> Team {
+  team = team_with_finalists()
+  team.rita.send(team.offer("Ada", until: 5))
+  team
+}
 
 // The same people, with a second shortlist.
 pub fn Team.another(self, title: Str, openings: Int = 1) -> Team {
@@ -30,15 +46,14 @@ pub fn Team.another(self, title: Str, openings: Int = 1) -> Team {
   Team { ..self, id: @rita.send(Server.shortlists.start(job)) }
 }
 
-// Ada can have until March 6. Ben would then decide from the 7th to the 10th, and Cleo's turn would
-// begin on her deadline. Ben himself is only lost if Ada has until the 9th or later.
-pub fn team_with_finalists(openings: Int = 1) -> Team {
-  team = new_team(openings)
-  team.add("Ada", hear_by: 3, days: 5)
-  team.add("Ben", hear_by: 9, days: 4)
-  team.add("Cleo", hear_by: 11, days: 2)
-  team
+pub fn Team.open(self, person: TestClient) -> BrowserTab { person.open_tab("/shortlists/{@id}") }
+
+// Opens the screen for an offer to this finalist.
+pub fn Team.plan_for(self, name: Str, person: TestClient) -> BrowserTab {
+  person.open_tab("/shortlists/{@id}/offer/{@finalist(name).id}")
 }
+
+pub fn Team.shortlist(self) -> Shortlist { @rita.send(Server.shortlists.one(@id)) }
 
 // `hear_by` is a day in March.
 pub fn Team.add(self, name: Str, hear_by: Int, days: Days, kind: DayKind = :calendar) {

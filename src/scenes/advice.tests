@@ -4,18 +4,14 @@ import server/scenarios { wait }
 import ../../share/lineup { Profile, timing }
 import ../finalists
 import ../main { play }
-import ../team { Team, new_team }
+import ../team { Team, team_of }
 import ./line { verdicts }
 
 with scenarios, test_tabs
 
 // Ben's ten days push Cleo past her deadline, however soon Ada replies.
 fn team_with_slow_ben(hear_by: Int) -> Team {
-  team = new_team()
-  team.add("Ada", hear_by: 3, days: 5)
-  team.add("Ben", hear_by: hear_by, days: 10)
-  team.add("Cleo", hear_by: 8, days: 2)
-  team
+  team_of([("Ada", 3, 5), ("Ben", hear_by, 10), ("Cleo", 8, 2)])
 }
 
 fn card(tab: BrowserTab) -> List<Text> { tab.texts(css(".step h2, .step p")) }

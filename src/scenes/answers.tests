@@ -4,7 +4,7 @@ import server/scenarios { wait }
 import ../../share/lineup { Profile }
 import ../finalists
 import ../main { play }
-import ../team { new_team, team_with_finalists }
+import ../team { new_team, team_with_an_offer, team_with_finalists }
 import ./line { verdicts }
 
 with scenarios, test_tabs
@@ -36,8 +36,7 @@ test "the first choice declines on her last day, and the runner-up is hired" {
 
 test "a live offer says how far it can be extended" {
   play(() => {
-    team = team_with_finalists()
-    team.rita.send(team.offer("Ada", until: 5))
+    team = team_with_an_offer()
     tab = team.open(team.rita)
     expect tab.is_visible("It could run until Sat, Mar 6 before you'd lose Cleo.")
     click_each(tab, ["Change date", "Thu, Mar 4: all safe"])

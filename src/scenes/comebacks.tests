@@ -2,7 +2,7 @@
 import test_tabs { BrowserTab, css }
 import server/scenarios { wait }
 import ../main { play }
-import ../team { team_with_finalists }
+import ../team { team_with_an_offer, team_with_finalists }
 
 with scenarios, test_tabs
 
@@ -51,8 +51,7 @@ test "it makes no difference which of two neighbors is dragged past the other" {
 
 test "someone who has an offer keeps their place too" {
   play(() => {
-    team = team_with_finalists()
-    team.rita.send(team.offer("Ada", until: 5))
+    team = team_with_an_offer()
     drag(team.open(team.hana), 2, "arrowup")
     team.rita.send(team.answer("Ada", :declined))
     team.rita.send(team.answer("Ada", :back_in_line))

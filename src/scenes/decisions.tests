@@ -7,7 +7,7 @@ import ../calendar
 import ../history
 import ../main { play }
 import ../shortlists
-import ../team { Team, team_with_finalists }
+import ../team { Team, team_with_an_offer, team_with_finalists }
 
 // Add a row for each new button that decides or deletes something.
 table Decision | clicks: Str {
@@ -71,8 +71,7 @@ test "each decision is stopped once by someone else's change" with scenarios, te
 test "a calendar is stopped if someone it would lose is marked as gone before it arrives"
     with scenarios, test_tabs {
   play(() => {
-    team = team_with_finalists()
-    team.rita.send(team.offer("Ada", until: 5))
+    team = team_with_an_offer()
     tab = team.rita.open_tab("/working-days")
     for label in ["Saturday", "Sunday", "Review and save"] { tab.click(label) }
     team.raj.send(team.answer("Cleo", :gone))

@@ -4,7 +4,7 @@ import server/scenarios { wait }
 import ../../share/lineup { Profile, timing }
 import ../finalists
 import ../main { play }
-import ../team { new_team, team_with_finalists }
+import ../team { new_team, team_with_an_offer, team_with_finalists }
 import ./line { verdicts }
 
 with scenarios, test_tabs
@@ -110,8 +110,7 @@ fn start_editing(tab: BrowserTab, name: Str) {
 
 test "a manager's form says why a name is fixed, and a recruiter's lets them change it" {
   play(() => {
-    team = team_with_finalists()
-    team.rita.send(team.offer("Ada", until: 5))
+    team = team_with_an_offer()
     team.rita.send(team.answer("Ada", :accepted))
     hana = team.open(team.hana)
     start_editing(hana, "Ada")

@@ -5,17 +5,13 @@ import ../../share/lineup { Outcome, march, offered_until, timing }
 import ../finalists
 import ../main { play }
 import ../shortlists
-import ../team { Team, new_team }
-import ./planning { plan_for_ada }
+import ../team { Team, team_of }
 
 with scenarios, test_tabs
 
 // Ada's offer screen starts on March 7, which loses Cleo. Ben is also in line for Engineer.
 fn team_with_slow_ada() -> Team {
-  team = new_team()
-  team.add("Ada", hear_by: 3, days: 7)
-  team.add("Ben", hear_by: 9, days: 4)
-  team.add("Cleo", hear_by: 11, days: 2)
+  team = team_of([("Ada", 3, 7), ("Ben", 9, 4), ("Cleo", 11, 2)])
   team.another("Engineer").add("Ben", hear_by: 9, days: 4)
   team
 }
@@ -43,7 +39,7 @@ fn expect_save_to_be_stopped(team: Team, tab: BrowserTab) {
 test "a picked date stays through a look at another job" {
   play(() => {
     team = team_with_slow_ada()
-    tab = plan_for_ada(team, team.rita)
+    tab = team.plan_for("Ada", team.rita)
     expect tab.value("Reply by") == "2027-03-07"
     for label in ["Fri, Mar 5: all safe", "Engineer"] { tab.click(label) }
     tab.back()
@@ -56,7 +52,7 @@ test "a picked date stays through a look at another job" {
 test "Save is stopped once if the line changed during a look at another job" {
   play(() => {
     team = team_with_slow_ada()
-    tab = plan_for_ada(team, team.rita)
+    tab = team.plan_for("Ada", team.rita)
     for label in ["Fri, Mar 5: all safe", "Engineer"] { tab.click(label) }
     rank(team, "Cleo", ahead_of: "Ben")
     tab.back()
@@ -70,7 +66,7 @@ test "Save is stopped once if the line changed during a look at another job" {
 test "a picked date stays while its finalist is briefly outranked" {
   play(() => {
     team = team_with_slow_ada()
-    tab = plan_for_ada(team, team.rita)
+    tab = team.plan_for("Ada", team.rita)
     tab.click("Fri, Mar 5: all safe")
     rank(team, "Ben", ahead_of: "Ada")
     rank(team, "Ada", ahead_of: "Ben")
@@ -83,7 +79,7 @@ test "a picked date stays while its finalist is briefly outranked" {
 test "Save is stopped once if its finalist was briefly outranked, and the line is now different" {
   play(() => {
     team = team_with_slow_ada()
-    tab = plan_for_ada(team, team.rita)
+    tab = team.plan_for("Ada", team.rita)
     tab.click("Fri, Mar 5: all safe")
     rank(team, "Cleo", ahead_of: "Ada")
     rank(team, "Cleo", ahead_of: "Ben")
@@ -110,7 +106,7 @@ test "a live offer's new date stays while an answer is logged and undone" {
 test "Save is stopped once if the line changed and changed back while a date was being chosen" {
   play(() => {
     team = team_with_slow_ada()
-    tab = plan_for_ada(team, team.rita)
+    tab = team.plan_for("Ada", team.rita)
     rank(team, "Cleo", ahead_of: "Ben")
     tab.click("Sat, Mar 6: all safe")
     rank(team, "Ben", ahead_of: "Cleo")
@@ -123,7 +119,7 @@ test "Save is stopped once if the line changed and changed back while a date was
 test "a reload keeps the chosen date, but \"Plan the offer\" starts afresh" {
   play(() => {
     team = team_with_slow_ada()
-    tab = plan_for_ada(team, team.rita)
+    tab = team.plan_for("Ada", team.rita)
     tab.click("Fri, Mar 5: all safe")
     tab.reload()
     expect tab.value("Reply by") == "2027-03-05"

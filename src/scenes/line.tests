@@ -5,7 +5,7 @@ import ../../share/calendars { Calendar, holiday }
 import ../../share/lineup { Profile }
 import ../finalists
 import ../main { play }
-import ../team { new_team, team_with_finalists }
+import ../team { new_team, team_of, team_with_finalists }
 
 with scenarios, test_tabs
 
@@ -68,11 +68,7 @@ test "the timeline shades just our days off, and names the holidays that it cove
 
 test "a reply or a deadline that falls today hasn't passed" {
   play(() => {
-    team = new_team()
-    for (name, hear_by) in [("Ada", 1), ("Ben", 2), ("Cleo", 1)] {
-      team.add(name, hear_by, days: 2)
-    }
-
+    team = team_of([("Ada", 1, 2), ("Ben", 2, 2), ("Cleo", 1, 2)])
     team.rita.send(team.offer("Ada", until: 2))
     wait(24h)
     tab = team.open(team.rita)

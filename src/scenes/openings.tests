@@ -7,23 +7,12 @@ import ../../share/forecast { Small }
 import ../../share/lineup { Days, march, offered_until }
 import ../../share/workdays { every_day }
 import ../main { play }
-import ../team { Team, new_team }
+import ../team { Team, new_team, team_of }
 import ./line { verdicts }
 import ./planning { consequences }
 
 with scenarios, test_tabs
 with Intl = messages.English {}
-
-// Each finalist has a name, a day in March to hear by, and the days that they need.
-fn team_of(openings: Int, finalists: [(Str, Int, Days)]) -> Team {
-  team = new_team(openings)
-  for (name, hear_by, days) in finalists { team.add(name, hear_by, days) }
-  team
-}
-
-fn plan_for(team: Team, name: Str, person: TestClient) -> BrowserTab {
-  person.open_tab("/shortlists/{team.id}/offer/{team.finalist(name).id}")
-}
 
 fn consequences_of(tab: BrowserTab, day: Int) -> List<Text> {
   tab.type("Reply by", "{march(day)}")
@@ -34,15 +23,15 @@ const safe_unless_yes = "Every backup is safe if everyone says no."
 
 test "a backup whom a yes would lose isn't simply called safe" {
   play(() => {
-    team = team_of(2, [("Ada", 3, 2), ("Ben", 3, 4), ("Cleo", 5, 2)])
+    team = team_of([("Ada", 3, 2), ("Ben", 3, 4), ("Cleo", 5, 2)], openings: 2)
     person = if each(true, false) { team.rita } else { team.hana }
-    expect consequences_of(plan_for(team, "Ada", person), 26)
+    expect consequences_of(team.plan_for("Ada", person), 26)
       == [safe_unless_yes, "If Ben accepts, you'd lose Cleo."]
 
     team.rita.send(team.offer("Ada", until: 2))
     headline = "Ben's reply date won't change who is kept if everyone says no"
     expect team.open(person).is_visible(headline)
-    tab = plan_for(team, "Ben", person)
+    tab = team.plan_for("Ben", person)
     expect tab.texts(css("h1")) == [headline]
     for day in [5, 26] {
       expect consequences_of(tab, day) == [safe_unless_yes, "If Ada accepts, you'd lose Cleo."]
@@ -59,9 +48,12 @@ test "a backup whom a yes would lose isn't simply called safe" {
 
 test "the warning supposes that the other offers and the next in line accept, and stops nothing" {
   play(() => {
-    team = team_of(3, [("Ada", 3, 2), ("Bob", 3, 2), ("Ben", 3, 4), ("Cleo", 5, 2), ("Dan", 6, 2)])
+    team = team_of(
+      [("Ada", 3, 2), ("Bob", 3, 2), ("Ben", 3, 4), ("Cleo", 5, 2), ("Dan", 6, 2)],
+      openings: 3,
+    )
     team.rita.send(team.offer("Ada", until: 2))
-    tab = plan_for(team, "Bob", team.rita)
+    tab = team.plan_for("Bob", team.rita)
     expect consequences_of(tab, 3) == [safe_unless_yes]
     expect consequences_of(tab, 4) == [safe_unless_yes, "If Ada and Ben accept, you'd lose Dan."]
     expect consequences_of(tab, 10)
@@ -74,7 +66,8 @@ test "the warning supposes that the other offers and the next in line accept, an
 
 // Ann and Bob each have until March 10. If one replied sooner, Cy would take that opening.
 fn team_with_two_offers(dan_hears_by: Int) -> Team {
-  team = team_of(2, [("Ann", 3, 2), ("Bob", 3, 2), ("Cy", 12, 10), ("Dan", dan_hears_by, 2)])
+  team =
+    team_of([("Ann", 3, 2), ("Bob", 3, 2), ("Cy", 12, 10), ("Dan", dan_hears_by, 2)], openings: 2)
   for name in ["Ann", "Bob"] { team.rita.send(team.offer(name, until: 10)) }
   team
 }
@@ -86,7 +79,7 @@ test "a backup whom shortening both offers would keep isn't lost whatever the da
     team = team_with_two_offers(dan_hears_by: 5)
     advice = "To keep Dan, you'd need an earlier reply to another offer."
     expect cards(team) == [advice, advice]
-    expect plan_for(team, "Bob", team.hana).texts(css("hgroup p")) == [advice]
+    expect team.plan_for("Bob", team.hana).texts(css("hgroup p")) == [advice]
 
     team.rita.send(team.offer("Ann", until: 4))
     expect cards(team) == [advice, "To keep Dan, you'd need a reply by Thu, Mar 4."]
@@ -140,7 +133,7 @@ test "the offer screen names just those who are lost once the other openings hav
     for i in 0..offered { team.rita.send(team.offer(names[i], until: live_offers[i])) }
 
     holder = team.finalist(names[min(holder_at - 1, min(offered, openings - 1))])
-    tab = plan_for(team, holder.profile.name, team.rita)
+    tab = team.plan_for(holder.profile.name, team.rita)
     said = consequences_of(tab, reply_by)
     tab.click(css("form button"))
     lost_already = names_lost(team)

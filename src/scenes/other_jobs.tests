@@ -8,9 +8,8 @@ import ../history
 import ../main { play }
 import ../people { invited }
 import ../shortlists { Job }
-import ../team { Team, team_with_finalists }
+import ../team { Team, team_with_an_offer, team_with_finalists }
 import ./line { verdicts }
-import ./planning { plan_for_ada }
 
 with scenarios, test_tabs
 
@@ -18,13 +17,6 @@ with scenarios, test_tabs
 fn names_and_lines(tab: BrowserTab) -> List<Text> {
   wait(3s)
   tab.texts(css(".who strong, .other-job"))
-}
-
-// Ada has an offer until March 5, and Ben and Cleo are behind her.
-fn designer_with_an_offer() -> Team {
-  designer = team_with_finalists()
-  designer.rita.send(designer.offer("Ada", until: 5))
-  designer
 }
 
 // Starts another shortlist, with one finalist in line.
@@ -41,7 +33,7 @@ fn hire_ben(team: Team) {
 
 test "someone who is in line twice has a line on each shortlist, which links to the other" {
   play(() => {
-    designer = designer_with_an_offer()
+    designer = team_with_an_offer()
     entries = designer.rita.send(Server.history.list(designer.id))
     tab = designer.open(if each(true, false) { designer.rita } else { designer.hana })
     engineer = job_for("Ben", "Engineer", designer)
@@ -56,9 +48,9 @@ test "someone who is in line twice has a line on each shortlist, which links to 
 
 test "an offer elsewhere reaches an open page and an offer screen, and stays when it's overdue" {
   play(() => {
-    designer = designer_with_an_offer()
+    designer = team_with_an_offer()
     engineer = job_for("Ben", "Engineer", designer)
-    (page, planner) = (designer.open(designer.hana), plan_for_ada(designer, designer.hana))
+    (page, planner) = (designer.open(designer.hana), designer.plan_for("Ada", designer.hana))
     designer.rita.send(engineer.offer("Ben", until: 4))
     on_designer: List<Text> = ["Ada", "Ben", "Has an offer for Engineer until Mar 4", "Cleo"]
     expect names_and_lines(page) == on_designer and names_and_lines(planner) == on_designer
@@ -72,13 +64,13 @@ test "an offer elsewhere reaches an open page and an offer screen, and stays whe
     overdue = engineer.open(designer.hana)
     expect verdicts(overdue) == ["Reply overdue"] and names_and_lines(overdue) == on_engineer
     expect names_and_lines(designer.open(designer.hana)) == on_designer
-    expect names_and_lines(plan_for_ada(designer, designer.hana)) == on_designer
+    expect names_and_lines(designer.plan_for("Ada", designer.hana)) == on_designer
   })
 }
 
 test "an acceptance changes no verdict, and shows until its shortlist is deleted" {
   play(() => {
-    designer = designer_with_an_offer()
+    designer = team_with_an_offer()
     (engineer, tab) = (job_for("Ben", "Engineer", designer), designer.open(designer.hana))
     before = designer.shortlist()
     hire_ben(engineer)
@@ -98,7 +90,7 @@ test "an acceptance changes no verdict, and shows until its shortlist is deleted
 
 test "a refusal takes the line away, and undoing it brings the line back" {
   play(() => {
-    designer = designer_with_an_offer()
+    designer = team_with_an_offer()
     (engineer, tab) = (job_for("Ben", "Engineer", designer), designer.open(designer.hana))
     designer.rita.send(engineer.offer("Ben", until: 4))
     designer.rita.send(engineer.answer("Ben", :declined))
@@ -110,7 +102,7 @@ test "a refusal takes the line away, and undoing it brings the line back" {
 
 test "names match whatever their case or apostrophe, but not without their accents" {
   play(() => {
-    designer = designer_with_an_offer()
+    designer = team_with_an_offer()
     designer.add("Zoë O’Neil", hear_by: 20, days: 2)
     engineer = job_for("zoë o'neil", "Engineer", designer)
     _ = job_for("Zoe O'Neil", "Analyst", designer)
@@ -123,7 +115,7 @@ test "names match whatever their case or apostrophe, but not without their accen
 
 test "several lines come in order on a phone, and a closed shortlist gives and shows none" {
   play(() => {
-    designer = designer_with_an_offer()
+    designer = team_with_an_offer()
     writer = job_for("Ben", "Writer", designer)
     _ = job_for("Ben", "Analyst", designer)
     hire_ben(job_for("Ben", "Engineer", designer))
@@ -148,9 +140,9 @@ test "several lines come in order on a phone, and a closed shortlist gives and s
 
 test "a line that appears just before a reply date is saved doesn't stop it" {
   play(() => {
-    designer = designer_with_an_offer()
+    designer = team_with_an_offer()
     engineer = designer.another("Engineer")
-    tab = plan_for_ada(designer, designer.rita)
+    tab = designer.plan_for("Ada", designer.rita)
     tab.type("Reply by", "2027-03-04")
     Team { ..engineer, rita: designer.raj }.add("Cleo", hear_by: 11, days: 2)
     wait(each(0s, 300ms, 5s))  // The page may or may not have heard.
@@ -175,7 +167,7 @@ test "two recruiters who offer Ben different jobs at once both succeed, and each
 
 test "a hiring manager sees no line for a colleague's shortlist, though a recruiter does" {
   play(() => {
-    (designer, (_, manager_id)) = (designer_with_an_offer(), invited("Omar"))
+    (designer, (_, manager_id)) = (team_with_an_offer(), invited("Omar"))
     id = designer.rita.send(Server.shortlists.start(Job { title: "Engineer", manager_id }))
     (hana, rita) = (designer.open(designer.hana), designer.open(designer.rita))
     Team { ..designer, id }.add("Ada", hear_by: 9, days: 4)

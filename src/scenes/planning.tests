@@ -4,21 +4,17 @@ import server/scenarios { TestClient, becomes_true, wait }
 import ../../share/lineup { Profile, offered_until, timing }
 import ../finalists
 import ../main { play }
-import ../team { Team, new_team, team_with_finalists }
+import ../team { new_team, team_with_finalists }
 import ./line { verdicts }
 
 with scenarios, test_tabs
-
-pub fn plan_for_ada(team: Team, person: TestClient) -> BrowserTab {
-  person.open_tab("/shortlists/{team.id}/offer/{team.finalist("Ada").id}")
-}
 
 pub fn consequences(tab: BrowserTab) -> List<Text> { tab.texts(css(".consequences p")) }
 
 test "a recruiter sees who each reply date would lose, before anything is saved" {
   play(() => {
     team = team_with_finalists()
-    tab = plan_for_ada(team, team.rita)
+    tab = team.plan_for("Ada", team.rita)
     expect tab.is_visible("Ada can have until Sat, Mar 6")
     expect tab.is_visible("That's 6 days, and they need 5. Any later, and you'd lose Cleo.")
     expect tab.value("Reply by") == "2027-03-05" and consequences(tab) == ["Every backup is safe."]
@@ -41,7 +37,7 @@ test "a date that's too short is warned of, and one that has passed can't be sav
   play(() => {
     team = team_with_finalists()
     wait(72h)
-    tab = plan_for_ada(team, team.rita)
+    tab = team.plan_for("Ada", team.rita)
     expect tab.is_visible("That's 3 days, but they need 5. Any later, and you'd lose Cleo.")
     tab.type("Reply by", "2027-03-06")
     expect consequences(tab) == [
@@ -60,11 +56,11 @@ test "the advice owns up to missing backups, missing dates, and backups who can'
   play(() => {
     team = new_team()
     team.add("Ada", hear_by: 3, days: 2)
-    expect plan_for_ada(team, team.rita).is_visible("Ada has no backup")
+    expect team.plan_for("Ada", team.rita).is_visible("Ada has no backup")
 
     team.add("Ben", hear_by: 1, days: 2)
     team.hana.send(Server.finalists.add(team.id, Profile { name: "Cleo" }, none))
-    tab = plan_for_ada(team, team.rita)
+    tab = team.plan_for("Ada", team.rita)
     expect tab.is_visible("It's too soon to say how long Ada can have")
     expect tab.is_visible("Ben would be lost whatever the date. Dates are missing for Cleo.")
     expect consequences(tab) == ["You'd lose Ben.", "With dates missing, you can't count on Cleo."]
@@ -80,7 +76,7 @@ test "the planner starts where a finalist's working days run out, and marks the 
     team.work_monday_to_friday([26, 29])
     team.add("Ada", hear_by: 3, days: 6, kind: :working)
     team.add("Ben", hear_by: 8, days: 2)
-    tab = plan_for_ada(team, team.rita)
+    tab = team.plan_for("Ada", team.rita)
     expect tab.value("Reply by") == "2027-03-08" and consequences(tab) == ["You'd lose Ben."]
     expect tab.texts(css(".calendar .day-off b")).join(" ") == "6 7 13 14 20 21 26 27 28"
     tab.click("Sun, Mar 7, day off: all safe")
@@ -96,7 +92,7 @@ test "the planner starts 90 days ahead if a finalist's working days would outlas
     team = new_team()
     team.work_monday_to_friday([8, 9, 10, 11, 12, 15])
     team.add("Ada", hear_by: 3, days: 60, kind: :working)
-    tab = plan_for_ada(team, team.rita)
+    tab = team.plan_for("Ada", team.rita)
     expect tab.value("Reply by") == "2027-05-30" and not tab.is_disabled("Save offer")
     expect tab.is_visible("This gives Ada 59 working days, but they need 60.")
   })
@@ -129,14 +125,14 @@ test "a day off isn't one of a finalist's working days, even if their offer is m
     team.work_monday_to_friday()
     team.add("Ada", hear_by: 7, days: 2, kind: :working)
     wait(120h)
-    expect plan_for_ada(team, team.rita).value("Reply by") == "2027-03-09"
+    expect team.plan_for("Ada", team.rita).value("Reply by") == "2027-03-09"
   })
 }
 
 test "a hiring manager can try dates, but not save one" {
   play(() => {
     team = team_with_finalists()
-    tab = plan_for_ada(team, team.hana)
+    tab = team.plan_for("Ada", team.hana)
     tab.click("Sun, Mar 7: 1 lost")
     expect consequences(tab) == ["You'd lose Cleo."] and not tab.is_visible("Save offer")
   })
@@ -145,7 +141,7 @@ test "a hiring manager can try dates, but not save one" {
 test "Save is stopped once if a backup's deadline changes under the recruiter's eyes" {
   play(() => {
     team = team_with_finalists()
-    tab = plan_for_ada(team, team.rita)
+    tab = team.plan_for("Ada", team.rita)
     _ = team.raj.send(team.dating("Ben", timing(2, 4)))
     wait(3s)
     tab.click("Save offer")
@@ -158,7 +154,7 @@ test "Save is stopped once if a backup's deadline changes under the recruiter's 
 test "the planner gives way if its finalist is outranked meanwhile" {
   play(() => {
     team = team_with_finalists()
-    tab = plan_for_ada(team, team.rita)
+    tab = team.plan_for("Ada", team.rita)
     team.hana.send(Server.finalists.move(team.id, team.finalist("Ada").id, none))
     wait(3s)
     expect tab.is_visible("Ben is ranked ahead of Ada, and gets the next offer.")
@@ -169,7 +165,7 @@ test "the planner gives way if its finalist is outranked meanwhile" {
 test "of two recruiters who press Save together, the second is told, and changes nothing" {
   play(() => {
     team = team_with_finalists()
-    (rita, raj) = (plan_for_ada(team, team.rita), plan_for_ada(team, team.raj))
+    (rita, raj) = (team.plan_for("Ada", team.rita), team.plan_for("Ada", team.raj))
     raj.type("Reply by", "2027-03-08")
     raj.set_network(:late_request(2s), only: "offers/save")
     raj.click("Save offer")
@@ -182,7 +178,7 @@ test "of two recruiters who press Save together, the second is told, and changes
 test "an offer is saved, and the recruiter told so, even if a message is lost" {
   play(() => {
     team = team_with_finalists()
-    tab = plan_for_ada(team, team.rita)
+    tab = team.plan_for("Ada", team.rita)
     tab.set_network(each(:lost_request(1), :lost_reply(1)), only: "offers/save")
     tab.click("Save offer")
     expect becomes_true(45s, () => tab.is_visible("Ada has until Fri, Mar 5."))
@@ -196,7 +192,7 @@ test "the longest line there can be is still planned and drawn" {
     team = new_team()
     team.add("Ada", hear_by: 1, days: 60)
     for number in 2..=30 { team.add("Person {number}", hear_by: 366, days: 60) }
-    tab = plan_for_ada(team, team.rita)
+    tab = team.plan_for("Ada", team.rita)
 
     // If Ada replies by day 5, the seventh backup's turn begins on day 6 + 6 × 60.
     expect tab.texts(css("h1")) == ["Ada can have until Fri, Mar 5"]

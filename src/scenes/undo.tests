@@ -3,19 +3,13 @@ import test_tabs { BrowserTab, css }
 import server/scenarios { kill, start, wait }
 import ../../share/lineup { Outcome }
 import ../main { play }
-import ../team { Team, new_team }
+import ../team { Team, team_of }
 import ./answers { click_each, headlines }
 import ./line { verdicts }
 
 with scenarios, test_tabs
 
-fn team_of_three() -> Team {
-  team = new_team()
-  team.add("Ada", hear_by: 9, days: 4)
-  team.add("Ben", hear_by: 3, days: 5)
-  team.add("Cleo", hear_by: 11, days: 2)
-  team
-}
+fn team_of_three() -> Team { team_of([("Ada", 9, 4), ("Ben", 3, 5), ("Cleo", 11, 2)]) }
 
 // Ada has had an offer until March 5, and then these outcomes.
 fn team_after(outcomes: [Outcome]) -> Team {

@@ -9,7 +9,7 @@ import ../../share/lineup { march }
 import ../calendar
 import ../main { play, scene_settings }
 import ../state
-import ../team { new_team, team_with_finalists }
+import ../team { new_team, team_with_an_offer }
 import ./answers { click_each }
 import ./line { verdicts }
 
@@ -40,8 +40,7 @@ fn turns(tab: BrowserTab) -> List<Text> { tab.texts(css(".verdict small")) }
 
 test "a recruiter is prompted to set the calendar, sees that it would lose Cleo, and saves it" {
   play(() => {
-    team = team_with_finalists()
-    team.rita.send(team.offer("Ada", until: 5))
+    team = team_with_an_offer()
     (hana, rita) = (team.open(team.hana), team.rita.open_tab("/"))
     expect verdicts(hana) == ["Deciding", "Safe by 3 days", "Safe by 1 day"]
     click_each(rita, ["Set your working days", "Saturday", "Sunday"])
