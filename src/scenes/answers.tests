@@ -1,19 +1,13 @@
 // Following an offer through to its answer, through the page.
-import test_tabs { BrowserTab, css }
+import test_tabs { css }
 import server/scenarios { wait }
 import ../../share/lineup { Profile }
 import ../finalists
 import ../main { play }
 import ../team { new_team, team_with_an_offer, team_with_finalists }
-import ./line { verdicts }
+import ./page { click_each, headlines, verdicts }
 
 with scenarios, test_tabs
-
-pub fn headlines(tab: BrowserTab) -> List<Text> { tab.texts(css(".step h2")) }
-
-pub fn click_each(tab: BrowserTab, labels: [Str]) {
-  for label in labels { tab.click(label) }
-}
 
 test "the first choice declines on her last day, and the runner-up is hired" {
   play(() => {

@@ -3,6 +3,7 @@ import test_tabs { BrowserTab, css }
 import server/scenarios { wait }
 import ../main { play }
 import ../team { team_with_an_offer, team_with_finalists }
+import ./page { names }
 
 with scenarios, test_tabs
 
@@ -34,7 +35,7 @@ test "someone who comes back has their old place, though another is now ahead of
     drag(tab, 1, "arrowdown")
     team.rita.send(team.undoing("Ben"))
     wait(3s)
-    expect tab.texts(css(".who strong")) == ["Cleo", "Ben", "Ada"]
+    expect names(tab) == ["Cleo", "Ben", "Ada"]
   })
 }
 

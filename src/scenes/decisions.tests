@@ -8,6 +8,7 @@ import ../history
 import ../main { play }
 import ../shortlists
 import ../team { Team, team_with_an_offer, team_with_finalists }
+import ./page { click_each }
 
 // Add a row for each new button that decides or deletes something.
 table Decision | clicks: Str {
@@ -48,22 +49,20 @@ test "each decision is stopped once by someone else's change" with scenarios, te
     if decision is :offer { tab.click("Plan the offer") }
 
     // The change comes either just before the press, or while its request is on the way.
-    is_on_the_way = each(false, true)
+    (clicks, is_on_the_way) = (decision.clicks.split_text(", ").list(), each(false, true))
     if is_on_the_way {
       tab.set_network(:late_request(1s))
-      for label in decision.clicks.split_text(", ") { tab.click(label) }
+      click_each(tab, clicks)
     }
 
     change_adas_dates(team)
     theirs = last_change(team)
     wait(5s)
-    if not is_on_the_way {
-      for label in decision.clicks.split_text(", ") { tab.click(label) }
-    }
+    if not is_on_the_way { click_each(tab, clicks) }
 
     expect last_change(team) == theirs and tab.has_text(css("body"), "has changed")
     tab.set_network(:ok)
-    for label in decision.clicks.split_text(", ") { tab.click(label) }
+    click_each(tab, clicks)
     expect last_change(team) != theirs
   })
 }
@@ -73,7 +72,7 @@ test "a calendar is stopped if someone it would lose is marked as gone before it
   play(() => {
     team = team_with_an_offer()
     tab = team.rita.open_tab("/working-days")
-    for label in ["Saturday", "Sunday", "Review and save"] { tab.click(label) }
+    click_each(tab, ["Saturday", "Sunday", "Review and save"])
     team.raj.send(team.answer("Cleo", :gone))
     theirs = last_change(team)
     wait(each(0s, 5s))  // The page may or may not have heard.
@@ -81,7 +80,7 @@ test "a calendar is stopped if someone it would lose is marked as gone before it
     expect tab.has_text(css("form"), "Nothing was saved") and last_change(team) == theirs
     expect team.rita.send(Server.calendar.saved()) is none
 
-    for label in ["Review and save", "Save"] { tab.click(label) }
+    click_each(tab, ["Review and save", "Save"])
     expect team.calendar().weekdays == [1, 2, 3, 4, 5] and last_change(team) == theirs
   })
 }

@@ -5,7 +5,7 @@ import ../../share/lineup { Profile, timing }
 import ../finalists
 import ../main { play }
 import ../team { new_team, team_with_an_offer, team_with_finalists }
-import ./line { verdicts }
+import ./page { click_each, history_entries, verdicts }
 
 with scenarios, test_tabs
 
@@ -73,12 +73,12 @@ test "a recruiter records working days in either form, and the row and the histo
     expect tab.texts(css(".timing, .bar")) == ["Hear by Mar 5 · Needs 3 working days", "3wd"]
 
     for kind in ["calendar", "working"] {
-      for label in ["More for Ada", "Record dates"] { tab.click(label) }
+      click_each(tab, ["More for Ada", "Record dates"])
       tab.type("Kind of days", kind)
       tab.click("Save")
     }
 
-    expect tab.texts(css(".history p"))[..3] == [
+    expect history_entries(tab)[..3] == [
       "Rita recorded that Ada must hear by Mar 5 and needs 3 working days.",
       "Rita recorded that Ada must hear by Mar 5 and needs 3 days.",
       "Rita added Ada, who must hear by Mar 5 and needs 3 working days.",

@@ -5,6 +5,7 @@ import ../finalists
 import ../history { shuffle }
 import ../main { play }
 import ../team { team_with_finalists }
+import ./page { history_entries }
 
 test "the history tells the manager who did what, newest first" with scenarios, test_tabs {
   play(() => {
@@ -18,7 +19,7 @@ test "the history tells the manager who did what, newest first" with scenarios, 
     tab = team.open(team.hana)
     expect tab.count(css(".history p")) == 6
     tab.click("Show all 8")
-    expect tab.texts(css(".history p")) == [
+    expect history_entries(tab) == [
       "Hana ranked the line: Cleo, then Ben.",
       "Raj logged that Ada declined.",
       "Raj moved Ada's reply date to Mar 9, which stood to lose Ben and Cleo.",
@@ -38,7 +39,7 @@ test "the history says what each undo brought back" with scenarios, test_tabs {
     team.rita.send(team.offer("Ada", until: 5))
     for outcome in [Outcome.accepted, :withdrawn] { team.rita.send(team.answer("Ada", outcome)) }
     for name in ["Ada", "Ada", "Cleo"] { team.raj.send(team.undoing(name)) }
-    expect team.open(team.hana).texts(css(".history p"))[..4] == [
+    expect history_entries(team.open(team.hana))[..4] == [
       "Raj undid marking Cleo as gone, which brought back their place in line.",
       "Raj undid Ada's acceptance, which brought back their offer of Mar 1, with a reply by Mar 5.",
       "Raj undid the withdrawal of Ada's offer, which brought back their acceptance.",
@@ -55,15 +56,15 @@ test "a long history is read a page at a time, with nothing skipped or repeated"
     shuffle(team, moves: 99)
     tab = team.open(team.rita)
     tab.click("Show more")
-    newest = tab.texts(css(".history p"))
+    newest = history_entries(tab)
     expect newest.size == 100 and newest[99].starts_with("Rita added Cleo")
 
     tab.click("Show older")
-    expect tab.texts(css(".history p")).map(it => Text(it.cut(',').0))
+    expect history_entries(tab).map(it => Text(it.cut(',').0))
       == ["Rita added Ben", "Rita added Ada", "Rita started the shortlist for Designer"]
     expect not tab.is_visible("Show older")
 
     tab.click("Back to the newest")
-    expect tab.texts(css(".history p")) == newest
+    expect history_entries(tab) == newest
   })
 }

@@ -6,6 +6,7 @@ import ../finalists
 import ../main { play }
 import ../shortlists
 import ../team { Team, team_of }
+import ./page { click_each }
 
 with scenarios, test_tabs
 
@@ -41,7 +42,7 @@ test "a picked date stays through a look at another job" {
     team = team_with_slow_ada()
     tab = team.plan_for("Ada", team.rita)
     expect tab.value("Reply by") == "2027-03-07"
-    for label in ["Fri, Mar 5: all safe", "Engineer"] { tab.click(label) }
+    click_each(tab, ["Fri, Mar 5: all safe", "Engineer"])
     tab.back()
     expect tab.value("Reply by") == "2027-03-05"
     tab.click("Save offer")
@@ -53,7 +54,7 @@ test "Save is stopped once if the line changed during a look at another job" {
   play(() => {
     team = team_with_slow_ada()
     tab = team.plan_for("Ada", team.rita)
-    for label in ["Fri, Mar 5: all safe", "Engineer"] { tab.click(label) }
+    click_each(tab, ["Fri, Mar 5: all safe", "Engineer"])
     rank(team, "Cleo", ahead_of: "Ben")
     tab.back()
     wait(3s)
@@ -95,7 +96,7 @@ test "a live offer's new date stays while an answer is logged and undone" {
     team = team_with_slow_ada()
     team.rita.send(team.offer("Ada", until: 9))
     tab = team.open(team.rita)
-    for label in ["Change date", "Sat, Mar 6: all safe"] { tab.click(label) }
+    click_each(tab, ["Change date", "Sat, Mar 6: all safe"])
     decline_and_undo(team)
     expect tab.value("Reply by") == "2027-03-06"
     tab.click("Save reply date")
@@ -126,7 +127,7 @@ test "a reload keeps the chosen date, but \"Plan the offer\" starts afresh" {
 
     tab.click("Designer")
     rank(team, "Cleo", ahead_of: "Ben")
-    for label in ["Plan the offer", "Save offer"] { tab.click(label) }
+    click_each(tab, ["Plan the offer", "Save offer"])
     expect team.finalist("Ada").stage == offered_until(7)
   })
 }

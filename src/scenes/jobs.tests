@@ -6,6 +6,7 @@ import ../main { play }
 import ../people { invited }
 import ../shortlists
 import ../team { new_team, team_with_finalists }
+import ./page { click_each }
 
 with scenarios, test_tabs
 
@@ -57,8 +58,7 @@ test "an admin closes a shortlist, reopens it, and at last deletes it" {
   play(() => {
     tab = signed_in("admin").open_tab("/shortlists/{new_team().id}")
     for item in ["Close shortlist", "Reopen shortlist", "Close shortlist", "Delete shortlist"] {
-      tab.click("Manage")
-      tab.click(item)
+      click_each(tab, ["Manage", item])
     }
 
     tab.click("Delete")
@@ -71,7 +71,7 @@ test "a shortlist isn't deleted unseen if it was reopened and filled while the a
     team = team_with_finalists()
     team.rita.send(team.closing())
     tab = team.open(signed_in("admin"))
-    for label in ["Manage", "Delete shortlist"] { tab.click(label) }
+    click_each(tab, ["Manage", "Delete shortlist"])
 
     team.rita.send(Server.shortlists.reopen(team.id))
     team.rita.send(team.offer("Ada", until: 3))

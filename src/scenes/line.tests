@@ -6,10 +6,9 @@ import ../../share/lineup { Profile }
 import ../finalists
 import ../main { play }
 import ../team { new_team, team_of, team_with_finalists }
+import ./page { names, turns, verdicts }
 
 with scenarios, test_tabs
-
-pub fn verdicts(tab: BrowserTab) -> List<Text> { tab.texts(css(".verdict strong")) }
 
 fn columns_of(tab: BrowserTab, selector: Str) -> Text {
   style = tab.attribute(css(selector), "style") else ""
@@ -23,8 +22,7 @@ test "each turn is drawn after the one before, with a flag at its deadline" {
     wait(24h)
     tab = team.open(team.rita)
     expect verdicts(tab) == ["Deciding", "Safe by 1 day", "Lost by 1 day"]
-    expect tab.texts(css(".verdict small"))
-      == ["Mar 2 – Mar 7", "Mar 8 – Mar 11", "Mar 12 – Mar 13"]
+    expect turns(tab) == ["Mar 2 – Mar 7", "Mar 8 – Mar 11", "Mar 12 – Mar 13"]
     expect tab.texts(css(".timing"))
       == ["Needs 5 days", "Hear by Mar 9 · Needs 4 days", "Hear by Mar 11 · Needs 2 days"]
 
@@ -95,8 +93,7 @@ test "a manager's new order shows at once, and reaches the recruiter's screen" {
     hana.set_network(:late_request(2s))
     hana.focus(css(".timeline li:last-child > button"))
     for key in ["space", "arrowup", "space"] { hana.press(key) }
-    expect hana.texts(css(".who strong")) == ["Ada", "Cleo", "Ben"]
-      and team.order() == "Ada Ben Cleo"
+    expect names(hana) == ["Ada", "Cleo", "Ben"] and team.order() == "Ada Ben Cleo"
     expect becomes_true(
       10s,
       () => verdicts(rita) == ["Safe by 2 days", "Safe by 5 days", "Safe by 1 day"],

@@ -1,5 +1,5 @@
 // What people have typed is shown whole, however long it is.
-import test_tabs { BrowserTab, css }
+import test_tabs { css }
 import server/scenarios
 import ../../share/calendars { Calendar, Holiday }
 import ../../share/lineup { Profile, march }

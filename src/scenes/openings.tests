@@ -8,8 +8,7 @@ import ../../share/lineup { Days, march, offered_until }
 import ../../share/workdays { every_day }
 import ../main { play }
 import ../team { Team, new_team, team_of }
-import ./line { verdicts }
-import ./planning { consequences }
+import ./page { consequences, verdicts }
 
 with scenarios, test_tabs
 with Intl = messages.English {}
@@ -72,17 +71,17 @@ fn team_with_two_offers(dan_hears_by: Int) -> Team {
   team
 }
 
-fn cards(team: Team) -> List<Text> { team.open(team.rita).texts(css(".step p")) }
+fn card_paragraphs(team: Team) -> List<Text> { team.open(team.rita).texts(css(".step p")) }
 
 test "a backup whom shortening both offers would keep isn't lost whatever the date" {
   play(() => {
     team = team_with_two_offers(dan_hears_by: 5)
     advice = "To keep Dan, you'd need an earlier reply to another offer."
-    expect cards(team) == [advice, advice]
+    expect card_paragraphs(team) == [advice, advice]
     expect team.plan_for("Bob", team.hana).texts(css("hgroup p")) == [advice]
 
     team.rita.send(team.offer("Ann", until: 4))
-    expect cards(team) == [advice, "To keep Dan, you'd need a reply by Thu, Mar 4."]
+    expect card_paragraphs(team) == [advice, "To keep Dan, you'd need a reply by Thu, Mar 4."]
     team.rita.send(team.offer("Bob", until: 4))
     expect verdicts(team.open(team.rita))[3] == "Safe, just in time"
   })
@@ -91,7 +90,7 @@ test "a backup whom shortening both offers would keep isn't lost whatever the da
 test "a backup whom no reply dates would keep is lost whatever the date" {
   play(() => {
     advice = "Dan would be lost whatever the date."
-    expect cards(team_with_two_offers(dan_hears_by: 1)) == [advice, advice]
+    expect card_paragraphs(team_with_two_offers(dan_hears_by: 1)) == [advice, advice]
   })
 }
 

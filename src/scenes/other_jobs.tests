@@ -9,7 +9,7 @@ import ../main { play }
 import ../people { invited }
 import ../shortlists { Job }
 import ../team { Team, team_with_an_offer, team_with_finalists }
-import ./line { verdicts }
+import ./page { verdicts }
 
 with scenarios, test_tabs
 

@@ -1,15 +1,13 @@
 // Choosing a reply date, through the page.
-import test_tabs { BrowserTab, css }
+import test_tabs { css }
 import server/scenarios { TestClient, becomes_true, wait }
 import ../../share/lineup { Profile, offered_until, timing }
 import ../finalists
 import ../main { play }
 import ../team { new_team, team_with_finalists }
-import ./line { verdicts }
+import ./page { click_each, consequences, turns, verdicts }
 
 with scenarios, test_tabs
-
-pub fn consequences(tab: BrowserTab) -> List<Text> { tab.texts(css(".consequences p")) }
 
 test "a recruiter sees who each reply date would lose, before anything is saved" {
   play(() => {
@@ -113,9 +111,9 @@ test "an offer that's left until Saturday is due on Sunday's deadline, and can s
     expect tab.is_visible("Sun, Mar 7")
     tab.click("Designer")
     expect verdicts(tab)[0] == "Lost by 1 day"
-    for label in ["Plan the offer", "Save offer"] { tab.click(label) }
+    click_each(tab, ["Plan the offer", "Save offer"])
     expect tab.is_visible("Offered Mar 6")
-    expect tab.texts(css(".verdict small")) == ["Mar 6 – Mar 7", "Mar 8 – Mar 9"]
+    expect turns(tab) == ["Mar 6 – Mar 7", "Mar 8 – Mar 9"]
   })
 }
 

@@ -4,8 +4,7 @@ import server/scenarios { kill, start, wait }
 import ../../share/lineup { Outcome }
 import ../main { play }
 import ../team { Team, team_of }
-import ./answers { click_each, headlines }
-import ./line { verdicts }
+import ./page { click_each, headlines, history_entries, verdicts }
 
 with scenarios, test_tabs
 
@@ -40,7 +39,7 @@ test "an offer comes back with its dates, though it's overdue and someone is now
     expect verdicts(tab) == ["Reply overdue", "Safe by 2 days", "Safe, just in time"]
     expect team.raj.send(team.offer("Ada", until: 9)) fails e
       and e.message.contains("Every opening")
-    expect tab.texts(css(".history p"))[..3] == [
+    expect history_entries(tab)[..3] == [
       "Raj undid Ben's refusal, which brought back their offer of Mar 1, with a reply by Mar 5.",
       "Rita put Ada back in line.",
       "Rita logged that Ben declined.",

@@ -10,8 +10,7 @@ import ../calendar
 import ../main { play, scene_settings }
 import ../state
 import ../team { new_team, team_with_an_offer }
-import ./answers { click_each }
-import ./line { verdicts }
+import ./page { cards, click_each, history_entries, turns, verdicts }
 
 with scenarios, test_tabs
 
@@ -36,8 +35,6 @@ fn save(tab: BrowserTab) {
   wait(3s)
 }
 
-fn turns(tab: BrowserTab) -> List<Text> { tab.texts(css(".verdict small")) }
-
 test "a recruiter is prompted to set the calendar, sees that it would lose Cleo, and saves it" {
   play(() => {
     team = team_with_an_offer()
@@ -50,9 +47,9 @@ test "a recruiter is prompted to set the calendar, sees that it would lose Cleo,
     save(rita)
     expect verdicts(hana) == ["Deciding", "Safe by 1 day", "Lost by 1 day"]
     expect turns(hana) == ["Mar 1 – Mar 5", "Mar 8 – Mar 11", "Mar 12 – Mar 13"]
-    expect hana.texts(css(".step h2, .step p"))
+    expect cards(hana)
       == ["Ada has until Fri, Mar 5", "To keep Cleo, you'd need a reply by Thu, Mar 4."]
-    expect hana.texts(css(".history p"))[..2] == [
+    expect history_entries(hana)[..2] == [
       "Rita changed the working days, which meant that Cleo would be lost.",
       "Rita made an offer to Ada, with a reply by Mar 5.",
     ]
