@@ -1,9 +1,9 @@
-// Where someone comes back in, if the line was ranked while they were out of it.
+// Where someone comes back in, if the line changed while they were out of it.
 import test_tabs { BrowserTab, css }
 import server/scenarios { wait }
 import ../main { play }
 import ../team { team_with_an_offer, team_with_finalists }
-import ./page { names }
+import ./page { click_each, names }
 
 with scenarios, test_tabs
 
@@ -47,6 +47,23 @@ test "it makes no difference which of two neighbors is dragged past the other" {
     drag(team.open(team.hana), place, key)
     team.rita.send(team.answer("Cleo", :back_in_line))
     expect team.order() == "Ben Ada Cleo"
+  })
+}
+
+test "someone who has gone moves up when a finalist ahead of them is removed" {
+  play(() => {
+    team = team_with_finalists()
+    rita = team.open(team.rita)
+    click_each(rita, ["More for Ben", "Mark as gone elsewhere", "Yes"])
+    expect rita.texts(css(".settled .badge")) == ["Gone elsewhere"]
+
+    rita.click("Plan the offer")
+    click_each(team.open(team.hana), ["More for Ada", "Remove from shortlist", "Remove"])
+    wait(3s)
+    expect rita.is_visible("That finalist is no longer on this shortlist.")
+
+    click_each(rita, ["Designer", "More for Ben", "Put back in line", "Yes"])
+    expect names(rita) == ["Ben", "Cleo"]
   })
 }
 

@@ -1,11 +1,11 @@
 import test_tabs { css }
 import server/scenarios
-import ../../share/lineup { Outcome }
+import ../../share/lineup { Outcome, Profile }
 import ../finalists
 import ../history { shuffle }
 import ../main { play }
 import ../team { team_with_finalists }
-import ./page { history_entries }
+import ./page { click_each, history_entries }
 
 test "the history tells the manager who did what, newest first" with scenarios, test_tabs {
   play(() => {
@@ -28,6 +28,26 @@ test "the history tells the manager who did what, newest first" with scenarios, 
       "Rita added Ben, who must hear by Mar 9 and needs 4 days.",
       "Rita added Ada, who must hear by Mar 3 and needs 5 days.",
       "Rita started the shortlist for Designer, with 1 opening, ranked by Hana.",
+    ]
+  })
+}
+
+test "the history tells of a departure, a note, an edited job, closing and reopening"
+    with scenarios, test_tabs {
+  play(() => {
+    team = team_with_finalists()
+    team.rita.send(team.answer("Ben", :gone))
+    _ = team.hana.send(team.describing("Cleo", Profile { name: "Cleo", note: "Keen" }))
+    tab = team.open(team.rita)
+    click_each(tab, ["Manage", "Edit job"])
+    tab.type("Openings", "2")
+    click_each(tab, ["Save", "Manage", "Close shortlist", "Manage", "Reopen shortlist"])
+    expect history_entries(tab)[..5] == [
+      "Rita reopened the shortlist.",
+      "Rita closed the shortlist.",
+      "Rita changed the job to Designer, with 2 openings, ranked by Hana.",
+      "Hana edited the note on Cleo.",
+      "Rita logged that Ben has gone elsewhere.",
     ]
   })
 }

@@ -5,8 +5,8 @@ import ../../share/lineup { Outcome, march, offered_until, timing }
 import ../finalists
 import ../main { play }
 import ../shortlists
-import ../team { Team, team_of }
-import ./page { click_each }
+import ../team { Team, team_of, team_with_finalists }
+import ./page { click_each, consequences }
 
 with scenarios, test_tabs
 
@@ -129,6 +129,39 @@ test "a reload keeps the chosen date, but \"Plan the offer\" starts afresh" {
     rank(team, "Cleo", ahead_of: "Ben")
     click_each(tab, ["Plan the offer", "Save offer"])
     expect team.finalist("Ada").stage == offered_until(7)
+  })
+}
+
+test "a reload keeps a date that has since passed, and only one within 90 days can be saved" {
+  play(() => {
+    team = team_with_finalists()
+    tab = team.plan_for("Ada", team.rita)
+    tab.click("Mon, Mar 1: all safe")
+    wait(24h)
+    tab.reload()
+    expect tab.value("Reply by") == "2027-03-01" and tab.is_disabled("Save offer")
+    expect consequences(tab) == ["That reply date has already passed."]
+
+    tab.type("Reply by", "2027-06-01")
+    expect consequences(tab) == ["Choose a reply date within the next 90 days."]
+    expect tab.is_disabled("Save offer")
+
+    tab.type("Reply by", "2027-05-31")
+    tab.click("Save offer")
+    expect team.finalist("Ada").stage is :offered(offer) and "{offer.reply_by}" == "2027-05-31"
+  })
+}
+
+test "a date that's picked for one finalist isn't carried over to the next" {
+  play(() => {
+    team = team_with_finalists(openings: 2)
+    team.rita.send(team.offer("Ada", until: 9))
+    tab = team.open(team.rita)
+    click_each(tab, ["Change date", "Sat, Mar 6: all safe", "Designer", "Plan the offer"])
+    expect tab.value("Reply by") == "2027-03-04"
+    tab.click("Save offer")
+    expect team.finalist("Ben").stage == offered_until(4)
+    expect team.finalist("Ada").stage == offered_until(9)
   })
 }
 

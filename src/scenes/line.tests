@@ -75,6 +75,17 @@ test "a reply or a deadline that falls today hasn't passed" {
   })
 }
 
+test "a deadline that's beyond the timeline is written out in place of its flag" {
+  play(() => {
+    team = team_of([("Ada", 3, 5), ("Ben", 31, 4)])
+    tab = team.open(team.rita)
+    expect verdicts(tab) == ["Safe by 2 days", "Safe by 25 days"]
+
+    // Ada's is a flag, which has no text.
+    expect tab.texts(css(".deadline")) == ["", "Deadline Mar 31 →"]
+  })
+}
+
 test "a screen that's left open overnight shows what the delay has cost" {
   play(() => {
     team = team_with_finalists()

@@ -8,7 +8,7 @@ import ../../share/lineup { Days, march, offered_until }
 import ../../share/workdays { every_day }
 import ../main { play }
 import ../team { Team, new_team, team_of }
-import ./page { consequences, verdicts }
+import ./page { consequences, names, verdicts }
 
 with scenarios, test_tabs
 with Intl = messages.English {}
@@ -94,6 +94,18 @@ test "a backup whom no reply dates would keep is lost whatever the date" {
   })
 }
 
+test "\"lost whatever the date\" doesn't suppose that a later offer is shortened" {
+  play(() => {
+    team = team_of([("Ada", 3, 2), ("Ben", 3, 10), ("Cy", 12, 10), ("Dan", 5, 2)], openings: 2)
+    expect card_paragraphs(team) == ["Dan would be lost whatever the date."]
+
+    team.rita.send(team.offer("Ada", until: 1))
+    team.rita.send(team.offer("Ben", until: 3))
+    tab = team.open(team.rita)
+    expect names(tab)[3] == "Dan" and verdicts(tab)[3] == "Safe by 1 day"
+  })
+}
+
 // ## Against what a yes really does
 
 type UpToFour = Int where 1 <= it <= 4
@@ -125,13 +137,13 @@ test "the offer screen names just those who are lost once the other openings hav
 ) {
   set_time_limit(5m)
   play(() => {
-    names = ["Ann", "Bob", "Cy", "Dan", "Eve", "Flo"]
+    people = ["Ann", "Bob", "Cy", "Dan", "Eve", "Flo"]
     team = new_team(openings)
-    for i, (hear_by, days) in needs { team.add(names[i], hear_by + i, days) }
+    for i, (hear_by, days) in needs { team.add(people[i], hear_by + i, days) }
     offered = min(live_offers.size, openings)
-    for i in 0..offered { team.rita.send(team.offer(names[i], until: live_offers[i])) }
+    for i in 0..offered { team.rita.send(team.offer(people[i], until: live_offers[i])) }
 
-    holder = team.finalist(names[min(holder_at - 1, min(offered, openings - 1))])
+    holder = team.finalist(people[min(holder_at - 1, min(offered, openings - 1))])
     tab = team.plan_for(holder.profile.name, team.rita)
     said = consequences_of(tab, reply_by)
     tab.click(css("form button"))

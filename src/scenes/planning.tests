@@ -4,8 +4,8 @@ import server/scenarios { TestClient, becomes_true, wait }
 import ../../share/lineup { Profile, offered_until, timing }
 import ../finalists
 import ../main { play }
-import ../team { new_team, team_with_finalists }
-import ./page { click_each, consequences, turns, verdicts }
+import ../team { new_team, team_of, team_with_finalists }
+import ./page { cards, click_each, consequences, turns, verdicts }
 
 with scenarios, test_tabs
 
@@ -65,6 +65,16 @@ test "the advice owns up to missing backups, missing dates, and backups who can'
 
     team.add("Dev", hear_by: 12, days: 2)
     expect becomes_true(5s, () => tab.is_visible("Ada can have until Mon, Mar 8 at most"))
+  })
+}
+
+test "an only finalist's offer screen, and then their card, say that nobody else is in line" {
+  play(() => {
+    team = team_of([("Ada", 3, 5)])
+    tab = team.plan_for("Ada", team.rita)
+    expect consequences(tab) == ["Nobody else is in line."]
+    tab.click("Save offer")
+    expect cards(tab) == ["Ada has until Fri, Mar 5", "Nobody else is in line."]
   })
 }
 
