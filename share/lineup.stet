@@ -96,6 +96,7 @@ pub fn Lineup.waiting(self) -> List<Finalist> { @finalists.filter(it => it.stage
 pub fn Lineup.accepted(self) -> List<Finalist> { @finalists.filter(it => it.stage is :accepted) }
 pub fn Lineup.taken_openings(self) -> Int { @finalists.count(it => it.holds_opening()) }
 pub fn Lineup.free_openings(self) -> Int { @openings - @taken_openings() }
+pub fn Lineup.unfilled_openings(self) -> Int { @openings - @accepted().size }
 pub fn Lineup.find(self, id: Str) -> Finalist? { @finalists.first_where(it => it.id == id) }
 
 // This is `find` for a mutation, which is refused if the finalist has been removed.

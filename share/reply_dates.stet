@@ -132,7 +132,7 @@ pub fn lost_whatever_the_dates(lineup: Lineup, today: Date, workdays: Workdays) 
     }
   }
 
-  soonest = with_replies_today(lineup, today)
+  soonest = with_live_offers_ending_today(lineup, today)
   lost = forecast.lost(forecast.backups(soonest, today, workdays))
   prove every other: Lineup {
     if is_rescheduled(lineup, other, today)
@@ -149,7 +149,7 @@ pub fn lost_whatever_the_dates(lineup: Lineup, today: Date, workdays: Workdays) 
 }
 
 // An overdue offer stays as it is, since its opening is already taken to be free.
-fn with_replies_today(lineup: Lineup, today: Date) -> Lineup {
+fn with_live_offers_ending_today(lineup: Lineup, today: Date) -> Lineup {
   claim is_rescheduled(lineup, result, today)
   claim every i, was in lineup.finalists {
     if was.stage is :offered(offer) and offer.reply_by > today {

@@ -1,147 +1,73 @@
-// Puts into words how long someone can have to consider an offer.
+// Puts into words how long someone can have to consider an offer. share/stakes.stet works that out.
 import locale
 import time { Date }
 import ../../share/acceptances { Risk }
 import ../../share/chances { Chance }
-import ../../share/forecast { Backup }
 import ../../share/lineup { Finalist, Lineup, Offer }
 import ../../share/reply_dates { Limit }
+import ../../share/stakes { Stakes }
 import ../../share/workdays { Workdays }
 import ./dates { day_count, days_from, full_date }
 
+// ## The next offer's card, and the top of the offer screen
+
 pub data Advice { headline: Text, detail: Text }
 
-pub fn advice_for(lineup: Lineup, finalist: Finalist, today: Date, workdays: Workdays) -> Advice {
-  at_best = backups_at_best(lineup, finalist.id, today, workdays)
-  limit = reply_dates.limit(lineup, finalist.id, today, workdays)
-  chance = chances.find(lineup, finalist, today, workdays)
-  sentences = if limit is some(found) {
-    about_limit(found, finalist, today, workdays)
-  } else {
-    List<Text>()
+pub fn advice_for(lineup: Lineup, holder: Finalist, today: Date, workdays: Workdays) -> Advice {
+  (name, stakes) = (holder.profile.name, Stakes.of(lineup, holder, today, workdays))
+  lead: List<Text> = match stakes.limit {
+    some(limit) => about_limit(limit, holder, today, workdays)
+    none => []
   }
 
   Advice {
-    headline: headline(lineup, finalist.profile.name, limit, at_best, chance),
-    detail: (sentences + about_backups(lineup, finalist, chance, today, workdays)).join(" "),
+    headline: headline(lineup, name, stakes),
+    detail: (lead + about_backups(name, stakes)).join(" "),
   }
 }
 
-fn with_reply_today(lineup: Lineup, id: Str, today: Date) -> Lineup {
-  reply_dates.with_offer(lineup, id, today, today)
-    else panic("advice is only asked for someone who has an offer, or can be given one")
-}
-
-fn backups_at_best(lineup: Lineup, id: Str, today: Date, workdays: Workdays) -> List<Backup> {
-  forecast.backups(with_reply_today(lineup, id, today), today, workdays)
-}
-
-fn headline(lineup: Lineup, name: Str, limit: Limit?, at_best: [Backup], chance: Chance?) -> Text {
-  if limit is some(found) {
-    "{name} can have until {last_safe_text(found, at_best)}"
-  } else if is_in_doubt(at_best) {
+fn headline(lineup: Lineup, name: Str, stakes: Stakes) -> Text {
+  if stakes.limit is some(limit) {
+    "{name} can have until {last_date_text(limit.last_safe, stakes.is_in_doubt())}"
+  } else if stakes.is_in_doubt() {
     "It's too soon to say how long {name} can have"
-  } else if at_best.is_empty() {
+  } else if not stakes.has_backups {
     "{name} has no backup"
-  } else if chance is some(found) {
-    "{name}'s reply date could still cost you {list_names(found.hopefuls)}"
+  } else if stakes.chance is some(chance) {
+    "{name}'s reply date could still cost you {list_names(chance.hopefuls)}"
   } else {
     "{name}'s reply date won't change who is kept{proviso(lineup)}"
   }
 }
 
-// While several openings are unfilled, a yes takes one away from the backups of the rest.
-pub fn proviso(lineup: Lineup) -> Str {
-  if lineup.openings - lineup.accepted().size >= 2 { " if everyone says no" } else { "" }
-}
-
-pub fn about_risk(risk: Risk) -> Text {
-  verb = if risk.accepting.size == 1 { "accepts" } else { "accept" }
-  "If {list_names(risk.accepting)} {verb}, you'd lose {list_names(risk.newly_lost)}."
-}
-
-fn list_names(finalists: [Finalist]) -> Text {
-  locale.list(finalists.map(it => Text(it.profile.name)))
-}
-
-fn is_in_doubt(backups: [Backup]) -> Bool { backups.any(it => it.verdict is :unknown) }
-
-fn last_safe_text(limit: Limit, at_best: [Backup]) -> Text {
-  last_date_text(limit.last_safe, is_in_doubt(at_best))
-}
-
-// Someone with no dates is taken to need one day, so the real date may be sooner.
-fn last_date_text(date: Date, may_be_sooner: Bool) -> Text {
-  "{full_date(date)}{if may_be_sooner { " at most" } else { "" }}"
-}
-
-fn about_limit(limit: Limit, finalist: Finalist, today: Date, workdays: Workdays) -> List<Text> {
+fn about_limit(limit: Limit, holder: Finalist, today: Date, workdays: Workdays) -> List<Text> {
   cost: Text = "Any later, and you'd lose {locale.list(limit.first_lost)}."
-  (some(timing), :waiting) = (finalist.timing, finalist.stage) else return [cost]
+  (some(timing), :waiting) = (holder.timing, holder.stage) else return [cost]
   days = days_from(today, limit.last_safe, timing.kind, workdays)
   joiner = if days < timing.days { "but" } else { "and" }
   ["That's {day_count(days, timing.kind)}, {joiner} they need {timing.days}.", cost]
 }
 
-fn about_backups(
+// ## A live offer's card
+
+pub fn live_offer_paragraph(
   lineup: Lineup,
   holder: Finalist,
-  chance: Chance?,
-  today: Date,
-  workdays: Workdays,
-) -> List<Text> {
-  supposed = with_reply_today(lineup, holder.id, today)
-  at_best = forecast.backups(supposed, today, workdays)
-  hopefuls = chance?.hopefuls else []
-  lost_anyway = reply_dates.lost_whatever_the_dates(supposed, today, workdays)
-    .filter(it => not hopefuls.has(it))
-  held_up = forecast.lost(at_best).filter(it => not hopefuls.has(it) and not lost_anyway.has(it))
-
-  var sentences = List<Text>()
-  if not lost_anyway.is_empty() {
-    sentences.push("{list_names(lost_anyway)} would be lost whatever the date.")
-  }
-
-  if not held_up.is_empty() {
-    sentences.push("To keep {list_names(held_up)}, you'd need an earlier reply to another offer.")
-  }
-
-  undated =
-    at_best.filter(it => it.finalist.timing is none).map(it => Text(it.finalist.profile.name))
-  if not undated.is_empty() {
-    sentences.push("Dates are missing for {locale.list(undated)}.")
-  }
-
-  if chance is some(found) { sentences.push(about_chance(holder.profile.name, found)) }
-  sentences
-}
-
-fn about_chance(name: Str, chance: Chance) -> Text {
-  (passed_over, hopefuls) = (list_names(chance.passed_over), list_names(chance.hopefuls))
-  date = last_date_text(chance.reply_by, chance.is_in_doubt)
-  "Without {passed_over}, {hopefuls} would have a chance if {name} replies by {date}."
-}
-
-// Compares a live offer's reply date with its limit.
-pub fn leeway(
-  lineup: Lineup,
-  finalist: Finalist,
   offer: Offer,
   today: Date,
   workdays: Workdays,
 ) -> Text {
-  at_best = backups_at_best(lineup, finalist.id, today, workdays)
-  comparison: List<Text> = match reply_dates.limit(lineup, finalist.id, today, workdays) {
-    some(limit) => [compare_with_limit(offer.reply_by, limit, at_best)]
-    none => if at_best.is_empty() { ["Nobody else is in line."] } else { [] }
+  stakes = Stakes.of(lineup, holder, today, workdays)
+  lead: List<Text> = match stakes.limit {
+    some(limit) => [compare_with_limit(offer.reply_by, limit, stakes.is_in_doubt())]
+    none => if stakes.has_backups { [] } else { ["Nobody else is in line."] }
   }
 
-  chance = chances.find(lineup, finalist, today, workdays)
-  (comparison + about_backups(lineup, finalist, chance, today, workdays)).join(" ")
+  (lead + about_backups(holder.profile.name, stakes)).join(" ")
 }
 
-fn compare_with_limit(reply_by: Date, limit: Limit, at_best: [Backup]) -> Text {
-  (last_safe, names) = (last_safe_text(limit, at_best), locale.list(limit.first_lost))
+fn compare_with_limit(reply_by: Date, limit: Limit, is_in_doubt: Bool) -> Text {
+  (last_safe, names) = (last_date_text(limit.last_safe, is_in_doubt), locale.list(limit.first_lost))
   if reply_by < limit.last_safe {
     "It could run until {last_safe} before you'd lose {names}."
   } else if reply_by == limit.last_safe {
@@ -149,6 +75,13 @@ fn compare_with_limit(reply_by: Date, limit: Limit, at_best: [Backup]) -> Text {
   } else {
     "To keep {names}, you'd need a reply by {last_safe}."
   }
+}
+
+// ## The offer screen's warnings
+
+pub fn about_risk(risk: Risk) -> Text {
+  verb = if risk.accepting.size == 1 { "accepts" } else { "accept" }
+  "If {list_names(risk.accepting)} {verb}, you'd lose {list_names(risk.newly_lost)}."
 }
 
 // What a reply date would cost the finalist who is given it.
@@ -168,4 +101,47 @@ pub fn cautions(finalist: Finalist, reply_by: Date, today: Date, workdays: Workd
   }
 
   sentences
+}
+
+// ## Words that they share
+
+// `name` is that of the finalist whom the offer is for.
+fn about_backups(name: Str, stakes: Stakes) -> List<Text> {
+  var sentences = List<Text>()
+  if not stakes.lost_anyway.is_empty() {
+    sentences.push("{list_names(stakes.lost_anyway)} would be lost whatever the date.")
+  }
+
+  if not stakes.held_up.is_empty() {
+    sentences.push(
+      "To keep {list_names(stakes.held_up)}, you'd need an earlier reply to another offer."
+    )
+  }
+
+  if not stakes.undated.is_empty() {
+    sentences.push("Dates are missing for {list_names(stakes.undated)}.")
+  }
+
+  if stakes.chance is some(chance) { sentences.push(about_chance(name, chance)) }
+  sentences
+}
+
+fn about_chance(name: Str, chance: Chance) -> Text {
+  (passed_over, hopefuls) = (list_names(chance.passed_over), list_names(chance.hopefuls))
+  date = last_date_text(chance.reply_by, chance.is_in_doubt)
+  "Without {passed_over}, {hopefuls} would have a chance if {name} replies by {date}."
+}
+
+// While several openings are unfilled, a yes takes one away from the backups of the rest.
+pub fn proviso(lineup: Lineup) -> Str {
+  if lineup.unfilled_openings() >= 2 { " if everyone says no" } else { "" }
+}
+
+// Someone with no dates is taken to need one day, so the real date may be sooner.
+fn last_date_text(date: Date, is_in_doubt: Bool) -> Text {
+  "{full_date(date)}{if is_in_doubt { " at most" } else { "" }}"
+}
+
+fn list_names(finalists: [Finalist]) -> Text {
+  locale.list(finalists.map(it => Text(it.profile.name)))
 }

@@ -17,7 +17,7 @@ fn everything_said(
   advice = advice_for(lineup, finalist, today, workdays)
   var said: List<Text> = [advice.headline, advice.detail]
   if finalist.stage is :offered(offer) {
-    said.push(leeway(lineup, finalist, offer, today, workdays))
+    said.push(live_offer_paragraph(lineup, finalist, offer, today, workdays))
   }
 
   said.map(it => Text(it.cut_text("Without ").0))
@@ -125,7 +125,7 @@ fn advised(lineup: Lineup, today: Int, workdays: Workdays) -> List<(Finalist, Da
 fn paragraphs(lineup: Lineup, holder: Finalist, today: Date, workdays: Workdays) -> List<Text> {
   var said: List<Text> = [advice_for(lineup, holder, today, workdays).detail]
   if holder.stage is :offered(offer) and offer.reply_by >= today {
-    said.push(leeway(lineup, holder, offer, today, workdays))
+    said.push(live_offer_paragraph(lineup, holder, offer, today, workdays))
   }
 
   said

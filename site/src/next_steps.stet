@@ -6,7 +6,7 @@ import ../../share/lineup { Finalist, Offer, Outcome }
 import ../../share/workdays { Workdays }
 import ../../src/offers
 import ../../src/shortlists { Shortlist }
-import ./advice { advice_for, leeway }
+import ./advice { advice_for, live_offer_paragraph }
 import ./dates { full_date, short_date }
 import ./outcomes { confirm_outcome }
 
@@ -79,7 +79,7 @@ view LiveOffer(
       </p>
     } else {
       <h2>"{@name} has until {full_date(offer.reply_by)}"</h2>
-      <p>{leeway(shortlist.lineup, finalist, offer, today, workdays)}</p>
+      <p>{live_offer_paragraph(shortlist.lineup, finalist, offer, today, workdays)}</p>
     }
     <div class="row">
       if shortlist.allowed.has(:log_offers) {
