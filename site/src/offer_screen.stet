@@ -19,11 +19,12 @@ import ./advice { about_risk, advice_for, cautions, proviso }
 import ./dates { full_date }
 import ./layout { Field, Shell }
 import ./reply_calendar { ReplyCalendar }
-import ./sightings
+import ./stale_saves
 import ./timeline { Axis, Legend, TurnRow }
 import ./timeline_rows { line_rows, offer_rows, scale_for }
 
-// A date that's been chosen is kept in the address, where it outlasts the planner and this screen.
+// `reply_by` is none until a date has been picked or typed. It's kept in the address, where it
+// outlasts the planner and this screen.
 view OfferScreen(
   id: Text,
   finalist_id: Text,
@@ -41,14 +42,14 @@ view OfferScreen(
     calendar: @workdays.calendar,
   }
 
-  live watch = sightings.watch(finalist_id, if @refusal is none { @situation } else { none })
+  live save_check = stale_saves.watch(finalist_id, if @refusal is none { @situation } else { none })
 
   fn save(name: Text, date: Date) {
-    @watch.check_unchanged()
+    @save_check.stop_once_if_stale()
 
-    // allow(unchecked-edit): the watch has done what `calls.deciding_on` would.
+    // allow(unchecked-edit): that check has done what `calls.deciding_on` would.
     await Server.offers.save(id, Seen.of(@situation), finalist_id, date) catch e {
-      if e.code == "changed_elsewhere" { @watch.mark_as_told() }
+      if e.code == "changed_elsewhere" { @save_check.mark_as_told() }
       fail e
     }
 
@@ -68,7 +69,7 @@ view OfferScreen(
       other_jobs={@lines}
       today={@today}
       workdays={@workdays}
-      chosen={edit @reply_by}
+      reply_by={edit @reply_by}
       on.save={await save(finalist.profile.name, value)}
     />
   }
@@ -87,20 +88,28 @@ view Planner(
   other_jobs: List<OtherJob>,
   today: Date,
   workdays: Workdays,
-  edit chosen: Date?,
+  edit reply_by: Date?,
   on.save: Date,
 ) {
-  var reply_by: Date? = if @chosen is none {
+  // What the field and the calendar show, and what Save sends. It can't just be `reply_by`, since a
+  // starting date isn't a choice to keep. Nor can it be derived from that, since it has to hold
+  // still when the line changes, and stay blank when the field is cleared.
+  var shown_date: Date? = if @reply_by is none {
     starting_date(finalist, today, workdays)
   } else {
-    @chosen
+    @reply_by
   }
 
   live advice = advice_for(shortlist.lineup, finalist, today, workdays)
-  live supposed = if @reply_by is some(date) {
+  live supposed = if @shown_date is some(date) {
     reply_dates.with_offer(shortlist.lineup, finalist.id, date, today)
   } else {
     none
+  }
+
+  fn choose(date: Date?) {
+    @shown_date = date
+    @reply_by = date
   }
 
   <hgroup><h1>{@advice.headline}</h1><p>{@advice.detail}</p></hgroup>
@@ -110,22 +119,19 @@ view Planner(
       finalist_id={finalist.id}
       today={today}
       workdays={workdays}
-      chosen={@reply_by}
-      on.choose={
-        @reply_by = value
-        @chosen = value
-      }
+      shown_date={@shown_date}
+      on.choose={choose(value)}
     />
     <form
       class="card"
       data-never-store=""
-      on.submit={if @reply_by is some(date) { await on.save(date) }}
+      on.submit={if @shown_date is some(date) { await on.save(date) }}
     >
       <Field
         label="Reply by"
         type="date"
-        value={edit @reply_by}
-        on.input={@chosen = @reply_by}
+        value={edit @shown_date}
+        on.input={choose(@shown_date)}
         required
       />
       if finalist.stage is :offered(offer) {
@@ -133,11 +139,11 @@ view Planner(
           "{finalist.profile.name} already has an offer, until {full_date(offer.reply_by)}."
         </small>
       }
-      if @reply_by is some(date) {
+      if @shown_date is some(date) {
         <Consequences
           finalist={finalist}
           supposed={@supposed}
-          reply_by={date}
+          shown_date={date}
           today={today}
           workdays={workdays}
         />
@@ -169,7 +175,7 @@ fn starting_date(finalist: Finalist, today: Date, workdays: Workdays) -> Date? {
 view Consequences(
   finalist: Finalist,
   supposed: Lineup?,
-  reply_by: Date,
+  shown_date: Date,
   today: Date,
   workdays: Workdays,
 ) {
@@ -179,10 +185,10 @@ view Consequences(
       if acceptances.risk(lineup, finalist.id, today, workdays) is some(risk) {
         <p class="alert warning">{about_risk(risk)}</p>
       }
-      for caution in cautions(finalist, reply_by, today, workdays) {
+      for caution in cautions(finalist, shown_date, today, workdays) {
         <p class="alert warning">{caution}</p>
       }
-    } else if reply_date_refusal(reply_by, today) is some(reason) {
+    } else if reply_date_refusal(shown_date, today) is some(reason) {
       <p class="alert danger">{reason}</p>
     }
   </div>

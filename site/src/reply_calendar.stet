@@ -15,7 +15,7 @@ pub view ReplyCalendar(
   finalist_id: Text,
   today: Date,
   workdays: Workdays,
-  chosen: Date?,
+  shown_date: Date?,
   on.choose: Date,
 ) {
   live first = today.monday().day_number()
@@ -32,7 +32,7 @@ pub view ReplyCalendar(
           date={date}
           backups={backups}
           is_off={not workdays.has(date.day_number())}
-          is_chosen={date == chosen}
+          is_selected={date == shown_date}
           on.choose={on.choose(date)}
         />
       }
@@ -45,7 +45,7 @@ pub view ReplyCalendar(
 }
 
 // `backups` is none for a day that has passed.
-view Day(date: Date, backups: List<Backup>?, is_off: Bool, is_chosen: Bool, on.choose) {
+view Day(date: Date, backups: List<Backup>?, is_off: Bool, is_selected: Bool, on.choose) {
   live lost = (backups else []).count(it => it.verdict is :lost(_))
   live safe = (backups else []).count(it => it.verdict is :safe(_))
   live is_all_safe = @safe > 0 and @safe == backups?.size
@@ -60,7 +60,7 @@ view Day(date: Date, backups: List<Backup>?, is_off: Bool, is_chosen: Bool, on.c
     class.some-lost={@lost > 0}
     class.all-lost={@lost > 0 and @lost == backups?.size}
     disabled={backups is none}
-    aria-pressed={is_chosen}
+    aria-pressed={is_selected}
     aria-label={if @cost.is_empty() { @name } else { "{@name}: {@cost}" }}
     on.click={on.choose()}
   >

@@ -152,6 +152,25 @@ test "a reload keeps a date that has since passed, and only one within 90 days c
   })
 }
 
+test "a starting date holds still while it's shown, but isn't kept as a choice" {
+  play(() => {
+    team = team_with_finalists()
+    tab = team.plan_for("Ada", team.rita)
+    _ = team.raj.send(team.dating("Ada", timing(3, 6)))
+    wait(3s)
+    expect tab.value("Reply by") == "2027-03-05"
+    tab.reload()
+    expect tab.value("Reply by") == "2027-03-06"
+
+    tab.type("Reply by", "2027-03-04")
+    expect tab.address().ends_with("?reply_by=2027-03-04")
+    tab.type("Reply by", "")
+    expect tab.value("Reply by") == "" and tab.is_disabled("Save offer")
+    tab.reload()
+    expect tab.value("Reply by") == "2027-03-06"
+  })
+}
+
 test "a date that's picked for one finalist isn't carried over to the next" {
   play(() => {
     team = team_with_finalists(openings: 2)

@@ -5,6 +5,7 @@ import calls
 import router
 import ../../src/offers { Situation }
 
+// What the planner last showed, and whether that has changed since the recruiter was last told.
 data Sighting { last_shown: Situation, has_changed: Bool = false }
 
 // By the id of the finalist whom the offer is for.
@@ -34,7 +35,7 @@ pub helper watch(finalist_id: Text, shown: Situation?) {
     if shown is some(situation) { @sightings[finalist_id] = Sighting { last_shown: situation } }
   }
 
-  pub fn check_unchanged() {
+  pub fn stop_once_if_stale() {
     if @sightings.get(finalist_id)?.has_changed == true {
       mark_as_told()
       fail calls.invalid(stopped)
