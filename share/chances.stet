@@ -27,12 +27,13 @@ pub fn find(lineup: Lineup, holder: Finalist, today: Date, workdays: Workdays) -
 
 // Starts from the reply date that the holder has in `supposed`.
 fn find_in(supposed: Lineup, holder_id: Str, today: Date, workdays: Workdays) -> Chance? {
-  (line, thinned) = (backups(supposed, today, workdays), pass_over_lost(supposed, today, workdays))
+  forecast = backups(supposed, today, workdays)
+  thinned = pass_over_lost(supposed, today, workdays)
   reached = thinned.waiting()
-  last_hopeful = try line.find_last_where(it => is_lost(it) and reached.has(it.finalist))
+  last_hopeful = try forecast.find_last_where(it => is_lost(it) and reached.has(it.finalist))
 
   // Those behind the last hopeful can't delay any of them.
-  front = line[..last_hopeful + 1]
+  front = forecast[..last_hopeful + 1]
   hopefuls = front.filter(it => is_lost(it) and reached.has(it.finalist)).map(it => it.finalist)
   Chance {
     passed_over: front.map(it => it.finalist).filter(it => not reached.has(it)),
@@ -66,8 +67,8 @@ fn last_date_keeping(
   claim 0 <= result.day_number() - today.day_number() <= 90
   claim every reply_by: Date {
     if today < reply_by <= result
-        and backups_if(lineup, id, reply_by, today, workdays) returns some(line) {
-      every backup in line {
+        and backups_if(lineup, id, reply_by, today, workdays) returns some(forecast) {
+      every backup in forecast {
         if hopefuls.has(backup.finalist) { backup.verdict is not :lost(_) }
       }
     }
@@ -75,15 +76,15 @@ fn last_date_keeping(
 
   // If the next day can be chosen too, it loses one.
   claim if result.plus_days(1) is some(next_day)
-      and backups_if(lineup, id, next_day, today, workdays) returns some(line) {
-    any backup in line { hopefuls.has(backup.finalist) and backup.verdict is :lost(_) }
+      and backups_if(lineup, id, next_day, today, workdays) returns some(forecast) {
+    any backup in forecast { hopefuls.has(backup.finalist) and backup.verdict is :lost(_) }
   }
 
   var last = today
   loop {
     next_day = last.plus_days(1) else return last
-    line = backups_if(lineup, id, next_day, today, workdays) else return last
-    if line.any(it => is_lost(it) and hopefuls.has(it.finalist)) { return last }
+    forecast = backups_if(lineup, id, next_day, today, workdays) else return last
+    if forecast.any(it => is_lost(it) and hopefuls.has(it.finalist)) { return last }
     last = next_day
   }
 }

@@ -51,13 +51,18 @@ pub fn last_day_to_offer(lineup: Lineup, today: Date, workdays: Workdays) -> Dat
 
 // The soonest deadline of anyone who isn't lost. That includes those who are behind someone with no
 // dates, since a delay can still lose them.
-fn next_deadline(line: [Backup]) -> Date? {
+fn next_deadline(forecast: [Backup]) -> Date? {
   claim match result {
-    some(date) => any backup in line {
+    some(date) => any backup in forecast {
       backup.verdict is not :lost(_) and backup.finalist.timing?.hear_by == date
     }
-    none => every backup in line { backup.verdict is :lost(_) or backup.finalist.timing is none }
+    none => every backup in forecast {
+      backup.verdict is :lost(_) or backup.finalist.timing is none
+    }
   }
 
-  line.filter(it => it.verdict is not :lost(_)).filter_map(it => it.finalist.timing?.hear_by).min()
+  forecast
+    .filter(it => it.verdict is not :lost(_))
+    .filter_map(it => it.finalist.timing?.hear_by)
+    .min()
 }

@@ -127,8 +127,8 @@ pub fn lost_whatever_the_dates(lineup: Lineup, today: Date, workdays: Workdays) 
   // No choice of reply dates keeps any of them.
   claim every other: Lineup {
     if is_rescheduled(lineup, other, today)
-        and forecast.backups(other, today, workdays) returns line {
-      every finalist in result { is_lost_in(line, finalist) }
+        and forecast.backups(other, today, workdays) returns backups {
+      every finalist in result { is_lost_in(backups, finalist) }
     }
   }
 
@@ -136,8 +136,8 @@ pub fn lost_whatever_the_dates(lineup: Lineup, today: Date, workdays: Workdays) 
   lost = forecast.lost(forecast.backups(soonest, today, workdays))
   prove every other: Lineup {
     if is_rescheduled(lineup, other, today)
-        and forecast.backups(other, today, workdays) returns line {
-      every finalist in lost { is_lost_in(line, finalist) }
+        and forecast.backups(other, today, workdays) returns backups {
+      every finalist in lost { is_lost_in(backups, finalist) }
     }
   } by {
     if is_rescheduled(lineup, other, today) {

@@ -10,23 +10,23 @@ import ./state { Shortlist, State }
 
 pub type Progress = accepted | offered(reply_by: Date) | in_line
 
-// A line under this finalist's name, about the shortlist that has this id and title.
-pub data OtherJob { finalist_id: Text, shortlist_id: Text, title: Text, progress: Progress }
+// A hint under this finalist's name, about the shortlist that has this id and title.
+pub data Hint { finalist_id: Text, shortlist_id: Text, title: Text, progress: Progress }
 
-// Whether the line is for someone who is in line or has a live offer on an open shortlist, and is
+// Whether the hint is for someone who is in line or has a live offer on an open shortlist, and is
 // true of their name on the other.
-spec fn is_true(line: OtherJob, here: Shortlist, there: Shortlist) -> Bool {
+spec fn is_true(hint: Hint, here: Shortlist, there: Shortlist) -> Bool {
   not here.is_closed and any person in here.lineup.finalists {
-    person.id == line.finalist_id
+    person.id == hint.finalist_id
       and person.stage is :waiting | :offered(_)
-      and is_true_of_name(line, as_read(person.profile.name), there)
+      and is_true_of_name(hint, as_read(person.profile.name), there)
   }
 }
 
-spec fn is_true_of_name(line: OtherJob, name: Str, there: Shortlist) -> Bool {
-  line.title == there.title and any namesake in there.lineup.finalists {
+spec fn is_true_of_name(hint: Hint, name: Str, there: Shortlist) -> Bool {
+  hint.title == there.title and any namesake in there.lineup.finalists {
     as_read(namesake.profile.name) == name
-      and describes(line.progress, namesake.stage, there.is_closed)
+      and describes(hint.progress, namesake.stage, there.is_closed)
   }
 }
 
@@ -38,35 +38,35 @@ spec fn describes(progress: Progress, stage: Stage, is_closed: Bool) -> Bool {
   }
 }
 
-// Gives the lines for all of a shortlist's finalists, in the order that they're shown. A hiring
+// Gives the hints for all of a shortlist's finalists, in the order that they're shown. A hiring
 // manager is told only of their own shortlists. Otherwise they could add any name, and learn
 // whether that person is a finalist elsewhere.
-export query list(user: User, db: State, id: Text) -> List<OtherJob> {
-  // Each line is true of the other shortlist that it names, and a closed shortlist has none.
+export query list(user: User, db: State, id: Text) -> List<Hint> {
+  // Each hint is true of the other shortlist that it names, and a closed shortlist has none.
   claim if succeeds {
-    every line in result {
-      line.shortlist_id != id
+    every hint in result {
+      hint.shortlist_id != id
         and db.saved(id) is some(here)
-        and db.saved(line.shortlist_id) is some(there)
-        and is_true(line, here, there)
+        and db.saved(hint.shortlist_id) is some(there)
+        and is_true(hint, here, there)
     }
   }
 
   // Nobody is told of a shortlist that they couldn't open.
   claim if succeeds {
-    every line in result {
-      user.role >= Role.recruiter.rank() or db.shortlists.row(line.shortlist_id)?.owner == user.id
+    every hint in result {
+      user.role >= Role.recruiter.rank() or db.shortlists.row(hint.shortlist_id)?.owner == user.id
     }
   }
 
-  lines_for(access.shortlist(db, user, id, :see), access.all_visible(db, user))
+  hints_for(access.shortlist(db, user, id, :see), access.all_visible(db, user))
 }
 
-spec fn has_acceptance(lines: [OtherJob], finalist_id: Str, shortlist_id: Str) -> Bool {
-  any line in lines {
-    line.finalist_id == finalist_id
-      and line.shortlist_id == shortlist_id
-      and line.progress is :accepted
+spec fn has_acceptance(hints: [Hint], finalist_id: Str, shortlist_id: Str) -> Bool {
+  any hint in hints {
+    hint.finalist_id == finalist_id
+      and hint.shortlist_id == shortlist_id
+      and hint.progress is :accepted
   }
 }
 
@@ -76,12 +76,12 @@ spec fn has_hired(there: Shortlist, name: Str) -> Bool {
   }
 }
 
-fn lines_for(here: Opened, shortlists: [Opened]) -> List<OtherJob> {
-  claim every line in result {
+fn hints_for(here: Opened, shortlists: [Opened]) -> List<Hint> {
+  claim every hint in result {
     any other in shortlists {
-      line.shortlist_id == other.id
+      hint.shortlist_id == other.id
         and other.id != here.id
-        and is_true(line, here.shortlist, other.shortlist)
+        and is_true(hint, here.shortlist, other.shortlist)
     }
   }
 
@@ -116,27 +116,27 @@ fn lines_for(here: Opened, shortlists: [Opened]) -> List<OtherJob> {
     }
   }
 
-  var lines = List<OtherJob>()
+  var hints = List<Hint>()
   for done, job in shortlists {
     invariant every other in shortlists[..done] {
       every (id, name) in names {
         if other.id != here.id and has_hired(other.shortlist, name) {
-          has_acceptance(lines, id, other.id)
+          has_acceptance(hints, id, other.id)
         }
       }
     }
 
-    if job.id != here.id { lines.append(lines_about(job, names)) }
+    if job.id != here.id { hints.append(hints_about(job, names)) }
   }
 
-  lines.sorted_by(line => (position(line.progress), text_order.sort_key(line.title.trim())))
+  hints.sorted_by(hint => (position(hint.progress), text_order.sort_key(hint.title.trim())))
 }
 
 // `names` has each finalist's id, and their name as it's read.
-fn lines_about(other: Opened, names: [(Text, Text)]) -> List<OtherJob> {
-  claim every line in result {
-    line.shortlist_id == other.id and any (id, name) in names {
-      id == line.finalist_id and is_true_of_name(line, name, other.shortlist)
+fn hints_about(other: Opened, names: [(Text, Text)]) -> List<Hint> {
+  claim every hint in result {
+    hint.shortlist_id == other.id and any (id, name) in names {
+      id == hint.finalist_id and is_true_of_name(hint, name, other.shortlist)
     }
   }
 
@@ -151,11 +151,11 @@ fn lines_about(other: Opened, names: [(Text, Text)]) -> List<OtherJob> {
 
   names.filter_map(((finalist_id, name)) => {
     progress = try furthest(there, name)
-    OtherJob { finalist_id, shortlist_id: other.id, title: other.shortlist.title, progress }
+    Hint { finalist_id, shortlist_id: other.id, title: other.shortlist.title, progress }
   })
 }
 
-// Picks the one line that a shortlist gives for this name. An old one may have two finalists whose
+// Picks the one hint that a shortlist gives for this name. An old one may have two finalists whose
 // names now read the same.
 fn furthest(there: [(Text, Progress)], name: Str) -> Progress? {
   claim if result is some(progress) {

@@ -13,8 +13,8 @@ fn job(title: Str, finalists: List<Finalist>, is_closed: Bool = false) -> Opened
   Opened { id: title, manager_id: "hana", shortlist }
 }
 
-fn bens_lines(others: [Opened]) -> List<OtherJob> {
-  lines_for(job("Designer", [finalist("Ben")]), others)
+fn bens_hints(others: [Opened]) -> List<Hint> {
+  hints_for(job("Designer", [finalist("Ben")]), others)
 }
 
 test "acceptances come first, then offers, then places in line, each by title" {
@@ -22,13 +22,13 @@ test "acceptances come first, then offers, then places in line, each by title" {
   in_line = ["Level 10", " Tutor", "Engineer", "Éditeur", "analyst", "Level 2", "Baker"]
   others = in_line.map(title => job(title, [finalist("Ben")]))
     + stages.map(((title, stage)) => job(title, [finalist("Ben", stage: stage)]))
-  expect bens_lines(others).map(it => it.title).join(",")
+  expect bens_hints(others).map(it => it.title).join(",")
     == "Writer,chef,Nurse,analyst,Baker,Éditeur,Engineer,Level 2,Level 10, Tutor"
 }
 
-test "an old shortlist that has a name twice gives one line, for whoever has got furthest" {
+test "an old shortlist that has a name twice gives one hint, for whoever has got furthest" {
   twice = [finalist("ben"), finalist("BEN", stage: :declined), finalist("Ben ", stage: :accepted)]
-  expect bens_lines([job("Engineer", twice)]).map(it => it.progress) == [:accepted]
+  expect bens_hints([job("Engineer", twice)]).map(it => it.progress) == [:accepted]
 }
 
 // Few enough that drawn shortlists often share one.
@@ -66,7 +66,7 @@ fn is_refused_as_a_repeat(name: Str, listed: Str) -> Bool {
   false
 }
 
-// What the ticket says that this person is shown. `others` are in order of title.
+// What NOTES.md says that this person is shown. `others` are in order of title.
 fn model(person: Finalist, others: [Opened]) -> List<(Text, Progress)> {
   if person.stage is :accepted | :declined | :withdrawn | :gone { return [] }
   var accepted = List<(Text, Progress)>(), offers = copy accepted, in_line = copy accepted
@@ -85,12 +85,12 @@ fn model(person: Finalist, others: [Opened]) -> List<(Text, Progress)> {
   accepted + offers + in_line
 }
 
-test "the lines agree with a plain model" (own: Drawn, first: Drawn, second: Drawn, third: Drawn) {
+test "the hints agree with a plain model" (own: Drawn, first: Drawn, second: Drawn, third: Drawn) {
   (here, others) =
     (own.as_job("Designer"), [first.as_job("a"), second.as_job("B"), third.as_job("c")])
-  lines = lines_for(here, others.reversed() + [here])
+  hints = hints_for(here, others.reversed() + [here])
   for person in here.shortlist.lineup.finalists {
-    expect lines.filter(it => it.finalist_id == person.id).map(it => (it.shortlist_id, it.progress))
+    expect hints.filter(it => it.finalist_id == person.id).map(it => (it.shortlist_id, it.progress))
       == if own.is_closed { [] } else { model(person, others) }
   }
 }

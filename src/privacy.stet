@@ -6,7 +6,7 @@ import server/backend { Now, ServerZone, User }
 import ../share/calendars { Calendar }
 import ./calendar
 import ./history
-import ./other_jobs { OtherJob }
+import ./other_jobs { Hint }
 import ./roles { Role }
 import ./shortlists
 import ./state { Shortlist, State }
@@ -14,7 +14,7 @@ import ./state { Shortlist, State }
 type Reply =
   | shortlist(shortlists.Shortlist)
   | entries(List<history.Entry>)
-  | lines(List<OtherJob>)
+  | hints(List<Hint>)
   | saved_calendar(Calendar?)
   | preview(calendar.Preview)
   | refused(CallError)
@@ -27,7 +27,7 @@ fn reply_to(query: Query, user: User, db: State, id: Str) -> Reply {
   match query {
     :shortlist => Reply.shortlist(shortlists.one(user, db, id))
     :history(older_than) => Reply.entries(history.list(user, db, id, older_than))
-    :other_jobs => Reply.lines(other_jobs.list(user, db, id))
+    :other_jobs => Reply.hints(other_jobs.list(user, db, id))
   } catch refusal {
     match refusal {
       CallError(reason) => :refused(reason)

@@ -5,14 +5,14 @@ import extra/sortable { Sortable }
 import ../../share/lineup { Lineup }
 import ../../share/workdays { Workdays }
 import ../../src/finalists
-import ../../src/other_jobs { OtherJob }
+import ../../src/other_jobs { Hint }
 import ../../src/shortlists { Shortlist }
 import ./finalist_forms { AddFinalistDialog }
 import ./finalist_menu { Editing, FinalistDialogs, FinalistMenu }
 import ./timeline { Axis, Legend, TurnRow }
 import ./timeline_rows { Row, Scale, line_rows, offer_rows, scale_for }
 
-pub view Line(shortlist: Shortlist, other_jobs: List<OtherJob>, today: Date, workdays: Workdays) {
+pub view Line(shortlist: Shortlist, hints: List<Hint>, today: Date, workdays: Workdays) {
   live moves =
     Server.finalists.move.pending.map(call => (call.args.finalist_id, call.args.ahead_of))
   live offers = offer_rows(shortlist.lineup, today)
@@ -43,7 +43,7 @@ pub view Line(shortlist: Shortlist, other_jobs: List<OtherJob>, today: Date, wor
               shortlist={shortlist}
               row={row}
               scale={@scale}
-              other_jobs={other_jobs}
+              hints={hints}
               editing={edit @editing}
             />
           </li>
@@ -62,7 +62,7 @@ pub view Line(shortlist: Shortlist, other_jobs: List<OtherJob>, today: Date, wor
               shortlist={shortlist}
               row={row}
               scale={@scale}
-              other_jobs={other_jobs}
+              hints={hints}
               editing={edit @editing}
             />
           }
@@ -75,7 +75,7 @@ pub view Line(shortlist: Shortlist, other_jobs: List<OtherJob>, today: Date, wor
                 shortlist={shortlist}
                 row={row}
                 scale={@scale}
-                other_jobs={other_jobs}
+                hints={hints}
                 editing={edit @editing}
               />
             </li>
@@ -107,10 +107,10 @@ view LineRow(
   shortlist: Shortlist,
   row: Row,
   scale: Scale,
-  other_jobs: List<OtherJob>,
+  hints: List<Hint>,
   edit editing: Editing?,
 ) {
-  <TurnRow row={row} scale={scale} other_jobs={other_jobs}>
+  <TurnRow row={row} scale={scale} hints={hints}>
     view if_undated() {
       if shortlist.allowed.has(:record_dates) {
         " · "

@@ -13,7 +13,7 @@ import ../../share/turns { Turn }
 import ../../share/workdays { Workdays }
 import ../../src/calendar
 import ../../src/offers { Situation }
-import ../../src/other_jobs { OtherJob }
+import ../../src/other_jobs { Hint }
 import ../../src/shortlists { Shortlist }
 import ./advice { about_risk, advice_for, cautions, proviso }
 import ./dates { full_date }
@@ -31,7 +31,7 @@ view OfferScreen(
   edit reply_by: Date? = none,
 ) at "/shortlists/{id}/offer/{finalist_id}" in Shell {
   live shortlist = await Server.shortlists.one(id)
-  live lines = await Server.other_jobs.list(id)
+  live hints = await Server.other_jobs.list(id)
   live today = await Server.calendar.today()
   live saved_calendar = await Server.calendar.saved()
   live workdays = Workdays(@saved_calendar)
@@ -66,7 +66,7 @@ view OfferScreen(
       key={finalist.id}
       shortlist={@shortlist}
       finalist={finalist}
-      other_jobs={@lines}
+      hints={@hints}
       today={@today}
       workdays={@workdays}
       reply_by={edit @reply_by}
@@ -85,7 +85,7 @@ fn why_no_offer(shortlist: Shortlist, finalist_id: Str) -> Text? {
 view Planner(
   shortlist: Shortlist,
   finalist: Finalist,
-  other_jobs: List<OtherJob>,
+  hints: List<Hint>,
   today: Date,
   workdays: Workdays,
   edit reply_by: Date?,
@@ -158,7 +158,7 @@ view Planner(
     </form>
   </div>
   if @supposed is some(lineup) {
-    <Preview lineup={lineup} other_jobs={other_jobs} today={today} workdays={workdays}/>
+    <Preview lineup={lineup} hints={hints} today={today} workdays={workdays}/>
   }
 }
 
@@ -213,7 +213,7 @@ view Cost(lineup: Lineup, backups: List<Backup>) {
   }
 }
 
-view Preview(lineup: Lineup, other_jobs: List<OtherJob>, today: Date, workdays: Workdays) {
+view Preview(lineup: Lineup, hints: List<Hint>, today: Date, workdays: Workdays) {
   live rows = offer_rows(lineup, today) + line_rows(lineup, today, workdays)
   live scale = scale_for(@rows, today, workdays)
 
@@ -223,7 +223,7 @@ view Preview(lineup: Lineup, other_jobs: List<OtherJob>, today: Date, workdays: 
       <Axis scale={@scale}/>
       <ul>
         for row in @rows key row.finalist.id {
-          <li><TurnRow row={row} scale={@scale} other_jobs={other_jobs}/></li>
+          <li><TurnRow row={row} scale={@scale} hints={hints}/></li>
         }
       </ul>
     </div>

@@ -18,7 +18,7 @@ import ./settled { Settled }
 
 view ShortlistScreen(id: Text) at "/shortlists/{id}" in Shell {
   live shortlist = await Server.shortlists.one(id)
-  live lines = await Server.other_jobs.list(id)
+  live hints = await Server.other_jobs.list(id)
   live today = await Server.calendar.today()
   live saved_calendar = await Server.calendar.saved()
   live entries = await Server.history.list(id)
@@ -29,7 +29,7 @@ view ShortlistScreen(id: Text) at "/shortlists/{id}" in Shell {
   if not @shortlist.is_closed {
     <NextSteps shortlist={@shortlist} today={@today} workdays={@workdays}/>
   }
-  <Line shortlist={@shortlist} other_jobs={@lines} today={@today} workdays={@workdays}/>
+  <Line shortlist={@shortlist} hints={@hints} today={@today} workdays={@workdays}/>
   <div class="columns">
     <Settled shortlist={@shortlist}/>
     <History id={id} newest={@entries}/>

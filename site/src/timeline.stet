@@ -2,7 +2,7 @@
 import icons { Icon }
 import time { Date }
 import ../../share/turns { Turn }
-import ../../src/other_jobs { OtherJob }
+import ../../src/other_jobs { Hint }
 import ./dates { day_count, short_date, turn_dates }
 import ./holiday_names { HolidayNames }
 import ./timeline_rows { Row, Scale, Standing }
@@ -27,23 +27,17 @@ pub view Axis(scale: Scale) {
   </div>
 }
 
-// `other_jobs` are those of the whole shortlist. `children` is drawn at the end of the row, and
+// `hints` are those of the whole shortlist. `children` is drawn at the end of the row, and
 // `if_undated` after the words "No dates yet".
-pub view TurnRow(
-  row: Row,
-  scale: Scale,
-  other_jobs: List<OtherJob>,
-  if_undated: view(),
-  children: view(),
-) {
+pub view TurnRow(row: Row, scale: Scale, hints: List<Hint>, if_undated: view(), children: view()) {
   <div class="turn-row {tone(row.standing)}">
     <span class="place" aria-hidden="true">
       if row.place is some(place) { "{place}" } else { <Icon name={icons.hourglass}/> }
     </span>
     <div class="who">
       <strong>{row.finalist.profile.name}</strong>
-      for job in other_jobs if job.finalist_id == row.finalist.id key job.shortlist_id {
-        <OtherJobLine job={job}/>
+      for hint in hints if hint.finalist_id == row.finalist.id key hint.shortlist_id {
+        <OtherJobHint hint={hint}/>
       }
       <small class="timing">
         if row.finalist.timing is some(timing) {
@@ -69,15 +63,15 @@ pub view TurnRow(
   </div>
 }
 
-view OtherJobLine(job: OtherJob) {
+view OtherJobHint(hint: Hint) {
   <small class="other-job">
-    match job.progress {
+    match hint.progress {
       :accepted => "Has accepted "
       :offered(_) => "Has an offer for "
       :in_line => "Also in line for "
     }
-    <a href="/shortlists/{job.shortlist_id}">{job.title}</a>
-    if job.progress is :offered(reply_by) { " until {short_date(reply_by)}" }
+    <a href="/shortlists/{hint.shortlist_id}">{hint.title}</a>
+    if hint.progress is :offered(reply_by) { " until {short_date(reply_by)}" }
   </small>
 }
 
