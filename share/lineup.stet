@@ -133,7 +133,7 @@ pub fn Lineup.add(edit self, id: Str, profile: Profile) {
 }
 
 // Whether the finalist who has this one's id is now just like them, and nothing else has changed.
-pub spec fn is_replaced(before: Lineup, after: Lineup, finalist: Finalist) -> Bool {
+pub spec fn is_only_change(before: Lineup, after: Lineup, finalist: Finalist) -> Bool {
   at = before.finalists.find_where(it => it.id == finalist.id) else return false
   after.openings == before.openings
     and after.finalists.size == before.finalists.size
@@ -164,10 +164,9 @@ pub fn as_read(name: Str) -> Text {
 
 pub fn Lineup.set_timing(edit self, id: Str, timing: Timing, today: Date) {
   // The dates go to this finalist alone, as they were entered.
-  spec chosen = (old @finalists).find_where(it => it.id == id)
-  claim @finalists.size == (old @finalists).size and if succeeds { chosen is not none }
-  claim every i, was in old @finalists {
-    @finalists[i] == if succeeds and i == chosen { Finalist { ..was, timing } } else { was }
+  claim if fails { identical(self, old self) }
+  claim if succeeds {
+    (old self).find(id) is some(was) and is_only_change(old self, self, Finalist { ..was, timing })
   }
 
   at = @position_of(id)

@@ -19,16 +19,6 @@ pub fn Lineup.offer_refusal(self, finalist: Finalist) -> Text? {
   none
 }
 
-// Whether this finalist is now at `stage`, and nothing else has changed about them or anyone else.
-pub spec fn is_only_change(before: Lineup, after: Lineup, id: Str, stage: Stage) -> Bool {
-  at = before.finalists.find_where(it => it.id == id) else return false
-  after.openings == before.openings
-    and after.finalists.size == before.finalists.size
-    and every i, was in before.finalists {
-      after.finalists[i] == if i == at { Finalist { ..was, stage } } else { was }
-    }
-}
-
 // Whether this finalist now has an offer until `reply_by`. One that was live keeps its first day.
 pub spec fn is_offer_made(
   before: Lineup,
@@ -39,7 +29,7 @@ pub spec fn is_offer_made(
 ) -> Bool {
   was = before.find(id) else return false
   made_on = if was.stage is :offered(earlier) { earlier.made_on } else { today }
-  is_only_change(before, after, id, :offered(Offer { made_on, reply_by }))
+  is_only_change(before, after, Finalist { ..was, stage: :offered(Offer { made_on, reply_by }) })
 }
 
 // Makes an offer to the first finalist in line, or moves the reply date of one that's live.
@@ -116,7 +106,11 @@ pub spec fn stage_for(outcome: Outcome) -> Stage {
 // bring back.
 pub spec fn is_logged(before: Lineup, after: Lineup, id: Str, outcome: Outcome) -> Bool {
   (some(was), some(now)) = (before.find(id), after.find(id)) else return false
-  is_replaced(before, after, Finalist { ..was, stage: stage_for(outcome), replaced: now.replaced })
+  is_only_change(before, after, Finalist {
+    ..was,
+    stage: stage_for(outcome),
+    replaced: now.replaced,
+  })
     and if outcome is :back_in_line {
       now.replaced.is_empty()
     } else {
@@ -157,7 +151,7 @@ table why_not(outcome: Outcome) -> Str {
 pub spec fn is_undone(before: Lineup, after: Lineup, id: Str) -> Bool {
   (some(was), some(now)) = (before.find(id), after.find(id)) else return false
   was.replaced == now.replaced + [now.stage]
-    and is_replaced(before, after, Finalist { ..was, stage: now.stage, replaced: now.replaced })
+    and is_only_change(before, after, Finalist { ..was, stage: now.stage, replaced: now.replaced })
 }
 
 // Brings back what this finalist's last answer replaced. That isn't a new offer, so neither the

@@ -1,7 +1,7 @@
 // Adding finalists, recording their dates, and ranking them.
 import calls { Edit, Seen }
 import server/backend { ServerZone, Tx, User }
-import ../share/lineup { Finalist, Profile, Timing, all_but, is_moved, is_replaced }
+import ../share/lineup { Finalist, Profile, Timing, all_but, is_moved, is_only_change }
 import ./access
 import ./history
 import ./state { State }
@@ -53,7 +53,7 @@ export mutation describe(
       and db.saved(id) is some(now)
       and was.lineup.find(finalist_id) is some(finalist)
       and result == change.over(finalist.profile)
-      and is_replaced(was.lineup, now.lineup, Finalist { ..finalist, profile: result })
+      and is_only_change(was.lineup, now.lineup, Finalist { ..finalist, profile: result })
   }
 
   var opened = access.shortlist(db, user, id, :edit_finalists)
@@ -93,7 +93,7 @@ export mutation record_dates(
       and db.saved(id) is some(now)
       and was.lineup.find(finalist_id) is some(finalist)
       and result == change.over(finalist.timing)
-      and is_replaced(was.lineup, now.lineup, Finalist { ..finalist, timing: result })
+      and is_only_change(was.lineup, now.lineup, Finalist { ..finalist, timing: result })
   }
 
   var opened = access.shortlist(db, user, id, :record_dates)
