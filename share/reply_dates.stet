@@ -78,37 +78,6 @@ pub fn limit(lineup: Lineup, id: Str, today: Date, workdays: Workdays) -> Limit?
   none
 }
 
-// Giving someone longer never wins a backup back. So whoever is lost by a reply today, or by one
-// just past the limit, is lost by every later date too.
-pub proof fn a_later_reply_saves_nobody(
-  lineup: Lineup,
-  id: Str,
-  sooner: Date,
-  later: Date,
-  today: Date,
-  workdays: Workdays,
-) {
-  require sooner <= later
-  claim if backups_if(lineup, id, sooner, today, workdays) returns some(if_sooner)
-      and backups_if(lineup, id, later, today, workdays) returns some(if_later) {
-    if_sooner.size == if_later.size and every place, backup in if_sooner {
-      if_later[place].finalist == backup.finalist
-        and if backup.verdict is :lost(_) { if_later[place].verdict is :lost(_) }
-    }
-  }
-
-  if with_offer(lineup, id, sooner, today) is some(a)
-      and with_offer(lineup, id, later, today) is some(b)
-      and lineup.finalists.find_where(it => it.id == id) is some(at) {
-    prove b.finalists == a.finalists.with_item_at(at, b.finalists[at])
-    prove a.finalists.count(it => it.stage is :accepted)
-      == b.finalists.count(it => it.stage is :accepted)
-    prove a.finalists.filter(it => it.stage is :waiting)
-      == b.finalists.filter(it => it.stage is :waiting)
-    forecast.turns_slip_at_most(0, a, today, b, today, workdays)
-  }
-}
-
 // Whether `other` is this lineup with any of its live offers given a reply date from today on.
 pub spec fn is_rescheduled(lineup: Lineup, other: Lineup, today: Date) -> Bool {
   other.openings == lineup.openings

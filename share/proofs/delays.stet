@@ -2,6 +2,8 @@
 // can make it grow on its way down the line.
 part of forecast
 
+import ../reply_dates { backups_if, with_offer }
+
 // If nothing is done for some days, no turn begins sooner. If there are no days off, none begins
 // more than that many days later, so a backup can wait for as many days as they have to spare.
 pub proof fn waiting_only_delays(lineup: Lineup, workdays: Workdays) {
@@ -67,6 +69,32 @@ pub proof fn sooner_replies_lose_nobody(a: Lineup, b: Lineup, today: Date, workd
 
   replies_leave_the_line_alone(a.finalists, b.finalists)
   turns_slip_at_most(0, a, today, b, today, workdays)
+}
+
+// Giving someone longer never wins a backup back. So whoever is lost by a reply today, or by one
+// just past the limit, is lost by every later date too.
+pub proof fn a_later_reply_saves_nobody(
+  lineup: Lineup,
+  id: Str,
+  sooner: Date,
+  later: Date,
+  today: Date,
+  workdays: Workdays,
+) {
+  require sooner <= later
+  claim if backups_if(lineup, id, sooner, today, workdays) returns some(if_sooner)
+      and backups_if(lineup, id, later, today, workdays) returns some(if_later) {
+    if_sooner.size == if_later.size and every place, backup in if_sooner {
+      if_later[place].finalist == backup.finalist
+        and if backup.verdict is :lost(_) { if_later[place].verdict is :lost(_) }
+    }
+  }
+
+  if with_offer(lineup, id, sooner, today) is some(a)
+      and with_offer(lineup, id, later, today) is some(b) {
+    replies_leave_the_line_alone(a.finalists, b.finalists)
+    turns_slip_at_most(0, a, today, b, today, workdays)
+  }
 }
 
 proof fn replies_leave_the_line_alone(a: [Finalist], b: [Finalist]) {
