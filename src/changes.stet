@@ -1,4 +1,4 @@
-// Compares a lineup before and after a change, for the rules in state.stet.
+// Compares a lineup before and after a change, for the rules in state_rules.stet.
 import ../share/lineup { Lineup, all_but }
 
 // Whether the finalists who were there already are in the same order, and ahead of any new ones.

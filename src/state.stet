@@ -1,12 +1,13 @@
 // What the server saves, and the rules that it follows. Rows are held in memory, and each change is
 // synced to a log on disk before the reply is sent.
+part state_rules
+
 import server/members
 import server/private_rows { Private }
 import server/saved_state
 import server/store
 import ../share/calendars { Calendar }
 import ../share/lineup { Lineup }
-import ./changes
 import ./events { Event }
 import ./roles { Role }
 
@@ -77,124 +78,76 @@ pub State is saved_state.Stored {
   keeps_jobs = true
   staff_role = Role.recruiter.rank()  // The lowest rank for an export that takes `Staff`.
 
-  // This runs after every change, whichever mutation, job or sign-up made it. If a rule is broken,
-  // nothing is saved.
+  // This runs after every change, whichever mutation or job made it. If a rule is broken, nothing
+  // is saved. Each rule's test is a function in state_rules.stet.
   fn rules(before: State, after: State, edit tx: saved_state.Tx) {
-    // A new table won't compile until it's listed here. Give it a rule, or write `name: _`.
-    State { names, shortlists, history, calendars } = after
+    // A new table won't compile until it's listed here. Give it a rule below.
+    State { names: _, shortlists: _, history: _, calendars: _ } = after
     is_recruiter = tx.role >= Role.recruiter.rank()
 
-    only_own_name = names.all_changes(before.names, (member_id, _, _) => member_id == tx.user_id)
-    tx.guard_rule("only staff can set someone else's name", only_own_name or is_recruiter)
-
-    stays_with_caller = shortlists.all_changes(before.shortlists, (_, old_row, new_row) => {
-      old_row?.owner == tx.user_id and new_row?.owner == tx.user_id
-    })
+    tx.guard_rule(
+      "only staff can set someone else's name",
+      is_recruiter or sets_only_own_name(before, after, tx.user_id),
+    )
 
     kept_own_shortlists = tx.keeps_rule(
       "a hiring manager changes only their own shortlists, and can't start or hand over one",
-      stays_with_caller or is_recruiter,
+      is_recruiter or edits_only_own_shortlists(before, after, tx.user_id),
     )
     proved require kept_own_shortlists
 
-    is_managers_ranking = shortlists.all_changes(before.shortlists, (_, old_row, new_row) => {
-      (some(was), some(now)) = (old_row, new_row) else return true
-      was.owner == tx.user_id
-        or (was.read(private_rows.read_as(was.owner)) is some(earlier)
-          and now.read(private_rows.read_as(now.owner)) is some(later)
-          and changes.keeps_ranking(earlier.lineup, later.lineup))
-    })
-
-    kept_ranking = tx.keeps_rule("only its hiring manager ranks a shortlist", is_managers_ranking)
+    kept_ranking = tx.keeps_rule(
+      "only its hiring manager ranks a shortlist",
+      ranks_only_own_shortlists(before, after, tx.user_id),
+    )
     proved require kept_ranking
-
-    leaves_offers_alone = shortlists.all_changes(before.shortlists, (_, old_row, new_row) => {
-      reader = private_rows.read_as(tx.user_id)
-      old_row?.read(reader) is some(earlier)
-        and new_row?.read(reader) is some(later)
-        and changes.keeps_dates_and_offers(earlier.lineup, later.lineup)
-    })
 
     kept_offers = tx.keeps_rule(
       "only recruiters record dates, offers and answers",
-      leaves_offers_alone or is_recruiter,
+      is_recruiter or leaves_offers_alone(before, after, tx.user_id),
     )
     proved require kept_offers
 
-    leaves_names_alone = shortlists.all_changes(before.shortlists, (_, old_row, new_row) => {
-      reader = private_rows.read_as(tx.user_id)
-      old_row?.read(reader) is some(earlier)
-        and new_row?.read(reader) is some(later)
-        and changes.keeps_recorded_names(earlier.lineup, later.lineup)
-    })
-
     kept_names = tx.keeps_rule(
       "only recruiters put another name on dates, an offer or an answer",
-      leaves_names_alone or is_recruiter,
+      is_recruiter or leaves_names_alone(before, after, tx.user_id),
     )
     proved require kept_names
 
-    leaves_job_alone = shortlists.all_changes(before.shortlists, (_, old_row, new_row) => {
-      reader = private_rows.read_as(tx.user_id)
-      old_row?.read(reader) is some(earlier)
-        and new_row?.read(reader) is some(later)
-        and later.title == earlier.title
-        and later.lineup.openings == earlier.lineup.openings
-        and later.is_closed == earlier.is_closed
-    })
-
     kept_job = tx.keeps_rule(
       "only recruiters edit, close or reopen a shortlist",
-      leaves_job_alone or is_recruiter,
+      is_recruiter or leaves_job_alone(before, after, tx.user_id),
     )
     proved require kept_job
 
-    respects_closing = shortlists.all_changes(before.shortlists, (_, old_row, new_row) => {
-      was = old_row else return true
-      earlier = was.read(private_rows.read_as(was.owner)) else return false
-      now = new_row else return earlier.is_closed and tx.role >= Role.admin.rank()
-      later = now.read(private_rows.read_as(now.owner)) else return false
-      if earlier.is_closed {
-        now.owner == was.owner and later.title == earlier.title and later.lineup == earlier.lineup
-      } else {
-        not later.is_closed or later.lineup.finalists.all(it => it.stage is not :offered(_))
-      }
-    })
-
     kept_closing = tx.keeps_rule(
       "a shortlist closes with no live offer, and can then only be reopened, or deleted by an admin",
-      respects_closing,
+      respects_closing(before, after, is_admin: tx.role >= Role.admin.rank()),
     )
     proved require kept_closing
 
-    is_recorded = shortlists.all_changes(before.shortlists, (id, _, new_row) => {
-      new_row is none or history.count_under(id) > before.history.count_under(id)
-    })
-
-    kept_history = tx.keeps_rule("every change to a shortlist goes in its history", is_recorded)
+    kept_history = tx.keeps_rule(
+      "every change to a shortlist goes in its history",
+      records_each_change(before, after),
+    )
     proved require kept_history
-
-    is_honest = history.all_changes(before.history, (key, old_row, new_row) => {
-      added = new_row else return not shortlists.has(key.0)
-      old_row is none and added.read(private_rows.read_as(key.0))?.author_id == tx.user_id
-    })
 
     kept_entries = tx.keeps_rule(
       "an entry names its author, and is fixed until its shortlist is deleted",
-      is_honest,
+      keeps_entries_honest(before, after, tx.user_id),
     )
     proved require kept_entries
 
-    has_room = history.all_changes(before.history, (key, _, _) => {
-      before.history.count_under(key.0) < long_history
-    })
-
-    kept_room = tx.keeps_rule("only recruiters add to a long history", has_room or is_recruiter)
+    kept_room = tx.keeps_rule(
+      "only recruiters add to a long history",
+      is_recruiter or leaves_long_histories_alone(before, after),
+    )
     proved require kept_room
 
-    leaves_calendar_alone = calendars.all_changes(before.calendars, (_, _, _) => false)
-    kept_calendar =
-      tx.keeps_rule("only recruiters change the calendar", leaves_calendar_alone or is_recruiter)
+    kept_calendar = tx.keeps_rule(
+      "only recruiters change the calendar",
+      is_recruiter or leaves_calendar_alone(before, after),
+    )
     proved require kept_calendar
   }
 }
