@@ -32,7 +32,6 @@ h1, h2, h3, p, .back { overflow-wrap: anywhere }
 .sign-in-again[open] { display: grid; gap: 1rem }
 .sign-in-again > .row { order: -1 }
 .sign-in-again::backdrop { background: var(--background) }
-fieldset[name=code] { display: contents }
 
 /* These aren't in timeline.css, since they have to reach the rows that extra/sortable draws. */
 .timeline ul { display: block; margin: 0; padding: 0; list-style: none }
