@@ -23,7 +23,7 @@ Who sees and changes what:
 - Only a shortlist's hiring manager moves a finalist ahead of another, and a drag never changes the place of anyone who isn't in line.
 - Only recruiters record dates, offers, acceptances and refusals, or put another name on any of those.
 - Only recruiters change the calendar, and only if it, and the list of whom the change would lose or no longer lose, are still as they saw them. The change never moves a deadline or a saved reply date.
-- A shortlist is closed or deleted only if its job and its finalists are still as that person saw them.
+- A shortlist is closed or deleted only if its job and its finalists are still as that person saw them. It can't be closed while an offer is live, and can then be read but not changed.
 - Every change to a shortlist goes in its history, under the name of whoever made it. The history is never rewritten, and goes only when its shortlist is deleted.
 
 ## Other rules
@@ -38,12 +38,11 @@ Who sees and changes what:
 
 ### Shortlists and finalists
 
-- A shortlist has 1 to 20 openings, and up to 30 finalists, no two with the same name. Case, extra spaces, invisible marks and a curled apostrophe don't make a name different, but accents do.
+- A shortlist has 1 to 20 openings, and up to 30 finalists, no two with the same name. Case, extra spaces, invisible marks and a curled apostrophe don't make a name different, but accents do. README.md's known limits have the exceptions.
 - A new finalist joins the end of the line. Only one who is in line can be removed. Everyone behind them then moves up one, in line or not, so that a recruiter's removal doesn't change the ranking.
 - A drag changes nothing if its finalist has just left the line. If the one whom they were dropped above has, they go just ahead of whoever is next in line after that one.
 - Only recruiters rename a finalist who has dates, or who isn't in line, even to mend a capital. The hiring manager can edit anyone's note, and their form says why the name is fixed. A refused rename saves nothing, even the note.
 - Dates are refused if the finalist was renamed while that form was open. The form says so, and keeps the old name in its heading. It has to be opened again to save dates under the new one.
-- A shortlist can't be closed while an offer is live. A closed one can be read but not changed.
 - Once a shortlist has had 2,000 changes, only recruiters can change it. They have no limit, so one could fill the server, and an admin would have to delete their shortlists.
 - A deleted shortlist's names stay in the store's log until that's next rewritten, and in any backup, though nobody can see them in the app.
 
@@ -58,7 +57,7 @@ Who sees and changes what:
 
 - A newly entered deadline is from today to 365 days ahead, and may be a day off.
 - A finalist needs 1 to 60 days, which include the day of the offer. Those are calendar days, unless they're recorded as working days, which skip days off. Rows, advice, warnings and history then say "working days", and count that way.
-- However many openings there are, the finalists stand in one line. Each turn begins on the first working day, from today, on which an opening would be free.
+- However many openings there are, the finalists stand in one line, and no turn begins before today.
 - Once someone has an offer, their turn runs to the end of its reply date, however many days they asked for. With a reply by Wednesday, the next turn begins on Thursday. If a reply is overdue, its opening is taken to be free today.
 - A backup who would be lost still uses their days. Only the advice looks past them.
 - A finalist with no dates is drawn as needing one day. Anyone behind them who is late even then is shown as lost, by at least that much.
@@ -66,7 +65,7 @@ Who sees and changes what:
 
 ### Offers
 
-- The next offer goes to the first finalist in line, and a recruiter can't skip them. The hiring manager can move someone down, or a recruiter can mark them as gone.
+- To get past the first finalist in line, the hiring manager can move them down, or a recruiter can mark them as gone.
 - A reply date is from today to 90 days ahead, and may be a day off. An offer can be saved on one too, and runs from that day, though that isn't one of a finalist's working days. So 2 working days from a Saturday run out on Tuesday.
 - An offer may lose a backup, give someone fewer days than they need, or go to someone whose deadline has passed. The recruiter is warned of each, and decides. The history records whom it stood to lose.
 - The offer screen starts on the day that the finalist's days would run out if the offer were saved today, or 90 days ahead if that's sooner.
@@ -78,7 +77,6 @@ Who sees and changes what:
 
 ### Advice, on the next offer's card, the offer screen and the card of a live offer that isn't overdue
 
-- The "last safe reply date" is the last one that loses no more backups than a reply today would.
 - To find who "has a chance", the advice goes down the line, passing over each backup whose turn would begin after their deadline. Anyone who is lost, but isn't passed over, has one. It supposes the live offer's reply date, or a reply today if the offer is new or overdue.
 - It looks again from today only if nobody has a chance under a live offer's reply date. So a second backup, whom only a shorter offer would give a chance, can still be "lost whatever the date".
 - It ends by naming those passed over ahead of anyone with a chance, all who have one, and the last reply date that could be chosen without losing any of those, were the former marked as gone. That date is "at most" if a backup ahead of someone with a chance lacks dates. Whoever the offer is for doesn't count.
